@@ -1,0 +1,27 @@
+# Notes
+
+## Open questions about the spec
+1. **Allowed minutes of downtime, per what?** Taken as per plan: all of a function's stops in the
+   plan's period are added up, whoever's outage causes them. There is no daily or monthly budget, so
+   two plans at different times each get the whole allowance.
+2. **Does handing back from a standby stop anything?** Taken as no: only taking over has a delay.
+   Where handing back does interrupt service, the plan has to list that as an outage.
+3. **How fast does a queue empty?** Taken as one minute of backlog for each minute of service, so an
+   outage that closely follows another doesn't get a fresh buffer.
+4. **When does a "further failure" happen?** Taken as lasting for the plan's whole period. One that
+   starts partway through can time a switchover worse, and isn't tried.
+5. **What about an outage that will happen whatever the verdict,** such as a breakdown? It can be
+   recorded as `unavoidable`, so that other plans are judged with it. Its own verdict isn't changed.
+
+## Rules that must always hold
+1. A plan never passes if a critical function is stopped for more than its allowed minutes.
+2. A plan is judged together with every outage already recorded for that time, even when two
+   engineers submit at once.
+3. A backup that has lost something it needs is no backup. Two that share a failed dependency both
+   count as failed.
+4. A standby covers nothing until its switchover is done, and a queue covers no more than its
+   minutes.
+5. Recording a plan never makes an earlier plan fail, unless the new one is marked unavoidable.
+6. Nothing is silently left out of a judgment: a name that isn't stored is refused, and so is
+   removing something that's still needed.
+7. Only system owners change dependencies, and what was acknowledged survives a crash.
