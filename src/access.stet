@@ -1,0 +1,31 @@
+// Who is calling, and what they may do. Everyone with a token may read. A system owner may also do
+// all that an engineer may.
+import settings
+import server/auth
+import server/config
+import server/http
+
+const engineer_role = 0
+pub const owner_role = 1
+
+pub type Tokens { owners: config.Tokens, engineers: config.Tokens }
+
+pub fn tokens_from_env() -> Tokens {
+  owners = config.tokens_from_env("OWNER_TOKENS")
+  engineers = config.tokens_from_env("ENGINEER_TOKENS")
+  if owners.overlaps(engineers) {
+    fail settings.invalid("ENGINEER_TOKENS", "overlaps with OWNER_TOKENS")
+  }
+
+  Tokens { owners, engineers }
+}
+
+pub fn sign_in(tokens: Tokens, request: http.SignInRequest) -> auth.SignIn<Text> {
+  if auth.verify_token(request.bearer(), tokens.owners) is some(owner) {
+    return auth.by_proof(owner, owner_role)
+  }
+
+  auth.by_proof(auth.verify_token(request.bearer(), tokens.engineers), engineer_role)
+}
+
+pub fn may_change_components(role: Int) -> Bool { role >= owner_role }

@@ -1,0 +1,21 @@
+// The stored data, and the rules that every change to it has to pass.
+import server/saved_state { Tx }
+import server/store
+import ./access
+import ./component { Component }
+
+pub type State { pub components: store.Table<Text, Component> = store.Table() }  // by name
+pub State is store.Tables
+
+pub const database = saved_state.Database<State>.new()
+
+pub State is saved_state.Stored {
+  fn rules(before: State, after: State, edit tx: Tx) {
+    // A new table won't compile until it's listed here.
+    State { components } = after
+
+    by_owner =
+      components.all_changes(before.components, (_, _, _) => access.may_change_components(tx.role))
+    tx.guard_rule("only a system owner changes components", by_owner)
+  }
+}
