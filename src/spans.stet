@@ -1,0 +1,159 @@
+// Sets of minutes, kept as spans, so that a month's outage costs no more to judge than a minute's.
+// A minute is counted from the start of 1970, UTC.
+
+// The minutes from `start` up to, but not including, `end`.
+pub data Span { start: Int, end: Int } where start < end
+
+pub fn Span.has(self, minute: Int) -> Bool { @start <= minute < @end }
+
+pub fn Span.overlaps(self, other: Span) -> Bool { @start < other.end and other.start < @end }
+
+// The spans are in order, with a gap between each two, so each is a whole unbroken stretch.
+pub type Spans { pub readonly all: List<Span> = [] }
+  claim every i in 0..@all.size {
+    every j in i + 1..@all.size { @all[i].end < @all[j].start }
+  }
+
+pub fn Spans.empty() -> Spans {
+  claim every minute: Int { not result.has(minute) }
+
+  Spans {}
+}
+
+pub fn Spans.of(span: Span) -> Spans {
+  claim every minute: Int { result.has(minute) == span.has(minute) }
+
+  Spans { all: [span] }
+}
+
+pub spec fn Spans.has(self, minute: Int) -> Bool {
+  any span in @all { span.start <= minute < span.end }
+}
+
+pub fn Spans.is_empty(self) -> Bool { @all.is_empty() }
+
+// Adds a span that starts no earlier than any that's here.
+pub fn Spans.push(edit self, span: Span) {
+  proved require every earlier in @all { earlier.start <= span.start }
+  claim every minute: Int { @has(minute) == ((old self).has(minute) or span.has(minute)) }
+  claim every each in @all { each.start <= span.start }
+
+  if @all.last() is some(last) and span.start <= last.end {
+    @all[@all.size - 1] = Span { start: last.start, end: max(last.end, span.end) }
+  } else {
+    @all.push(span)
+  }
+}
+
+pub fn Spans.union(self, other: Spans) -> Spans {
+  claim every minute: Int { result.has(minute) == (@has(minute) or other.has(minute)) }
+
+  var joined = Spans {}, i = 0, j = 0
+  while i < @all.size or j < other.all.size {
+    if j == other.all.size or (i < @all.size and @all[i].start <= other.all[j].start) {
+      joined.push(@all[i])
+      i += 1
+    } else {
+      joined.push(other.all[j])
+      j += 1
+    }
+  }
+
+  joined
+}
+
+pub fn Spans.intersection(self, other: Spans) -> Spans {
+  claim every minute: Int { result.has(minute) == (@has(minute) and other.has(minute)) }
+
+  var common = Spans {}, i = 0, j = 0
+  while i < @all.size and j < other.all.size {
+    invariant if i < @all.size and j < other.all.size {
+      every span in common.all { span.start <= max(@all[i].start, other.all[j].start) }
+    }
+
+    invariant every minute: Int {
+      (@has(minute) and other.has(minute))
+        == (common.has(minute) or (has_from(@all, i, minute) and has_from(other.all, j, minute)))
+    }
+
+    (a, b) = (@all[i], other.all[j])
+    if a.overlaps(b) {
+      common.push(Span { start: max(a.start, b.start), end: min(a.end, b.end) })
+    }
+
+    if a.end <= b.end { i += 1 } else { j += 1 }
+  }
+
+  common
+}
+
+pub fn Spans.without(self, other: Spans) -> Spans {
+  claim every minute: Int {
+    result.has(minute) == (@has(minute) and not other.has(minute))
+  }
+
+  @intersection(other.gaps())
+}
+
+// Every minute that isn't in the set, apart from the last that an Int can hold.
+fn Spans.gaps(self) -> Spans {
+  claim every minute: Int {
+    result.has(minute) == (minute < Int.max_value() and not @has(minute))
+  }
+
+  var gaps = Spans {}, start = Int.min_value()
+  for i, span in @all {
+    invariant start == if i == 0 { Int.min_value() } else { @all[i - 1].end }
+    invariant every gap in gaps.all { gap.start <= start }
+    invariant every minute: Int { gaps.has(minute) == (minute < start and not @has(minute)) }
+
+    if start < span.start { gaps.push(Span { start, end: span.start }) }
+    start = span.end
+  }
+
+  if start < Int.max_value() { gaps.push(Span { start, end: Int.max_value() }) }
+  gaps
+}
+
+// The minutes that are in more than `limit` of the sets.
+pub fn in_more_than(limit: Size, sets: [Spans]) -> Spans {
+  claim every minute: Int {
+    result.has(minute) == (sets.count(set => set.has(minute)) > limit)
+  }
+
+  // levels[n] has the minutes that are in more than n of the sets so far.
+  var levels = List.filled(limit + 1, Spans.empty())
+  for done, set in sets {
+    invariant levels.size == limit + 1
+    invariant every n in 0..=limit {
+      every minute: Int {
+        levels[n].has(minute) == (sets[..done].count(each => each.has(minute)) > n)
+      }
+    }
+
+    if not set.is_empty() { levels = raised(levels, set) }
+  }
+
+  levels[limit]
+}
+
+fn raised(levels: [Spans], set: Spans) -> List<Spans> {
+  claim result.size == levels.size
+  claim every n in 0..levels.size {
+    every minute: Int {
+      result[n].has(minute)
+        == (levels[n].has(minute) or (set.has(minute) and (n == 0 or levels[n - 1].has(minute))))
+    }
+  }
+
+  var next = List<Spans>()
+  for n, level in levels {
+    next.push(if n == 0 { level.union(set) } else { level.union(levels[n - 1].intersection(set)) })
+  }
+
+  next
+}
+
+spec fn has_from(spans: [Span], first: Int, minute: Int) -> Bool {
+  any i in 0..spans.size { i >= first and spans[i].start <= minute < spans[i].end }
+}
