@@ -50,3 +50,13 @@ fn are_distinct(of: [Name], standbys: [Standby]) -> Bool {
   for standby in standbys { names.add(standby.name) }
   names.size == of.size + standbys.size
 }
+
+pub fn Component.needed_names(self) -> List<Text> {
+  var names = List<Text>()
+  for need in @needs {
+    for name in need.of { names.push(name) }
+    for standby in need.standbys { names.push(standby.name) }
+  }
+
+  names
+}

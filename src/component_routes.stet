@@ -2,14 +2,18 @@
 import error
 import format
 import json { Json }
-import server/http { Request, Response, Staff }
+import server/http { Request, Response, SignedIn, Staff }
 import server/verbs { Verbs }
 import ./component { Component, Name }
+import ./refusals
 import ./state { database }
 
 pub fn add_routes(edit router: http.Router<Text>) {
   // allow(mass-assignment): An owner describes the whole of a component.
   router.write("PUT /components/:name", put)
+  router.read("GET /components", list)
+  router.read("GET /components/:name", show)
+  router.write("DELETE /components/:name", remove)
 }
 
 data NamedComponent is Json { name: Text, component: format.Flat<Component> }
@@ -23,6 +27,28 @@ fn put(owner: Staff<Text>, request: Request, name: Str, component: Component) ->
   database.write(request, owner, (state, _) => {
     is_new = not state.components.has(name)
     state.components.put(name, component)
+    _ = state.try_model() catch fault { fail refusals.for_fault(fault) }
     http.json_of(if is_new { 201 } else { 200 }, named(name, component))
+  })
+}
+
+data Components is Json { components: List<NamedComponent> }
+
+fn list(_: SignedIn<Text>, request: Request) -> Components {
+  database.read(request, state => Components {
+    components: state.components.all().map(row => named(row.key(), row.value())),
+  })
+}
+
+fn show(_: SignedIn<Text>, name: Str) -> NamedComponent {
+  named(name, error.found(database.state().components.get(name)))
+}
+
+fn remove(owner: Staff<Text>, request: Request, name: Str) -> Response {
+  database.write(request, owner, (state, _) => {
+    if not state.components.has(name) { fail error.not_found() }
+    state.components.remove(name)
+    _ = state.try_model() catch fault { fail refusals.for_fault(fault) }
+    http.empty(204)
   })
 }

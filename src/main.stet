@@ -8,6 +8,7 @@ import server/http
 import server/saved_state
 import ./access
 import ./component_routes
+import ./refusals
 import ./state { database }
 
 fn add_routes(edit router: http.Router<Text>) {
@@ -35,7 +36,7 @@ fn main() {
         port,
         http_config,
         request => access.sign_in(tokens, request),
-        http.coded_errors,
+        refusals.respond,
         add_routes,
         store: database.upkeep(),
       )

@@ -1,4 +1,5 @@
 // These run the real server on a simulated network, disk and clock.
+import tasks
 import server/scenarios { Reply, TestClient, anonymous, as_user, kill, start }
 
 with scenarios
@@ -52,5 +53,55 @@ test "a component that makes no sense is refused" {
     ] {
       expect put("lab", body).status() == 400
     }
+  })
+}
+
+fn needing(name: Str) -> Text { `{"kind":"system","needs":[{"of":["` + name + `"]}]}` }
+
+test "components are listed, read and removed" {
+  with_server(() => {
+    (olga, ed) = (signed_in("olga"), signed_in("ed"))
+    expect put("db", server).status() == 201 and put("app", needing("db")).status() == 201
+    expect ed.get("/components").text_at("components.1.name") == "db"
+    expect ed.get("/components/app").text_at("needs.0.of.0") == "db"
+    expect anonymous().get("/components").status() == 401
+
+    expect ed.delete("/components/app").status() == 403
+    expect olga.delete("/components/app").status() == 204
+    expect olga.delete("/components/app").status() == 404
+    expect ed.get("/components/app").status() == 404
+  })
+}
+
+test "a dependency can't be missing, removed or circular" {
+  with_server(() => {
+    missing = put("app", needing("db"))
+    expect missing.status() == 409 and missing.text_at("error") == "missing_dependency"
+    expect missing.text_at("message") == "app would need db, which wouldn't exist."
+    standby =
+      `{"kind":"system","needs":[{"of":["db"],"standbys":[{"name":"x","switchover_minutes":1}]}]}`
+    expect put("db", server).status() == 201
+    expect put("app", standby).text_at("error") == "missing_dependency"
+
+    expect put("app", needing("db")).status() == 201
+    expect signed_in("olga").delete("/components/db").text_at("error") == "missing_dependency"
+    expect put("db", needing("app")).text_at("error") == "dependency_cycle"
+    expect put("db", needing("db")).text_at("error") == "dependency_cycle"
+    expect signed_in("ed").get("/components/db").int_at("needs.size") == 0
+  })
+}
+
+test "a component isn't removed just as another comes to need it" {
+  with_server(() => {
+    expect put("db", server).status() == 201
+    statuses = simulate(only: [], () => tasks.map_index(2, i => {
+      if i == 0 {
+        put("app", needing("db")).status()
+      } else {
+        signed_in("olga").delete("/components/db").status()
+      }
+    }))
+
+    expect statuses == [201, 409] or statuses == [409, 204]
   })
 }

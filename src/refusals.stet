@@ -1,0 +1,34 @@
+// Refusals whose message names components. Those go to the caller, and not to the log.
+import error { Error }
+import json
+import server/http { Request, Response }
+import ./model { Fault, max_components, max_links }
+
+// The response to every failure is {"error": code, "message": sentence}.
+pub fn respond(request: Request, failure: Error) -> Response {
+  (sentence, values) = failure.sentence() else return http.coded_errors(request, failure)
+  var message = sentence
+  for (name, value) in values { message = message.replace("\{{name}}", value) }
+
+  body = json.object().put("error", failure.client_code()).put("message", message)
+  http.json(failure.status, body.finish())
+}
+
+pub fn for_fault(fault: Fault) -> Error {
+  match fault {
+    :missing(name, needed_by) => error.with_sentence(
+      error.conflict(code: "missing_dependency"),
+      `{needed_by} would need {name}, which wouldn't exist.`,
+      [("needed_by", needed_by), ("name", name)],
+    )
+    :cycle(names) => error.with_sentence(
+      error.conflict(code: "dependency_cycle"),
+      `These would need each other in a circle: {names}.`,
+      [("names", names.join(", "))],
+    )
+    :too_large => error.conflict(
+      "There may be at most {max_components} components, with {max_links} names in their needs.",
+      code: "too_many_components",
+    )
+  }
+}
