@@ -115,6 +115,24 @@ fn Spans.gaps(self) -> Spans {
   gaps
 }
 
+// What's left when each stretch loses its first `delay` minutes.
+pub fn Spans.after_first(self, delay: Size) -> Spans {
+  claim every minute: Int {
+    if result.has(minute) {
+      every earlier in minute - delay..=minute { @has(earlier) }
+    }
+  }
+
+  var rest = Spans {}
+  for span in @all {
+    if span.start + delay < span.end {
+      rest.push(Span { start: span.start + delay, end: span.end })
+    }
+  }
+
+  rest
+}
+
 // The minutes that are in more than `limit` of the sets.
 pub fn in_more_than(limit: Size, sets: [Spans]) -> Spans {
   claim every minute: Int {
@@ -156,4 +174,16 @@ fn raised(levels: [Spans], set: Spans) -> List<Spans> {
 
 spec fn has_from(spans: [Span], first: Int, minute: Int) -> Bool {
   any i in 0..spans.size { i >= first and spans[i].start <= minute < spans[i].end }
+}
+
+// Minutes in a row are all in the same span.
+pub proof fn unbroken(set: Spans, first: Int, last: Int) {
+  require first <= last, every minute in first..=last { set.has(minute) }
+  claim any span in set.all { span.start <= first and last < span.end }
+
+  prove set.has(last)
+  prove every span in set.all { not set.has(span.start - 1) }
+  prove every span in set.all {
+    if span.start <= last < span.end { span.start <= first }
+  }
 }

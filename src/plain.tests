@@ -1,0 +1,91 @@
+// A slow, plain version of the rules, which steps through every minute. It's written from the words
+// in README.md, and calls none of the code that it checks.
+import ./component { Component, Need }
+import ./spans { Span }
+
+pub const horizon = 200
+
+// What a component is like during one minute.
+pub data Minute {
+  is_stopped: Bool = false,
+  is_degraded: Bool = false,
+  has_lost_backup: Bool = false,
+  is_settling: Bool = false,  // A queue or a switchover is under way in it, or beneath it.
+}
+
+// A component's minutes, from 0 up to `horizon`.
+pub type History = List<Minute>
+
+pub fn run(components: Map<Text, Component>, outages: [(Text, Span)]) -> Map<Text, History> {
+  var histories = Map<Text, History>()
+  for name, component in components {
+    var history = List.filled_by(horizon, now => Minute {
+      is_stopped: outages.any(((down, span)) => down == name and span.start <= now < span.end),
+    })
+
+    for need in component.needs { apply(need, histories, edit history) }
+    for edit minute in history {
+      if minute.is_stopped {
+        minute = Minute { is_stopped: true, is_settling: minute.is_settling }
+      }
+    }
+
+    histories[name] = history
+  }
+
+  histories
+}
+
+fn at(histories: Map<Text, History>, name: Str, now: Int) -> Minute {
+  (histories.get(name) else panic("a component needs only those before it"))[now]
+}
+
+fn apply(need: Need, histories: Map<Text, History>, edit history: History) {
+  wanted = need.at_least else need.of.size
+  members = need.of + need.standbys.map(standby => standby.name)
+  var backlog = 0, waited = List.filled(need.standbys.size, 0)
+  for now, edit minute in history {
+    var serving = need.of.count(name => not at(histories, name, now).is_stopped)
+    for i, standby in need.standbys {
+      if serving >= wanted or at(histories, standby.name, now).is_stopped {
+        waited[i] = 0
+      } else if waited[i] < standby.switchover_minutes {
+        waited[i] += 1
+        minute.is_settling = true
+      } else {
+        serving += 1
+      }
+    }
+
+    if serving >= wanted {
+      if backlog > 0 { minute.is_degraded = true }
+    } else if backlog == need.buffer_minutes {
+      minute.is_stopped = true
+    }
+
+    next_backlog = (backlog + if serving >= wanted { -1 } else { 1 }).clamp(0, need.buffer_minutes)
+    if backlog > 0 or next_backlog > 0 { minute.is_settling = true }
+    backlog = next_backlog
+
+    for name in members {
+      member = at(histories, name, now)
+      if member.is_stopped or member.is_degraded { minute.is_degraded = true }
+      if member.is_settling { minute.is_settling = true }
+      if member.has_lost_backup or (member.is_stopped and members.size > wanted) {
+        minute.has_lost_backup = true
+      }
+    }
+  }
+}
+
+// The unbroken stretches of minutes that pass a test.
+pub fn stretches(history: History, passes: fn(Minute) -> Bool) -> List<Span> {
+  var found = List<Span>(), start = 0
+  for now in 0..=history.size {
+    if now < history.size and passes(history[now]) { continue }
+    if start < now { found.push(Span { start, end: now }) }
+    start = now + 1
+  }
+
+  found
+}

@@ -1,0 +1,56 @@
+// Small hospitals for tests, written by hand or drawn at random.
+import json
+import random { Rng }
+import ./component { Component, Minutes, Name, Need, Standby }
+import ./model { Model }
+import ./spans { Span }
+
+// `components` is a JSON object, by name.
+pub fn model_of(components: Str) -> Model { Model(json.decode<Map<Text, Component>>(components)) }
+
+fn name_of(number: Int) -> Name { Name.of("c{number}") else panic("it's a name") }
+
+fn minutes_below(edit rng: Rng, limit: Int) -> Minutes {
+  Minutes.of(rng.below(limit)) else panic("the limit is small")
+}
+
+// Each component needs only those before it.
+pub fn random_components(edit rng: Rng) -> Map<Text, Component> {
+  var components = Map<Text, Component>()
+  for number in 0..4 + rng.below(5) {
+    need_count = if number < 2 { 0 } else { rng.below(3) }
+    var needs = List<Need>()
+    for _ in 0..need_count { needs.push(random_need(edit rng, number)) }
+
+    components[name_of(number)] = match rng.below(if number < 3 { 1 } else { 4 }) {
+      0 => Component { kind: :system, needs }
+      1 => Component { kind: :function, needs }
+      else => Component {
+        kind: :critical_function,
+        allowed_downtime_minutes: minutes_below(edit rng, 16),
+        needs,
+      }
+    }
+  }
+
+  components
+}
+
+fn random_need(edit rng: Rng, choices: Int) -> Need {
+  var names = List.filled_by(choices, name_of)
+  rng.shuffle(edit names)
+  size = 1 + rng.below(min(choices, 3))
+  var standbys = List<Standby>()
+  for name in names[size..].first_items(rng.below(3)) {
+    standbys.push(Standby { name, switchover_minutes: minutes_below(edit rng, 5) })
+  }
+
+  at_least = if rng.below(4) == 0 { none } else { some(1 + rng.below(size)) }
+  buffer_minutes = if rng.below(2) == 0 { 0 } else { minutes_below(edit rng, 8) }
+  Need { of: copy names[..size], at_least, standbys, buffer_minutes }
+}
+
+pub fn random_span(edit rng: Rng, from: Int) -> Span {
+  start = from + rng.below(20)
+  Span { start, end: start + 1 + rng.below(12) }
+}
