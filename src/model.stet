@@ -66,3 +66,14 @@ fn Model.earlier(self, name: Str) -> Size {
 }
 
 pub fn Model.position(self, name: Str) -> Size? { @positions.get(name) }
+
+pub fn Model.longest_buffer(self) -> Minutes {
+  var longest: Minutes = 0
+  for node in @nodes {
+    for need in node.needs { longest = max(longest, need.buffer) }
+  }
+
+  longest
+}
+
+pub fn Need.members(self) -> List<Size> { @of + @standbys.map(standby => standby.node) }

@@ -1,6 +1,7 @@
 // A slow, plain version of the rules, which steps through every minute. It's written from the words
 // in README.md, and calls none of the code that it checks.
 import ./component { Component, Need }
+import ./plan { Plan }
 import ./spans { Span }
 
 pub const horizon = 200
@@ -88,4 +89,50 @@ pub fn stretches(history: History, passes: fn(Minute) -> Bool) -> List<Span> {
   }
 
   found
+}
+
+pub fn run_plans(components: Map<Text, Component>, plans: [Plan]) -> Map<Text, History> {
+  run(
+    components,
+    plans.flat_map(plan => plan.outages.map(outage => (copy outage.component, outage.span))),
+  )
+}
+
+pub fn period(plan: Plan) -> Span {
+  var start = horizon, end = 0
+  for outage in plan.outages {
+    start = min(start, outage.span.start)
+    end = max(end, outage.span.end)
+  }
+
+  Span { start, end }
+}
+
+// The minutes over which a plan is judged, for one component.
+pub fn window(history: History, plan: Plan) -> Span {
+  var start = period(plan).start, end = period(plan).end
+  while history[end].is_settling { end += 1 }
+  while start > 0 and history[start].is_stopped and history[start - 1].is_stopped { start -= 1 }
+  while history[end - 1].is_stopped and history[end].is_stopped { end += 1 }
+  Span { start, end }
+}
+
+pub fn downtime(history: History, plan: Plan) -> Int {
+  span = window(history, plan)
+  history[span.start..span.end].count(minute => minute.is_stopped)
+}
+
+// Each critical function that's stopped for too long, with its downtime, in order of name.
+pub fn breaches(
+  components: Map<Text, Component>,
+  histories: Map<Text, History>,
+  plan: Plan,
+) -> List<(Text, Int)> {
+  var found = List<(Text, Int)>()
+  for name, history in histories {
+    allowed = components.get(name)?.allowed_downtime_minutes else continue
+    if downtime(history, plan) > allowed { found.push((name, downtime(history, plan))) }
+  }
+
+  found.sorted()
 }

@@ -3,6 +3,7 @@ import json
 import random { Rng }
 import ./component { Component, Minutes, Name, Need, Standby }
 import ./model { Model }
+import ./plan { Outage, Plan, Recorded }
 import ./spans { Span }
 
 // `components` is a JSON object, by name.
@@ -53,4 +54,39 @@ fn random_need(edit rng: Rng, choices: Int) -> Need {
 pub fn random_span(edit rng: Rng, from: Int) -> Span {
   start = from + rng.below(20)
   Span { start, end: start + 1 + rng.below(12) }
+}
+
+pub fn down(component: Str, start: Int, end: Int) -> Outage {
+  Outage { component, span: Span { start, end } }
+}
+
+pub fn plan_of(outages: [Outage]) -> Plan {
+  Plan { title: "Patching", author: "ed", is_unavoidable: false, outages }
+}
+
+pub fn recorded_as(id: Str, outages: [Outage]) -> Recorded {
+  Recorded { id, plan: plan_of(outages) }
+}
+
+// Its outages are close together, somewhere in the first 150 minutes.
+pub fn random_plan(edit rng: Rng, component_count: Int) -> Plan {
+  from = rng.below(if rng.below(2) == 0 { 20 } else { 110 })
+  var outages = List<Outage>()
+  for _ in 0..1 + rng.below(3) {
+    outages.push(Outage {
+      component: name_of(rng.below(component_count)),
+      span: random_span(edit rng, from),
+    })
+  }
+
+  plan_of(outages)
+}
+
+pub fn random_recorded(edit rng: Rng, component_count: Int) -> List<Recorded> {
+  var recorded = List<Recorded>()
+  for i in 0..rng.below(7) {
+    recorded.push(Recorded { id: "p{i}", plan: random_plan(edit rng, component_count) })
+  }
+
+  recorded
 }

@@ -1,5 +1,6 @@
 // Sets of minutes, kept as spans, so that a month's outage costs no more to judge than a minute's.
 // A minute is counted from the start of 1970, UTC.
+part proofs/spans
 
 // The minutes from `start` up to, but not including, `end`.
 pub data Span { start: Int, end: Int } where start < end
@@ -7,6 +8,11 @@ pub data Span { start: Int, end: Int } where start < end
 pub fn Span.has(self, minute: Int) -> Bool { @start <= minute < @end }
 
 pub fn Span.overlaps(self, other: Span) -> Bool { @start < other.end and other.start < @end }
+
+// The shortest span that has both.
+pub fn Span.hull(self, other: Span) -> Span {
+  Span { start: min(@start, other.start), end: max(@end, other.end) }
+}
 
 // The spans are in order, with a gap between each two, so each is a whole unbroken stretch.
 pub type Spans { pub readonly all: List<Span> = [] }
@@ -26,11 +32,53 @@ pub fn Spans.of(span: Span) -> Spans {
   Spans { all: [span] }
 }
 
+pub fn Spans.of_all(spans: [Span]) -> Spans {
+  var set = Spans {}
+  for span in spans.sorted_by(each => each.start) { set.push(span) }
+
+  set
+}
+
 pub spec fn Spans.has(self, minute: Int) -> Bool {
   any span in @all { span.start <= minute < span.end }
 }
 
 pub fn Spans.is_empty(self) -> Bool { @all.is_empty() }
+
+// The unbroken stretch that has this minute.
+pub fn Spans.span_at(self, minute: Int) -> Span? {
+  claim if result is some(span) { span.has(minute) }
+
+  span = try @all.get(@all.partition_point(each => each.end <= minute))
+  if span.has(minute) { span } else { none }
+}
+
+// How many of the window's minutes are in the set.
+pub fn Spans.minutes_in(self, window: Span) -> Int {
+  claim result == @count_in(window.start, window.end)
+
+  var total = 0
+  spec var counted_to = window.start
+  for i, span in @all {
+    invariant window.start <= counted_to <= window.end
+    invariant counted_to
+      == if i == 0 { window.start } else { min(max(@all[i - 1].end, window.start), window.end) }
+    invariant total == @count_in(window.start, counted_to)
+
+    start = span.start.clamp(window.start, window.end)
+    end = span.end.clamp(window.start, window.end)
+    proof count_step(self, window.start, counted_to, start, end)
+    spec counted_to = end
+    total += end - start
+  }
+
+  proof count_step(self, window.start, counted_to, window.end, window.end)
+  total
+}
+
+pub spec fn Spans.count_in(self, start: Int, end: Int) -> Int {
+  range_list(start, end).count(minute => @has(minute))
+}
 
 // Adds a span that starts no earlier than any that's here.
 pub fn Spans.push(edit self, span: Span) {
@@ -174,16 +222,4 @@ fn raised(levels: [Spans], set: Spans) -> List<Spans> {
 
 spec fn has_from(spans: [Span], first: Int, minute: Int) -> Bool {
   any i in 0..spans.size { i >= first and spans[i].start <= minute < spans[i].end }
-}
-
-// Minutes in a row are all in the same span.
-pub proof fn unbroken(set: Spans, first: Int, last: Int) {
-  require first <= last, every minute in first..=last { set.has(minute) }
-  claim any span in set.all { span.start <= first and last < span.end }
-
-  prove set.has(last)
-  prove every span in set.all { not set.has(span.start - 1) }
-  prove every span in set.all {
-    if span.start <= last < span.end { span.start <= first }
-  }
 }

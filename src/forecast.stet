@@ -1,0 +1,89 @@
+// What happens to every component under a set of outages.
+import ./model { Model }
+import ./plan { Outage }
+import ./spans { Span, Spans }
+import ./stops
+
+// Each list has one entry for each of the model's nodes.
+pub data Forecast {
+  taken_down: List<Spans>,
+  stopped: List<Spans>,
+  settling: List<Spans>,  // A queue is in use or a switchover is under way, in it or beneath it.
+}
+
+pub fn Forecast.new(model: Model, outages: [Outage]) -> Forecast {
+  claim stops.are_right(model, result.taken_down, result.stopped)
+  claim every outage in outages { result.includes(model, outage) }
+
+  taken_down = by_node(model, outages)
+  stopped = stops.of_all(model, taken_down)
+  Forecast { taken_down, stopped, settling: settling_of(model, stopped) }
+}
+
+pub spec fn Forecast.includes(self, model: Model, outage: Outage) -> Bool {
+  is_in(@taken_down, model, outage)
+}
+
+spec fn is_in(taken_down: [Spans], model: Model, outage: Outage) -> Bool {
+  if model.position(outage.component) is some(at) {
+    at < taken_down.size
+      and every minute in outage.span.start..outage.span.end { taken_down[at].has(minute) }
+  }
+}
+
+fn by_node(model: Model, outages: [Outage]) -> List<Spans> {
+  claim result.size == model.nodes.size
+  claim every outage in outages { is_in(result, model, outage) }
+
+  var taken_down = List.filled(model.nodes.size, Spans.empty())
+  sorted = outages.sorted_by(each => each.span.start)
+  for done, outage in sorted {
+    invariant taken_down.size == model.nodes.size
+    invariant every set in taken_down {
+      every span in set.all { done > 0 and span.start <= sorted[done - 1].span.start }
+    }
+
+    invariant every i in 0..done { is_in(taken_down, model, sorted[i]) }
+
+    // A past outage may be of a component that has since been removed, which nothing needs now.
+    at = model.position(outage.component) else continue
+    taken_down[at].push(outage.span)
+  }
+
+  taken_down
+}
+
+fn settling_of(model: Model, stopped: [Spans]) -> List<Spans> {
+  var settling = List<Spans>()
+  for node in model.nodes {
+    var minutes = Spans.empty()
+    for need in node.needs {
+      outcome = stops.of_need(need, stopped)
+      minutes = minutes.union(outcome.switching_over).union(outcome.queue_in_use)
+      for member in need.members() { minutes = minutes.union(settling[member]) }
+    }
+
+    settling.push(minutes)
+  }
+
+  settling
+}
+
+// The time over which a plan with this period is judged, for one component. It goes on until the
+// component's queues and switchovers have settled, since a later outage is worse until then, and it
+// takes in the whole of any stop that it meets.
+pub fn Forecast.window(self, at: Size, period: Span) -> Span {
+  claim result.start <= period.start and period.end <= result.end
+
+  var window = period
+  if @settling[at].span_at(period.end) is some(span) { window.end = span.end }
+  if @stopped[at].span_at(window.start) is some(stop) { window.start = stop.start }
+  if @stopped[at].span_at(window.end - 1) is some(stop) { window.end = stop.end }
+  window
+}
+
+pub fn Forecast.downtime(self, at: Size, period: Span) -> Int {
+  claim result >= @stopped[at].count_in(period.start, period.end)
+
+  @stopped[at].minutes_in(@window(at, period))
+}

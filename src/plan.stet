@@ -1,0 +1,29 @@
+// A timed outage plan.
+import ./spans { Span }
+
+pub const max_outages = 500
+
+pub type Title = Text where 1 <= it.size <= 200
+
+pub data Outage { component: Text, span: Span }
+
+pub data Plan {
+  title: Title,
+  author: Text,
+  is_unavoidable: Bool,  // It happens whatever its verdict, as a breakdown does.
+  outages: List<Outage>,
+} where 1 <= outages.size <= max_outages
+
+pub data Recorded { id: Text, plan: Plan }
+
+// From the start of its first outage to the end of its last.
+pub fn Plan.period(self) -> Span {
+  claim every outage in @outages {
+    result.start <= outage.span.start and outage.span.end <= result.end
+  }
+
+  var period = @outages[0].span
+  for outage in @outages { period = period.hull(outage.span) }
+
+  period
+}

@@ -1,0 +1,98 @@
+// Decides whether a plan passes.
+import ./forecast { Forecast }
+import ./model { Model }
+import ./plan { Outage, Plan, Recorded }
+import ./queue
+import ./spans { Span, Spans }
+import ./stops
+
+// A critical function that is stopped for longer than it's allowed to be.
+pub data Breach { function: Text, downtime: Int, allowed: Int }
+
+pub data Judgment {
+  others: List<Recorded>,  // The recorded plans that it was judged with.
+  forecast: Forecast,
+  breaches: List<Breach>,
+}
+
+pub fn Judgment.passes(self) -> Bool { @breaches.is_empty() }
+
+// `recorded` has every recorded plan but this one.
+pub fn judge(model: Model, plan: Plan, recorded: [Recorded]) -> Judgment {
+  claim is_sound(result, model, plan, recorded)
+
+  others = near(plan.period(), model, recorded)
+  forecast = Forecast(model, outages_of(others) + plan.outages)
+  Judgment { others, forecast, breaches: breaches_in(plan.period(), model, forecast) }
+}
+
+// The forecast follows from the dependencies. It has the plan's outages, and each recorded one that
+// overlaps its period. And if the plan passes, no critical function is stopped for more minutes of
+// that period than it's allowed.
+pub spec fn is_sound(judgment: Judgment, model: Model, plan: Plan, recorded: [Recorded]) -> Bool {
+  forecast = judgment.forecast
+  period = plan.period()
+  stops.are_right(model, forecast.taken_down, forecast.stopped)
+    and (every outage in plan.outages { forecast.includes(model, outage) })
+    and (every other in recorded {
+      every outage in other.plan.outages {
+        if outage.span.start < period.end and period.start < outage.span.end {
+          forecast.includes(model, outage)
+        }
+      }
+    })
+    and (if judgment.passes() { is_within_allowances(period, model, forecast) })
+}
+
+spec fn is_within_allowances(period: Span, model: Model, forecast: Forecast) -> Bool {
+  every at, node in model.nodes {
+    if node.allowed_downtime is some(allowed) {
+      at < forecast.stopped.size
+        and forecast.stopped[at].count_in(period.start, period.end) <= allowed
+    }
+  }
+}
+
+pub fn breaches_in(period: Span, model: Model, forecast: Forecast) -> List<Breach> {
+  claim if result.is_empty() { is_within_allowances(period, model, forecast) }
+
+  var breaches = List<Breach>()
+  for at, node in model.nodes {
+    allowed = node.allowed_downtime else continue
+    downtime = forecast.downtime(at, period)
+    if downtime > allowed {
+      breaches.push(Breach { function: node.name, downtime, allowed })
+    }
+  }
+
+  breaches
+}
+
+// The recorded plans that could make a difference during `period`, or that it could make one to.
+// Outages only act across a quiet gap through a queue that hasn't emptied. No queue stays in use
+// longer than the model's longest would if every minute of every plan's period filled it.
+pub fn near(period: Span, model: Model, recorded: [Recorded]) -> List<Recorded> {
+  claim every other in recorded {
+    if other.plan.period().overlaps(period) { result.has(other) }
+  }
+
+  busy = Spans.of_all(recorded.map(other => other.plan.period()) + [period])
+  unsettled = busy.union(queue.run(busy, model.longest_buffer()).in_use)
+  var reach = period
+  for span in unsettled.all {
+    if span.overlaps(period) { reach = reach.hull(span) }
+  }
+
+  recorded.filter(other => other.plan.period().overlaps(reach))
+}
+
+pub fn outages_of(recorded: [Recorded]) -> List<Outage> {
+  claim every other in recorded {
+    every outage in other.plan.outages { result.has(outage) }
+  }
+
+  var outages = List<Outage>()
+  for other in recorded { outages.extend(other.plan.outages) }
+
+  outages
+}

@@ -1,0 +1,65 @@
+import random
+import ./plain
+import ./samples { down, model_of, plan_of, recorded_as }
+
+// The lab may be stopped for 15 minutes.
+fn lab_needing(need: Str) -> Model {
+  model_of(
+    `{"a":{"kind":"system"},"b":{"kind":"system"},"other":{"kind":"system"},`
+      + `"lab":{"kind":"critical_function","allowed_downtime_minutes":15,"needs":[`
+      + need
+      + `]}}`
+  )
+}
+
+fn downtimes(judgment: Judgment) -> List<Int> { judgment.breaches.map(breach => breach.downtime) }
+
+test "a plan may use all of the allowed minutes, and no more" {
+  model = lab_needing(`{"of":["a"]}`)
+  expect judge(model, plan_of([down("a", 0, 15)]), []).passes()
+  expect downtimes(judge(model, plan_of([down("a", 0, 16)]), [])) == [16]
+  expect downtimes(judge(model, plan_of([down("a", 900, 908), down("lab", 0, 8)]), [])) == [16]
+  expect judge(model, plan_of([down("a", 0, 15), down("a", 5, 10), down("lab", 0, 15)]), [])
+    .passes()
+}
+
+test "a plan is judged with what's recorded for that time" {
+  model = lab_needing(`{"of":["a","b"],"at_least":1}`)
+  plan = plan_of([down("a", 100, 160)])
+  expect downtimes(judge(model, plan, [recorded_as("p", [down("b", 140, 200)])])) == [20]
+  expect judge(model, plan, [recorded_as("p", [down("b", 160, 200)])]).passes()
+  expect judge(model, plan, [recorded_as("p", [down("lab", 0, 99)])]).others == []
+}
+
+test "a plan fails if a recorded outage alone is too long at that time" {
+  recorded = [recorded_as("p", [down("a", 0, 60)])]
+  model = lab_needing(`{"of":["a"]}`)
+  expect downtimes(judge(model, plan_of([down("other", 59, 70)]), recorded)) == [60]
+  expect judge(model, plan_of([down("other", 60, 70)]), recorded).passes()
+}
+
+test "one stop isn't split between plans that follow each other" {
+  recorded = [recorded_as("p", [down("a", 0, 6)]), recorded_as("q", [down("a", 12, 18)])]
+  expect downtimes(judge(lab_needing(`{"of":["a"]}`), plan_of([down("a", 6, 12)]), recorded))
+    == [18]
+}
+
+test "a plan answers for the backlog that it leaves to a later outage" {
+  model = lab_needing(`{"of":["a"],"buffer_minutes":60}`)
+  later = [recorded_as("p", [down("a", 70, 130)])]
+  expect downtimes(judge(model, plan_of([down("a", 0, 60)]), later)) == [50]
+  earlier = [recorded_as("p", [down("a", 0, 60)])]
+  expect downtimes(judge(model, plan_of([down("a", 70, 130)]), earlier)) == [50]
+}
+
+test "verdicts agree with the plain version, which looks at every recorded plan" (seed: u64) {
+  var rng = random.new(seed)
+  components = samples.random_components(edit rng)
+  recorded = samples.random_recorded(edit rng, components.size)
+  plan = samples.random_plan(edit rng, components.size)
+
+  histories = plain.run_plans(components, recorded.map(other => other.plan) + [plan])
+  breaches = judge(Model(components), plan, recorded).breaches
+  expect breaches.map(breach => (copy breach.function, breach.downtime)).sorted()
+    == plain.breaches(components, histories, plan)
+}
