@@ -8,11 +8,13 @@ import server/http
 import server/saved_state
 import ./access
 import ./component_routes
+import ./plan_routes
 import ./refusals
 import ./state { database }
 
 fn add_routes(edit router: http.Router<Text>) {
   component_routes.add_routes(edit router)
+  plan_routes.add_routes(edit router)
   router.health("/healthz", () => true)
 }
 

@@ -1,6 +1,9 @@
 // These run the real server on a simulated network, disk and clock.
+import json
 import tasks
+import time { Timestamp }
 import server/scenarios { Reply, TestClient, anonymous, as_user, kill, start }
+import ./plan_json { TimedOutage }
 
 with scenarios
 
@@ -103,5 +106,69 @@ test "a component isn't removed just as another comes to need it" {
     }))
 
     expect statuses == [201, 409] or statuses == [409, 204]
+  })
+}
+
+// Lab results need any two of three servers and a database with a standby. Both databases are on
+// one storage array. Labels need an interface engine, and can queue for 20 minutes.
+fn set_up_hospital() {
+  for name in ["app-1", "app-2", "app-3", "storage", "engine"] {
+    expect put(name, server).status() == 201
+  }
+
+  for name in ["db-a", "db-b"] { expect put(name, needing("storage")).status() == 201 }
+
+  lab = `{"kind":"critical_function","allowed_downtime_minutes":15,"needs":[`
+    + `{"of":["app-1","app-2","app-3"],"at_least":2},`
+    + `{"of":["db-a"],"standbys":[{"name":"db-b","switchover_minutes":5}]}]}`
+  labels = `{"kind":"function","needs":[{"of":["engine"],"buffer_minutes":20}]}`
+  expect put("lab-results", lab).status() == 201 and put("labels", labels).status() == 201
+}
+
+// A time such as "02:00", on the day after the scene starts.
+fn at(time: Str) -> Text { "2027-03-02T{time}:00Z" }
+
+fn down(component: Str, start: Str, end: Str) -> TimedOutage {
+  TimedOutage { component, start: Timestamp.parse(at(start)), end: Timestamp.parse(at(end)) }
+}
+
+fn plan_of(outages: [TimedOutage]) -> Text {
+  json.object().put("title", "Patching").put("outages", copy outages).finish()
+}
+
+fn checked(outages: [TimedOutage]) -> Reply { signed_in("ed").post("/checks", plan_of(outages)) }
+
+test "a check says whether a plan passes, and why not" {
+  with_server(() => {
+    set_up_hospital()
+    expect checked([down("db-a", "02:00", "03:00")]).text_at("verdict") == "passed"
+    expect checked([down("engine", "02:00", "09:00")]).text_at("verdict") == "passed"
+
+    reply = checked([down("storage", "02:00", "02:16")])
+    expect reply.status() == 200 and reply.text_at("verdict") == "failed"
+    expect reply.text_at("period.end") == at("02:16")
+    expect reply.json_at("breaches")
+      == `[{"function":"lab-results","downtime_minutes":16,"allowed_downtime_minutes":15}]`
+  })
+}
+
+test "a plan that can't be judged is refused" {
+  with_server(() => {
+    set_up_hospital()
+    fine = down("db-a", "02:00", "03:00")
+    with_seconds = TimedOutage { ..fine, start: Timestamp.parse("2027-03-02T02:00:30Z") }
+    for (outage, field) in [
+      (down("db-c", "02:00", "03:00"), "outages[1].component"),
+      (down("db-a", "02:00", "02:00"), "outages[1].end"),
+      (with_seconds, "outages[1].start"),
+    ] {
+      reply = checked([fine, outage])
+      expect reply.status() == 400 and reply.text_at("field") == field
+    }
+
+    expect checked([]).status() == 400
+    expect checked(List.filled(500, fine)).status() == 200
+    expect checked(List.filled(501, fine)).status() == 400
+    expect anonymous().post("/checks", plan_of([fine])).status() == 401
   })
 }

@@ -13,6 +13,10 @@ pub const database = saved_state.Database<State>.new()
 // Fails if the components don't fit together, which is never so of a saved State.
 pub fn State.try_model(self) -> Model { Model(@components.all().to_map()) }
 
+pub fn State.model(self) -> Model {
+  @try_model() catch _ { panic("the rules keep the saved components whole") }
+}
+
 fn State.has_model(self) -> Bool {
   _ = @try_model() catch _ { return false }
   true

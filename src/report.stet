@@ -1,0 +1,37 @@
+// What an engineer is told about a plan.
+import json { Json }
+import ./plan { Plan }
+import ./times { Interval }
+import ./verdict { Breach, Judgment }
+
+pub type Verdict = passed | failed
+
+pub data BreachView is Json { function: Text, downtime_minutes: Int, allowed_downtime_minutes: Int }
+
+pub data OtherPlan is Json { id: Text, title: Text }
+
+pub data Summary is Json {
+  verdict: Verdict,
+  period: Interval,
+  breaches: List<BreachView>,
+  judged_with: List<OtherPlan>,
+}
+
+pub fn summary(plan: Plan, judgment: Judgment) -> Summary {
+  claim (result.verdict is :passed) == judgment.passes()
+
+  Summary {
+    verdict: if judgment.passes() { :passed } else { :failed },
+    period: times.interval(plan.period()),
+    breaches: judgment.breaches.map(breach_view),
+    judged_with: judgment.others.map(other => OtherPlan { id: other.id, title: other.plan.title }),
+  }
+}
+
+fn breach_view(breach: Breach) -> BreachView {
+  BreachView {
+    function: breach.function,
+    downtime_minutes: breach.downtime,
+    allowed_downtime_minutes: breach.allowed,
+  }
+}
