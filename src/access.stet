@@ -29,3 +29,7 @@ pub fn sign_in(tokens: Tokens, request: http.SignInRequest) -> auth.SignIn<Text>
 }
 
 pub fn may_change_components(role: Int) -> Bool { role >= owner_role }
+
+pub fn may_cancel(user: Str, role: Int, author: Str) -> Bool {
+  user == author or role >= owner_role
+}

@@ -45,8 +45,12 @@ fn show(_: SignedIn<Text>, name: Str) -> NamedComponent {
 }
 
 fn remove(owner: Staff<Text>, request: Request, name: Str) -> Response {
-  database.write(request, owner, (state, _) => {
+  database.write(request, owner, (state, tx) => {
     if not state.components.has(name) { fail error.not_found() }
+    if state.plan_still_needing(name, tx.now) is some(id) {
+      fail refusals.outage_recorded(name, id)
+    }
+
     state.components.remove(name)
     _ = state.try_model() catch fault { fail refusals.for_fault(fault) }
     http.empty(204)

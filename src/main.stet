@@ -26,7 +26,7 @@ fn main() {
   http_config = http.Config {
     max_body: 262_144,
     staff_role: access.owner_role,
-    logged_params: ["name"],
+    logged_params: ["name", "id"],
   }
 
   // Check the settings first, since opening the data may upgrade it, and that can't be undone.

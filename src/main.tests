@@ -2,7 +2,9 @@
 import json
 import tasks
 import time { Timestamp }
-import server/scenarios { Reply, TestClient, anonymous, as_user, kill, start }
+import server/scenarios {
+  Reply, TestClient, anonymous, as_user, day, kill, power_loss, start, wait,
+}
 import ./plan_json { TimedOutage }
 
 with scenarios
@@ -170,5 +172,79 @@ test "a plan that can't be judged is refused" {
     expect checked(List.filled(500, fine)).status() == 200
     expect checked(List.filled(501, fine)).status() == 400
     expect anonymous().post("/checks", plan_of([fine])).status() == 401
+  })
+}
+
+fn record(name: Str, outages: [TimedOutage]) -> Reply {
+  signed_in(name).post("/plans", plan_of(outages))
+}
+
+fn record_unavoidable(outages: [TimedOutage]) -> Reply {
+  body =
+    json.object().put("title", "Breakdown").put("unavoidable", true).put("outages", copy outages)
+  signed_in("eve").post("/plans", body.finish())
+}
+
+fn shown(id: Str) -> Reply { signed_in("eve").get("/plans/{id}") }
+
+test "a recorded plan counts against others until it's canceled, even after a power loss" {
+  with_server(() => {
+    set_up_hospital()
+    second = [down("app-2", "02:30", "03:30")]
+    expect checked(second).text_at("verdict") == "passed"
+    id = record("ed", [down("app-1", "02:00", "03:00")]).text_at("id")
+
+    power_loss()
+    start([])
+    expect shown(id).text_at("outages.0.end") == at("03:00") and shown(id).text_at("author") == "ed"
+    expect checked(second).text_at("verdict") == "failed"
+    refused = record("eve", second)
+    expect refused.status() == 409 and refused.text_at("error") == "plan_fails"
+    expect refused.int_at("breaches.0.downtime_minutes") == 30
+    expect refused.text_at("judged_with.0.id") == id
+
+    expect signed_in("eve").delete("/plans/{id}").status() == 403
+    expect signed_in("ed").delete("/plans/{id}").status() == 204
+    expect shown(id).status() == 404
+    other_id = record("eve", second).text_at("id")
+    expect signed_in("olga").delete("/plans/{other_id}").status() == 204
+  })
+}
+
+test "of three engineers who each want one of three servers at once, only one gets it" {
+  with_server(() => {
+    set_up_hospital()
+    statuses = simulate(only: [], () => tasks.map_index(3, i => {
+      record(["ed", "eve", "olga"][i], [down("app-{i + 1}", "02:00", "03:00")]).status()
+    }))
+
+    expect statuses.sorted() == [201, 409, 409]
+  })
+}
+
+test "an unavoidable outage is recorded though it fails, and a verdict follows what's true now" {
+  with_server(() => {
+    set_up_hospital()
+    id = record("ed", [down("db-a", "02:00", "03:00")]).text_at("id")
+    expect shown(id).text_at("verdict") == "passed"
+
+    breakdown = record_unavoidable([down("db-b", "01:00", "04:00")])
+    expect breakdown.status() == 201 and breakdown.text_at("verdict") == "failed"
+    expect shown(id).text_at("verdict") == "failed"
+
+    expect put("lab-results", `{"kind":"critical_function","allowed_downtime_minutes":0}`).status()
+      == 200
+    expect shown(id).text_at("verdict") == "passed"
+  })
+}
+
+test "a component can be removed only once its outages are over" {
+  with_server(() => {
+    expect put("old", server).status() == 201
+    id = record("ed", [down("old", "02:00", "03:00")]).text_at("id")
+    expect signed_in("olga").delete("/components/old").text_at("error") == "outage_recorded"
+    wait(day)
+    expect signed_in("olga").delete("/components/old").status() == 204
+    expect shown(id).text_at("verdict") == "passed"
   })
 }

@@ -39,3 +39,21 @@ pub fn SentPlan.to_plan(self, author: Str, model: Model) -> Plan {
 pub fn minute_in(field: Str, at: Timestamp) -> Int {
   error.check_field(field, times.minute_of(at), "must be a whole minute in the years 1970 to 9998")
 }
+
+pub data PlanView is Json {
+  id: Text,
+  title: Text,
+  author: Text,
+  unavoidable: Bool,
+  outages: List<TimedOutage>,
+}
+
+pub fn view(id: Str, plan: Plan) -> PlanView {
+  outages = plan.outages.map(outage => TimedOutage {
+    component: outage.component,
+    start: times.timestamp(outage.span.start),
+    end: times.timestamp(outage.span.end),
+  })
+
+  PlanView { id, title: plan.title, author: plan.author, unavoidable: plan.is_unavoidable, outages }
+}

@@ -14,6 +14,14 @@ pub fn respond(request: Request, failure: Error) -> Response {
   http.json(failure.status, body.finish())
 }
 
+pub fn outage_recorded(name: Str, plan_id: Str) -> Error {
+  error.with_sentence(
+    error.conflict(code: "outage_recorded"),
+    `Plan {plan} has an outage of {name} that isn't over.`,
+    [("plan", plan_id), ("name", name)],
+  )
+}
+
 pub fn for_fault(fault: Fault) -> Error {
   match fault {
     :missing(name, needed_by) => error.with_sentence(

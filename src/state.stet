@@ -4,8 +4,17 @@ import server/store
 import ./access
 import ./component { Component }
 import ./model { Model }
+import ./plan { Plan, Recorded }
+import ./verdict
 
-pub type State { pub components: store.Table<Text, Component> = store.Table() }  // by name
+// Every judgment looks through all of the recorded plans.
+pub const max_recorded_outages = 100_000
+
+pub type State {
+  pub components: store.Table<Text, Component> = store.Table(),  // by name
+  pub plans: store.Table<Text, Plan> = store.Table(),            // by id
+}
+
 pub State is store.Tables
 
 pub const database = saved_state.Database<State>.new()
@@ -22,10 +31,38 @@ fn State.has_model(self) -> Bool {
   true
 }
 
+pub fn State.recorded(self) -> List<Recorded> {
+  @plans.all().map(row => Recorded { id: row.key(), plan: row.value() })
+}
+
+pub fn State.recorded_except(self, id: Str) -> List<Recorded> {
+  var others = @recorded()
+  others.retain(other => other.id != id)
+  others
+}
+
+// Returns the id of a plan that takes this component down at some time after `now`.
+pub fn State.plan_still_needing(self, name: Str, now: Moment) -> Text? {
+  minute = now.seconds().floor_div(60)
+  for row in @plans.all() {
+    if row.value().outages.any(outage => outage.component == name and outage.span.end > minute) {
+      return row.key()
+    }
+  }
+
+  none
+}
+
+fn State.admits(self, id: Str, plan: Plan) -> Bool {
+  model = @try_model() catch _ { return false }
+  plan.outages.all(outage => @components.has(outage.component))
+    and verdict.may_record(plan, verdict.judge(model, plan, @recorded_except(id)))
+}
+
 pub State is saved_state.Stored {
   fn rules(before: State, after: State, edit tx: Tx) {
     // A new table won't compile until it's listed here.
-    State { components } = after
+    State { components, plans } = after
 
     by_owner =
       components.all_changes(before.components, (_, _, _) => access.may_change_components(tx.role))
@@ -33,5 +70,28 @@ pub State is saved_state.Stored {
 
     same_components = components.all_changes(before.components, (_, _, _) => false)
     tx.guard_rule("every need exists, with no cycle", same_components or after.has_model())
+
+    none_dropped = components.all_changes(before.components, (name, _, kept) => {
+      kept is not none or after.plan_still_needing(name, tx.now) is none
+    })
+
+    tx.guard_rule("a component stays until its recorded outages are over", none_dropped)
+
+    by_author = plans.all_changes(
+      before.plans,
+      (_, old_plan, new_plan) => match (old_plan, new_plan) {
+        (none, some(added)) => added.author == tx.user_id
+        (some(removed), none) => access.may_cancel(tx.user_id, tx.role, removed.author)
+        else => false
+      },
+    )
+
+    tx.guard_rule("a plan is never edited, and only its author or an owner cancels it", by_author)
+
+    all_pass = plans.all_changes(before.plans, (id, _, new_plan) => {
+      after.admits(id, new_plan else return true)
+    })
+
+    tx.guard_rule("a plan is recorded only if it passes or is unavoidable", all_pass)
   }
 }

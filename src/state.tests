@@ -1,6 +1,7 @@
 // These break each rule in `State.rules` on purpose. The routes never do, so nothing else would
 // notice if a rule were weakened.
 import ./component { Name }
+import ./samples { down, plan_of }
 
 fn is_allowed(before: State, user: Str, role: Int, change: fn(edit State)) -> Bool {
   var after = copy before, tx = saved_state.fake_tx(user, Moment.epoch(), role)
@@ -28,4 +29,45 @@ test "every need exists, with no cycle" {
   expect is_allowed(before, "olga", 1, state => state.components.remove("app"))
   expect not is_allowed(before, "olga", 1, state => state.components.remove("db"))
   expect not is_allowed(before, "olga", 1, state => state.components.put("db", needing("app")))
+}
+
+// The lab needs db and may be stopped for 15 minutes. Ed has recorded 10 of them.
+fn with_plan() -> State {
+  var state = State {}
+  add_server(edit state)
+  state.components.put("spare", Component { kind: :system })
+  state.components.put("lab", Component {
+    ..needing("db"),
+    kind: :critical_function,
+    allowed_downtime_minutes: 15,
+  })
+
+  state.plans.put("first", plan_of([down("db", 0, 10), down("spare", 0, 10)]))
+  state
+}
+
+fn may_add(user: Str, plan: Plan) -> Bool {
+  is_allowed(with_plan(), user, 0, state => state.plans.put("second", plan))
+}
+
+test "a plan is recorded only if it passes or is unavoidable" {
+  expect may_add("ed", plan_of([down("db", 10, 15)]))
+  expect not may_add("ed", plan_of([down("db", 10, 16)]))
+  expect may_add("ed", Plan { ..plan_of([down("db", 10, 16)]), is_unavoidable: true })
+  expect not may_add("ed", plan_of([down("unknown", 10, 15)]))
+}
+
+test "a plan is never edited, and only its author or an owner cancels it" {
+  shorter = plan_of([down("db", 0, 5)])
+  expect not may_add("eve", shorter)
+  expect not is_allowed(with_plan(), "ed", 0, state => state.plans.put("first", shorter))
+  expect is_allowed(with_plan(), "ed", 0, state => state.plans.remove("first"))
+  expect is_allowed(with_plan(), "olga", 1, state => state.plans.remove("first"))
+  expect not is_allowed(with_plan(), "eve", 0, state => state.plans.remove("first"))
+}
+
+test "a component stays until its recorded outages are over" {
+  expect not is_allowed(with_plan(), "olga", 1, state => state.components.remove("spare"))
+  expect with_plan().plan_still_needing("spare", Moment.from_seconds(599)) == "first"
+  expect with_plan().plan_still_needing("spare", Moment.from_seconds(600)) is none
 }

@@ -17,6 +17,12 @@ pub data Judgment {
 
 pub fn Judgment.passes(self) -> Bool { @breaches.is_empty() }
 
+// An unavoidable outage has to be on record even if it fails, so that other plans are judged with
+// it.
+pub fn may_record(plan: Plan, judgment: Judgment) -> Bool {
+  plan.is_unavoidable or judgment.passes()
+}
+
 // `recorded` has every recorded plan but this one.
 pub fn judge(model: Model, plan: Plan, recorded: [Recorded]) -> Judgment {
   claim is_sound(result, model, plan, recorded)
