@@ -248,3 +248,14 @@ test "a component can be removed only once its outages are over" {
     expect shown(id).text_at("verdict") == "passed"
   })
 }
+
+test "a plan that would make an earlier one fail is refused, and names it" {
+  with_server(() => {
+    set_up_hospital()
+    earlier = [down("storage", "02:00", "02:06"), down("storage", "04:00", "04:06")]
+    id = record("ed", earlier).text_at("id")
+    between = [down("db-a", "03:00", "03:30")]
+    expect checked(between).text_at("breaches.0.earlier_plan") == id
+    expect record("eve", between).status() == 409
+  })
+}

@@ -21,7 +21,7 @@ fn check_plan(caller: SignedIn<Text>, request: Request, sent: SentPlan) -> Summa
   database.read(request, state => {
     model = state.model()
     plan = sent.to_plan(caller.id, model)
-    report.summary(plan, verdict.judge(model, plan, state.recorded()))
+    report.summary(plan, verdict.judge_new(model, plan, state.recorded()))
   })
 }
 
@@ -40,7 +40,7 @@ fn record(caller: SignedIn<Text>, request: Request, sent: SentPlan) -> Response 
       )
     }
 
-    judgment = verdict.judge(model, plan, recorded)
+    judgment = verdict.judge_new(model, plan, recorded)
     summary = Flat(report.summary(plan, judgment))
     if not verdict.may_record(plan, judgment) {
       message = "A critical function would be stopped for too long."

@@ -6,7 +6,12 @@ import ./verdict { Breach, Judgment }
 
 pub type Verdict = passed | failed
 
-pub data BreachView is Json { function: Text, downtime_minutes: Int, allowed_downtime_minutes: Int }
+pub data BreachView is Json {
+  function: Text,
+  downtime_minutes: Int,
+  allowed_downtime_minutes: Int,
+  earlier_plan: Text?,
+}
 
 pub data OtherPlan is Json { id: Text, title: Text }
 
@@ -33,5 +38,6 @@ fn breach_view(breach: Breach) -> BreachView {
     function: breach.function,
     downtime_minutes: breach.downtime,
     allowed_downtime_minutes: breach.allowed,
+    earlier_plan: breach.earlier_plan,
   }
 }

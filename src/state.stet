@@ -56,7 +56,7 @@ pub fn State.plan_still_needing(self, name: Str, now: Moment) -> Text? {
 fn State.admits(self, id: Str, plan: Plan) -> Bool {
   model = @try_model() catch _ { return false }
   plan.outages.all(outage => @components.has(outage.component))
-    and verdict.may_record(plan, verdict.judge(model, plan, @recorded_except(id)))
+    and verdict.may_record(plan, verdict.judge_new(model, plan, @recorded_except(id)))
 }
 
 pub State is saved_state.Stored {

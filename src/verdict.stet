@@ -7,7 +7,12 @@ import ./spans { Span, Spans }
 import ./stops
 
 // A critical function that is stopped for longer than it's allowed to be.
-pub data Breach { function: Text, downtime: Int, allowed: Int }
+pub data Breach {
+  function: Text,
+  downtime: Int,
+  allowed: Int,
+  earlier_plan: Text? = none,  // If it's in a recorded plan's period, that plan's id.
+}
 
 pub data Judgment {
   others: List<Recorded>,  // The recorded plans that it was judged with.
@@ -30,6 +35,40 @@ pub fn judge(model: Model, plan: Plan, recorded: [Recorded]) -> Judgment {
   others = near(plan.period(), model, recorded)
   forecast = Forecast(model, outages_of(others) + plan.outages)
   Judgment { others, forecast, breaches: breaches_in(plan.period(), model, forecast) }
+}
+
+// A new plan also fails if it adds downtime to a recorded one, and leaves that over an allowance.
+// Otherwise two plans could pass in one order and not in the other.
+pub fn judge_new(model: Model, plan: Plan, recorded: [Recorded]) -> Judgment {
+  claim is_sound(result, model, plan, recorded)
+
+  var judgment = judge(model, plan, recorded)
+  before = Forecast(model, outages_of(judgment.others))
+  judgment.breaches.append(harm_to(judgment.others, model, before, judgment.forecast))
+  judgment
+}
+
+fn harm_to(others: [Recorded], model: Model, before: Forecast, after: Forecast) -> List<Breach> {
+  var breaches = List<Breach>()
+  for at, node in model.nodes {
+    allowed = node.allowed_downtime else continue
+    if after.stopped[at] == before.stopped[at] and after.settling[at] == before.settling[at] {
+      continue
+    }
+
+    for other in others {
+      // It wasn't promised a pass, and a long repair would otherwise add up weeks of short stops.
+      if other.plan.is_unavoidable { continue }
+
+      period = other.plan.period()
+      downtime = after.downtime(at, period)
+      if downtime > allowed and downtime > before.downtime(at, period) {
+        breaches.push(Breach { function: node.name, downtime, allowed, earlier_plan: other.id })
+      }
+    }
+  }
+
+  breaches
 }
 
 // The forecast follows from the dependencies. It has the plan's outages, and each recorded one that

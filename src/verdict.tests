@@ -63,3 +63,28 @@ test "verdicts agree with the plain version, which looks at every recorded plan"
   expect breaches.map(breach => (copy breach.function, breach.downtime)).sorted()
     == plain.breaches(components, histories, plan)
 }
+
+test "a new plan can't push an earlier one over" {
+  model = lab_needing(`{"of":["a"]}`)
+  var earlier = recorded_as("p", [down("a", 0, 6), down("a", 100, 106)])
+  expect judge_new(model, plan_of([down("a", 50, 53)]), [earlier]).passes()
+  expect judge_new(model, plan_of([down("a", 50, 54)]), [earlier]).breaches
+    == [Breach { function: "lab", downtime: 16, allowed: 15, earlier_plan: "p" }]
+
+  earlier.plan.is_unavoidable = true
+  expect judge_new(model, plan_of([down("a", 50, 54)]), [earlier]).passes()
+}
+
+test "a plan is let in just when it and all that were let in before would pass" (seed: u64) {
+  var rng = random.new(seed), recorded = List<Recorded>()
+  components = samples.random_components(edit rng)
+  model = Model(components)
+  for i in 0..8 {
+    plan = samples.random_plan(edit rng, components.size)
+    plans = recorded.map(other => other.plan) + [plan]
+    histories = plain.run_plans(components, plans)
+    all_pass = plans.all(each => plain.breaches(components, histories, each).is_empty())
+    expect judge_new(model, plan, recorded).passes() == all_pass
+    if all_pass { recorded.push(Recorded { id: "p{i}", plan }) }
+  }
+}
