@@ -259,3 +259,41 @@ test "a plan that would make an earlier one fail is refused, and names it" {
     expect record("eve", between).status() == 409
   })
 }
+
+test "plans are listed in order of time, each with the verdict that it has now" {
+  with_server(() => {
+    set_up_hospital()
+    ed = signed_in("ed")
+    expect ed.get("/plans").int_at("plans.size") == 0
+    late = record("ed", [down("db-a", "05:00", "06:00")]).text_at("id")
+    early = record("ed", [down("app-1", "02:00", "03:00")]).text_at("id")
+    expect put("app-2", needing("app-1")).status() == 200
+
+    first = ed.get("/plans?limit=1")
+    expect first.text_at("plans.0.id") == early and first.text_at("plans.0.verdict") == "failed"
+    second = ed.get("/plans?limit=1&cursor={first.text_at("next")}")
+    expect second.text_at("plans.0.id") == late and second.text_at("plans.0.verdict") == "passed"
+
+    expect ed.get("/plans?start={at("03:00")}&end={at("05:00")}").int_at("plans.size") == 0
+    expect ed.get("/plans?start={at("02:59")}&end={at("05:01")}").int_at("plans.size") == 2
+  })
+}
+
+fn record_with_key(i: Int) -> Reply {
+  plan = plan_of([down("db", "0{i}:00", "0{i}:30")])
+  signed_in("ed").with_header("idempotency-key", "key-{i}").post("/plans", plan)
+}
+
+// This runs many times, with a crash, a power loss, a full disk or a failed sync at each step.
+test "whatever fails, an acknowledged plan is kept and a retry doesn't record it twice" {
+  with_server(() => {
+    expect put("db", server).status() == 201
+    replies = simulate(() => tasks.map_index(2, record_with_key))
+    for reply in replies {
+      if reply.end is :status(201) { expect shown(reply.text_at("id")).status() == 200 }
+    }
+
+    for i in 0..2 { expect record_with_key(i).status() == 201 }
+    expect signed_in("ed").get("/plans").int_at("plans.size") == 2
+  })
+}

@@ -2,17 +2,20 @@
 import error
 import format { Flat }
 import json { Json }
+import time { Timestamp }
 import server/http { Request, Response, SignedIn }
 import server/verbs { Verbs }
 import ./access
+import ./plan { Recorded }
 import ./plan_json { PlanView, SentPlan }
-import ./report { Summary }
+import ./report { Summary, Verdict }
 import ./state { database, max_recorded_outages }
 import ./verdict
 
 pub fn add_routes(edit router: http.Router<Text>) {
   router.read("POST /checks", check_plan)
   router.write("POST /plans", record)
+  router.read("GET /plans", list)
   router.read("GET /plans/:id", show)
   router.write("DELETE /plans/:id", cancel)
 }
@@ -50,6 +53,39 @@ fn record(caller: SignedIn<Text>, request: Request, sent: SentPlan) -> Response 
     id = tx.new_id()
     state.plans.insert(id, plan)
     http.json_of(201, JudgedPlan { plan: Flat(plan_json.view(id, plan)), summary })
+  })
+}
+
+type PageSize = Int where 1 <= it <= 200
+
+// `start` and `end` keep the plans whose period overlaps them.
+data Wanted is http.Query {
+  start: Timestamp?,
+  end: Timestamp?,
+  cursor: Text = "",
+  limit: PageSize = 50,
+}
+
+data ListedPlan is Json { plan: Flat<PlanView>, verdict: Verdict }
+data Plans is Json { plans: List<ListedPlan>, next: Text? }
+
+fn list(_: SignedIn<Text>, request: Request, wanted: Wanted) -> Plans {
+  start = wanted.start.map(at => plan_json.minute_in("start", at)) else Int.min_value()
+  end = wanted.end.map(at => plan_json.minute_in("end", at)) else Int.max_value()
+  database.read(request, state => {
+    rows = state.plans.all_by(it => it.start).before(end)
+    page = rows.page(wanted.cursor, wanted.limit, (id, plan) => {
+      if plan.period().end > start { some(Recorded { id, plan }) } else { none }
+    })
+
+    passes = verdict.which_pass(page.items, state.model(), state.recorded())
+    var plans = List<ListedPlan>()
+    for i, item in page.items {
+      view = plan_json.view(item.id, item.plan)
+      plans.push(ListedPlan { plan: Flat(view), verdict: report.verdict_of(passes[i]) })
+    }
+
+    Plans { plans, next: page.next }
   })
 }
 

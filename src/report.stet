@@ -6,6 +6,10 @@ import ./verdict { Breach, Judgment }
 
 pub type Verdict = passed | failed
 
+pub fn verdict_of(passes: Bool) -> Verdict {
+  if passes { :passed } else { :failed }
+}
+
 pub data BreachView is Json {
   function: Text,
   downtime_minutes: Int,
@@ -26,7 +30,7 @@ pub fn summary(plan: Plan, judgment: Judgment) -> Summary {
   claim (result.verdict is :passed) == judgment.passes()
 
   Summary {
-    verdict: if judgment.passes() { :passed } else { :failed },
+    verdict: verdict_of(judgment.passes()),
     period: times.interval(plan.period()),
     breaches: judgment.breaches.map(breach_view),
     judged_with: judgment.others.map(other => OtherPlan { id: other.id, title: other.plan.title }),

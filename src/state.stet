@@ -11,11 +11,17 @@ import ./verdict
 pub const max_recorded_outages = 100_000
 
 pub type State {
-  pub components: store.Table<Text, Component> = store.Table(),  // by name
-  pub plans: store.Table<Text, Plan> = store.Table(),            // by id
+  pub components: store.Table<Text, Component> = store.Table(),                     // by name
+  pub plans: store.Table<Text, Plan, store.InMemory, PlanIndexes> = store.Table(),  // by id
 }
 
 pub State is store.Tables
+
+pub data PlanIndexes { pub start: store.Index<Int> }
+
+PlanIndexes is store.Indexes<Text, Plan> {
+  fn add_keys(edit self, _id: Text, plan: Plan) { @start.add(plan.period().start) }
+}
 
 pub const database = saved_state.Database<State>.new()
 

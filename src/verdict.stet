@@ -37,6 +37,16 @@ pub fn judge(model: Model, plan: Plan, recorded: [Recorded]) -> Judgment {
   Judgment { others, forecast, breaches: breaches_in(plan.period(), model, forecast) }
 }
 
+// Says whether each of some recorded plans passes now, from one forecast for them all.
+pub fn which_pass(plans: [Recorded], model: Model, recorded: [Recorded]) -> List<Bool> {
+  periods = plans.map(each => each.plan.period())
+  var whole = periods.first() else return []
+  for period in periods { whole = whole.hull(period) }
+
+  forecast = Forecast(model, outages_of(near(whole, model, recorded)))
+  periods.map(period => breaches_in(period, model, forecast).is_empty())
+}
+
 // A new plan also fails if it adds downtime to a recorded one, and leaves that over an allowance.
 // Otherwise two plans could pass in one order and not in the other.
 pub fn judge_new(model: Model, plan: Plan, recorded: [Recorded]) -> Judgment {
@@ -98,7 +108,7 @@ spec fn is_within_allowances(period: Span, model: Model, forecast: Forecast) -> 
   }
 }
 
-pub fn breaches_in(period: Span, model: Model, forecast: Forecast) -> List<Breach> {
+fn breaches_in(period: Span, model: Model, forecast: Forecast) -> List<Breach> {
   claim if result.is_empty() { is_within_allowances(period, model, forecast) }
 
   var breaches = List<Breach>()
@@ -116,7 +126,7 @@ pub fn breaches_in(period: Span, model: Model, forecast: Forecast) -> List<Breac
 // The recorded plans that could make a difference during `period`, or that it could make one to.
 // Outages only act across a quiet gap through a queue that hasn't emptied. No queue stays in use
 // longer than the model's longest would if every minute of every plan's period filled it.
-pub fn near(period: Span, model: Model, recorded: [Recorded]) -> List<Recorded> {
+fn near(period: Span, model: Model, recorded: [Recorded]) -> List<Recorded> {
   claim every other in recorded {
     if other.plan.period().overlaps(period) { result.has(other) }
   }

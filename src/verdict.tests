@@ -88,3 +88,14 @@ test "a plan is let in just when it and all that were let in before would pass" 
     if all_pass { recorded.push(Recorded { id: "p{i}", plan }) }
   }
 }
+
+test "plans judged together get the verdicts that they get one at a time" (seed: u64) {
+  var rng = random.new(seed)
+  components = samples.random_components(edit rng)
+  model = Model(components)
+  recorded = samples.random_recorded(edit rng, components.size)
+  listed = recorded.first_items(3)
+  expect which_pass(listed, model, recorded) == listed.map(each => {
+    judge(model, each.plan, recorded.filter(other => other.id != each.id)).passes()
+  })
+}
