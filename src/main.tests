@@ -297,3 +297,44 @@ test "whatever fails, an acknowledged plan is kept and a retry doesn't record it
     expect signed_in("ed").get("/plans").int_at("plans.size") == 2
   })
 }
+
+// A function's timeline, as in "02:00 stopped 02:05 degraded 03:00".
+fn timeline_of(reply: Reply, function: Int) -> Text {
+  path = "functions.{function}.timeline"
+  var line = copy reply.text_at("{path}.0.start")[11..16]
+  for i in 0..reply.int_at("{path}.size") {
+    line += " {reply.text_at("{path}.{i}.state")} {reply.text_at("{path}.{i}.end")[11..16]}"
+  }
+
+  line
+}
+
+test "a report shows which functions stop, when, and which lose a backup" {
+  with_server(() => {
+    set_up_hospital()
+    outages = [down("db-a", "02:10", "02:20"), down("engine", "02:00", "02:30")]
+    reply = checked(outages)
+    expect reply.text_at("functions.0.name") == "lab-results"
+    expect timeline_of(reply, 0) == "02:00 working 02:10 stopped 02:15 degraded 02:20 working 02:30"
+    expect reply.json_at("functions.0.lost_backup")
+      == `[{"start":"2027-03-02T02:15:00Z","end":"2027-03-02T02:20:00Z"}]`
+
+    expect timeline_of(reply, 1) == "02:00 degraded 02:20 stopped 02:30 degraded 02:50"
+    expect reply.text_at("functions.1.stops_at") == at("02:20")
+    expect reply.int_at("functions.1.downtime_minutes") == 10
+    expect reply.int_at("functions.1.lost_backup.size") == 0
+
+    id = record("ed", outages).text_at("id")
+    expect shown(id).json_at("functions") == reply.json_at("functions")
+  })
+}
+
+test "the worst affected functions come first" {
+  with_server(() => {
+    set_up_hospital()
+    reply = checked([down("engine", "02:00", "02:10")])
+    expect reply.text_at("functions.0.name") == "labels" and reply.int_at("functions.size") == 2
+    expect reply.text_at("functions.0.worst_state") == "degraded"
+    expect reply.text_at("functions.1.worst_state") == "working"
+  })
+}

@@ -77,3 +77,5 @@ pub fn Model.longest_buffer(self) -> Minutes {
 }
 
 pub fn Need.members(self) -> List<Size> { @of + @standbys.map(standby => standby.node) }
+
+pub fn Need.has_backup(self) -> Bool { @of.size + @standbys.size > @at_least }

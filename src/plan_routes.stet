@@ -8,7 +8,7 @@ import server/verbs { Verbs }
 import ./access
 import ./plan { Recorded }
 import ./plan_json { PlanView, SentPlan }
-import ./report { Summary, Verdict }
+import ./report { Report, Summary, Verdict }
 import ./state { database, max_recorded_outages }
 import ./verdict
 
@@ -20,11 +20,11 @@ pub fn add_routes(edit router: http.Router<Text>) {
   router.write("DELETE /plans/:id", cancel)
 }
 
-fn check_plan(caller: SignedIn<Text>, request: Request, sent: SentPlan) -> Summary {
+fn check_plan(caller: SignedIn<Text>, request: Request, sent: SentPlan) -> Report {
   database.read(request, state => {
     model = state.model()
     plan = sent.to_plan(caller.id, model)
-    report.summary(plan, verdict.judge_new(model, plan, state.recorded()))
+    report.full(model, plan, verdict.judge_new(model, plan, state.recorded()))
   })
 }
 
@@ -89,14 +89,17 @@ fn list(_: SignedIn<Text>, request: Request, wanted: Wanted) -> Plans {
   })
 }
 
+data PlanReport is Json { plan: Flat<PlanView>, report: Flat<Report> }
+
 // A verdict is never stored, since dependencies and other outages can change.
-fn show(_: SignedIn<Text>, request: Request, id: Str) -> JudgedPlan {
+fn show(_: SignedIn<Text>, request: Request, id: Str) -> PlanReport {
   database.read(request, state => {
     plan = error.found(state.plans.get(id))
-    judgment = verdict.judge(state.model(), plan, state.recorded_except(id))
-    JudgedPlan {
+    model = state.model()
+    judgment = verdict.judge(model, plan, state.recorded_except(id))
+    PlanReport {
       plan: Flat(plan_json.view(id, plan)),
-      summary: Flat(report.summary(plan, judgment)),
+      report: Flat(report.full(model, plan, judgment)),
     }
   })
 }

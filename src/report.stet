@@ -1,6 +1,12 @@
 // What an engineer is told about a plan.
+import format { Flat }
 import json { Json }
+import time { Timestamp }
+import ./component { Kind }
+import ./model { Model, Node }
 import ./plan { Plan }
+import ./spans { Span }
+import ./timeline { Condition, Health }
 import ./times { Interval }
 import ./verdict { Breach, Judgment }
 
@@ -43,5 +49,57 @@ fn breach_view(breach: Breach) -> BreachView {
     downtime_minutes: breach.downtime,
     allowed_downtime_minutes: breach.allowed,
     earlier_plan: breach.earlier_plan,
+  }
+}
+
+pub data Report is Json { summary: Flat<Summary>, functions: List<FunctionView> }
+
+pub data FunctionView is Json {
+  name: Text,
+  kind: Kind,
+  worst_state: Condition,
+  stops_at: Timestamp?,
+  downtime_minutes: Int,
+  allowed_downtime_minutes: Int?,
+  lost_backup: List<Interval>,
+  timeline: List<StretchView>,
+}
+
+pub data StretchView is Json { start: Timestamp, end: Timestamp, state: Condition }
+
+pub fn full(model: Model, plan: Plan, judgment: Judgment) -> Report {
+  period = plan.period()
+  health = timeline.health_of_all(model, judgment.forecast.stopped)
+  var functions = List<FunctionView>()
+  for at, node in model.nodes {
+    if node.kind is :system { continue }
+    functions.push(function_view(node, health[at], judgment.forecast.window(at, period)))
+  }
+
+  functions.sort_by(function => (urgency(function.worst_state), function.name[..]))
+  Report { summary: Flat(summary(plan, judgment)), functions }
+}
+
+table urgency(condition: Condition) -> Int {
+  :stopped  => 0
+  :degraded => 1
+  :working  => 2
+}
+
+fn function_view(node: Node, health: Health, window: Span) -> FunctionView {
+  inside = health.within(window)
+  FunctionView {
+    name: node.name,
+    kind: node.kind,
+    worst_state: inside.worst(),
+    stops_at: inside.stopped.all.first().map(stop => times.timestamp(stop.start)),
+    downtime_minutes: health.stopped.minutes_in(window),
+    allowed_downtime_minutes: node.allowed_downtime,
+    lost_backup: times.intervals(inside.lost_backup),
+    timeline: health.timeline(window).map(stretch => StretchView {
+      start: times.timestamp(stretch.span.start),
+      end: times.timestamp(stretch.span.end),
+      state: stretch.condition,
+    }),
   }
 }
