@@ -338,3 +338,21 @@ test "the worst affected functions come first" {
     expect reply.text_at("functions.1.worst_state") == "working"
   })
 }
+
+test "a stop is traced to this plan's outage and to a recorded one" {
+  with_server(() => {
+    set_up_hospital()
+    id = record("eve", [down("app-1", "01:00", "02:10")]).text_at("id")
+    reply = checked([down("app-2", "02:00", "02:30")])
+    expect reply.text_at("functions.0.chains.0.state") == "stopped"
+    expect reply.json_at("functions.0.chains.0.during")
+      == `[{"start":"2027-03-02T02:00:00Z","end":"2027-03-02T02:10:00Z"}]`
+    expect reply.json_at("functions.0.chains.0.path")
+      == `[{"component":"app-1","reason":"outage"},{"component":"lab-results","reason":"need_not_met"}]`
+    expect reply.json_at("functions.0.chains.0.plans") == "[\"{id}\"]"
+    expect reply.json_at("functions.0.chains.1.plans") == `["this"]`
+    expect reply.text_at("functions.0.chains.2.path.1.reason") == "lost_backup"
+    expect reply.int_at("functions.0.chains.size") == 3
+      and reply.int_at("functions.1.chains.size") == 0
+  })
+}

@@ -2,6 +2,7 @@
 import format { Flat }
 import json { Json }
 import time { Timestamp }
+import ./chain_json { ChainView, Explainer }
 import ./component { Kind }
 import ./model { Model, Node }
 import ./plan { Plan }
@@ -63,6 +64,7 @@ pub data FunctionView is Json {
   allowed_downtime_minutes: Int?,
   lost_backup: List<Interval>,
   timeline: List<StretchView>,
+  chains: List<ChainView>,
 }
 
 pub data StretchView is Json { start: Timestamp, end: Timestamp, state: Condition }
@@ -70,10 +72,13 @@ pub data StretchView is Json { start: Timestamp, end: Timestamp, state: Conditio
 pub fn full(model: Model, plan: Plan, judgment: Judgment) -> Report {
   period = plan.period()
   health = timeline.health_of_all(model, judgment.forecast.stopped)
+  explainer = Explainer(model, plan, judgment, health)
   var functions = List<FunctionView>()
   for at, node in model.nodes {
     if node.kind is :system { continue }
-    functions.push(function_view(node, health[at], judgment.forecast.window(at, period)))
+    window = judgment.forecast.window(at, period)
+    inside = health[at].within(window)
+    functions.push(function_view(node, inside, window, explainer.explain(model, at, inside)))
   }
 
   functions.sort_by(function => (urgency(function.worst_state), function.name[..]))
@@ -86,20 +91,26 @@ table urgency(condition: Condition) -> Int {
   :working  => 2
 }
 
-fn function_view(node: Node, health: Health, window: Span) -> FunctionView {
-  inside = health.within(window)
+// `health` is the part that's inside the window.
+fn function_view(
+  node: Node,
+  health: Health,
+  window: Span,
+  take chains: List<ChainView>,
+) -> FunctionView {
   FunctionView {
     name: node.name,
     kind: node.kind,
-    worst_state: inside.worst(),
-    stops_at: inside.stopped.all.first().map(stop => times.timestamp(stop.start)),
+    worst_state: health.worst(),
+    stops_at: health.stopped.all.first().map(stop => times.timestamp(stop.start)),
     downtime_minutes: health.stopped.minutes_in(window),
     allowed_downtime_minutes: node.allowed_downtime,
-    lost_backup: times.intervals(inside.lost_backup),
+    lost_backup: times.intervals(health.lost_backup),
     timeline: health.timeline(window).map(stretch => StretchView {
       start: times.timestamp(stretch.span.start),
       end: times.timestamp(stretch.span.end),
       state: stretch.condition,
     }),
+    chains,
   }
 }
