@@ -356,3 +356,18 @@ test "a stop is traced to this plan's outage and to a recorded one" {
       and reply.int_at("functions.1.chains.size") == 0
   })
 }
+
+test "a report lists the further failures that would stop something critical, new ones first" {
+  with_server(() => {
+    set_up_hospital()
+    reply = checked([down("app-1", "02:00", "02:30")])
+    names = List.filled_by(reply.int_at("further_failures.size"), i => {
+      reply.text_at("further_failures.{i}.component")
+    })
+
+    expect names == ["app-2", "app-3", "db-a", "storage"]
+    expect reply.json_at("further_failures.0")
+      == `{"component":"app-2","fails_at":"2027-03-02T02:00:00Z","function":"lab-results",`
+        + `"stops_at":"2027-03-02T02:00:00Z","added_minutes":30,"added_minutes_without_plan":0}`
+  })
+}

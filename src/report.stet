@@ -4,6 +4,8 @@ import json { Json }
 import time { Timestamp }
 import ./chain_json { ChainView, Explainer }
 import ./component { Kind }
+import ./failures { Risk }
+import ./forecast { Forecast }
 import ./model { Model, Node }
 import ./plan { Plan }
 import ./spans { Span }
@@ -53,7 +55,11 @@ fn breach_view(breach: Breach) -> BreachView {
   }
 }
 
-pub data Report is Json { summary: Flat<Summary>, functions: List<FunctionView> }
+pub data Report is Json {
+  summary: Flat<Summary>,
+  functions: List<FunctionView>,
+  further_failures: List<RiskView>,
+}
 
 pub data FunctionView is Json {
   name: Text,
@@ -69,6 +75,15 @@ pub data FunctionView is Json {
 
 pub data StretchView is Json { start: Timestamp, end: Timestamp, state: Condition }
 
+pub data RiskView is Json {
+  component: Text,
+  fails_at: Timestamp,
+  function: Text,
+  stops_at: Timestamp,
+  added_minutes: Int,
+  added_minutes_without_plan: Int,
+}
+
 pub fn full(model: Model, plan: Plan, judgment: Judgment) -> Report {
   period = plan.period()
   health = timeline.health_of_all(model, judgment.forecast.stopped)
@@ -82,7 +97,27 @@ pub fn full(model: Model, plan: Plan, judgment: Judgment) -> Report {
   }
 
   functions.sort_by(function => (urgency(function.worst_state), function.name[..]))
-  Report { summary: Flat(summary(plan, judgment)), functions }
+
+  without_plan = Forecast(model, verdict.outages_of(judgment.others))
+  risks = failures.risks(model, period, judgment.forecast, without_plan)
+  var further_failures = risks.map(risk => risk_view(risk, model))
+
+  // The risks that the plan itself creates come first.
+  further_failures.sort_by(
+    risk => (risk.added_minutes_without_plan > 0, risk.component[..], risk.function[..])
+  )
+  Report { summary: Flat(summary(plan, judgment)), functions, further_failures }
+}
+
+fn risk_view(risk: Risk, model: Model) -> RiskView {
+  RiskView {
+    component: model.nodes[risk.component].name,
+    fails_at: times.timestamp(risk.during.start),
+    function: model.nodes[risk.function].name,
+    stops_at: times.timestamp(risk.added.all[0].start),
+    added_minutes: risk.added.size(),
+    added_minutes_without_plan: risk.added_without_plan.size(),
+  }
 }
 
 table urgency(condition: Condition) -> Int {

@@ -45,6 +45,8 @@ pub spec fn Spans.has(self, minute: Int) -> Bool {
 
 pub fn Spans.is_empty(self) -> Bool { @all.is_empty() }
 
+pub fn Spans.size(self) -> Int { @all.sum(span => span.end - span.start) }
+
 // The unbroken stretch that has this minute.
 pub fn Spans.span_at(self, minute: Int) -> Span? {
   claim if result is some(span) { span.has(minute) }

@@ -1,0 +1,103 @@
+import random
+import ./component { Component }
+import ./plain
+import ./plan { Outage, Plan }
+import ./samples { down, model_of, plan_of }
+
+fn risks_of(model: Model, plan: Plan, recorded: [Outage]) -> List<Risk> {
+  risks(model, plan.period(), Forecast(model, plan.outages + recorded), Forecast(model, recorded))
+}
+
+// Each failure that stops the lab, with the minutes that it adds with the plan and without it.
+fn lab_risks(needs: Str, outages: [Outage]) -> List<(Text, Int, Int)> {
+  model = model_of(
+    `{"power":{"kind":"system"},"a":{"kind":"system"},"b":{"kind":"system"},`
+      + `"c":{"kind":"system","needs":[{"of":["power"]}]},"d":{"kind":"system","needs":[{"of":["power"]}]},`
+      + `"menus":{"kind":"function","needs":[{"of":["a"]}]},`
+      + `"lab":{"kind":"critical_function","allowed_downtime_minutes":15,"needs":[`
+      + needs
+      + `]}}`
+  )
+
+  risks_of(model, plan_of(outages), [])
+    .map(risk => {
+      (copy model.nodes[risk.component].name, risk.added.size(), risk.added_without_plan.size())
+    })
+    .sorted()
+}
+
+test "with one of three servers down, either other would stop the lab" {
+  expect lab_risks(`{"of":["a","b","c"],"at_least":2}`, [down("a", 0, 60)])
+    == [("b", 60, 0), ("c", 60, 0), ("power", 60, 0)]
+}
+
+test "what two backups share is a single failure, even with no plan" {
+  expect lab_risks(`{"of":["b","c","d"],"at_least":1}`, [down("a", 0, 60)]) == []
+  expect lab_risks(`{"of":["c","d"],"at_least":1}`, [down("a", 0, 60)]) == [("power", 60, 60)]
+}
+
+test "a failure that a queue would outlast isn't a risk" {
+  expect lab_risks(`{"of":["b"],"buffer_minutes":60}`, [down("a", 0, 60)]) == []
+  expect lab_risks(`{"of":["b"],"buffer_minutes":60}`, [down("a", 0, 61)]) == [("b", 1, 1)]
+}
+
+test "a switchover isn't hidden by the one that the plan begins with" {
+  needs = `{"of":["a"],"standbys":[{"name":"b","switchover_minutes":5}]},`
+    + `{"of":["c"],"standbys":[{"name":"d","switchover_minutes":5}]}`
+  expect lab_risks(needs, [down("a", 0, 60)]) == [("b", 55, 0), ("c", 5, 5), ("power", 55, 60)]
+}
+
+test "a switchover just before the standby's own outage can overflow a queue" {
+  need = `{"of":["a"],"standbys":[{"name":"b","switchover_minutes":5}],"buffer_minutes":15}`
+  expect lab_risks(need, [down("c", 0, 60), down("b", 20, 28)]) == [("a", 3, 0)]
+}
+
+// The plain version's answer for one failure.
+fn plainly_added(
+  components: Map<Text, Component>,
+  plans: [Plan],
+  failure: Outage,
+  function: Str,
+) -> List<Span> {
+  before = plain.run_plans(components, plans).get(function) else panic("it's a component")
+  var after = copy plain.run_plans(components, plans + [plan_of([failure])]).get(function)
+    else panic("it's a component")
+  for now, minute in before {
+    if minute.is_stopped { after[now].is_stopped = false }
+  }
+
+  plain.stretches(after, minute => minute.is_stopped)
+}
+
+test "each risk is real, and no failure for the whole period is missed" (seed: u64) {
+  var rng = random.new(seed)
+  components = samples.random_components(edit rng)
+  model = Model(components)
+  (plan, other) =
+    (samples.random_plan(edit rng, components.size), samples.random_plan(edit rng, components.size))
+  found = risks_of(model, plan, other.outages)
+
+  for component, failing in model.nodes {
+    for function, node in model.nodes {
+      matching = found.filter(risk => risk.component == component and risk.function == function)
+      if node.allowed_downtime is none or function == component {
+        expect matching.is_empty()
+        continue
+      }
+
+      expect matching.size <= 1
+      failure = Outage {
+        component: failing.name,
+        span: matching.first()?.during else plan.period(),
+      }
+
+      expected = plainly_added(components, [plan, other], failure, node.name)
+      if matching.first() is some(risk) {
+        expect risk.added.all == expected and not expected.is_empty()
+        expect risk.added_without_plan.all == plainly_added(components, [other], failure, node.name)
+      } else {
+        expect expected.is_empty()
+      }
+    }
+  }
+}
