@@ -13,11 +13,15 @@ import ./state { database, max_recorded_outages }
 import ./verdict
 
 pub fn add_routes(edit router: http.Router<Text>) {
-  router.read("POST /checks", check_plan)
   router.write("POST /plans", record)
-  router.read("GET /plans", list)
-  router.read("GET /plans/:id", show)
   router.write("DELETE /plans/:id", cancel)
+
+  // A report on hundreds of outages can take seconds, and should finish on a busy server too.
+  router.with(http.Options { slow: :finish }, group => {
+    group.read("POST /checks", check_plan)
+    group.read("GET /plans", list)
+    group.read("GET /plans/:id", show)
+  })
 }
 
 fn check_plan(caller: SignedIn<Text>, request: Request, sent: SentPlan) -> Report {

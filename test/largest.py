@@ -1,0 +1,110 @@
+#!/usr/bin/env python3
+"""Runs the built server with as many components, links and outages as it allows."""
+import datetime
+import http.client
+import json
+import os
+import random
+import subprocess
+import time
+
+OWNER, ENGINEER = "owner-token-for-this-test", "engineer-token-for-this-test"
+
+
+def start():
+    tokens = {"OWNER_TOKENS": f"olga:{OWNER}", "ENGINEER_TOKENS": f"ed:{ENGINEER}"}
+    server = subprocess.Popen(
+        [os.environ["PROGRAM"]], env=os.environ | tokens, stdout=subprocess.PIPE, stderr=open("log", "a")
+    )
+    assert server.stdout.readline(), "the server didn't start"
+    return server
+
+
+def call(method, path, body=None, *, status, token=ENGINEER):
+    connection = http.client.HTTPConnection("127.0.0.1", int(os.environ["PORT"]), timeout=60)
+    headers = {"authorization": f"Bearer {token}", "content-type": "application/json"}
+    connection.request(method, path, body and json.dumps(body), headers)
+    response = connection.getresponse()
+    text = response.read()
+    connection.close()
+    assert response.status == status, (method, path, response.status, text[:300])
+    return text and json.loads(text)
+
+
+def timed(label, *args, **options):
+    began = time.monotonic()
+    reply = call(*args, **options)
+    print(f"{label}: {time.monotonic() - began:.2f} s, {len(json.dumps(reply)) // 1000} kB")
+    return reply
+
+
+def outage(component, start, minutes):
+    def at(minute):
+        return (datetime.datetime(2030, 1, 1) + datetime.timedelta(minutes=minute)).isoformat() + "Z"
+
+    return {"component": component, "start": at(start), "end": at(start + minutes)}
+
+
+def hospital():
+    """2,000 components whose needs have 20,000 names, each after what it needs."""
+    rng = random.Random(1)
+    for name in ["switch-a", "switch-b"] + [f"storage-{i}" for i in range(8)]:
+        yield name, {"kind": "system"}
+    for i in range(1200):
+        needs = [{"of": ["switch-a", "switch-b"], "at_least": 1}, {"of": [f"storage-{i % 8}"]}]
+        yield f"server-{i}", {"kind": "system", "needs": needs}
+    for i in range(400):
+        a, b, c = (f"server-{3 * i + n}" for n in range(3))
+        standbys = [{"name": name, "switchover_minutes": 2} for name in (b, c)]
+        need = {"of": [a], "standbys": standbys} if i % 2 else {"of": [a, b, c], "at_least": 2}
+        yield f"service-{i}", {"kind": "system", "needs": [need]}
+    for i in range(390):
+        names = [f"service-{n}" for n in rng.sample(range(400), 38 if i < 10 else 39)]
+        needs = [{"of": names[:20]}, {"of": names[20:], "buffer_minutes": 30}]
+        kind = {"kind": "critical_function", "allowed_downtime_minutes": 60}
+        yield f"function-{i}", (kind if i % 3 == 0 else {"kind": "function"}) | {"needs": needs}
+
+
+def main():
+    server = start()
+    try:
+        for name, component in hospital():
+            call("PUT", f"/components/{name}", component, status=201, token=OWNER)
+        call("PUT", "/components/one-more", {"kind": "system"}, status=409, token=OWNER)
+
+        # Each weekly plan restarts 500 servers in four hours, never two of one service.
+        def patch_night(week):
+            outages = [outage(f"server-{3 * (i % 400) + 1}", week * 10_080 + i * 230 // 500, 10) for i in range(500)]
+            return {"title": f"Week {week}", "outages": outages}
+
+        for week in range(199):
+            call("POST", "/plans", patch_night(week), status=201)
+        last = timed("record", "POST", "/plans", patch_night(199), status=201)
+        assert call("POST", "/plans", patch_night(200), status=409)["error"] == "too_many_outages"
+
+        server.kill()
+        server.wait()
+        server = start()
+
+        assert len(timed("components", "GET", "/components", status=200)["components"]) == 2000
+        assert len(timed("plans", "GET", "/plans?limit=200", status=200)["plans"]) > 0
+        small = {"title": "One switch", "outages": [outage("switch-a", 5000, 30)]}
+        report = timed("check of one outage", "POST", "/checks", small, status=200)
+        assert report["verdict"] == "passed" and all(each["lost_backup"] for each in report["functions"])
+        assert report["further_failures"][0]["component"] == "switch-b"
+
+        report = timed("report on 500 outages", "GET", f"/plans/{last['id']}", status=200)
+        assert report["verdict"] == "passed" and len(report["functions"]) == 390
+
+        clash = patch_night(199)
+        for each in clash["outages"]:
+            each["component"] = f"server-{int(each['component'][7:]) - 1}"
+        report = timed("check of 500 outages on top of 500", "POST", "/checks", clash, status=200)
+        assert report["verdict"] == "failed"
+    finally:
+        server.terminate()
+        code = server.wait()
+    assert code == 0, "the server didn't stop cleanly"
+
+
+main()
