@@ -2,6 +2,8 @@
 import json
 import tasks
 import time { Timestamp }
+import server/access_test { Customer }
+import server/request_search
 import server/scenarios {
   Reply, TestClient, anonymous, as_user, day, kill, power_loss, start, wait,
 }
@@ -130,8 +132,12 @@ fn set_up_hospital() {
 // A time such as "02:00", on the day after the scene starts.
 fn at(time: Str) -> Text { "2027-03-02T{time}:00Z" }
 
+fn timestamp(time: Str) -> Timestamp {
+  Timestamp.parse(at(time)) catch _ { panic("it's a time") }
+}
+
 fn down(component: Str, start: Str, end: Str) -> TimedOutage {
-  TimedOutage { component, start: Timestamp.parse(at(start)), end: Timestamp.parse(at(end)) }
+  TimedOutage { component, start: timestamp(start), end: timestamp(end) }
 }
 
 fn plan_of(outages: [TimedOutage]) -> Text {
@@ -370,4 +376,34 @@ test "a report lists the further failures that would stop something critical, ne
       == `{"component":"app-2","fails_at":"2027-03-02T02:00:00Z","function":"lab-results",`
         + `"stops_at":"2027-03-02T02:00:00Z","added_minutes":30,"added_minutes_without_plan":0}`
   })
+}
+
+// Everyone works in one hospital, so the people are the same whatever the customer's name.
+fn set_up_staff(name: Str) -> Customer {
+  lab = `{"kind":"critical_function","allowed_downtime_minutes":15,"needs":[`
+    + `{"of":["NAME-app","NAME-spare"],"at_least":1,"buffer_minutes":5},`
+    + `{"of":["NAME-db"],"standbys":[{"name":"NAME-spare","switchover_minutes":20}]}]}`
+  set_up = [
+    put("{name}-app", server),
+    put("{name}-db", server),
+    put("{name}-spare", server),
+    put("{name}-unused", server),
+    put("{name}-lab", lab.replace("NAME", name)),
+    checked([down("{name}-db", "02:00", "02:20")]),
+    record("ed", [down("{name}-db", "02:00", "02:10")]),
+  ]
+
+  expect set_up.all(reply => reply.status() < 300)
+  (olga, ed) = (signed_in("olga"), signed_in("ed"))
+  Customer { people: [olga, ed], refused: [(ed, "PUT DELETE /components/*")] }
+}
+
+// These two find every route by themselves, including any that's added later.
+test "no route lets in a stranger, or lets an engineer change a component" {
+  set_time_limit(5m)
+  access_test.run(with_server, set_up_staff, [:shared("/*")])
+}
+
+test "no sequence of requests breaks a rule or panics" (seed: request_search.Seed) {
+  request_search.run(with_server, seed, set_up_staff)
 }
