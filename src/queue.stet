@@ -20,8 +20,10 @@ pub fn run(unmet: Spans, capacity: Size) -> Queue {
   }
 
   var overflowing = Spans.empty(), in_use = Spans.empty(), empty_at = Int.min_value()
-  for span in unmet.all {
-    backlog = if empty_at > span.start { min(empty_at - span.start, capacity) } else { 0 }
+  for i, span in unmet.all {
+    invariant empty_at <= if i == 0 { Int.min_value() } else { unmet.all[i - 1].end + capacity }
+
+    backlog = max(empty_at, span.start) - span.start
     full_at = span.start + capacity - backlog
     if full_at < span.end { overflowing.push(Span { start: full_at, end: span.end }) }
     empty_at = span.end + min(backlog + span.end - span.start, capacity)
