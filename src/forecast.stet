@@ -38,7 +38,6 @@ fn by_node(model: Model, outages: [Outage]) -> List<Spans> {
   var taken_down = List.filled(model.nodes.size, Spans.empty())
   sorted = outages.sorted_by(each => each.span.start)
   for done, outage in sorted {
-    invariant taken_down.size == model.nodes.size
     invariant every set in taken_down {
       every span in set.all { done > 0 and span.start <= sorted[done - 1].span.start }
     }

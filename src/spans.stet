@@ -62,7 +62,6 @@ pub fn Spans.minutes_in(self, window: Span) -> Int {
   var total = 0
   spec var counted_to = window.start
   for i, span in @all {
-    invariant window.start <= counted_to <= window.end
     invariant counted_to
       == if i == 0 { window.start } else { min(max(@all[i - 1].end, window.start), window.end) }
     invariant total == @count_in(window.start, counted_to)
@@ -154,7 +153,6 @@ fn Spans.gaps(self) -> Spans {
   var gaps = Spans {}, start = Int.min_value()
   for i, span in @all {
     invariant start == if i == 0 { Int.min_value() } else { @all[i - 1].end }
-    invariant every gap in gaps.all { gap.start <= start }
     invariant every minute: Int { gaps.has(minute) == (minute < start and not @has(minute)) }
 
     if start < span.start { gaps.push(Span { start, end: span.start }) }

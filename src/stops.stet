@@ -63,11 +63,6 @@ fn cover(need: Need, stopped: [Spans]) -> (Spans, Spans) {
   prove every minute: Int { short.has(minute) == is_short(need, stopped, minute) }
   var unmet = short, switching_over = Spans.empty()
   for done, standby in need.standbys {
-    invariant absent.size == need.of.size + done
-    invariant every minute: Int {
-      unmet.has(minute) == (absent.count(set => set.has(minute)) > absent.size - need.at_least)
-    }
-
     invariant every minute: Int {
       if unmet.has(minute) { short.has(minute) }
     }

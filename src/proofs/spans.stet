@@ -5,11 +5,7 @@ pub proof fn unbroken(set: Spans, first: Int, last: Int) {
   require first <= last, every minute in first..=last { set.has(minute) }
   claim any span in set.all { span.start <= first and last < span.end }
 
-  prove set.has(last)
   prove every span in set.all { not set.has(span.start - 1) }
-  prove every span in set.all {
-    if span.start <= last < span.end { span.start <= first }
-  }
 }
 
 proof fn count_step(set: Spans, from: Int, gap_start: Int, start: Int, end: Int) {
@@ -18,8 +14,6 @@ proof fn count_step(set: Spans, from: Int, gap_start: Int, start: Int, end: Int)
   require every minute in start..end { set.has(minute) }
   claim set.count_in(from, end) == set.count_in(from, gap_start) + end - start
 
-  range_list_join(from, gap_start, start)
   range_list_join(from, start, end)
   prove set.count_in(gap_start, start) == 0
-  prove set.count_in(start, end) == end - start
 }

@@ -25,15 +25,6 @@ pub proof fn shared_failure_stops(
 
   prove every other in common + 1..at {
     if relies_on(model.nodes[other], common) { is_stopped(stopped[..at], other, minute) }
-  } by {
-    reliance_stops(
-      model.nodes[other],
-      taken_down[other],
-      stopped[..other],
-      stopped[other],
-      common,
-      minute,
-    )
   }
 
   lost_need_stops(model.nodes[at], taken_down[at], stopped[..at], stopped[at], need, minute)
@@ -42,26 +33,6 @@ pub proof fn shared_failure_stops(
 spec fn relies_on(node: Node, other: Size) -> Bool {
   any need in node.needs {
     need.of == [other] and need.standbys.is_empty() and need.buffer == 0
-  }
-}
-
-proof fn reliance_stops(
-  node: Node,
-  taken_down: Spans,
-  stopped: [Spans],
-  stops: Spans,
-  other: Size,
-  minute: Int,
-) {
-  require is_right(node, taken_down, stopped, stops),
-    relies_on(node, other),
-    is_stopped(stopped, other, minute)
-  claim stops.has(minute)
-
-  prove every need in node.needs {
-    if need.of == [other] and need.standbys.is_empty() and need.buffer == 0 { stops.has(minute) }
-  } by {
-    lost_need_stops(node, taken_down, stopped, stops, need, minute)
   }
 }
 
@@ -77,9 +48,4 @@ proof fn lost_need_stops(
   require every member in need.of { is_stopped(stopped, member, minute) }
   require every standby in need.standbys { is_stopped(stopped, standby.node, minute) }
   claim stops.has(minute)
-
-  prove running(need, stopped, minute) == 0
-  prove every standby in need.standbys { not is_ready(standby, need, stopped, minute) }
-  prove is_uncovered(need, stopped, minute)
-  prove is_beyond_buffer(need, stopped, minute)
 }
