@@ -27,3 +27,20 @@
 6. Nothing is silently left out of a judgment: a name that isn't stored is refused, and so is
    removing something that's still needed.
 7. Only system owners change dependencies, and what was acknowledged survives a crash.
+
+## Other rules
+- A name has 1 to 64 lower-case letters, digits, `-`, `_` or `.`, and starts with a letter or a digit.
+- Dependencies can't form a cycle. Describe systems that need each other as one component.
+- Any owner may change any component, even if that makes a recorded plan fail. Nobody is notified.
+- Canceling a plan is never refused for its effect on others, though it can add a switchover to one.
+- A plan can't be edited: cancel it and record another. It may be in the past, and may take a function
+  down directly.
+- A past outage of a component that has been removed is ignored.
+- Several standbys start their switchovers together, and a later one is released once the earlier
+  ones are enough.
+- A function's own failure isn't listed among the further failures that would stop it.
+- Sizes: 2,000 components with 20,000 names in their needs; 20 needs each, of 50 members and 10
+  standbys; a year for any number of minutes; 500 outages in a plan and 100,000 on record; times from
+  1970 to 9998; 200 bytes in a title and 1,000 in a description.
+- A judgment or a report that needs too much time or memory, as with 2,000 critical functions that
+  each need the last, gets an error and records nothing. It's never cut short to fit.

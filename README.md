@@ -1,3 +1,111 @@
 # Hospital Downtime Impact Check
 
-An HTTP service that judges planned computer outages against stored dependencies.
+An HTTP service that judges planned computer outages against stored dependencies. System owners store
+what each hospital function needs. An engineer submits a timed plan, and gets a verdict, each
+function's timeline, the causal chains, and the single further failures that would stop something
+critical.
+
+## Running it
+
+    stet build
+    export OWNER=$(openssl rand -hex 16) ENGINEER=$(openssl rand -hex 16)
+    OWNER_TOKENS=olga:$OWNER ENGINEER_TOKENS=ed:$ENGINEER tmp/main &
+
+Each setting is a list of `name:token` pairs, with commas between them. It listens on `HOST` and
+`PORT` (127.0.0.1:8080), and keeps its data in the folder `DATA` (data/). If it's called by a host
+name, list that in `HOSTS`.
+
+    api=127.0.0.1:8080
+    put() { curl -X PUT $api/components/$1 -H "Authorization: Bearer $OWNER" --json "$2"; }
+    for name in app-1 app-2 app-3 storage engine; do put $name '{"kind": "system"}'; done
+    for name in db-a db-b; do put $name '{"kind": "system", "needs": [{"of": ["storage"]}]}'; done
+    put labels '{"kind": "function", "needs": [{"of": ["engine"], "buffer_minutes": 20}]}'
+    put lab-results '{"kind": "critical_function", "allowed_downtime_minutes": 15, "needs": [
+      {"of": ["app-1", "app-2", "app-3"], "at_least": 2},
+      {"of": ["db-a"], "standbys": [{"name": "db-b", "switchover_minutes": 5}]}]}'
+
+    plan='{"title": "Patch db-a", "outages": [
+      {"component": "db-a", "start": "2027-03-02T02:00:00Z", "end": "2027-03-02T02:30:00Z"}]}'
+    curl $api/checks -H "Authorization: Bearer $ENGINEER" --json "$plan"
+    curl $api/plans -H "Authorization: Bearer $ENGINEER" --json "$plan"
+
+That plan passes. Lab results stop for 5 minutes and then run with no backup, and `db-b` is listed as
+a further failure that would stop them.
+
+## Routes
+
+| Route | Who | What it does |
+|-|-|-|
+| `PUT /components/:name` | owner | Stores or replaces a `system`, `function` or `critical_function`. Store what it needs first. It may have a `description`. |
+| `DELETE /components/:name` | owner | Removes one, unless it's needed or has a recorded outage that isn't over. |
+| `GET /components`, `GET /components/:name` | any token | Shows them. |
+| `POST /checks` | any token | Returns a plan's report, and saves nothing. |
+| `POST /plans` | any token | Records a plan that passes (201), or refuses it (409). Both give the report's first four fields. With `"unavoidable": true`, as for a breakdown, it's recorded whatever its verdict. |
+| `GET /plans/:id` | any token | Returns a recorded plan, with its report as things stand now. |
+| `GET /plans` | any token | Lists plans by start, with their verdicts now. Look here after a breakdown or a change of dependencies. It takes `start`, `end`, `limit`, and the last page's `next` as `cursor`. |
+| `DELETE /plans/:id` | its author, or an owner | Cancels a plan. |
+| `GET /healthz` | anyone | Says that the server is up. |
+
+A write that repeats an `idempotency-key` header gets the first reply. An error is
+`{"error": code, "message": sentence}`.
+
+## How a plan is judged
+
+Times are whole minutes in RFC 3339, and an outage doesn't include its `end`.
+
+- A component is **stopped** during its own outages, and while any of its needs has failed.
+- A need is met while `at_least` of its members are serving, or all of `of` if that's left out.
+- A standby is called on while the members before it aren't enough. It serves once it has been both
+  called on and running for its `switchover_minutes` without a break.
+- An unmet need fails at once, unless it has `buffer_minutes`. Its queue then gains a minute of
+  backlog for each unmet minute, and works one off in each met minute. The need fails while it's
+  unmet and the queue is full.
+- A running component is **degraded** while anything beneath it is stopped or a queue is catching up.
+  It has **lost a backup** while a need with spares or standbys has a stopped member, either its own
+  need or one in something running beneath it.
+- A plan's **period** goes from its first outage's start to its last one's end. A function's
+  **downtime** is its stopped minutes in that time, under this plan and all the recorded ones. For each
+  function, the time is extended until its queues and switchovers have settled, and then to the whole
+  of any stop that it cuts.
+- A plan **fails** if a critical function's downtime is over its allowance, even if a recorded outage
+  is the cause. A new plan also fails if it adds to an earlier plan's downtime and leaves that over,
+  unless the earlier one is unavoidable.
+
+## The report
+
+| Field | What it has |
+|-|-|
+| `verdict`, `period` | `passed` or `failed`, and the plan's period. |
+| `breaches` | Each critical function that's over its allowance, with `earlier_plan` if that's in another plan. |
+| `judged_with` | The recorded plans that were close enough in time to matter. |
+| `functions` | Every function, worst first, with `worst_state`, `stops_at`, `downtime_minutes`, `lost_backup`, `timeline` and `chains`. |
+| `further_failures` | Each `component` whose failure, from `fails_at` to the period's end, would stop a critical `function` for `added_minutes`. Those with no `added_minutes_without_plan` are risks that the plan creates, and come first. They don't affect the verdict. |
+
+A chain's `path` leads from an outage to the function, and `plans` says whose outage it is: `this`, or
+an id. A step is stopped by an `outage`, `need_not_met`, `switching_over` or `queue_full`, or degraded by
+`lost_backup`, `queueing` or `relies_on_degraded`. A chain may also begin at a queue that's `catching_up`.
+
+## What's proved and what's tested
+
+**Proved,** of the judgment behind a check, a recording and a single plan's report:
+- It includes the plan's outages, and every recorded outage that overlaps the plan's period.
+- A component counts as stopped during its outages, and whenever a need has had too few members for
+  longer than its buffer. A standby counts only if it ran for the whole of its switchover. Nothing
+  counts as stopped unless it's taken down or one of its needs is short of members.
+- If all of a need's members and standbys directly need one stopped component, with no buffer or
+  standby for it, the need fails unless it has a buffer itself.
+- If the plan passes, no critical function counts as stopped for more minutes of the period than
+  it's allowed.
+
+Reading requests, loading the recorded plans and turning names into a graph come before that, and are
+only tested.
+
+**Checked on every change to the data:** a recorded plan passes or is unavoidable, needs exist and have
+no cycle, a component outlasts its recorded outages, and only the right people change components or
+cancel plans.
+
+**Only tested,** on random hospitals against a plain minute-by-minute version: exact stop times,
+backlog carried between outages, downtime outside the period, that no plan fails needlessly, that a
+new plan never makes an earlier one fail, the verdicts in a list, timelines, chains and further
+failures. Simulations test crashes, retries and simultaneous requests, and test/largest.py runs the
+built server with the most components, links and outages that it allows.
