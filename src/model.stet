@@ -8,6 +8,11 @@ pub const max_links = 20_000
 
 // Components are referred to by their position in `nodes`.
 pub type Model { pub readonly nodes: List<Node>, positions: Map<Text, Size> }
+  claim every at, node in @nodes { @positions.get(node.name) == at }
+  claim every name, at in @positions { at < @nodes.size and @nodes[at].name == name }
+  claim every at, node in @nodes {
+    every need in node.needs { need.is_within(at) }
+  }
 
 pub data Node { name: Text, kind: Kind, allowed_downtime: Minutes?, needs: List<Need> }
 
@@ -19,6 +24,8 @@ pub data Standby { node: Size, switchover: Minutes }
 pub type Fault = missing(name: Text, needed_by: Text) | cycle(List<Text>) | too_large
 
 pub fn Model.new(components: Map<Text, Component>) -> Model {
+  claim if succeeds { result.describes(components) }
+
   var links = List<(Text, Text)>()
   for name, component in components {
     for needed in component.needed_names() {
@@ -36,13 +43,24 @@ pub fn Model.new(components: Map<Text, Component>) -> Model {
 
   var model = Model { nodes: [], positions: Map() }
   for name in order {
+    invariant model.has_only(components)
+
     model.add(name, components.get(name) else panic("only names were sorted"))
+  }
+
+  for name, _ in components {
+    if model.position(name) is none { panic("every name was sorted") }
   }
 
   model
 }
 
 fn Model.add(edit self, name: Str, component: Component) {
+  require @position(name) is none
+  claim @nodes.size == (old @nodes).size + 1 and (old @nodes).is_prefix_of(@nodes)
+  claim @nodes[@nodes.size - 1].name == name
+  claim is_node_for(@nodes[@nodes.size - 1], component, @nodes)
+
   needs = component.needs.map(need => Need {
     of: need.of.map(member => @earlier(member)),
     at_least: need.at_least else need.of.size,
@@ -65,9 +83,20 @@ fn Model.earlier(self, name: Str) -> Size {
   @position(name) else panic("a component is added after all that it needs")
 }
 
-pub fn Model.position(self, name: Str) -> Size? { @positions.get(name) }
+pub fn Model.position(self, name: Str) -> Size? {
+  claim if result is some(at) { at < @nodes.size and @nodes[at].name == name }
+  claim every at, node in @nodes {
+    if node.name == name { result == at }
+  }
+
+  @positions.get(name)
+}
 
 pub fn Model.longest_buffer(self) -> Minutes {
+  claim every node in @nodes {
+    every need in node.needs { need.buffer <= result }
+  }
+
   var longest: Minutes = 0
   for node in @nodes {
     for need in node.needs { longest = max(longest, need.buffer) }
@@ -79,3 +108,48 @@ pub fn Model.longest_buffer(self) -> Minutes {
 pub fn Need.members(self) -> List<Size> { @of + @standbys.map(standby => standby.node) }
 
 pub fn Need.has_backup(self) -> Bool { @of.size + @standbys.size > @at_least }
+
+// The rest says what `Model.new` is held to.
+
+// There's a node for each component, and no other.
+pub spec fn Model.describes(self, components: Map<Text, Component>) -> Bool {
+  @has_only(components) and every name, _ in components { @has(name) }
+}
+
+pub spec fn Model.has(self, name: Str) -> Bool {
+  any node in @nodes { node.name == name }
+}
+
+spec fn Model.has_only(self, components: Map<Text, Component>) -> Bool {
+  every node in @nodes {
+    components.get(node.name) is some(stored) and is_node_for(node, stored, @nodes)
+  }
+}
+
+spec fn is_node_for(node: Node, stored: Component, nodes: [Node]) -> Bool {
+  node.kind == stored.kind
+    and node.allowed_downtime == stored.allowed_downtime_minutes
+    and node.needs.size == stored.needs.size
+    and every i, need in node.needs { is_need_for(need, stored.needs[i], nodes) }
+}
+
+spec fn is_need_for(need: Need, stored: component.Need, nodes: [Node]) -> Bool {
+  need.at_least == (stored.at_least else stored.of.size)
+    and need.buffer == stored.buffer_minutes
+    and need.of.size == stored.of.size
+    and (every i, member in need.of { is_named(nodes, member, stored.of[i]) })
+    and need.standbys.size == stored.standbys.size
+    and (every i, standby in need.standbys {
+      is_named(nodes, standby.node, stored.standbys[i].name)
+        and standby.switchover == stored.standbys[i].switchover_minutes
+    })
+}
+
+spec fn is_named(nodes: [Node], at: Size, name: Str) -> Bool {
+  at < nodes.size and nodes[at].name == name
+}
+
+// All of its members are among the first `count` nodes.
+pub spec fn Need.is_within(self, count: Int) -> Bool {
+  (every member in @of { member < count }) and (every standby in @standbys { standby.node < count })
+}
