@@ -12,28 +12,15 @@ pub data Forecast {
 }
 
 pub fn Forecast.new(model: Model, outages: [Outage]) -> Forecast {
-  claim stops.are_right(model, result.taken_down, result.stopped)
-  claim every outage in outages { result.includes(model, outage) }
+  claim result.follows(model, outages)
 
   taken_down = by_node(model, outages)
   stopped = stops.of_all(model, taken_down)
   Forecast { taken_down, stopped, settling: settling_of(model, stopped) }
 }
 
-pub spec fn Forecast.includes(self, model: Model, outage: Outage) -> Bool {
-  is_in(@taken_down, model, outage)
-}
-
-spec fn is_in(taken_down: [Spans], model: Model, outage: Outage) -> Bool {
-  if model.position(outage.component) is some(at) {
-    at < taken_down.size
-      and every minute in outage.span.start..outage.span.end { taken_down[at].has(minute) }
-  }
-}
-
 fn by_node(model: Model, outages: [Outage]) -> List<Spans> {
-  claim result.size == model.nodes.size
-  claim every outage in outages { is_in(result, model, outage) }
+  claim are_taken_down(model, outages, result)
 
   var taken_down = List.filled(model.nodes.size, Spans.empty())
   sorted = outages.sorted_by(each => each.span.start)
@@ -42,7 +29,7 @@ fn by_node(model: Model, outages: [Outage]) -> List<Spans> {
       every span in set.all { done > 0 and span.start <= sorted[done - 1].span.start }
     }
 
-    invariant every i in 0..done { is_in(taken_down, model, sorted[i]) }
+    invariant are_taken_down(model, sorted[..done], taken_down)
 
     // A past outage may be of a component that has since been removed, which nothing needs now.
     at = model.position(outage.component) else continue
@@ -85,4 +72,34 @@ pub fn Forecast.downtime(self, at: Size, period: Span) -> Int {
   claim result >= @stopped[at].count_in(period.start, period.end)
 
   @stopped[at].minutes_in(@window(at, period))
+}
+
+// The rest says, a minute at a time, what the functions above are held to.
+
+// This is what happens under these outages, and no others.
+pub spec fn Forecast.follows(self, model: Model, outages: [Outage]) -> Bool {
+  are_taken_down(model, outages, @taken_down) and stops.are_right(model, @taken_down, @stopped)
+}
+
+spec fn are_taken_down(model: Model, outages: [Outage], taken_down: [Spans]) -> Bool {
+  taken_down.size == model.nodes.size and every at, node in model.nodes {
+    every minute: Int {
+      taken_down[at].has(minute) == takes_down(outages, node.name, minute)
+    }
+  }
+}
+
+pub spec fn takes_down(outages: [Outage], name: Str, minute: Int) -> Bool {
+  any outage in outages {
+    outage.component == name and outage.span.start <= minute < outage.span.end
+  }
+}
+
+pub spec fn Forecast.includes(self, model: Model, outage: Outage) -> Bool {
+  every at, node in model.nodes {
+    if node.name == outage.component {
+      at < @taken_down.size
+        and every minute in outage.span.start..outage.span.end { @taken_down[at].has(minute) }
+    }
+  }
 }

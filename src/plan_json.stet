@@ -16,6 +16,15 @@ pub data SentPlan is Json { title: Title, unavoidable: Bool = false, outages: Ti
 
 // Fails with 400 for an outage that couldn't be judged.
 pub fn SentPlan.to_plan(self, author: Str, model: Model) -> Plan {
+  claim if succeeds {
+    result.author == author
+      and result.is_unavoidable == @unavoidable
+      and result.outages.size == @outages.size
+      and every i, outage in result.outages {
+        is_read_from(outage, @outages[i]) and model.has(outage.component)
+      }
+  }
+
   var outages = List<Outage>()
   for i, sent in @outages {
     field = "outages[{i}]"
@@ -34,6 +43,12 @@ pub fn SentPlan.to_plan(self, author: Str, model: Model) -> Plan {
   }
 
   Plan { title: @title, author, is_unavoidable: @unavoidable, outages }
+}
+
+spec fn is_read_from(outage: Outage, sent: TimedOutage) -> Bool {
+  outage.component == sent.component
+    and sent.start.to_parts() == (outage.span.start * 60, 0)
+    and sent.end.to_parts() == (outage.span.end * 60, 0)
 }
 
 pub fn minute_in(field: Str, at: Timestamp) -> Int {
