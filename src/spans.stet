@@ -166,9 +166,7 @@ fn Spans.gaps(self) -> Spans {
 // What's left when each stretch loses its first `delay` minutes.
 pub fn Spans.after_first(self, delay: Size) -> Spans {
   claim every minute: Int {
-    if result.has(minute) {
-      every earlier in minute - delay..=minute { @has(earlier) }
-    }
+    result.has(minute) == every earlier in minute - delay..=minute { @has(earlier) }
   }
 
   var rest = Spans {}
@@ -176,6 +174,16 @@ pub fn Spans.after_first(self, delay: Size) -> Spans {
     if span.start + delay < span.end {
       rest.push(Span { start: span.start + delay, end: span.end })
     }
+  }
+
+  prove every span in @all {
+    every minute in span.start + delay..span.end { rest.has(minute) }
+  }
+
+  prove every minute: Int {
+    if every earlier in minute - delay..=minute { @has(earlier) } { rest.has(minute) }
+  } by {
+    unbroken(self, minute - delay, minute)
   }
 
   rest

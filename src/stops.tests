@@ -53,6 +53,16 @@ test "a standby takes over after its delay, and starts again if it's interrupted
     == [span(0, 5), span(10, 17)]
 }
 
+test "a second standby's switchover starts only when it's called on" {
+  model = lab_needing(
+    `{"of":["a"],"standbys":[{"name":"b","switchover_minutes":2},{"name":"c","switchover_minutes":5}]}`
+  )
+
+  expect stops_of("lab", model, [("a", span(0, 60)), ("b", span(30, 60))])
+    == [span(0, 2), span(30, 35)]
+  expect stops_of("lab", model, [("a", span(0, 60)), ("b", span(0, 60))]) == [span(0, 5)]
+}
+
 test "a queue covers its minutes, and needs as long again to empty" {
   model = lab_needing(`{"of":["a"],"buffer_minutes":20}`)
   expect stops_of("lab", model, [("a", span(0, 20))]) == []

@@ -1,5 +1,19 @@
 part of queue
 
+// Short outages in a row don't each get a fresh buffer. Over any stretch of time, a queue covers no
+// more than its capacity, and a minute for each minute of service.
+pub proof fn covers_no_more(is_unmet: fn(Int) -> Bool, capacity: Size, start: Int, end: Int) {
+  require Int.min_value() <= start <= end
+  decreases end - start
+
+  spec covered =
+    range_list(start, end).count(at => is_unmet(at) and not overflows(is_unmet, capacity, at))
+  spec served = range_list(start, end).count(at => not is_unmet(at))
+  claim covered - served <= backlog(is_unmet, capacity, end) <= capacity
+
+  if start < end { covers_no_more(is_unmet, capacity, start, end - 1) }
+}
+
 pub proof fn fills(is_unmet: fn(Int) -> Bool, capacity: Size, start: Int, end: Int) {
   require Int.min_value() <= start <= end, every minute in start..end { is_unmet(minute) }
   decreases end - start
@@ -20,4 +34,19 @@ proof fn drains(is_unmet: fn(Int) -> Bool, capacity: Size, start: Int, end: Int)
   }
 
   if start < end { drains(is_unmet, capacity, start, end - 1) }
+}
+
+pub proof fn same_backlog(
+  a: fn(Int) -> Bool,
+  b: fn(Int) -> Bool,
+  capacity: Size,
+  start: Int,
+  end: Int,
+) {
+  require start <= end, every minute in start..end { a(minute) == b(minute) }
+  require backlog(a, capacity, start) == backlog(b, capacity, start)
+  decreases end - start
+  claim backlog(a, capacity, end) == backlog(b, capacity, end)
+
+  if start < end { same_backlog(a, b, capacity, start, end - 1) }
 }

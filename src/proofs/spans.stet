@@ -9,3 +9,11 @@ proof fn count_step(set: Spans, from: Int, gap_start: Int, start: Int, end: Int)
   range_list_join(from, start, end)
   prove set.count_in(gap_start, start) == 0
 }
+
+// Minutes in a row are all in the same span.
+proof fn unbroken(set: Spans, first: Int, last: Int) {
+  require first <= last, every minute in first..=last { set.has(minute) }
+  claim any span in set.all { span.start <= first and last < span.end }
+
+  prove every span in set.all { not set.has(span.start - 1) }
+}
