@@ -1,6 +1,6 @@
 // Works out when each component is stopped. Lists of Spans here have one for each of a Model's
 // nodes.
-part proofs/stops
+part proofs/stops, proofs/shared_failure
 
 import ./model { Model, Need, Node, Standby }
 import ./queue

@@ -44,6 +44,21 @@ test "two backups that share a failed dependency both fail" {
   }
 }
 
+test "backups fail together though what they share is one of several needs, or further down" {
+  model = model_of(
+    `{"power":{"kind":"system"},"host-1":{"kind":"system"},"host-2":{"kind":"system"},`
+      + `"storage":{"kind":"system","needs":[{"of":["power"],"buffer_minutes":3}]},`
+      + `"a":{"kind":"system","needs":[{"of":["host-1","storage"]}]},`
+      + `"b":{"kind":"system","needs":[{"of":["host-2","storage"]}]},`
+      + `"lab":{"kind":"function","needs":[`
+      + `{"of":["a"],"standbys":[{"name":"b","switchover_minutes":0}]}]}}`
+  )
+
+  expect stops_of("lab", model, [("host-1", span(10, 20))]) == []
+  expect stops_of("lab", model, [("storage", span(10, 20))]) == [span(10, 20)]
+  expect stops_of("lab", model, [("power", span(10, 20))]) == [span(13, 20)]
+}
+
 test "a standby takes over after its delay, and starts again if it's interrupted" {
   model = lab_needing(`{"of":["a"],"standbys":[{"name":"c","switchover_minutes":5}]}`)
   expect stops_of("lab", model, [("a", span(0, 30))]) == [span(0, 5)]
