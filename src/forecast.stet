@@ -1,5 +1,5 @@
 // What happens to every component under a set of outages.
-import ./model { Model }
+import ./model { Model, Need }
 import ./plan { Outage }
 import ./spans { Span, Spans }
 import ./stops
@@ -40,13 +40,21 @@ fn by_node(model: Model, outages: [Outage]) -> List<Spans> {
 }
 
 fn settling_of(model: Model, stopped: [Spans]) -> List<Spans> {
+  claim are_settling(model, stopped, result)
+
   var settling = List<Spans>()
-  for node in model.nodes {
+  for at, node in model.nodes {
+    invariant settling.size == at
+    invariant every i in 0..at {
+      every minute: Int {
+        settling[i].has(minute)
+          == any need in model.nodes[i].needs { is_settling(need, stopped, settling, minute) }
+      }
+    }
+
     var minutes = Spans.empty()
     for need in node.needs {
-      outcome = stops.of_need(need, stopped)
-      minutes = minutes.union(outcome.switching_over).union(outcome.queue_in_use)
-      for member in need.members() { minutes = minutes.union(settling[member]) }
+      minutes = minutes.union(settling_in(need, stopped, settling))
     }
 
     settling.push(minutes)
@@ -55,10 +63,24 @@ fn settling_of(model: Model, stopped: [Spans]) -> List<Spans> {
   settling
 }
 
+fn settling_in(need: Need, stopped: [Spans], settling: [Spans]) -> Spans {
+  claim every minute: Int {
+    result.has(minute) == is_settling(need, stopped, settling, minute)
+  }
+
+  outcome = stops.of_need(need, stopped)
+  var minutes = outcome.switching_over.union(outcome.queue_in_use)
+  for member in need.members() { minutes = minutes.union(settling[member]) }
+
+  minutes
+}
+
 // The time over which a plan with this period is judged, for one component. It goes on until the
 // component's queues and switchovers have settled, since a later outage is worse until then, and it
 // takes in the whole of any stop that it meets.
 pub fn Forecast.window(self, at: Size, period: Span) -> Span {
+  claim result.start == window_start(@stopped[at], period)
+  claim result.end == window_end(@stopped[at], @settling[at], period)
   claim result.start <= period.start and period.end <= result.end
 
   var window = period
@@ -69,6 +91,7 @@ pub fn Forecast.window(self, at: Size, period: Span) -> Span {
 }
 
 pub fn Forecast.downtime(self, at: Size, period: Span) -> Int {
+  claim result == @minutes_lost(at, period)
   claim result >= @stopped[at].count_in(period.start, period.end)
 
   @stopped[at].minutes_in(@window(at, period))
@@ -78,7 +101,9 @@ pub fn Forecast.downtime(self, at: Size, period: Span) -> Int {
 
 // This is what happens under these outages, and no others.
 pub spec fn Forecast.follows(self, model: Model, outages: [Outage]) -> Bool {
-  are_taken_down(model, outages, @taken_down) and stops.are_right(model, @taken_down, @stopped)
+  are_taken_down(model, outages, @taken_down)
+    and stops.are_right(model, @taken_down, @stopped)
+    and are_settling(model, @stopped, @settling)
 }
 
 spec fn are_taken_down(model: Model, outages: [Outage], taken_down: [Spans]) -> Bool {
@@ -93,6 +118,39 @@ pub spec fn takes_down(outages: [Outage], name: Str, minute: Int) -> Bool {
   any outage in outages {
     outage.component == name and outage.span.start <= minute < outage.span.end
   }
+}
+
+spec fn are_settling(model: Model, stopped: [Spans], settling: [Spans]) -> Bool {
+  settling.size == model.nodes.size and every at, node in model.nodes {
+    every minute: Int {
+      settling[at].has(minute)
+        == any need in node.needs { is_settling(need, stopped, settling, minute) }
+    }
+  }
+}
+
+spec fn is_settling(need: Need, stopped: [Spans], settling: [Spans], minute: Int) -> Bool {
+  stops.is_switching_over(need, stopped, minute)
+    or stops.is_queue_in_use(need, stopped, minute)
+    or any member in 0..settling.size { need.has_member(member) and settling[member].has(minute) }
+}
+
+// A component's downtime under a plan with this period.
+pub spec fn Forecast.minutes_lost(self, at: Size, period: Span) -> Int {
+  if at >= @stopped.size or at >= @settling.size { return 0 }
+  @stopped[at].count_in(
+    window_start(@stopped[at], period),
+    window_end(@stopped[at], @settling[at], period),
+  )
+}
+
+spec fn window_start(stopped: Spans, period: Span) -> Int {
+  if stopped.has(period.start) { stopped.last_gap(period.start) + 1 } else { period.start }
+}
+
+spec fn window_end(stopped: Spans, settling: Spans, period: Span) -> Int {
+  settled = settling.next_gap(period.end)
+  if stopped.has(settled - 1) { stopped.next_gap(settled - 1) } else { settled }
 }
 
 pub spec fn Forecast.includes(self, model: Model, outage: Outage) -> Bool {

@@ -105,7 +105,11 @@ pub fn Model.longest_buffer(self) -> Minutes {
   longest
 }
 
-pub fn Need.members(self) -> List<Size> { @of + @standbys.map(standby => standby.node) }
+pub fn Need.members(self) -> List<Size> {
+  claim every at: Size { result.has(at) == @has_member(at) }
+
+  @of + @standbys.map(standby => standby.node)
+}
 
 pub fn Need.has_backup(self) -> Bool { @of.size + @standbys.size > @at_least }
 
@@ -152,4 +156,8 @@ spec fn is_named(nodes: [Node], at: Size, name: Str) -> Bool {
 // All of its members are among the first `count` nodes.
 pub spec fn Need.is_within(self, count: Int) -> Bool {
   (every member in @of { member < count }) and (every standby in @standbys { standby.node < count })
+}
+
+pub spec fn Need.has_member(self, at: Int) -> Bool {
+  (any member in @of { member == at }) or (any standby in @standbys { standby.node == at })
 }

@@ -22,6 +22,9 @@ pub fn Plan.period(self) -> Span {
     result.start <= outage.span.start and outage.span.end <= result.end
   }
 
+  claim any outage in @outages { outage.span.start == result.start }
+  claim any outage in @outages { outage.span.end == result.end }
+
   var period = @outages[0].span
   for outage in @outages { period = period.hull(outage.span) }
 

@@ -49,10 +49,32 @@ pub fn Spans.size(self) -> Int { @all.sum(span => span.end - span.start) }
 
 // The unbroken stretch that has this minute.
 pub fn Spans.span_at(self, minute: Int) -> Span? {
-  claim if result is some(span) { span.has(minute) }
+  claim (result is not none) == @has(minute)
+  claim if result is some(span) {
+    span.start == @last_gap(minute) + 1 and span.end == @next_gap(minute)
+  }
 
   span = try @all.get(@all.partition_point(each => each.end <= minute))
+  prove not @has(span.start - 1) and not @has(span.end)
   if span.has(minute) { span } else { none }
+}
+
+// The first minute, from this one on, that isn't in the set.
+pub spec fn Spans.next_gap(self, minute: Int) -> Int {
+  decreases Int.max_value() - minute
+  claim result >= minute and not @has(result)
+  claim every between in minute..result { @has(between) }
+
+  if @has(minute) { @next_gap(minute + 1) } else { minute }
+}
+
+// The last minute, up to this one, that isn't in the set.
+pub spec fn Spans.last_gap(self, minute: Int) -> Int {
+  decreases minute - Int.min_value() + 1
+  claim result <= minute and not @has(result)
+  claim every between in result + 1..=minute { @has(between) }
+
+  if @has(minute) { @last_gap(minute - 1) } else { minute }
 }
 
 // How many of the window's minutes are in the set.

@@ -99,6 +99,13 @@ pub spec fn is_sound(judgment: Judgment, model: Model, plan: Plan, recorded: [Re
     and (if judgment.passes() { is_within_allowances(period, model, forecast) })
 }
 
+// No critical function's downtime is over its allowance.
+pub spec fn allows(forecast: Forecast, model: Model, period: Span) -> Bool {
+  every at, node in model.nodes {
+    if node.allowed_downtime is some(allowed) { forecast.minutes_lost(at, period) <= allowed }
+  }
+}
+
 spec fn is_within_allowances(period: Span, model: Model, forecast: Forecast) -> Bool {
   every at, node in model.nodes {
     if node.allowed_downtime is some(allowed) {
@@ -109,6 +116,7 @@ spec fn is_within_allowances(period: Span, model: Model, forecast: Forecast) -> 
 }
 
 fn breaches_in(period: Span, model: Model, forecast: Forecast) -> List<Breach> {
+  claim result.is_empty() == allows(forecast, model, period)
   claim if result.is_empty() { is_within_allowances(period, model, forecast) }
 
   var breaches = List<Breach>()
