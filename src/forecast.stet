@@ -1,6 +1,9 @@
 // What happens to every component under a set of outages.
+part proofs/forecast
+
 import ./model { Model, Need }
 import ./plan { Outage }
+import ./queue
 import ./spans { Span, Spans }
 import ./stops
 
@@ -101,9 +104,11 @@ pub fn Forecast.downtime(self, at: Size, period: Span) -> Int {
 
 // This is what happens under these outages, and no others.
 pub spec fn Forecast.follows(self, model: Model, outages: [Outage]) -> Bool {
-  are_taken_down(model, outages, @taken_down)
-    and stops.are_right(model, @taken_down, @stopped)
-    and are_settling(model, @stopped, @settling)
+  are_taken_down(model, outages, @taken_down) and @is_worked_out(model)
+}
+
+spec fn Forecast.is_worked_out(self, model: Model) -> Bool {
+  stops.are_right(model, @taken_down, @stopped) and are_settling(model, @stopped, @settling)
 }
 
 spec fn are_taken_down(model: Model, outages: [Outage], taken_down: [Spans]) -> Bool {

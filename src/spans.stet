@@ -33,8 +33,20 @@ pub fn Spans.of(span: Span) -> Spans {
 }
 
 pub fn Spans.of_all(spans: [Span]) -> Spans {
+  claim every minute: Int {
+    result.has(minute) == any span in spans { span.has(minute) }
+  }
+
   var set = Spans {}
-  for span in spans.sorted_by(each => each.start) { set.push(span) }
+  sorted = spans.sorted_by(each => each.start)
+  for done, span in sorted {
+    invariant every earlier in set.all { done > 0 and earlier.start <= sorted[done - 1].start }
+    invariant every minute: Int {
+      set.has(minute) == any i in 0..done { sorted[i].has(minute) }
+    }
+
+    set.push(span)
+  }
 
   set
 }

@@ -50,3 +50,22 @@ pub proof fn same_backlog(
 
   if start < end { same_backlog(a, b, capacity, start, end - 1) }
 }
+
+// A queue never holds more than one that's longer and is filled more often.
+pub proof fn less_backlog(
+  is_unmet: fn(Int) -> Bool,
+  capacity: Size,
+  is_busy: fn(Int) -> Bool,
+  longer: Size,
+  end: Int,
+) {
+  require capacity <= longer
+  require every minute in Int.min_value()..end {
+    if is_unmet(minute) { is_busy(minute) }
+  }
+
+  decreases end - Int.min_value()
+  claim backlog(is_unmet, capacity, end) <= backlog(is_busy, longer, end)
+
+  if end > Int.min_value() { less_backlog(is_unmet, capacity, is_busy, longer, end - 1) }
+}
