@@ -95,7 +95,6 @@ pub fn Forecast.window(self, at: Size, period: Span) -> Span {
 
 pub fn Forecast.downtime(self, at: Size, period: Span) -> Int {
   claim result == @minutes_lost(at, period)
-  claim result >= @stopped[at].count_in(period.start, period.end)
 
   @stopped[at].minutes_in(@window(at, period))
 }
@@ -142,6 +141,10 @@ spec fn is_settling(need: Need, stopped: [Spans], settling: [Spans], minute: Int
 
 // A component's downtime under a plan with this period.
 pub spec fn Forecast.minutes_lost(self, at: Size, period: Span) -> Int {
+  claim if at < @stopped.size and at < @settling.size {
+    result >= @stopped[at].count_in(period.start, period.end)
+  }
+
   if at >= @stopped.size or at >= @settling.size { return 0 }
   @stopped[at].count_in(
     window_start(@stopped[at], period),
@@ -156,13 +159,4 @@ spec fn window_start(stopped: Spans, period: Span) -> Int {
 spec fn window_end(stopped: Spans, settling: Spans, period: Span) -> Int {
   settled = settling.next_gap(period.end)
   if stopped.has(settled - 1) { stopped.next_gap(settled - 1) } else { settled }
-}
-
-pub spec fn Forecast.includes(self, model: Model, outage: Outage) -> Bool {
-  every at, node in model.nodes {
-    if node.name == outage.component {
-      at < @taken_down.size
-        and every minute in outage.span.start..outage.span.end { @taken_down[at].has(minute) }
-    }
-  }
 }

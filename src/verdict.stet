@@ -1,4 +1,6 @@
 // Decides whether a plan passes.
+part proofs/verdict
+
 import ./forecast { Forecast }
 import ./model { Model }
 import ./plan { Outage, Plan, Recorded }
@@ -30,7 +32,26 @@ pub fn may_record(plan: Plan, judgment: Judgment) -> Bool {
 
 // `recorded` has every recorded plan but this one.
 pub fn judge(model: Model, plan: Plan, recorded: [Recorded]) -> Judgment {
-  claim is_sound(result, model, plan, recorded)
+  claim are_near(result.others, plan.period(), model, recorded)
+  claim result.forecast.follows(model, outages_in(result.others) + plan.outages)
+
+  // It's the verdict that every recorded outage would give, though the distant ones are left out.
+  claim every whole: Forecast {
+    if whole.follows(model, outages_in(recorded) + plan.outages) {
+      result.passes() == allows(whole, model, plan.period())
+    }
+  } by {
+    near_is_enough(
+      model,
+      recorded,
+      plan.outages,
+      plan.period(),
+      result.others,
+      result.forecast,
+      whole,
+      plan.period(),
+    )
+  }
 
   others = near(plan.period(), model, recorded)
   forecast = Forecast(model, outages_of(others) + plan.outages)
@@ -50,7 +71,11 @@ pub fn which_pass(plans: [Recorded], model: Model, recorded: [Recorded]) -> List
 // A new plan also fails if it adds downtime to a recorded one, and leaves that over an allowance.
 // Otherwise two plans could pass in one order and not in the other.
 pub fn judge_new(model: Model, plan: Plan, recorded: [Recorded]) -> Judgment {
-  claim is_sound(result, model, plan, recorded)
+  claim every whole: Forecast {
+    if whole.follows(model, outages_in(recorded) + plan.outages) and result.passes() {
+      allows(whole, model, plan.period())
+    }
+  }
 
   var judgment = judge(model, plan, recorded)
   before = Forecast(model, outages_of(judgment.others))
@@ -81,24 +106,6 @@ fn harm_to(others: [Recorded], model: Model, before: Forecast, after: Forecast) 
   breaches
 }
 
-// The forecast follows from the dependencies. It has the plan's outages, and each recorded one that
-// overlaps its period. And if the plan passes, no critical function is stopped for more minutes of
-// that period than it's allowed.
-pub spec fn is_sound(judgment: Judgment, model: Model, plan: Plan, recorded: [Recorded]) -> Bool {
-  forecast = judgment.forecast
-  period = plan.period()
-  stops.are_right(model, forecast.taken_down, forecast.stopped)
-    and (every outage in plan.outages { forecast.includes(model, outage) })
-    and (every other in recorded {
-      every outage in other.plan.outages {
-        if outage.span.start < period.end and period.start < outage.span.end {
-          forecast.includes(model, outage)
-        }
-      }
-    })
-    and (if judgment.passes() { is_within_allowances(period, model, forecast) })
-}
-
 // No critical function's downtime is over its allowance.
 pub spec fn allows(forecast: Forecast, model: Model, period: Span) -> Bool {
   every at, node in model.nodes {
@@ -106,18 +113,18 @@ pub spec fn allows(forecast: Forecast, model: Model, period: Span) -> Bool {
   }
 }
 
-spec fn is_within_allowances(period: Span, model: Model, forecast: Forecast) -> Bool {
-  every at, node in model.nodes {
+// However the window is chosen, a pass counts at least every stopped minute of the period itself.
+pub proof fn pass_covers_period(forecast: Forecast, model: Model, outages: [Outage], period: Span) {
+  require forecast.follows(model, outages), allows(forecast, model, period)
+  claim every at, node in model.nodes {
     if node.allowed_downtime is some(allowed) {
-      at < forecast.stopped.size
-        and forecast.stopped[at].count_in(period.start, period.end) <= allowed
+      forecast.stopped[at].count_in(period.start, period.end) <= allowed
     }
   }
 }
 
 fn breaches_in(period: Span, model: Model, forecast: Forecast) -> List<Breach> {
   claim result.is_empty() == allows(forecast, model, period)
-  claim if result.is_empty() { is_within_allowances(period, model, forecast) }
 
   var breaches = List<Breach>()
   for at, node in model.nodes {
@@ -135,27 +142,32 @@ fn breaches_in(period: Span, model: Model, forecast: Forecast) -> List<Breach> {
 // Outages only act across a quiet gap through a queue that hasn't emptied. No queue stays in use
 // longer than the model's longest would if every minute of every plan's period filled it.
 fn near(period: Span, model: Model, recorded: [Recorded]) -> List<Recorded> {
-  claim every other in recorded {
-    if other.plan.period().overlaps(period) { result.has(other) }
-  }
+  claim are_near(result, period, model, recorded)
 
   busy = Spans.of_all(recorded.map(other => other.plan.period()) + [period])
   unsettled = busy.union(queue.run(busy, model.longest_buffer()).in_use)
-  var reach = period
-  for span in unsettled.all {
-    if span.overlaps(period) { reach = reach.hull(span) }
-  }
-
+  reach = unsettled.span_at(period.start) else panic("the period is busy")
+  proof is_unbroken_reach(reach, busy, period, model, recorded)
   recorded.filter(other => other.plan.period().overlaps(reach))
 }
 
 pub fn outages_of(recorded: [Recorded]) -> List<Outage> {
-  claim every other in recorded {
-    every outage in other.plan.outages { result.has(outage) }
-  }
+  claim result == outages_in(recorded)
 
   var outages = List<Outage>()
   for other in recorded { outages.extend(other.plan.outages) }
 
   outages
+}
+
+pub spec fn outages_in(recorded: [Recorded]) -> [Outage] {
+  claim every other in recorded {
+    every outage in other.plan.outages { result.has(outage) }
+  }
+
+  claim every outage in result {
+    any other in recorded { other.plan.outages.has(outage) }
+  }
+
+  recorded.flat_map(other => other.plan.outages)
 }
