@@ -6,6 +6,8 @@ import time { Timestamp }
 import server/http { Request, Response, SignedIn }
 import server/verbs { Verbs }
 import ./access
+import ./forecast { Forecast }
+import ./model { Model }
 import ./plan { Recorded }
 import ./plan_json { PlanView, SentPlan }
 import ./report { Report, Summary, Verdict }
@@ -82,15 +84,29 @@ fn list(_: SignedIn<Text>, request: Request, wanted: Wanted) -> Plans {
       if plan.period().end > start { some(Recorded { id, plan }) } else { none }
     })
 
-    passes = verdict.which_pass(page.items, state.model(), state.recorded())
-    var plans = List<ListedPlan>()
-    for i, item in page.items {
-      view = plan_json.view(item.id, item.plan)
-      plans.push(ListedPlan { plan: Flat(view), verdict: report.verdict_of(passes[i]) })
-    }
-
-    Plans { plans, next: page.next }
+    Plans { plans: with_verdicts(page.items, state.model(), state.recorded()), next: page.next }
   })
+}
+
+fn with_verdicts(page: [Recorded], model: Model, recorded: [Recorded]) -> List<ListedPlan> {
+  claim result.size == page.size
+  claim every i, item in page { result[i].plan.value.id == item.id }
+  claim every whole: Forecast {
+    if whole.follows(model, verdict.outages_in(recorded)) {
+      every i, item in page {
+        (result[i].verdict is :passed) == verdict.allows(whole, model, item.plan.period())
+      }
+    }
+  }
+
+  passes = verdict.which_pass(page, model, recorded)
+  var plans = List<ListedPlan>()
+  for i, item in page {
+    view = plan_json.view(item.id, item.plan)
+    plans.push(ListedPlan { plan: Flat(view), verdict: report.verdict_of(passes[i]) })
+  }
+
+  plans
 }
 
 data PlanReport is Json { plan: Flat<PlanView>, report: Flat<Report> }

@@ -85,6 +85,8 @@ pub data RiskView is Json {
 }
 
 pub fn full(model: Model, plan: Plan, judgment: Judgment) -> Report {
+  claim (result.summary.value.verdict is :passed) == judgment.passes()
+
   period = plan.period()
   health = timeline.health_of_all(model, judgment.forecast.stopped)
   explainer = Explainer(model, plan, judgment, health)

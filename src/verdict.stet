@@ -60,11 +60,29 @@ pub fn judge(model: Model, plan: Plan, recorded: [Recorded]) -> Judgment {
 
 // Says whether each of some recorded plans passes now, from one forecast for them all.
 pub fn which_pass(plans: [Recorded], model: Model, recorded: [Recorded]) -> List<Bool> {
-  periods = plans.map(each => each.plan.period())
-  var whole = periods.first() else return []
-  for period in periods { whole = whole.hull(period) }
+  claim result.size == plans.size
+  claim every whole: Forecast {
+    if whole.follows(model, outages_in(recorded)) {
+      every i, each in plans { result[i] == allows(whole, model, each.plan.period()) }
+    }
+  }
 
-  forecast = Forecast(model, outages_of(near(whole, model, recorded)))
+  periods = plans.map(each => each.plan.period())
+  var extent = periods.first() else return []
+  for period in periods { extent = extent.hull(period) }
+
+  others = near(extent, model, recorded)
+  forecast = Forecast(model, outages_of(others))
+  prove every whole: Forecast {
+    every period in periods {
+      if whole.follows(model, outages_in(recorded)) {
+        allows(forecast, model, period) == allows(whole, model, period)
+      }
+    }
+  } by {
+    near_is_enough(model, recorded, [], extent, others, forecast, whole, period)
+  }
+
   periods.map(period => breaches_in(period, model, forecast).is_empty())
 }
 
