@@ -14,6 +14,9 @@
    coincidence of switchovers and queues can be missed. The verdict doesn't depend on this list.
 5. **What about an outage that will happen whatever the verdict,** such as a breakdown? It can be
    recorded as `unavoidable`, so that other plans are judged with it. Its own verdict isn't changed.
+6. **Does rule 5 protect an unavoidable plan too?** Taken as yes, for as long as that plan passes. So
+   during a long repair, the short stops of all other plans share one allowance. To avoid that, record
+   the repair as several shorter plans. If it should give way instead, rule 5 needs an exception.
 
 ## Rules that must always hold
 1. A plan never passes if a critical function is stopped for more than its allowed minutes.

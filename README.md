@@ -69,7 +69,7 @@ Times are whole minutes in RFC 3339, and an outage doesn't include its `end`.
   of any stop that it cuts.
 - A plan **fails** if a critical function's downtime is over its allowance, even if a recorded outage
   is the cause. A new plan also fails if it adds to an earlier plan's downtime and leaves that over,
-  unless the earlier one is unavoidable.
+  unless the earlier one is unavoidable and fails already.
 
 ## The report
 

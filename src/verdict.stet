@@ -83,7 +83,7 @@ pub fn which_pass(plans: [Recorded], model: Model, recorded: [Recorded]) -> List
     near_is_enough(model, recorded, [], extent, others, forecast, whole, period)
   }
 
-  periods.map(period => breaches_in(period, model, forecast).is_empty())
+  periods.map(period => passes_in(period, model, forecast))
 }
 
 // A new plan also fails if it adds downtime to a recorded one, and leaves that over an allowance.
@@ -110,14 +110,14 @@ fn harm_to(others: [Recorded], model: Model, before: Forecast, after: Forecast) 
     }
 
     for other in others {
-      // It wasn't promised a pass, and a long repair would otherwise add up weeks of short stops.
-      if other.plan.is_unavoidable { continue }
-
       period = other.plan.period()
       downtime = after.downtime(at, period)
-      if downtime > allowed and downtime > before.downtime(at, period) {
-        breaches.push(Breach { function: node.name, downtime, allowed, earlier_plan: other.id })
-      }
+      if downtime <= allowed or downtime <= before.downtime(at, period) { continue }
+
+      // It has no pass to lose, and a long breakdown would otherwise hold up weeks of other plans.
+      if other.plan.is_unavoidable and not passes_in(period, model, before) { continue }
+
+      breaches.push(Breach { function: node.name, downtime, allowed, earlier_plan: other.id })
     }
   }
 
@@ -139,6 +139,17 @@ pub proof fn pass_covers_period(forecast: Forecast, model: Model, outages: [Outa
       forecast.stopped[at].count_in(period.start, period.end) <= allowed
     }
   }
+}
+
+fn passes_in(period: Span, model: Model, forecast: Forecast) -> Bool {
+  claim result == allows(forecast, model, period)
+
+  for at, node in model.nodes {
+    allowed = node.allowed_downtime else continue
+    if forecast.downtime(at, period) > allowed { return false }
+  }
+
+  true
 }
 
 fn breaches_in(period: Span, model: Model, forecast: Forecast) -> List<Breach> {

@@ -72,7 +72,18 @@ test "a new plan can't push an earlier one over" {
     == [Breach { function: "lab", downtime: 16, allowed: 15, earlier_plan: "p" }]
 
   earlier.plan.is_unavoidable = true
-  expect judge_new(model, plan_of([down("a", 50, 54)]), [earlier]).passes()
+  expect judge_new(model, plan_of([down("a", 50, 53)]), [earlier]).passes()
+  expect downtimes(judge_new(model, plan_of([down("a", 50, 54)]), [earlier])) == [16]
+}
+
+test "a plan that already fails holds up others in its period, unless it's unavoidable" {
+  model = lab_needing(`{"of":["a"]}`)
+  var earlier = recorded_as("p", [down("a", 0, 20), down("b", 0, 100)])
+  expect downtimes(judge_new(model, plan_of([down("a", 50, 51)]), [earlier])) == [21]
+  expect judge_new(model, plan_of([down("other", 50, 51)]), [earlier]).passes()
+
+  earlier.plan.is_unavoidable = true
+  expect judge_new(model, plan_of([down("a", 50, 51)]), [earlier]).passes()
 }
 
 test "a plan is let in just when it and all that were let in before would pass" (seed: u64) {
