@@ -89,27 +89,112 @@ pub fn which_pass(plans: [Recorded], model: Model, recorded: [Recorded]) -> List
 // A new plan also fails if it adds downtime to a recorded one, and leaves that over an allowance.
 // Otherwise two plans could pass in one order and not in the other.
 pub fn judge_new(model: Model, plan: Plan, recorded: [Recorded]) -> Judgment {
-  claim every whole: Forecast {
-    if whole.follows(model, outages_in(recorded) + plan.outages) and result.passes() {
-      allows(whole, model, plan.period())
-    }
-  }
+  claim result.forecast.follows(model, outages_in(result.others) + plan.outages)
+  claim is_decided_rightly(result.passes(), model, plan, recorded)
+  claim if result.passes() { spoils_no_pass(model, plan, recorded) }
 
   var judgment = judge(model, plan, recorded)
   before = Forecast(model, outages_of(judgment.others))
+  prove every whole_before: Forecast {
+    every whole_after: Forecast {
+      if are_before_and_after(whole_before, whole_after, model, plan, recorded) {
+        (any other in recorded { is_harmed(other.plan, model, whole_before, whole_after) })
+          == (any other in judgment.others {
+            is_harmed(other.plan, model, before, judgment.forecast)
+          })
+      }
+    }
+  } by {
+    harm_is_near(
+      model, plan, recorded, judgment.others, before, judgment.forecast, whole_before, whole_after,
+    )
+  }
+
   judgment.breaches.append(harm_to(judgment.others, model, before, judgment.forecast))
   judgment
 }
 
+// A new plan passes just when it's within every allowance and harms no recorded plan.
+pub spec fn is_decided_rightly(
+  passes: Bool,
+  model: Model,
+  plan: Plan,
+  recorded: [Recorded],
+) -> Bool {
+  every before: Forecast {
+    every after: Forecast {
+      if are_before_and_after(before, after, model, plan, recorded) {
+        passes
+          == (allows(after, model, plan.period())
+            and not any other in recorded { is_harmed(other.plan, model, before, after) })
+      }
+    }
+  }
+}
+
+// Every recorded plan that passed without this one still passes with it.
+pub spec fn spoils_no_pass(model: Model, plan: Plan, recorded: [Recorded]) -> Bool {
+  every before: Forecast {
+    every after: Forecast {
+      if are_before_and_after(before, after, model, plan, recorded) {
+        every other in recorded {
+          if allows(before, model, other.plan.period()) {
+            allows(after, model, other.plan.period())
+          }
+        }
+      }
+    }
+  }
+}
+
+spec fn are_before_and_after(
+  before: Forecast,
+  after: Forecast,
+  model: Model,
+  plan: Plan,
+  recorded: [Recorded],
+) -> Bool {
+  before.follows(model, outages_in(recorded))
+    and after.follows(model, outages_in(recorded) + plan.outages)
+}
+
+spec fn is_harmed(earlier: Plan, model: Model, before: Forecast, after: Forecast) -> Bool {
+  any at in 0..model.nodes.size { is_harmed_at(at, earlier, model, before, after) }
+}
+
+spec fn is_harmed_at(
+  at: Size,
+  earlier: Plan,
+  model: Model,
+  before: Forecast,
+  after: Forecast,
+) -> Bool {
+  period = earlier.period()
+  model.nodes.get(at)?.allowed_downtime is some(allowed)
+    and after.minutes_lost(at, period) > max(allowed, before.minutes_lost(at, period))
+    and (not earlier.is_unavoidable or allows(before, model, period))
+}
+
 fn harm_to(others: [Recorded], model: Model, before: Forecast, after: Forecast) -> List<Breach> {
+  claim result.is_empty() == not any other in others { is_harmed(other.plan, model, before, after) }
+
   var breaches = List<Breach>()
   for at, node in model.nodes {
+    invariant breaches.is_empty() == every i in 0..at {
+      every other in others { not is_harmed_at(i, other.plan, model, before, after) }
+    }
+
     allowed = node.allowed_downtime else continue
     if after.stopped[at] == before.stopped[at] and after.settling[at] == before.settling[at] {
       continue
     }
 
-    for other in others {
+    spec found = breaches.size
+    for done, other in others {
+      invariant breaches.size >= found
+      invariant (breaches.size == found)
+        == every i in 0..done { not is_harmed_at(at, others[i].plan, model, before, after) }
+
       period = other.plan.period()
       downtime = after.downtime(at, period)
       if downtime <= allowed or downtime <= before.downtime(at, period) { continue }

@@ -171,3 +171,96 @@ proof fn near_is_enough(
     same_within(model, recorded, added, period, reach, others, local, whole, judged)
   }
 }
+
+// A new plan changes no downtime for a recorded plan that isn't near it.
+proof fn far_is_untouched(
+  model: Model,
+  plan: Plan,
+  recorded: [Recorded],
+  reach: Span,
+  before: Forecast,
+  after: Forecast,
+  far: Span,
+) {
+  require is_reach(reach, plan.period(), model, recorded), not far.overlaps(reach)
+  require any other in recorded { other.plan.period() == far }
+  require are_before_and_after(before, after, model, plan, recorded)
+  claim every at in 0..model.nodes.size {
+    before.minutes_lost(at, far) == after.minutes_lost(at, far)
+  }
+
+  calm_around(reach, plan.period(), model, recorded, recorded, [], before)
+  calm_around(reach, plan.period(), model, recorded, recorded, plan.outages, after)
+  prove every node in model.nodes {
+    every minute: Int {
+      if minute < reach.start or minute >= reach.end {
+        forecast.takes_down(outages_in(recorded), node.name, minute)
+          == forecast.takes_down(outages_in(recorded) + plan.outages, node.name, minute)
+      }
+    }
+  }
+
+  prove not is_busy(plan.period(), recorded, reach.start - 1)
+    and not is_busy(plan.period(), recorded, reach.end)
+  if far.end <= reach.start {
+    forecast.same_downtime(before, after, model, Int.min_value() - 1, reach.start - 1, far)
+  } else {
+    forecast.same_downtime(before, after, model, reach.end, Int.max_value(), far)
+  }
+}
+
+proof fn harm_is_near(
+  model: Model,
+  plan: Plan,
+  recorded: [Recorded],
+  others: [Recorded],
+  before: Forecast,
+  after: Forecast,
+  whole_before: Forecast,
+  whole_after: Forecast,
+) {
+  require are_near(others, plan.period(), model, recorded)
+  require are_before_and_after(before, after, model, plan, others)
+  require are_before_and_after(whole_before, whole_after, model, plan, recorded)
+  claim (any other in recorded { is_harmed(other.plan, model, whole_before, whole_after) })
+    == (any other in others { is_harmed(other.plan, model, before, after) })
+
+  prove every other in others {
+    is_harmed(other.plan, model, before, after)
+      == is_harmed(other.plan, model, whole_before, whole_after)
+  } by {
+    near_is_enough(
+      model,
+      recorded,
+      [],
+      plan.period(),
+      others,
+      before,
+      whole_before,
+      other.plan.period(),
+    )
+    near_is_enough(
+      model,
+      recorded,
+      plan.outages,
+      plan.period(),
+      others,
+      after,
+      whole_after,
+      other.plan.period(),
+    )
+    prove allows(before, model, other.plan.period())
+      == allows(whole_before, model, other.plan.period())
+  }
+
+  prove every reach: Span {
+    every other in recorded {
+      if is_reach(reach, plan.period(), model, recorded)
+          and not other.plan.period().overlaps(reach) {
+        not is_harmed(other.plan, model, whole_before, whole_after)
+      }
+    }
+  } by {
+    far_is_untouched(model, plan, recorded, reach, whole_before, whole_after, other.plan.period())
+  }
+}
