@@ -59,7 +59,7 @@ fn Model.add(edit self, name: Str, component: Component) {
   require @position(name) is none
   claim @nodes.size == (old @nodes).size + 1 and (old @nodes).is_prefix_of(@nodes)
   claim @nodes[@nodes.size - 1].name == name
-  claim is_node_for(@nodes[@nodes.size - 1], component, @nodes)
+  claim @nodes[@nodes.size - 1].matches(component, @nodes)
 
   needs = component.needs.map(need => Need {
     of: need.of.map(member => @earlier(member)),
@@ -126,24 +126,24 @@ pub spec fn Model.has(self, name: Str) -> Bool {
 
 spec fn Model.has_only(self, components: Map<Text, Component>) -> Bool {
   every node in @nodes {
-    components.get(node.name) is some(stored) and is_node_for(node, stored, @nodes)
+    components.get(node.name) is some(stored) and node.matches(stored, @nodes)
   }
 }
 
-spec fn is_node_for(node: Node, stored: Component, nodes: [Node]) -> Bool {
-  node.kind == stored.kind
-    and node.allowed_downtime == stored.allowed_downtime_minutes
-    and node.needs.size == stored.needs.size
-    and every i, need in node.needs { is_need_for(need, stored.needs[i], nodes) }
+pub spec fn Node.matches(self, stored: Component, nodes: [Node]) -> Bool {
+  @kind == stored.kind
+    and @allowed_downtime == stored.allowed_downtime_minutes
+    and @needs.size == stored.needs.size
+    and every i, need in @needs { need.matches(stored.needs[i], nodes) }
 }
 
-spec fn is_need_for(need: Need, stored: component.Need, nodes: [Node]) -> Bool {
-  need.at_least == (stored.at_least else stored.of.size)
-    and need.buffer == stored.buffer_minutes
-    and need.of.size == stored.of.size
-    and (every i, member in need.of { is_named(nodes, member, stored.of[i]) })
-    and need.standbys.size == stored.standbys.size
-    and (every i, standby in need.standbys {
+spec fn Need.matches(self, stored: component.Need, nodes: [Node]) -> Bool {
+  @at_least == (stored.at_least else stored.of.size)
+    and @buffer == stored.buffer_minutes
+    and @of.size == stored.of.size
+    and (every i, member in @of { is_named(nodes, member, stored.of[i]) })
+    and @standbys.size == stored.standbys.size
+    and (every i, standby in @standbys {
       is_named(nodes, standby.node, stored.standbys[i].name)
         and standby.switchover == stored.standbys[i].switchover_minutes
     })

@@ -26,9 +26,25 @@ PlanIndexes is store.Indexes<Text, Plan> {
 pub const database = saved_state.Database<State>.new()
 
 // Fails if the components don't fit together, which is never so of a saved State.
-pub fn State.try_model(self) -> Model { Model(@components.all().to_map()) }
+pub fn State.try_model(self) -> Model {
+  claim if succeeds { @has_graph(result) }
+
+  Model(@components.all().to_map())
+}
+
+// The model has a node for each stored component, and no other.
+spec fn State.has_graph(self, model: Model) -> Bool {
+  (every node in model.nodes {
+    @components.row(node.name) is some(stored) and node.matches(stored, model.nodes)
+  })
+    and every name: Text {
+      if @components.row(name) is not none { model.has(name) }
+    }
+}
 
 pub fn State.model(self) -> Model {
+  claim @has_graph(result)
+
   @try_model() catch _ { panic("the rules keep the saved components whole") }
 }
 
@@ -38,10 +54,16 @@ fn State.has_model(self) -> Bool {
 }
 
 pub fn State.recorded(self) -> List<Recorded> {
+  claim every each: Recorded { result.has(each) == (@plans.row(each.id) == each.plan) }
+
   @plans.all().map(row => Recorded { id: row.key(), plan: row.value() })
 }
 
 pub fn State.recorded_except(self, id: Str) -> List<Recorded> {
+  claim every each: Recorded {
+    result.has(each) == (each.id != id and @plans.row(each.id) == each.plan)
+  }
+
   var others = @recorded()
   others.retain(other => other.id != id)
   others
@@ -60,6 +82,11 @@ pub fn State.plan_still_needing(self, name: Str, now: Moment) -> Text? {
 }
 
 fn State.admits(self, id: Str, plan: Plan) -> Bool {
+  claim if result and not plan.is_unavoidable {
+    verdict.is_decided_rightly(true, @try_model(), plan, @recorded_except(id))
+      and verdict.spoils_no_pass(@try_model(), plan, @recorded_except(id))
+  }
+
   model = @try_model() catch _ { return false }
   plan.outages.all(outage => @components.has(outage.component))
     and verdict.may_record(plan, verdict.judge_new(model, plan, @recorded_except(id)))
