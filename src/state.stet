@@ -71,6 +71,14 @@ pub fn State.recorded_except(self, id: Str) -> List<Recorded> {
 
 // Returns the id of a plan that takes this component down at some time after `now`.
 pub fn State.plan_still_needing(self, name: Str, now: Moment) -> Text? {
+  claim if result is some(id) {
+    @plans.row(id) is some(found) and still_needs(found, name, now)
+  }
+
+  claim every id: Text {
+    if @plans.row(id) is some(stored) and still_needs(stored, name, now) { result is not none }
+  }
+
   minute = now.seconds().floor_div(60)
   for row in @plans.all() {
     if row.value().outages.any(outage => outage.component == name and outage.span.end > minute) {
@@ -79,6 +87,12 @@ pub fn State.plan_still_needing(self, name: Str, now: Moment) -> Text? {
   }
 
   none
+}
+
+spec fn still_needs(plan: Plan, name: Str, now: Moment) -> Bool {
+  any outage in plan.outages {
+    outage.component == name and outage.span.end * 60 > now.seconds()
+  }
 }
 
 fn State.admits(self, id: Str, plan: Plan) -> Bool {
@@ -99,16 +113,21 @@ pub State is saved_state.Stored {
 
     by_owner =
       components.all_changes(before.components, (_, _, _) => access.may_change_components(tx.role))
-    tx.guard_rule("only a system owner changes components", by_owner)
+    kept_by_owner = tx.keeps_rule("only a system owner changes components", by_owner)
+    proved require kept_by_owner
 
     same_components = components.all_changes(before.components, (_, _, _) => false)
-    tx.guard_rule("every need exists, with no cycle", same_components or after.has_model())
+    whole = same_components or after.has_model()
+    kept_whole = tx.keeps_rule("every need exists, with no cycle", whole)
+    proved require kept_whole
 
     none_dropped = components.all_changes(before.components, (name, _, kept) => {
       kept is not none or after.plan_still_needing(name, tx.now) is none
     })
 
-    tx.guard_rule("a component stays until its recorded outages are over", none_dropped)
+    kept_none_dropped =
+      tx.keeps_rule("a component stays until its recorded outages are over", none_dropped)
+    proved require kept_none_dropped
 
     by_author = plans.all_changes(
       before.plans,
@@ -119,7 +138,9 @@ pub State is saved_state.Stored {
       },
     )
 
-    tx.guard_rule("a plan is never edited, and only its author or an owner cancels it", by_author)
+    kept_by_author =
+      tx.keeps_rule("a plan is never edited, and only its author or an owner cancels it", by_author)
+    proved require kept_by_author
 
     all_pass = plans.all_changes(before.plans, (id, _, new_plan) => {
       after.admits(id, new_plan else return true)
