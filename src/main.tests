@@ -1,5 +1,6 @@
 // These run the real server on a simulated network, disk and clock.
 import json
+import random
 import tasks
 import time { Timestamp }
 import server/access_test { Customer }
@@ -7,7 +8,10 @@ import server/request_search
 import server/scenarios {
   Reply, TestClient, anonymous, as_user, day, kill, power_loss, start, wait,
 }
+import ./plain
+import ./plan { Plan }
 import ./plan_json { TimedOutage }
+import ./samples
 
 with scenarios
 
@@ -228,6 +232,20 @@ test "of three engineers who each want one of three servers at once, only one ge
   })
 }
 
+test "of two plans sent at once that would together fail an earlier one, only one is recorded" {
+  with_server(() => {
+    set_up_hospital()
+    id = record("ed", [down("storage", "02:00", "02:04"), down("storage", "06:00", "06:04")])
+      .text_at("id")
+    statuses = simulate(only: [], () => tasks.map_index(2, i => {
+      record(["ed", "eve"][i], [down("storage", "0{i + 3}:00", "0{i + 3}:04")]).status()
+    }))
+
+    expect statuses.sorted() == [201, 409]
+    expect shown(id).text_at("verdict") == "passed"
+  })
+}
+
 test "an unavoidable outage is recorded though it fails, and a verdict follows what's true now" {
   with_server(() => {
     set_up_hospital()
@@ -375,6 +393,62 @@ test "a report lists the further failures that would stop something critical, ne
     expect reply.json_at("further_failures.0")
       == `{"component":"app-2","fails_at":"2027-03-02T02:00:00Z","function":"lab-results",`
         + `"stops_at":"2027-03-02T02:00:00Z","added_minutes":30,"added_minutes_without_plan":0}`
+  })
+}
+
+fn sent(plan: Plan) -> Text {
+  outages = plan_json.view("", plan).outages
+  json.object()
+    .put("title", plan.title)
+    .put("unavoidable", plan.is_unavoidable)
+    .put("outages", outages)
+    .finish()
+}
+
+fn word_for(passes: Bool) -> Str {
+  if passes { "passed" } else { "failed" }
+}
+
+// The proofs stop at each function that a route calls. This checks what the routes hand to them.
+test "every route's verdict agrees with the plain version, as plans come and go" (seed: u64) {
+  set_time_limit(120s)
+  with_server(() => {
+    var rng = random.new(seed), recorded = Map<Text, Plan>()
+    components = samples.random_components(edit rng)
+    for name, component in components { expect put(name, json.encode(component)).status() == 201 }
+
+    ed = signed_in("ed")
+    for _ in 0..6 {
+      plan = Plan {
+        ..samples.random_plan(edit rng, components.size),
+        is_unavoidable: rng.below(3) == 0,
+      }
+
+      passes = plain.new_plan_passes(components, recorded.values(), plan)
+      expect ed.post("/checks", sent(plan)).text_at("verdict") == word_for(passes)
+      reply = ed.post("/plans", sent(plan))
+      expect reply.text_at("verdict") == word_for(passes)
+      expect reply.status() == if passes or plan.is_unavoidable { 201 } else { 409 }
+      if reply.status() == 201 { recorded[reply.text_at("id")] = plan }
+
+      if rng.below(6) == 0 and recorded.keys().first() is some(id) {
+        expect ed.delete("/plans/{id}").status() == 204
+        _ = recorded.swap_remove(id)
+      }
+    }
+
+    // Each page has one plan, so that it has to be judged with plans that aren't on the page.
+    histories = plain.run_plans(components, recorded.values())
+    var cursor = ""
+    while recorded.size > 0 {
+      page = ed.get("/plans?limit=1&cursor={cursor}")
+      id = page.text_at("plans.0.id")
+      plan = recorded.swap_remove(id) else panic("each recorded plan is listed once")
+      expected = word_for(plain.breaches(components, histories, plan).is_empty())
+      expect page.text_at("plans.0.verdict") == expected
+      expect shown(id).text_at("verdict") == expected
+      if recorded.size > 0 { cursor = page.text_at("next") }
+    }
   })
 }
 

@@ -136,3 +136,18 @@ pub fn breaches(
 
   found.sorted()
 }
+
+pub fn new_plan_passes(components: Map<Text, Component>, recorded: [Plan], plan: Plan) -> Bool {
+  before = run_plans(components, recorded)
+  after = run_plans(components, recorded + [plan])
+  for earlier in recorded {
+    if earlier.is_unavoidable and not breaches(components, before, earlier).is_empty() { continue }
+    for (name, minutes) in breaches(components, after, earlier) {
+      if minutes > downtime(before.get(name) else panic("it's a component"), earlier) {
+        return false
+      }
+    }
+  }
+
+  breaches(components, after, plan).is_empty()
+}
