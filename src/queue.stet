@@ -30,8 +30,11 @@ pub fn run(unmet: Spans, capacity: Size) -> Queue {
   var overflowing = Spans.empty(), in_use = Spans.empty(), empty_at = Int.min_value()
   spec var done_to = Int.min_value()
   for i, span in unmet.all {
+    // The answer is settled up to the end of the last unmet stretch.
     invariant done_to == if i == 0 { Int.min_value() } else { unmet.all[i - 1].end }
     invariant empty_at == done_to + backlog(at => unmet.has(at), capacity, done_to)
+
+    // It never overflows between stretches, but may still be catching up.
     invariant every minute: Int {
       overflowing.has(minute)
         == (minute < done_to and overflows(at => unmet.has(at), capacity, minute))

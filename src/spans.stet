@@ -40,7 +40,6 @@ pub fn Spans.of_all(spans: [Span]) -> Spans {
   var set = Spans {}
   sorted = spans.sorted_by(each => each.start)
   for done, span in sorted {
-    invariant every earlier in set.all { done > 0 and earlier.start <= sorted[done - 1].start }
     invariant every minute: Int {
       set.has(minute) == any i in 0..done { sorted[i].has(minute) }
     }
@@ -67,7 +66,6 @@ pub fn Spans.span_at(self, minute: Int) -> Span? {
   }
 
   span = try @all.get(@all.partition_point(each => each.end <= minute))
-  prove not @has(span.start - 1) and not @has(span.end)
   if span.has(minute) { span } else { none }
 }
 

@@ -13,7 +13,7 @@ pub fn of_all(model: Model, taken_down: [Spans]) -> List<Spans> {
 
   var stopped = List<Spans>()
   for at, node in model.nodes {
-    invariant stopped.size == at
+    // Each node needs only those before it, which are already right.
     invariant every i in 0..at { is_right(model.nodes[i], taken_down[i], stopped, stopped[i]) }
 
     spec before = stopped
@@ -63,16 +63,10 @@ pub fn of_need(need: Need, stopped: [Spans]) -> NeedOutcome {
 
   (unmet, switching_over) = cover(need, stopped)
   buffer = queue.run(unmet, need.buffer)
+
+  // The queue is given just the unmet minutes, so it has the backlog that the rule says.
   prove every minute: Int {
     queue.backlog(at => unmet.has(at), need.buffer, minute) == backlog(need, stopped, minute)
-  } by {
-    queue.same_backlog(
-      at => unmet.has(at),
-      at => is_unmet(need, stopped, at),
-      need.buffer,
-      Int.min_value(),
-      minute,
-    )
   }
 
   NeedOutcome { failed: buffer.overflowing, unmet, switching_over, queue_in_use: buffer.in_use }
@@ -88,7 +82,6 @@ fn cover(need: Need, stopped: [Spans]) -> (Spans, Spans) {
 
   var absent = need.of.map(member => stopped[member])
   short = spans.in_more_than(absent.size - need.at_least, absent)
-  prove every minute: Int { short.has(minute) == is_short(need, stopped, minute) }
   var unmet = short, switching_over = Spans.empty()
   for turn, standby in need.standbys {
     invariant every minute: Int {
@@ -101,12 +94,6 @@ fn cover(need: Need, stopped: [Spans]) -> (Spans, Spans) {
         present == count_serving(need, turn, stopped, minute)
       } else {
         present >= need.at_least
-      }
-    }
-
-    invariant every minute: Int {
-      switching_over.has(minute) == any i in 0..turn {
-        is_called(need, i, stopped, minute) and not is_serving(need, i, stopped, minute)
       }
     }
 

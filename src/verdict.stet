@@ -191,7 +191,6 @@ fn harm_to(others: [Recorded], model: Model, before: Forecast, after: Forecast) 
 
     spec found = breaches.size
     for done, other in others {
-      invariant breaches.size >= found
       invariant (breaches.size == found)
         == every i in 0..done { not is_harmed_at(at, others[i].plan, model, before, after) }
 

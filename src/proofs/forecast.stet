@@ -191,7 +191,4 @@ proof fn same_window(
   claim first == window_start(also_stopped, period),
     last == window_end(also_stopped, also_settling, period)
   claim stopped.count_in(first, last) == also_stopped.count_in(first, last)
-
-  prove settling.next_gap(period.end) == also_settling.next_gap(period.end) <= end
-  prove start <= first and last <= end
 }

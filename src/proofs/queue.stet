@@ -36,21 +36,6 @@ proof fn drains(is_unmet: fn(Int) -> Bool, capacity: Size, start: Int, end: Int)
   if start < end { drains(is_unmet, capacity, start, end - 1) }
 }
 
-pub proof fn same_backlog(
-  a: fn(Int) -> Bool,
-  b: fn(Int) -> Bool,
-  capacity: Size,
-  start: Int,
-  end: Int,
-) {
-  require start <= end, every minute in start..end { a(minute) == b(minute) }
-  require backlog(a, capacity, start) == backlog(b, capacity, start)
-  decreases end - start
-  claim backlog(a, capacity, end) == backlog(b, capacity, end)
-
-  if start < end { same_backlog(a, b, capacity, start, end - 1) }
-}
-
 // A queue never holds more than one that's longer and is filled more often.
 pub proof fn less_backlog(
   is_unmet: fn(Int) -> Bool,

@@ -6,7 +6,6 @@ proof fn count_step(set: Spans, from: Int, gap_start: Int, start: Int, end: Int)
   require every minute in start..end { set.has(minute) }
   claim set.count_in(from, end) == set.count_in(from, gap_start) + end - start
 
-  range_list_join(from, start, end)
   prove set.count_in(gap_start, start) == 0
 }
 

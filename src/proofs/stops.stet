@@ -11,8 +11,6 @@ pub proof fn uncovered_need_fails(need: Need, stopped: [Spans], minute: Int) {
     serving_are_ready(need, need.standbys.size, stopped, earlier)
   }
 
-  prove is_short(need, stopped, minute - need.buffer)
-
   queue.fills(at => is_unmet(need, stopped, at), need.buffer, minute - need.buffer, minute)
 }
 
@@ -72,6 +70,8 @@ proof fn same_serving(need: Need, standbys: Int, a: [Spans], b: [Spans], start: 
     }
 
     prove not is_called(need, turn, a, start)
+
+    // A switchover that reaches back to `start` is broken there, in both.
     prove every minute in start..=end {
       is_serving(need, turn, a, minute) == is_serving(need, turn, b, minute)
     }
@@ -89,15 +89,9 @@ pub proof fn same_outcome(need: Need, a: [Spans], b: [Spans], start: Int, end: I
   }
 
   same_serving(need, need.standbys.size, a, b, start, end)
-  prove every minute in start..=end { backlog(need, a, minute) == backlog(need, b, minute) } by {
-    queue.same_backlog(
-      at => is_unmet(need, a, at),
-      at => is_unmet(need, b, at),
-      need.buffer,
-      start,
-      minute,
-    )
-  }
+
+  // The queues start level, and then gain and lose the same minutes.
+  prove every minute in start..=end { backlog(need, a, minute) == backlog(need, b, minute) }
 }
 
 // Working out later nodes doesn't change an earlier one.

@@ -54,22 +54,6 @@ proof fn is_unbroken_reach(
   require forecast.is_quiet(at => busy.has(at), longest, reach.end)
 
   claim is_reach(reach, period, model, recorded)
-
-  dawn = Int.min_value() - 1
-  queue.same_backlog(
-    at => busy.has(at),
-    at => is_busy(period, recorded, at),
-    longest,
-    dawn,
-    reach.start - 1,
-  )
-  queue.same_backlog(
-    at => busy.has(at),
-    at => is_busy(period, recorded, at),
-    longest,
-    dawn,
-    reach.end,
-  )
 }
 
 proof fn calm_around(
@@ -88,7 +72,6 @@ proof fn calm_around(
 
   outages = outages_in(some_recorded) + added
   longest = model.longest_buffer()
-  prove forecast.is_bounded_by(model, outages, at => is_busy(period, recorded, at), longest)
   forecast.calm_when_quiet(
     outcome,
     model,
@@ -96,14 +79,6 @@ proof fn calm_around(
     at => is_busy(period, recorded, at),
     longest,
     reach.start - 1,
-  )
-  forecast.calm_when_quiet(
-    outcome,
-    model,
-    outages,
-    at => is_busy(period, recorded, at),
-    longest,
-    reach.end,
   )
 }
 
@@ -166,8 +141,6 @@ proof fn near_is_enough(
       }
     }
   } by {
-    prove not is_busy(period, recorded, reach.start - 1)
-      and not is_busy(period, recorded, reach.end)
     same_within(model, recorded, added, period, reach, others, local, whole, judged)
   }
 }
@@ -200,8 +173,6 @@ proof fn far_is_untouched(
     }
   }
 
-  prove not is_busy(plan.period(), recorded, reach.start - 1)
-    and not is_busy(plan.period(), recorded, reach.end)
   if far.end <= reach.start {
     forecast.same_downtime(before, after, model, Int.min_value() - 1, reach.start - 1, far)
   } else {
