@@ -6,7 +6,6 @@ import ./model { Model }
 import ./plan { Outage, Plan, Recorded }
 import ./queue
 import ./spans { Span, Spans }
-import ./stops
 
 // A critical function that is stopped for longer than it's allowed to be.
 pub data Breach {
@@ -114,67 +113,6 @@ pub fn judge_new(model: Model, plan: Plan, recorded: [Recorded]) -> Judgment {
   judgment
 }
 
-// A new plan passes just when it's within every allowance and harms no recorded plan.
-pub spec fn is_decided_rightly(
-  passes: Bool,
-  model: Model,
-  plan: Plan,
-  recorded: [Recorded],
-) -> Bool {
-  every before: Forecast {
-    every after: Forecast {
-      if are_before_and_after(before, after, model, plan, recorded) {
-        passes
-          == (allows(after, model, plan.period())
-            and not any other in recorded { is_harmed(other.plan, model, before, after) })
-      }
-    }
-  }
-}
-
-// Every recorded plan that passed without this one still passes with it.
-pub spec fn spoils_no_pass(model: Model, plan: Plan, recorded: [Recorded]) -> Bool {
-  every before: Forecast {
-    every after: Forecast {
-      if are_before_and_after(before, after, model, plan, recorded) {
-        every other in recorded {
-          if allows(before, model, other.plan.period()) {
-            allows(after, model, other.plan.period())
-          }
-        }
-      }
-    }
-  }
-}
-
-spec fn are_before_and_after(
-  before: Forecast,
-  after: Forecast,
-  model: Model,
-  plan: Plan,
-  recorded: [Recorded],
-) -> Bool {
-  before.follows(model, outages_in(recorded))
-    and after.follows(model, outages_in(recorded) + plan.outages)
-}
-
-spec fn is_harmed(earlier: Plan, model: Model, before: Forecast, after: Forecast) -> Bool {
-  any at in 0..model.nodes.size { is_harmed_at(at, earlier, model, before, after) }
-}
-
-spec fn is_harmed_at(
-  at: Size,
-  earlier: Plan,
-  model: Model,
-  before: Forecast,
-  after: Forecast,
-) -> Bool {
-  period = earlier.period()
-  model.nodes.get(at)?.allowed_downtime is some(allowed)
-    and after.minutes_lost(at, period) > max(allowed, before.minutes_lost(at, period))
-    and (not earlier.is_unavoidable or allows(before, model, period))
-}
-
 fn harm_to(others: [Recorded], model: Model, before: Forecast, after: Forecast) -> List<Breach> {
   claim result.is_empty() == not any other in others { is_harmed(other.plan, model, before, after) }
 
@@ -206,23 +144,6 @@ fn harm_to(others: [Recorded], model: Model, before: Forecast, after: Forecast) 
   }
 
   breaches
-}
-
-// No critical function's downtime is over its allowance.
-pub spec fn allows(forecast: Forecast, model: Model, period: Span) -> Bool {
-  every at, node in model.nodes {
-    if node.allowed_downtime is some(allowed) { forecast.minutes_lost(at, period) <= allowed }
-  }
-}
-
-// However the window is chosen, a pass counts at least every stopped minute of the period itself.
-pub proof fn pass_covers_period(forecast: Forecast, model: Model, outages: [Outage], period: Span) {
-  require forecast.follows(model, outages), allows(forecast, model, period)
-  claim every at, node in model.nodes {
-    if node.allowed_downtime is some(allowed) {
-      forecast.stopped[at].count_in(period.start, period.end) <= allowed
-    }
-  }
 }
 
 fn passes_in(period: Span, model: Model, forecast: Forecast) -> Bool {
@@ -271,6 +192,88 @@ pub fn outages_of(recorded: [Recorded]) -> List<Outage> {
   for other in recorded { outages.extend(other.plan.outages) }
 
   outages
+}
+
+// The rest says what the functions above are held to. `Forecast.follows` fixes every minute of a
+// forecast, so "every forecast that follows these outages" is just what would happen under them.
+
+// No critical function's downtime is over its allowance.
+pub spec fn allows(forecast: Forecast, model: Model, period: Span) -> Bool {
+  every at, node in model.nodes {
+    if node.allowed_downtime is some(allowed) { forecast.minutes_lost(at, period) <= allowed }
+  }
+}
+
+// However the window is chosen, a pass counts at least every stopped minute of the period itself.
+pub proof fn pass_covers_period(forecast: Forecast, model: Model, outages: [Outage], period: Span) {
+  require forecast.follows(model, outages), allows(forecast, model, period)
+  claim every at, node in model.nodes {
+    if node.allowed_downtime is some(allowed) {
+      forecast.stopped[at].count_in(period.start, period.end) <= allowed
+    }
+  }
+}
+
+// A new plan passes just when it's within every allowance and harms no recorded plan.
+pub spec fn is_decided_rightly(
+  passes: Bool,
+  model: Model,
+  plan: Plan,
+  recorded: [Recorded],
+) -> Bool {
+  every before: Forecast {
+    every after: Forecast {
+      if are_before_and_after(before, after, model, plan, recorded) {
+        passes
+          == (allows(after, model, plan.period())
+            and not any other in recorded { is_harmed(other.plan, model, before, after) })
+      }
+    }
+  }
+}
+
+// Every recorded plan that passed without this one still passes with it.
+pub spec fn spoils_no_pass(model: Model, plan: Plan, recorded: [Recorded]) -> Bool {
+  every before: Forecast {
+    every after: Forecast {
+      if are_before_and_after(before, after, model, plan, recorded) {
+        every other in recorded {
+          if allows(before, model, other.plan.period()) {
+            allows(after, model, other.plan.period())
+          }
+        }
+      }
+    }
+  }
+}
+
+spec fn are_before_and_after(
+  before: Forecast,
+  after: Forecast,
+  model: Model,
+  plan: Plan,
+  recorded: [Recorded],
+) -> Bool {
+  before.follows(model, outages_in(recorded))
+    and after.follows(model, outages_in(recorded) + plan.outages)
+}
+
+// It gains downtime and is left over an allowance, unless it's unavoidable and failed already.
+spec fn is_harmed(earlier: Plan, model: Model, before: Forecast, after: Forecast) -> Bool {
+  any at in 0..model.nodes.size { is_harmed_at(at, earlier, model, before, after) }
+}
+
+spec fn is_harmed_at(
+  at: Size,
+  earlier: Plan,
+  model: Model,
+  before: Forecast,
+  after: Forecast,
+) -> Bool {
+  period = earlier.period()
+  model.nodes.get(at)?.allowed_downtime is some(allowed)
+    and after.minutes_lost(at, period) > max(allowed, before.minutes_lost(at, period))
+    and (not earlier.is_unavoidable or allows(before, model, period))
 }
 
 pub spec fn outages_in(recorded: [Recorded]) -> [Outage] {
