@@ -87,25 +87,40 @@ an id. A step is stopped by an `outage`, `need_not_met`, `switching_over` or `qu
 
 ## What's proved and what's tested
 
-**Proved,** of the judgment behind a check, a recording and a single plan's report:
-- It includes the plan's outages, and every recorded outage that overlaps the plan's period.
-- A component counts as stopped during its outages, and whenever a need has had too few members for
-  longer than its buffer. A standby counts only if it ran for the whole of its switchover. Nothing
-  counts as stopped unless it's taken down or one of its needs is short of members.
-- If all of a need's members and standbys directly need one stopped component, with no buffer or
-  standby for it, the need fails unless it has a buffer itself.
-- If the plan passes, no critical function counts as stopped for more minutes of the period than
-  it's allowed.
+**Proved,** of the functions behind a check, a recording, a plan's report and the list of plans:
+- The graph has every stored component, with each of its needs, standbys, switchovers, buffers and
+  its allowance, and nothing else. The recorded plans that are loaded are just those that are stored.
+- A plan that's accepted keeps each outage that was sent, with its times, and names only stored
+  components. A component is taken down in just the minutes of the outages that name it.
+- A component counts as stopped in exactly the minutes that "How a plan is judged" says. That includes
+  a backlog left by an earlier outage, and each standby's own switchover. So it isn't stopped by a need
+  that has a standby serving or room in its queue, and nothing stops in a minute with no outage.
+- Over any stretch of time, a queue covers no more than its buffer plus a minute for each met minute.
+- Backups that share a failed dependency all count as failed, however far down it is and whatever
+  else they need, once any queues in between have filled.
+- A recorded plan passes just when no critical function's downtime is over its allowance. That's the
+  downtime under **all** recorded outages, until queues and switchovers settle, and with the whole of
+  any stop that's cut. Leaving out distant plans, or judging a page of them at once, changes no verdict.
+- A new plan passes just when that holds of it and it harms no earlier plan, as described above. If it
+  passes, every recorded plan that passed before still does, whether or not it's unavoidable.
 
-Reading requests, loading the recorded plans and turning names into a graph come before that, and are
-only tested.
+**Proved of every route's change to the data,** and checked as it runs too: needs exist and have no
+cycle, a component outlasts its recorded outages, only an owner changes components, a plan is never
+edited, and only its author or an owner cancels it. Telling who a token belongs to, and which roles
+count as an owner, is only tested.
 
-**Checked on every change to the data:** a recorded plan passes or is unavoidable, needs exist and have
-no cycle, a component outlasts its recorded outages, and only the right people change components or
-cancel plans.
+**Checked as it runs:**
+- No change records a plan unless it passes or is unavoidable. A plan that gets through that check as
+  passing is proved to be as above, but the route isn't proved to meet the check.
+- The library's sort of the components is checked on every call to give each one once, after its needs.
 
-**Only tested,** on random hospitals against a plain minute-by-minute version: exact stop times,
-backlog carried between outages, downtime outside the period, that no plan fails needlessly, that a
-new plan never makes an earlier one fail, the verdicts in a list, timelines, chains and further
-failures. Simulations test crashes, retries and simultaneous requests, and test/largest.py runs the
-built server with the most components, links and outages that it allows.
+**Where the proofs stop.** They cover calls that finish, and not ones that hit a limit on time or
+memory. They take the store's word for what its tables hold. They end at the verdict in a reply's
+record, so these are only tested: that each route hands the graph and the recorded plans to the right
+function, reading and writing JSON, which plans are on a page, and that valid input isn't refused.
+
+**Only tested,** on random hospitals against a plain minute-by-minute version: each route's verdict
+through the server, the functions and minutes in `breaches`, when a function is degraded or has lost a
+backup, timelines, chains and further failures. The rest of a report is tested by examples. Simulations
+test crashes, retries and simultaneous requests, and test/largest.py runs the built server with the
+most components, links and outages that it allows.
