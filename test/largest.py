@@ -1,48 +1,8 @@
 #!/usr/bin/env python3
 """Runs the built server with as many components, links and outages as it allows."""
-import datetime
-import http.client
-import json
-import os
 import random
-import subprocess
-import time
 
-OWNER, ENGINEER = "owner-token-for-this-test", "engineer-token-for-this-test"
-
-
-def start():
-    tokens = {"OWNER_TOKENS": f"olga:{OWNER}", "ENGINEER_TOKENS": f"ed:{ENGINEER}"}
-    server = subprocess.Popen(
-        [os.environ["PROGRAM"]], env=os.environ | tokens, stdout=subprocess.PIPE, stderr=open("log", "a")
-    )
-    assert server.stdout.readline(), "the server didn't start"
-    return server
-
-
-def call(method, path, body=None, *, status, token=ENGINEER):
-    connection = http.client.HTTPConnection("127.0.0.1", int(os.environ["PORT"]), timeout=60)
-    headers = {"authorization": f"Bearer {token}", "content-type": "application/json"}
-    connection.request(method, path, body and json.dumps(body), headers)
-    response = connection.getresponse()
-    text = response.read()
-    connection.close()
-    assert response.status == status, (method, path, response.status, text[:300])
-    return text and json.loads(text)
-
-
-def timed(label, *args, **options):
-    began = time.monotonic()
-    reply = call(*args, **options)
-    print(f"{label}: {time.monotonic() - began:.2f} s, {len(json.dumps(reply)) // 1000} kB")
-    return reply
-
-
-def outage(component, start, minutes):
-    def at(minute):
-        return (datetime.datetime(2030, 1, 1) + datetime.timedelta(minutes=minute)).isoformat() + "Z"
-
-    return {"component": component, "start": at(start), "end": at(start + minutes)}
+from harness import OWNER, call, outage, put, serving, start, timed
 
 
 def hospital():
@@ -69,7 +29,7 @@ def main():
     server = start()
     try:
         for name, component in hospital():
-            call("PUT", f"/components/{name}", component, status=201, token=OWNER)
+            put(name, component)
         call("PUT", "/components/one-more", {"kind": "system"}, status=409, token=OWNER)
 
         # Each weekly plan restarts 500 servers in four hours, never two of one service.
@@ -81,11 +41,11 @@ def main():
             call("POST", "/plans", patch_night(week), status=201)
         last = timed("record", "POST", "/plans", patch_night(199), status=201)
         assert call("POST", "/plans", patch_night(200), status=409)["error"] == "too_many_outages"
-
+    finally:
         server.kill()
         server.wait()
-        server = start()
 
+    with serving():
         assert len(timed("components", "GET", "/components", status=200)["components"]) == 2000
         assert len(timed("plans", "GET", "/plans?limit=200", status=200)["plans"]) > 0
         small = {"title": "One switch", "outages": [outage("switch-a", 5000, 30)]}
@@ -101,10 +61,6 @@ def main():
             each["component"] = f"server-{int(each['component'][7:]) - 1}"
         report = timed("check of 500 outages on top of 500", "POST", "/checks", clash, status=200)
         assert report["verdict"] == "failed"
-    finally:
-        server.terminate()
-        code = server.wait()
-    assert code == 0, "the server didn't stop cleanly"
 
 
 main()

@@ -1,0 +1,59 @@
+"""What the scripts here share: starting the built server, and calling it."""
+import contextlib
+import datetime
+import http.client
+import json
+import os
+import subprocess
+import time
+
+OWNER, ENGINEER = "owner-token-for-this-test", "engineer-token-for-this-test"
+
+
+def start():
+    tokens = {"OWNER_TOKENS": f"olga:{OWNER}", "ENGINEER_TOKENS": f"ed:{ENGINEER}"}
+    server = subprocess.Popen(
+        [os.environ["PROGRAM"]], env=os.environ | tokens, stdout=subprocess.PIPE, stderr=open("log", "a")
+    )
+    assert server.stdout.readline(), "the server didn't start"
+    return server
+
+
+@contextlib.contextmanager
+def serving():
+    server = start()
+    try:
+        yield server
+    finally:
+        server.terminate()
+        code = server.wait()
+    assert code == 0, "the server didn't stop cleanly"
+
+
+def call(method, path, body=None, *, status, token=ENGINEER):
+    connection = http.client.HTTPConnection("127.0.0.1", int(os.environ["PORT"]), timeout=60)
+    headers = {"authorization": f"Bearer {token}", "content-type": "application/json"}
+    connection.request(method, path, body and json.dumps(body), headers)
+    response = connection.getresponse()
+    text = response.read()
+    connection.close()
+    assert response.status == status, (method, path, response.status, text[:300])
+    return text and json.loads(text)
+
+
+def put(name, component):
+    call("PUT", f"/components/{name}", component, status=201, token=OWNER)
+
+
+def timed(label, *args, **options):
+    began = time.monotonic()
+    reply = call(*args, **options)
+    print(f"{label}: {time.monotonic() - began:.2f} s, {len(json.dumps(reply)) // 1000} kB")
+    return reply
+
+
+def outage(component, start, minutes):
+    def at(minute):
+        return (datetime.datetime(2030, 1, 1) + datetime.timedelta(minutes=minute)).isoformat() + "Z"
+
+    return {"component": component, "start": at(start), "end": at(start + minutes)}
