@@ -6,4 +6,6 @@ limits src/main.stet
   may read $BACKUP_SENT
   // `including` lets an operator link a subfolder to another disk, which they name in MORE_DATA.
   may edit ($DATA or data) including $MORE_DATA
+  // A reply that's written after the read has ended isn't allowed the time that a long one takes.
+  only src/reads may use saved_state.Database.read
   nobody may use saved_state.Tx.skip_proof
