@@ -5,6 +5,7 @@ import json { Json }
 import server/http { Request, Response, SignedIn, Staff }
 import server/verbs { Verbs }
 import ./component { Component, Name }
+import ./reads
 import ./refusals
 import ./state { database }
 
@@ -34,8 +35,8 @@ fn put(owner: Staff<Text>, request: Request, name: Str, component: Component) ->
 
 data Components is Json { components: List<NamedComponent> }
 
-fn list(_: SignedIn<Text>, request: Request) -> Components {
-  database.read(request, state => Components {
+fn list(_: SignedIn<Text>, request: Request) -> Response {
+  reads.respond(request, state => Components {
     components: state.components.all().map(row => named(row.key(), row.value())),
   })
 }

@@ -10,6 +10,7 @@ import ./forecast { Forecast }
 import ./model { Model }
 import ./plan { Recorded }
 import ./plan_json { PlanView, SentPlan }
+import ./reads
 import ./report { Report, Summary, Verdict }
 import ./state { database, max_recorded_outages }
 import ./verdict
@@ -26,8 +27,8 @@ pub fn add_routes(edit router: http.Router<Text>) {
   })
 }
 
-fn check_plan(caller: SignedIn<Text>, request: Request, sent: SentPlan) -> Report {
-  database.read(request, state => {
+fn check_plan(caller: SignedIn<Text>, request: Request, sent: SentPlan) -> Response {
+  reads.respond(request, state => {
     model = state.model()
     plan = sent.to_plan(caller.id, model)
     report.full(model, plan, verdict.judge_new(model, plan, state.recorded()))
@@ -75,10 +76,10 @@ data Wanted is http.Query {
 data ListedPlan is Json { plan: Flat<PlanView>, verdict: Verdict }
 data Plans is Json { plans: List<ListedPlan>, next: Text? }
 
-fn list(_: SignedIn<Text>, request: Request, wanted: Wanted) -> Plans {
+fn list(_: SignedIn<Text>, request: Request, wanted: Wanted) -> Response {
   start = wanted.start.map(at => plan_json.minute_in("start", at)) else Int.min_value()
   end = wanted.end.map(at => plan_json.minute_in("end", at)) else Int.max_value()
-  database.read(request, state => {
+  reads.respond(request, state => {
     rows = state.plans.all_by(it => it.start).before(end)
     page = rows.page(wanted.cursor, wanted.limit, (id, plan) => {
       if plan.period().end > start { some(Recorded { id, plan }) } else { none }
@@ -112,8 +113,8 @@ fn with_verdicts(page: [Recorded], model: Model, recorded: [Recorded]) -> List<L
 data PlanReport is Json { plan: Flat<PlanView>, report: Flat<Report> }
 
 // A verdict is never stored, since dependencies and other outages can change.
-fn show(_: SignedIn<Text>, request: Request, id: Str) -> PlanReport {
-  database.read(request, state => {
+fn show(_: SignedIn<Text>, request: Request, id: Str) -> Response {
+  reads.respond(request, state => {
     plan = error.found(state.plans.get(id))
     model = state.model()
     judgment = verdict.judge(model, plan, state.recorded_except(id))
