@@ -1,5 +1,5 @@
 #!/usr/bin/env python3
-"""Records thousands of plans, and then one that ties them all together."""
+"""Records thousands of plans, and tries the routes as each thing that can tie them together does."""
 from harness import call, outage, put, serving, timed
 
 PLANS, APART = 4000, 200
@@ -7,6 +7,24 @@ PLANS, APART = 4000, 200
 
 def plan(*outages, unavoidable=False):
     return {"title": "Patching", "outages": outages, "unavoidable": unavoidable}
+
+
+def try_routes(label):
+    """Each plan here is judged with all the others, in the time that a request is allowed."""
+    at = PLANS // 2 * APART + 100
+    for new, verdict, status in [
+        (plan(outage("db-a", at, 60)), "passed", 201),
+        (plan(outage("db-a", at, 60), outage("db-b", at, 60)), "failed", 409),
+        (plan(outage("db-a", at, 60), outage("db-b", at, 60), unavoidable=True), "failed", 201),
+    ]:
+        assert call("POST", "/checks", new, status=200)["verdict"] == verdict
+        reply = timed(f"record with {label}", "POST", "/plans", new, status=status)
+        assert reply["verdict"] == verdict and len(reply["judged_with"]) > PLANS
+        if status == 201:
+            assert call("GET", f"/plans/{reply['id']}", status=200)["verdict"] == verdict
+            call("DELETE", f"/plans/{reply['id']}", status=204)
+
+    assert len(call("GET", "/plans?limit=200", status=200)["plans"]) == 200
 
 
 def main():
@@ -22,9 +40,20 @@ def main():
             restarts = plan(outage("db-a", i * APART, 10), outage("db-a", i * APART + 20, 10))
             call("POST", "/plans", restarts, status=201)
 
-        call("POST", "/plans", plan(outage("printer", 0, PLANS * APART), unavoidable=True), status=201)
-        breakdown = plan(outage("db-a", 100, 60), outage("db-b", 100, 60), unavoidable=True)
-        assert timed("breakdown", "POST", "/plans", breakdown, status=201)["verdict"] == "failed"
+        end = PLANS * APART
+        for label, outages in [
+            ("a long outage", [outage("printer", 0, end)]),
+            ("two outages far apart", [outage("printer", 0, 1), outage("printer", end, 1)]),
+        ]:
+            tie = call("POST", "/plans", plan(*outages, unavoidable=True), status=201)
+            try_routes(label)
+            call("DELETE", f"/plans/{tie['id']}", status=204)
+
+        # It would never empty if it filled during every plan.
+        for i in range(0, PLANS, 40):
+            call("POST", "/plans", plan(outage("printer", i * APART, 30 * APART), unavoidable=True), status=201)
+        put("labels", {"kind": "function", "needs": [{"of": ["printer"], "buffer_minutes": 10_080}]})
+        try_routes("a long queue")
 
 
 main()
