@@ -99,6 +99,31 @@ pub fn Forecast.downtime(self, at: Size, period: Span) -> Int {
   @stopped[at].minutes_in(@window(at, period))
 }
 
+// A component's downtime is the same in both forecasts, for any period that doesn't overlap this.
+pub fn Forecast.differs_in(self, other: Forecast, at: Size) -> Span? {
+  claim every period: Span {
+    if not (result is some(span) and period.overlaps(span)) {
+      @minutes_lost(at, period) == other.minutes_lost(at, period)
+    }
+  }
+
+  changed =
+    @stopped[at].differences(other.stopped[at]).union(@settling[at].differences(other.settling[at]))
+  if changed.is_empty() {
+    proof same_between(self, other, at, Int.min_value() - 1, Int.max_value())
+    return none
+  }
+
+  // A window can be extended to a change from as far away as the trouble around it goes.
+  troubled = changed.union(@stopped[at]).union(@settling[at])
+  (first, last) = (changed.all[0], changed.all[changed.all.size - 1])
+  opening = troubled.span_at(first.start) else panic("a changed minute is troubled")
+  closing = troubled.span_at(last.start) else panic("a changed minute is troubled")
+  proof same_between(self, other, at, Int.min_value() - 1, opening.start - 1)
+  proof same_between(self, other, at, closing.end, Int.max_value())
+  Span { start: opening.start - 1, end: closing.end + 1 }
+}
+
 // The rest says, a minute at a time, what the functions above are held to.
 
 // This is what happens under these outages, and no others.

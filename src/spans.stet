@@ -91,11 +91,12 @@ pub spec fn Spans.last_gap(self, minute: Int) -> Int {
 pub fn Spans.minutes_in(self, window: Span) -> Int {
   claim result == @count_in(window.start, window.end)
 
+  near = @touching(window)
   var total = 0
   spec var counted_to = window.start
-  for i, span in @all {
+  for i, span in near {
     invariant counted_to
-      == if i == 0 { window.start } else { min(max(@all[i - 1].end, window.start), window.end) }
+      == if i == 0 { window.start } else { min(max(near[i - 1].end, window.start), window.end) }
     invariant total == @count_in(window.start, counted_to)
 
     start = span.start.clamp(window.start, window.end)
@@ -107,6 +108,20 @@ pub fn Spans.minutes_in(self, window: Span) -> Int {
 
   proof count_step(self, window.start, counted_to, window.end, window.end)
   total
+}
+
+// The spans that overlap the window, found without going through the rest.
+fn Spans.touching(self, window: Span) -> [Span] {
+  claim every i in 0..result.size {
+    every j in i + 1..result.size { result[i].end < result[j].start }
+  }
+
+  claim every minute in window.start..window.end {
+    @has(minute) == any span in result { span.has(minute) }
+  }
+
+  first = @all.partition_point(span => span.end <= window.start)
+  @all[first..@all.partition_point(span => span.start < window.end)]
 }
 
 pub spec fn Spans.count_in(self, start: Int, end: Int) -> Int {
@@ -174,6 +189,13 @@ pub fn Spans.without(self, other: Spans) -> Spans {
   }
 
   @intersection(other.gaps())
+}
+
+// The minutes that are in just one of the two sets.
+pub fn Spans.differences(self, other: Spans) -> Spans {
+  claim every minute: Int { result.has(minute) == (@has(minute) != other.has(minute)) }
+
+  @without(other).union(other.without(self))
 }
 
 // Every minute that isn't in the set, apart from the last that an Int can hold.

@@ -17,6 +17,7 @@ test "sets combine as bits do" (a: u8, b: u8) {
   expect from_bits(a).union(from_bits(b)) == from_bits(a | b)
   expect from_bits(a).intersection(from_bits(b)) == from_bits(a & b)
   expect from_bits(a).without(from_bits(b)) == from_bits(a & ~b)
+  expect from_bits(a).differences(from_bits(b)) == from_bits(a ^ b)
 }
 
 test "minutes are counted across three sets" (a: u8, b: u8, c: u8) {

@@ -116,6 +116,7 @@ pub fn judge_new(model: Model, plan: Plan, recorded: [Recorded]) -> Judgment {
 fn harm_to(others: [Recorded], model: Model, before: Forecast, after: Forecast) -> List<Breach> {
   claim result.is_empty() == not any other in others { is_harmed(other.plan, model, before, after) }
 
+  periods = others.map(other => other.plan.period())
   var breaches = List<Breach>()
   for at, node in model.nodes {
     invariant breaches.is_empty() == every i in 0..at {
@@ -123,16 +124,16 @@ fn harm_to(others: [Recorded], model: Model, before: Forecast, after: Forecast) 
     }
 
     allowed = node.allowed_downtime else continue
-    if after.stopped[at] == before.stopped[at] and after.settling[at] == before.settling[at] {
-      continue
-    }
+    changed = after.differs_in(before, at) else continue
 
     spec found = breaches.size
     for done, other in others {
       invariant (breaches.size == found)
         == every i in 0..done { not is_harmed_at(at, others[i].plan, model, before, after) }
 
-      period = other.plan.period()
+      period = periods[done]
+      if not period.overlaps(changed) { continue }
+
       downtime = after.downtime(at, period)
       if downtime <= allowed or downtime <= before.downtime(at, period) { continue }
 

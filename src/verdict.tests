@@ -100,6 +100,28 @@ test "a plan is let in just when it and all that were let in before would pass" 
   }
 }
 
+test "every earlier plan that a new one harms is named, with its minutes" (seed: u64) {
+  var rng = random.new(seed), expected = List<(Text, Text, Int)>()
+  components = samples.random_components(edit rng)
+  recorded = samples.random_recorded(edit rng, components.size)
+  plan = samples.random_plan(edit rng, components.size)
+
+  before = plain.run_plans(components, recorded.map(other => other.plan))
+  after = plain.run_plans(components, recorded.map(other => other.plan) + [plan])
+  for other in recorded {
+    for (name, minutes) in plain.breaches(components, after, other.plan) {
+      history = before.get(name) else panic("it's a component")
+      if minutes > plain.downtime(history, other.plan) { expected.push((other.id, name, minutes)) }
+    }
+  }
+
+  named = judge_new(Model(components), plan, recorded).breaches.filter_map(breach => {
+    some((copy try breach.earlier_plan, copy breach.function, breach.downtime))
+  })
+
+  expect named.sorted() == expected.sorted()
+}
+
 test "plans judged together get the verdicts that they get one at a time" (seed: u64) {
   var rng = random.new(seed)
   components = samples.random_components(edit rng)

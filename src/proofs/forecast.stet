@@ -170,6 +170,32 @@ pub proof fn same_downtime(
   }
 }
 
+// The component fares alike in both from `start` to `end`, and no window reaches past either.
+spec fn are_alike(a: Forecast, b: Forecast, at: Size, start: Int, end: Int) -> Bool {
+  at < a.stopped.size
+    and at < a.settling.size
+    and at < b.stopped.size
+    and at < b.settling.size
+    and not a.stopped[at].has(start)
+    and not a.stopped[at].has(end)
+    and not a.settling[at].has(end)
+    and every minute in start..=end {
+      a.stopped[at].has(minute) == b.stopped[at].has(minute)
+        and a.settling[at].has(minute) == b.settling[at].has(minute)
+    }
+}
+
+proof fn same_between(a: Forecast, b: Forecast, at: Size, start: Int, end: Int) {
+  require are_alike(a, b, at, start, end)
+  claim every period: Span {
+    if start < period.start and period.end <= end {
+      a.minutes_lost(at, period) == b.minutes_lost(at, period)
+    }
+  } by {
+    same_window(a.stopped[at], a.settling[at], b.stopped[at], b.settling[at], start, end, period)
+  }
+}
+
 proof fn same_window(
   stopped: Spans,
   settling: Spans,
