@@ -52,6 +52,11 @@ test "a switchover just before the standby's own outage can overflow a queue" {
   expect lab_risks(need, [down("c", 0, 60), down("b", 20, 28)]) == [("a", 3, 0)]
 }
 
+test "a server that fails just after its restart can overflow a queue that's still catching up" {
+  need = `{"of":["a"],"standbys":[{"name":"b","switchover_minutes":10}],"buffer_minutes":15}`
+  expect lab_risks(need, [down("a", 0, 10), down("c", 0, 60)]) == [("a", 4, 0)]
+}
+
 // The plain version's answer for one failure.
 fn plainly_added(
   components: Map<Text, Component>,
