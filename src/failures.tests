@@ -106,3 +106,38 @@ test "each risk is real, and no failure for the whole period is missed" (seed: u
     }
   }
 }
+
+// The critical functions that gain a stop if this component fails in any minute of the period.
+fn stopped_by(failing: Size, model: Model, outages: [Outage], period: Span) -> List<Size> {
+  before = Forecast(model, outages).stopped
+  var stopped = Set<Size>()
+  for start in period.start..period.end {
+    after = Forecast(model, outages + [down(model.nodes[failing].name, start, period.end)]).stopped
+    for at, node in model.nodes {
+      is_worse = not after[at].without(before[at]).is_empty()
+      if is_worse and at != failing and node.kind is :critical_function { stopped.add(at) }
+    }
+  }
+
+  stopped.keys().sorted()
+}
+
+test "a failure is listed if there's any minute from which it would stop something" (seed: u64) {
+  set_time_limit(120s)
+  var rng = random.new(seed)
+  for _ in 0..10 {
+    model = Model(samples.random_tight_components(edit rng))
+    var outages = List<Outage>()
+    for _ in 0..3 {
+      outages.extend(samples.random_plan(edit rng, model.nodes.size).outages)
+    }
+
+    planned = 1 + rng.below(outages.size)
+    plan = plan_of(outages[..planned])
+    found = risks_of(model, plan, outages[planned..])
+    for failing in 0..model.nodes.size {
+      listed = found.filter(risk => risk.component == failing).map(risk => risk.function)
+      expect listed.sorted() == stopped_by(failing, model, outages, plan.period())
+    }
+  }
+}

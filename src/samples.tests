@@ -51,6 +51,33 @@ fn random_need(edit rng: Rng, choices: Int) -> Need {
   Need { of: copy names[..size], at_least, standbys, buffer_minutes }
 }
 
+// Three servers, and then critical functions whose queues often outlast one switchover but not two.
+// So it matters just when a failure begins.
+pub fn random_tight_components(edit rng: Rng) -> Map<Text, Component> {
+  var components = Map<Text, Component>()
+  for number in 0..3 { components[name_of(number)] = Component { kind: :system } }
+
+  for number in 3..5 + rng.below(4) {
+    var needs = List<Need>()
+    for _ in 0..1 + rng.below(2) {
+      need = random_need(edit rng, number)
+      standbys = need.standbys.map(standby => {
+        Standby { ..standby, switchover_minutes: minutes_below(edit rng, 10) }
+      })
+
+      needs.push(Need { ..need, standbys, buffer_minutes: minutes_below(edit rng, 14) })
+    }
+
+    components[name_of(number)] = Component {
+      kind: :critical_function,
+      allowed_downtime_minutes: 15,
+      needs,
+    }
+  }
+
+  components
+}
+
 pub fn random_span(edit rng: Rng, from: Int) -> Span {
   start = from + rng.below(20)
   Span { start, end: start + 1 + rng.below(12) }
