@@ -41,8 +41,8 @@ def call(method, path, body=None, *, status, token=ENGINEER):
     return text and json.loads(text)
 
 
-def put(name, component):
-    call("PUT", f"/components/{name}", component, status=201, token=OWNER)
+def put(name, component, status=201):
+    call("PUT", f"/components/{name}", component, status=status, token=OWNER)
 
 
 def timed(label, *args, **options):
