@@ -1,0 +1,27 @@
+import random { Rng }
+import ./model { Model }
+import ./samples
+import ./stops
+
+fn random_minutes(edit rng: Rng) -> Spans {
+  Spans.of_all(List.filled_by(rng.below(4), _ => samples.random_span(edit rng, rng.below(20))))
+}
+
+test "a need's failures are within its bounds, which are exact if its members' are" (seed: u64) {
+  var rng = random.new(seed)
+  model = Model(samples.random_tight_components(edit rng))
+  stopped = model.nodes.map(_ => random_minutes(edit rng))
+  loose = stopped.map(minutes => Bounds {
+    surely: minutes.without(random_minutes(edit rng)),
+    possibly: minutes.union(random_minutes(edit rng)),
+  })
+
+  for node in model.nodes {
+    for need in node.needs {
+      actual = stops.of_need(need, stopped).failed
+      expect failed(need, stopped.map(Bounds.exactly)) == Bounds.exactly(actual)
+      expect failed(need, loose).surely.without(actual).is_empty()
+      expect actual.without(failed(need, loose).possibly).is_empty()
+    }
+  }
+}
