@@ -8,10 +8,10 @@
    Where handing back does interrupt service, the plan has to list that as an outage.
 3. **How fast does a queue empty?** Taken as one minute of backlog for each minute of service, so an
    outage that closely follows another doesn't get a fresh buffer.
-4. **When does a "further failure" happen, and for how long?** Taken as lasting to the end of the
-   plan's period. It's tried from the period's start, and where it could set off a switchover, also
-   from the times that could make that worse. Not every minute is tried, so a risk that needs a rare
-   coincidence of switchovers and queues can be missed. The verdict doesn't depend on this list.
+4. **When does a "further failure" happen, and for how long?** Taken as beginning in any minute of
+   the plan's period, and lasting to its end. So one just after the period isn't listed, even while a
+   queue is still catching up. The report gives one start that would stop the function, and where a
+   switchover is involved, another start may add more minutes. The verdict doesn't depend on this list.
 5. **What about an outage that will happen whatever the verdict,** such as a breakdown? It can be
    recorded as `unavoidable`, so that other plans are judged with it. Its own verdict isn't changed.
 6. **Does rule 5 protect an unavoidable plan too?** Taken as yes, for as long as that plan passes. So

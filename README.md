@@ -121,6 +121,7 @@ function, reading and writing JSON, which plans are on a page, and that valid in
 
 **Only tested,** on random hospitals against a plain minute-by-minute version: each route's verdict
 through the server, the functions and minutes in `breaches`, when a function is degraded or has lost a
-backup, timelines, chains and further failures. The rest of a report is tested by examples. Simulations
+backup, timelines, chains and further failures. That none of those failures is missed is tested by
+trying every minute. The rest of a report is tested by examples. Simulations
 test crashes, retries and simultaneous requests, and test/largest.py runs the built server with the
 most components, links and outages that it allows.

@@ -113,6 +113,12 @@ pub fn Need.members(self) -> List<Size> {
 
 pub fn Need.has_backup(self) -> Bool { @of.size + @standbys.size > @at_least }
 
+pub fn Need.has_delay(self) -> Bool { @standbys.any(standby => standby.switchover > 0) }
+
+pub fn Need.has_any(self, nodes: Set<Size>) -> Bool {
+  @of.any(member => nodes.has(member)) or @standbys.any(standby => nodes.has(standby.node))
+}
+
 // The rest says what `Model.new` is held to.
 
 // There's a node for each component, and no other.

@@ -110,6 +110,12 @@ pub fn Spans.minutes_in(self, window: Span) -> Int {
   total
 }
 
+pub fn Spans.within(self, window: Span) -> Spans {
+  claim every minute: Int { result.has(minute) == (@has(minute) and window.has(minute)) }
+
+  Spans { all: @touching(window) }.intersection(Spans.of(window))
+}
+
 // The spans that overlap the window, found without going through the rest.
 fn Spans.touching(self, window: Span) -> [Span] {
   claim every i in 0..result.size {

@@ -20,6 +20,11 @@ test "sets combine as bits do" (a: u8, b: u8) {
   expect from_bits(a).differences(from_bits(b)) == from_bits(a ^ b)
 }
 
+test "a window keeps just its own minutes" (bits: u8) {
+  window = Span { start: 2, end: 6 }
+  expect from_bits(bits).within(window) == from_bits(bits & 0b0011_1100)
+}
+
 test "minutes are counted across three sets" (a: u8, b: u8, c: u8) {
   sets = [from_bits(a), from_bits(b), from_bits(c)]
   expect in_more_than(0, sets) == from_bits(a | b | c)
