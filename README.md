@@ -46,8 +46,9 @@ a further failure that would stop them.
 | `DELETE /plans/:id` | its author, or an owner | Cancels a plan. |
 | `GET /healthz` | anyone | Says that the server is up. |
 
-A write that repeats an `idempotency-key` header gets the first reply. An error is
-`{"error": code, "message": sentence}`.
+A write that repeats an `idempotency-key` header gets the first reply. If that was over 1 MB, as when a
+plan is judged with thousands of others, it gets 409 `already_done`, which means that the plan was
+recorded. An error is `{"error": code, "message": sentence}`.
 
 ## How a plan is judged
 
@@ -77,9 +78,9 @@ Times are whole minutes in RFC 3339, and an outage doesn't include its `end`.
 |-|-|
 | `verdict`, `period` | `passed` or `failed`, and the plan's period. |
 | `breaches` | Each critical function that's over its allowance, with `earlier_plan` if that's in another plan. |
-| `judged_with` | The recorded plans that were close enough in time to matter. |
+| `judged_with` | The recorded plans that were close enough in time to matter. A long plan or a long queue can bring in distant ones. |
 | `functions` | Every function, worst first, with `worst_state`, `stops_at`, `downtime_minutes`, `lost_backup`, `timeline` and `chains`. |
-| `further_failures` | Each `component` whose failure, from `fails_at` to the period's end, would stop a critical `function` for `added_minutes`. Those with no `added_minutes_without_plan` are risks that the plan creates, and come first. They don't affect the verdict. |
+| `further_failures` | Each `component` whose failure, from `fails_at` to the period's end, would stop a critical `function` for `added_minutes`. Those with no `added_minutes_without_plan` are risks that the plan creates, and come first. `fails_at` isn't always the worst time for it. They don't affect the verdict. |
 
 A chain's `path` leads from an outage to the function, and `plans` says whose outage it is: `this`, or
 an id. A step is stopped by an `outage`, `need_not_met`, `switching_over` or `queue_full`, or degraded by
@@ -120,8 +121,8 @@ record, so these are only tested: that each route hands the graph and the record
 function, reading and writing JSON, which plans are on a page, and that valid input isn't refused.
 
 **Only tested,** on random hospitals against a plain minute-by-minute version: each route's verdict
-through the server, the functions and minutes in `breaches`, when a function is degraded or has lost a
-backup, timelines, chains and further failures. That none of those failures is missed is tested by
-trying every minute. The rest of a report is tested by examples. Simulations
-test crashes, retries and simultaneous requests, and test/largest.py runs the built server with the
-most components, links and outages that it allows.
+through the server, the plans, functions and minutes in `breaches`, when a function is degraded or has
+lost a backup, timelines, chains and further failures. That none of those failures is missed is tested
+by trying every minute. The rest of a report is tested by examples. Simulations test crashes, retries
+and simultaneous requests. The scripts in test/ run the built server with the most components, links
+and outages that it allows, and with long histories, plans and reports.
