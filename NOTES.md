@@ -1,34 +1,7 @@
 # Notes
 
 ## Open questions about the spec
-1. **Allowed minutes of downtime, per what?** Taken as per plan: all of a function's stops in the
-   plan's period are added up, whoever's outage causes them. There is no daily or monthly budget, so
-   two plans at different times each get the whole allowance. With 15 minutes allowed, four plans a
-   minute apart can stop a function for 60 minutes in 63.
-2. **Does handing back from a standby stop anything?** Taken as no: only taking over has a delay.
-   Where handing back does interrupt service, the plan has to list that as an outage.
-3. **How fast does a queue empty?** Taken as one minute of backlog for each minute of service, so an
-   outage that closely follows another doesn't get a fresh buffer. It empties whenever the need is
-   met, even while the queue's own component is stopped. If it couldn't, some plans that pass would fail.
-4. **When does a "further failure" happen, and for how long?** Taken as beginning in any minute of
-   the plan's period, and lasting to its end. So one just after the period isn't listed, even while a
-   queue is still catching up. The report gives one start that would stop the function, and where a
-   switchover is involved, another start may add more minutes. The verdict doesn't depend on this list.
-5. **What about an outage that will happen whatever the verdict,** such as a breakdown? It can be
-   recorded as `unavoidable`, so that other plans are judged with it. Its own verdict isn't changed.
-   Any engineer may mark any plan so. The alternative is to leave that to owners.
-6. **Does rule 5 protect an unavoidable plan too?** Taken as yes, for as long as that plan passes. So
-   during a long repair, the short stops of all other plans share one allowance. To avoid that, record
-   the repair as several shorter plans. If it should give way instead, rule 5 needs an exception.
-   Any long plan does the same, even one that stops nothing.
-7. **Has a queue "settled" once it's full?** Taken as no. So if a backup with a queue is down for
-   months, a plan in that time answers for the later stops of whatever that backup serves, and two short
-   plans weeks apart can share one allowance. The alternative is to end a plan's time at a full queue.
-8. **May a cancellation make someone else's plan fail?** Taken as yes. If two plans take one server down
-   back to back, canceling the first gives the second its switchover. Nobody is told, and it shows only
-   in that plan's verdict. The alternative is to refuse it, or to name such plans in the reply.
-9. **Should old plans expire?** Taken as no. At 100,000 outages nothing more is recorded, not even a
-   breakdown, until some are canceled. One engineer can reach that with 200 plans.
+None.
 
 ## Rules that must always hold
 1. A plan never passes if a critical function is stopped for more than its allowed minutes.
@@ -42,11 +15,26 @@
 6. Nothing is silently left out of a judgment: a name that isn't stored is refused, and so is
    removing something that's still needed.
 7. Only system owners change dependencies, and what was acknowledged survives a crash.
+8. No cancellation or change of a component makes a plan that hasn't ended go from passed to failed,
+   unless its reply names that plan, or says that the plans weren't checked.
+9. An engineer never gets a plan recorded as unavoidable while any of its outages is still to begin.
 
 ## Other rules
+- The allowance is per plan, with no daily or monthly budget. So with 15 minutes allowed, four plans a
+  minute apart can stop a function for 60 minutes in 63.
+- Handing back from a standby stops nothing. Where it does interrupt service, the plan has to list
+  that as an outage.
+- A further failure begins in any minute of the plan's period, and lasts to its end. One just after
+  the period isn't listed, even while a queue is still catching up.
+- Rule 5 protects an unavoidable plan too, for as long as it passes. So during a long repair, or any
+  long plan, the short stops of all other plans share one allowance. Several shorter plans avoid that.
+- A full queue hasn't settled. So if a backup with a queue is down for months, two short plans weeks
+  apart can share one allowance.
+- Plans don't expire.
 - A name has 1 to 64 lower-case letters, digits, `-`, `_` or `.`, and starts with a letter or a digit.
 - Dependencies can't form a cycle. Describe systems that need each other as one component.
-- Any owner may change any component, even if that makes a recorded plan fail. Nobody is notified.
+- Any owner may change any component. That, or a cancellation, goes through even if it makes a recorded
+  plan fail. Only the reply says so: that plan's author isn't notified.
 - A plan can't be edited: cancel it and record another. It may be in the past, and may take a function
   down directly.
 - A past outage of a component that has been removed is ignored.
