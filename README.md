@@ -40,7 +40,7 @@ a further failure that would stop them.
 | `DELETE /components/:name` | owner | Removes one, unless it's needed or has a recorded outage that isn't over. |
 | `GET /components`, `GET /components/:name` | any token | Shows them. |
 | `POST /checks` | any token | Returns a plan's report, and saves nothing. |
-| `POST /plans` | any token | Records a plan that passes (201), or refuses it (409). Both give the report's first four fields. With `"unavoidable": true`, as for a breakdown, it's recorded whatever its verdict. |
+| `POST /plans` | any token | Records a plan that passes (201), or refuses it (409). Both give the report's first four fields. With `"unavoidable": true`, as for a breakdown, it's recorded whatever its verdict. An engineer may do that only if every outage starts in or before the current minute, and otherwise gets 403 `owner_needed`. |
 | `GET /plans/:id` | any token | Returns a recorded plan, with its report as things stand now. |
 | `GET /plans` | any token | Lists plans by start, with their verdicts now. Look here after a breakdown or a change of dependencies. It takes `start`, `end`, `limit`, and the last page's `next` as `cursor`. |
 | `DELETE /plans/:id` | its author, or an owner | Cancels a plan. |

@@ -4,6 +4,8 @@ import settings
 import server/auth
 import server/config
 import server/http
+import ./plan { Plan }
+import ./times
 
 const engineer_role = 0
 pub const owner_role = 1
@@ -29,6 +31,18 @@ pub fn sign_in(tokens: Tokens, request: http.SignInRequest) -> auth.SignIn<Text>
 }
 
 pub fn may_change_components(role: Int) -> Bool { role >= owner_role }
+
+// An engineer may record a breakdown, but only an owner may force through what's still to come.
+pub fn may_submit(role: Int, plan: Plan, now: Moment) -> Bool {
+  claim result
+    == (role >= owner_role
+      or not plan.is_unavoidable
+      or every outage in plan.outages { outage.span.start * 60 <= now.seconds() })
+
+  role >= owner_role
+    or not plan.is_unavoidable
+    or plan.outages.all(outage => outage.span.start <= times.minute_at(now))
+}
 
 pub fn may_cancel(user: Str, role: Int, author: Str) -> Bool {
   user == author or role >= owner_role

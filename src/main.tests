@@ -189,10 +189,16 @@ fn record(name: Str, outages: [TimedOutage]) -> Reply {
   signed_in(name).post("/plans", plan_of(outages))
 }
 
-fn record_unavoidable(outages: [TimedOutage]) -> Reply {
-  body =
-    json.object().put("title", "Breakdown").put("unavoidable", true).put("outages", copy outages)
-  signed_in("eve").post("/plans", body.finish())
+fn unavoidable(outages: [TimedOutage]) -> Text {
+  json.object()
+    .put("title", "Breakdown")
+    .put("unavoidable", true)
+    .put("outages", copy outages)
+    .finish()
+}
+
+fn record_unavoidable(name: Str, outages: [TimedOutage]) -> Reply {
+  signed_in(name).post("/plans", unavoidable(outages))
 }
 
 fn shown(id: Str) -> Reply { signed_in("eve").get("/plans/{id}") }
@@ -252,13 +258,82 @@ test "an unavoidable outage is recorded though it fails, and a verdict follows w
     id = record("ed", [down("db-a", "02:00", "03:00")]).text_at("id")
     expect shown(id).text_at("verdict") == "passed"
 
-    breakdown = record_unavoidable([down("db-b", "01:00", "04:00")])
+    breakdown = record_unavoidable("olga", [down("db-b", "01:00", "04:00")])
     expect breakdown.status() == 201 and breakdown.text_at("verdict") == "failed"
     expect shown(id).text_at("verdict") == "failed"
 
     expect put("lab-results", `{"kind":"critical_function","allowed_downtime_minutes":0}`).status()
       == 200
     expect shown(id).text_at("verdict") == "passed"
+  })
+}
+
+// The lab can't wait for its standby to take over, and labels may stop for 10 minutes.
+fn set_up_small_hospital() {
+  for name in ["db-a", "db-b", "engine"] { expect put(name, server).status() == 201 }
+
+  lab = `{"kind":"critical_function","allowed_downtime_minutes":3,"needs":[`
+    + `{"of":["db-a"],"standbys":[{"name":"db-b","switchover_minutes":5}]}]}`
+  expect put("lab", lab).status() == 201 and put("labels", labels_allowing(10)).status() == 201
+}
+
+fn labels_allowing(minutes: Int) -> Text {
+  `{"kind":"critical_function","allowed_downtime_minutes":N,"needs":[{"of":["engine"]}]}`.replace(
+    "N",
+    "{minutes}",
+  )
+}
+
+fn plan_count() -> Int { signed_in("ed").get("/plans").int_at("plans.size") }
+
+fn needs_owner(reply: Reply) -> Bool {
+  reply.status() == 403 and reply.text_at("error") == "owner_needed"
+}
+
+test "only an owner forces a future outage through, whatever its verdict" {
+  with_server(() => {
+    set_up_small_hospital()
+    expect put("till", server).status() == 201
+    id = record("ed", [down("engine", "04:00", "04:08")]).text_at("id")
+
+    long_job = [down("engine", "03:00", "13:00")]
+    refused = record_unavoidable("ed", long_job)
+    expect needs_owner(refused) and refused.text_at("message").contains("An owner has to record")
+    expect needs_owner(record_unavoidable("ed", [down("till", "06:00", "06:05")]))
+    expect record_unavoidable("ed", [down("unknown", "06:00", "06:05")]).status() == 400
+    expect plan_count() == 1 and shown(id).text_at("verdict") == "passed"
+
+    checked_job = signed_in("ed").post("/checks", unavoidable(long_job))
+    expect checked_job.status() == 200 and checked_job.text_at("verdict") == "failed"
+    forced = record_unavoidable("olga", long_job)
+    expect forced.status() == 201 and forced.text_at("verdict") == "failed"
+    expect forced.text_at("breaches.1.earlier_plan") == id
+  })
+}
+
+// Waits until some seconds past a time such as "02:00".
+fn wait_until(time: Str, seconds: Int) {
+  wait(Moment.from_seconds(timestamp(time).to_parts().0 + seconds) - Clock.now())
+}
+
+test "an engineer records a breakdown once every one of its outages has begun" {
+  with_server(() => {
+    set_up_small_hospital()
+    expect put("till", server).status() == 201
+    till = [down("till", "02:00", "02:30")]
+    wait_until("01:59", seconds: 59)
+    expect needs_owner(record_unavoidable("ed", till))
+
+    wait_until("02:00", seconds: 0)
+    breakdown = record_unavoidable("ed", [down("engine", "01:50", "04:00")])
+    expect breakdown.status() == 201 and breakdown.text_at("verdict") == "failed"
+    expect breakdown.int_at("breaches.0.downtime_minutes") == 130
+    expect record_unavoidable("ed", till).status() == 201
+
+    partly_begun = [down("till", "01:50", "02:30"), down("till", "23:00", "23:30")]
+    expect needs_owner(record_unavoidable("ed", partly_begun))
+    expect needs_owner(record_unavoidable("ed", partly_begun.reversed()))
+    expect plan_count() == 2
   })
 }
 

@@ -43,6 +43,14 @@ fn record(caller: SignedIn<Text>, request: Request, sent: SentPlan) -> Response 
   database.write(request, caller, (state, tx) => {
     (model, recorded) = (state.model(), state.recorded())
     plan = sent.to_plan(tx.user_id, model)
+    if not access.may_submit(tx.role, plan, tx.now) {
+      fail error.new(
+        403,
+        "An owner has to record an unavoidable plan with an outage that hasn't begun.",
+        code: "owner_needed",
+      )
+    }
+
     if recorded.sum(other => other.plan.outages.size) + plan.outages.size > max_recorded_outages {
       fail error.conflict(
         "At most {max_recorded_outages} outages may be on record. Delete some old plans.",

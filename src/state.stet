@@ -5,6 +5,7 @@ import ./access
 import ./component { Component }
 import ./model { Model }
 import ./plan { Plan, Recorded }
+import ./times
 import ./verdict
 
 // Every judgment looks through all of the recorded plans.
@@ -79,7 +80,7 @@ pub fn State.plan_still_needing(self, name: Str, now: Moment) -> Text? {
     if @plans.row(id) is some(stored) and still_needs(stored, name, now) { result is not none }
   }
 
-  minute = now.seconds().floor_div(60)
+  minute = times.minute_at(now)
   for row in @plans.all() {
     if row.value().outages.any(outage => outage.component == name and outage.span.end > minute) {
       return row.key()
@@ -141,6 +142,14 @@ pub State is saved_state.Stored {
     kept_by_author =
       tx.keeps_rule("a plan is never edited, and only its author or an owner cancels it", by_author)
     proved require kept_by_author
+
+    forced_by_owner = plans.all_changes(before.plans, (_, _, new_plan) => {
+      access.may_submit(tx.role, new_plan else return true, tx.now)
+    })
+
+    kept_forced_by_owner =
+      tx.keeps_rule("only an owner marks a future outage as unavoidable", forced_by_owner)
+    proved require kept_forced_by_owner
 
     all_pass = plans.all_changes(before.plans, (id, _, new_plan) => {
       after.admits(id, new_plan else return true)

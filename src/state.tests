@@ -46,15 +46,23 @@ fn with_plan() -> State {
   state
 }
 
-fn may_add(user: Str, plan: Plan) -> Bool {
-  is_allowed(with_plan(), user, 0, state => state.plans.put("second", plan))
+fn may_add(user: Str, plan: Plan, role: Int = 0) -> Bool {
+  is_allowed(with_plan(), user, role, state => state.plans.put("second", plan))
 }
 
 test "a plan is recorded only if it passes or is unavoidable" {
   expect may_add("ed", plan_of([down("db", 10, 15)]))
   expect not may_add("ed", plan_of([down("db", 10, 16)]))
-  expect may_add("ed", Plan { ..plan_of([down("db", 10, 16)]), is_unavoidable: true })
+  expect may_add("ed", Plan { ..plan_of([down("db", 10, 16)]), is_unavoidable: true }, role: 1)
   expect not may_add("ed", plan_of([down("unknown", 10, 15)]))
+}
+
+test "only an owner marks a future outage as unavoidable" {
+  begun = Plan { ..plan_of([down("db", 0, 60)]), is_unavoidable: true }
+  partly_begun = Plan { ..plan_of([down("db", 0, 60), down("spare", 1, 2)]), is_unavoidable: true }
+  expect may_add("ed", begun)
+  expect not may_add("ed", partly_begun)
+  expect may_add("ed", partly_begun, role: 1)
 }
 
 test "a plan is never edited, and only its author or an owner cancels it" {

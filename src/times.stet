@@ -13,6 +13,9 @@ pub fn minute_of(at: Timestamp) -> Int? {
   seconds / 60
 }
 
+// The minute that's under way at this moment.
+pub fn minute_at(now: Moment) -> Int { now.seconds().floor_div(60) }
+
 pub fn timestamp(minute: Int) -> Timestamp { Timestamp.of(Moment.from_seconds(minute * 60)) }
 
 pub data Interval is Json { start: Timestamp, end: Timestamp }

@@ -1,6 +1,6 @@
 #!/usr/bin/env python3
 """Records thousands of plans, and tries the routes as each thing that can tie them together does."""
-from harness import call, outage, put, serving, timed
+from harness import OWNER, call, outage, put, serving, timed
 
 PLANS, APART = 4000, 200
 
@@ -18,7 +18,7 @@ def try_routes(label):
         (plan(outage("db-a", at, 60), outage("db-b", at, 60), unavoidable=True), "failed", 201),
     ]:
         assert call("POST", "/checks", new, status=200)["verdict"] == verdict
-        reply = timed(f"record with {label}", "POST", "/plans", new, status=status)
+        reply = timed(f"record with {label}", "POST", "/plans", new, status=status, token=OWNER)
         assert reply["verdict"] == verdict and len(reply["judged_with"]) > PLANS
         if status == 201:
             assert call("GET", f"/plans/{reply['id']}", status=200)["verdict"] == verdict
@@ -45,13 +45,14 @@ def main():
             ("a long outage", [outage("printer", 0, end)]),
             ("two outages far apart", [outage("printer", 0, 1), outage("printer", end, 1)]),
         ]:
-            tie = call("POST", "/plans", plan(*outages, unavoidable=True), status=201)
+            tie = call("POST", "/plans", plan(*outages, unavoidable=True), status=201, token=OWNER)
             try_routes(label)
             call("DELETE", f"/plans/{tie['id']}", status=204)
 
         # It would never empty if it filled during every plan.
         for i in range(0, PLANS, 40):
-            call("POST", "/plans", plan(outage("printer", i * APART, 30 * APART), unavoidable=True), status=201)
+            repair = plan(outage("printer", i * APART, 30 * APART), unavoidable=True)
+            call("POST", "/plans", repair, status=201, token=OWNER)
         put("labels", {"kind": "function", "needs": [{"of": ["printer"], "buffer_minutes": 10_080}]})
         try_routes("a long queue")
 
