@@ -1,5 +1,6 @@
 // A timed outage plan.
 import ./spans { Span }
+import ./times
 
 pub const max_outages = 500
 
@@ -30,3 +31,5 @@ pub fn Plan.period(self) -> Span {
 
   period
 }
+
+pub fn Plan.has_ended(self, now: Moment) -> Bool { @period().end <= times.minute_at(now) }

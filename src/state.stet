@@ -70,6 +70,13 @@ pub fn State.recorded_except(self, id: Str) -> List<Recorded> {
   others
 }
 
+// The plans that haven't ended, in the order of their starts.
+pub fn State.unfinished(self, now: Moment) -> List<Recorded> {
+  var plans = @plans.all_by(it => it.start).to_list().map(((id, plan)) => Recorded { id, plan })
+  plans.retain(each => not each.plan.has_ended(now))
+  plans
+}
+
 // Returns the id of a plan that takes this component down at some time after `now`.
 pub fn State.plan_still_needing(self, name: Str, now: Moment) -> Text? {
   claim if result is some(id) {

@@ -85,6 +85,43 @@ pub fn which_pass(plans: [Recorded], model: Model, recorded: [Recorded]) -> List
   periods.map(period => passes_in(period, model, forecast))
 }
 
+// Keeps those of some recorded plans that pass now, or those that fail. One forecast for thousands
+// of plans could take gigabytes, so they're judged in batches, which is quickest in order of start.
+pub fn select(
+  plans: [Recorded],
+  model: Model,
+  recorded: [Recorded],
+  passing: Bool,
+) -> List<Recorded> {
+  stretches = unsettled_by(Spans.of_all(recorded.map(other => other.plan.period())), model)
+  var selected = List<Recorded>(), done = 0
+  while done < plans.size {
+    batch = plans[done..batch_end(plans, done, stretches)]
+    passes = which_pass(batch, model, recorded)
+    for i, each in batch {
+      if passes[i] == passing { selected.push(each) }
+    }
+
+    done += batch.size
+  }
+
+  selected
+}
+
+// Each batch looks through all of the recorded plans, so there shouldn't be many.
+const max_batches = 16
+
+// A batch takes in the whole of its last stretch of time, since its forecast has to cover that.
+fn batch_end(plans: [Recorded], first: Size, stretches: Spans) -> Size {
+  require first < plans.size
+
+  var end = min(first + plans.size.ceil_div(max_batches), plans.size)
+  stretch = stretches.span_at(plans[end - 1].plan.period().start) else panic("it's recorded")
+  while end < plans.size and stretch.has(plans[end].plan.period().start) { end += 1 }
+
+  end
+}
+
 // A new plan also fails if it adds downtime to a recorded one, and leaves that over an allowance.
 // Otherwise two plans could pass in one order and not in the other.
 pub fn judge_new(model: Model, plan: Plan, recorded: [Recorded]) -> Judgment {
@@ -174,16 +211,19 @@ fn breaches_in(period: Span, model: Model, forecast: Forecast) -> List<Breach> {
 }
 
 // The recorded plans that could make a difference during `period`, or that it could make one to.
-// Outages only act across a quiet gap through a queue that hasn't emptied. No queue stays in use
-// longer than the model's longest would if every minute of every plan's period filled it.
 fn near(period: Span, model: Model, recorded: [Recorded]) -> List<Recorded> {
   claim are_near(result, period, model, recorded)
 
   busy = Spans.of_all(recorded.map(other => other.plan.period()) + [period])
-  unsettled = busy.union(queue.run(busy, model.longest_buffer()).in_use)
-  reach = unsettled.span_at(period.start) else panic("the period is busy")
+  reach = unsettled_by(busy, model).span_at(period.start) else panic("the period is busy")
   proof is_unbroken_reach(reach, busy, period, model, recorded)
   recorded.filter(other => other.plan.period().overlaps(reach))
+}
+
+// Outages only act across a quiet gap through a queue that hasn't emptied. No queue stays in use
+// longer than the model's longest would if every minute of every plan's period filled it.
+fn unsettled_by(busy: Spans, model: Model) -> Spans {
+  busy.union(queue.run(busy, model.longest_buffer()).in_use)
 }
 
 pub fn outages_of(recorded: [Recorded]) -> List<Outage> {
