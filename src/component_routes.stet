@@ -8,10 +8,11 @@ import ./component { Component, Name }
 import ./reads
 import ./refusals
 import ./state { database }
+import ./writes { Warning }
 
 pub fn add_routes(edit router: http.Router<Text>) {
   // allow(mass-assignment): An owner describes the whole of a component.
-  router.write("PUT /components/:name", put)
+  router.with(writes.limits, group => group.write("PUT /components/:name", put))
   router.read("GET /components", list)
   router.read("GET /components/:name", show)
   router.write("DELETE /components/:name", remove)
@@ -23,14 +24,29 @@ fn named(name: Str, component: Component) -> NamedComponent {
   NamedComponent { name, component: format.Flat(component) }
 }
 
+data StoredComponent is Json {
+  component: format.Flat<NamedComponent>,
+  warning: format.Flat<Warning>,
+}
+
 fn put(owner: Staff<Text>, request: Request, name: Str, component: Component) -> Response {
   _ = error.check_field("name", Name.of(name), "must be 1 to 64 of a-z, 0-9, '-', '_' and '.'")
-  database.write(request, owner, (state, _) => {
-    is_new = not state.components.has(name)
-    state.components.put(name, component)
-    _ = state.try_model() catch fault { fail refusals.for_fault(fault) }
-    http.json_of(if is_new { 201 } else { 200 }, named(name, component))
-  })
+  writes.respond(
+    request,
+    http.caller_of_staff(owner),
+    (state, _, _) => {
+      is_new = not state.components.has(name)
+      state.components.put(name, component)
+      _ = state.try_model() catch fault { fail refusals.for_fault(fault) }
+      is_new
+    },
+    (is_new, warning) => {
+      http.json_of(if is_new { 201 } else { 200 }, StoredComponent {
+        component: format.Flat(named(name, component)),
+        warning: format.Flat(warning),
+      })
+    },
+  )
 }
 
 data Components is Json { components: List<NamedComponent> }

@@ -220,10 +220,10 @@ test "a recorded plan counts against others until it's canceled, even after a po
     expect refused.text_at("judged_with.0.id") == id
 
     expect signed_in("eve").delete("/plans/{id}").status() == 403
-    expect signed_in("ed").delete("/plans/{id}").status() == 204
+    expect signed_in("ed").delete("/plans/{id}").status() == 200
     expect shown(id).status() == 404
     other_id = record("eve", second).text_at("id")
-    expect signed_in("olga").delete("/plans/{other_id}").status() == 204
+    expect signed_in("olga").delete("/plans/{other_id}").status() == 200
   })
 }
 
@@ -334,6 +334,61 @@ test "an engineer records a breakdown once every one of its outages has begun" {
     expect needs_owner(record_unavoidable("ed", partly_begun))
     expect needs_owner(record_unavoidable("ed", partly_begun.reversed()))
     expect plan_count() == 2
+  })
+}
+
+fn newly_failing(reply: Reply) -> List<Text> {
+  expect not reply.contains("plans_unchecked")
+  List.filled_by(reply.int_at("newly_failing.size"), i => reply.text_at("newly_failing.{i}.id"))
+}
+
+test "a cancellation names the plan that it leaves with a switchover" {
+  with_server(() => {
+    set_up_small_hospital()
+    first = record_unavoidable("olga", [down("db-a", "02:00", "02:30")])
+    expect first.status() == 201 and first.text_at("verdict") == "failed"
+    expect first.int_at("breaches.0.downtime_minutes") == 5
+    second = record("ed", [down("db-a", "02:30", "03:00")])
+    expect second.status() == 201 and second.text_at("verdict") == "passed"
+
+    (path, id) = ("/plans/{first.text_at("id")}", second.text_at("id"))
+    olga = signed_in("olga").with_header("idempotency-key", "cancel")
+    canceled = olga.delete(path)
+    expect canceled.status() == 200
+    expect canceled.body.replace(id, "ID")
+      == `{"newly_failing":[{"id":"ID","title":"Patching","author":"ed",`
+        + `"period":{"start":"2027-03-02T02:30:00Z","end":"2027-03-02T03:00:00Z"}}]}`
+    expect olga.delete(path).body == canceled.body
+    expect signed_in("ed").get("/plans").text_at("plans.0.verdict") == "failed"
+
+    last = signed_in("ed").delete("/plans/{id}")
+    expect last.status() == 200 and newly_failing(last) == []
+  })
+}
+
+test "a change of a component names the plans that it spoils, unless they've ended" {
+  with_server(() => {
+    set_up_small_hospital()
+    late = record("ed", [down("engine", "04:00", "04:08")]).text_at("id")
+    early = record("ed", [down("engine", "01:00", "01:07")]).text_at("id")
+    last_year = TimedOutage {
+      component: "engine",
+      start: Timestamp.parse("2026-03-02T04:00:00Z"),
+      end: Timestamp.parse("2026-03-02T04:08:00Z"),
+    }
+
+    ended = record("ed", [last_year]).text_at("id")
+    lowered = put("labels", labels_allowing(5))
+    expect lowered.status() == 200 and lowered.int_at("allowed_downtime_minutes") == 5
+    expect lowered.text_at("name") == "labels" and newly_failing(lowered) == [early, late]
+    expect shown(ended).text_at("verdict") == "failed"
+    expect not signed_in("ed").get("/components/labels").contains("newly_failing")
+
+    expect newly_failing(put("labels", labels_allowing(4))) == []
+    expect newly_failing(put("labels", labels_allowing(10))) == []
+    till = put("till", server)
+    expect till.status() == 201 and newly_failing(till) == []
+    expect newly_failing(put("wristbands", labels_allowing(7))) == [late]
   })
 }
 
@@ -507,7 +562,7 @@ test "every route's verdict agrees with the plain version, as plans come and go"
       if reply.status() == 201 { recorded[reply.text_at("id")] = plan }
 
       if rng.below(6) == 0 and recorded.keys().first() is some(id) {
-        expect ed.delete("/plans/{id}").status() == 204
+        expect ed.delete("/plans/{id}").status() == 200
         _ = recorded.swap_remove(id)
       }
     }

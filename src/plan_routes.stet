@@ -14,10 +14,11 @@ import ./reads
 import ./report { Report, Summary, Verdict }
 import ./state { database, max_recorded_outages }
 import ./verdict
+import ./writes
 
 pub fn add_routes(edit router: http.Router<Text>) {
   router.write("POST /plans", record)
-  router.write("DELETE /plans/:id", cancel)
+  router.with(writes.limits, group => group.write("DELETE /plans/:id", cancel))
 
   // A report on hundreds of outages can take seconds, and should finish on a busy server too.
   router.with(http.Options { slow: :finish }, group => {
@@ -134,10 +135,14 @@ fn show(_: SignedIn<Text>, request: Request, id: Str) -> Response {
 }
 
 fn cancel(caller: SignedIn<Text>, request: Request, id: Str) -> Response {
-  database.write(request, caller, (state, tx) => {
-    plan = error.found(state.plans.get(id))
-    if not access.may_cancel(tx.user_id, tx.role, plan.author) { fail error.forbidden() }
-    state.plans.remove(id)
-    http.empty(204)
-  })
+  writes.respond(
+    request,
+    caller,
+    (state, user, role) => {
+      plan = error.found(state.plans.get(id))
+      if not access.may_cancel(user, role, plan.author) { fail error.forbidden() }
+      state.plans.remove(id)
+    },
+    (_, warning) => http.json_of(200, warning),
+  )
 }

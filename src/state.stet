@@ -12,8 +12,9 @@ import ./verdict
 pub const max_recorded_outages = 100_000
 
 pub type State {
-  pub components: store.Table<Text, Component> = store.Table(),                     // by name
-  pub plans: store.Table<Text, Plan, store.InMemory, PlanIndexes> = store.Table(),  // by id
+  pub components: store.Table<Text, Component> = store.Table(max_history: 1),  // by name
+  // by id
+  pub plans: store.Table<Text, Plan, store.InMemory, PlanIndexes> = store.Table(max_history: 1),
 }
 
 pub State is store.Tables
@@ -25,6 +26,9 @@ PlanIndexes is store.Indexes<Text, Plan> {
 }
 
 pub const database = saved_state.Database<State>.new()
+
+// It changes with every edit, even one that's still being saved. That's what `max_history` is for.
+pub fn State.version(self) -> (Int, Int) { (@components.watch_position(), @plans.watch_position()) }
 
 // Fails if the components don't fit together, which is never so of a saved State.
 pub fn State.try_model(self) -> Model {

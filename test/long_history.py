@@ -22,7 +22,7 @@ def try_routes(label):
         assert reply["verdict"] == verdict and len(reply["judged_with"]) > PLANS
         if status == 201:
             assert call("GET", f"/plans/{reply['id']}", status=200)["verdict"] == verdict
-            call("DELETE", f"/plans/{reply['id']}", status=204)
+            call("DELETE", f"/plans/{reply['id']}", status=200, token=OWNER)
 
     assert len(call("GET", "/plans?limit=200", status=200)["plans"]) == 200
 
@@ -47,7 +47,7 @@ def main():
         ]:
             tie = call("POST", "/plans", plan(*outages, unavoidable=True), status=201, token=OWNER)
             try_routes(label)
-            call("DELETE", f"/plans/{tie['id']}", status=204)
+            call("DELETE", f"/plans/{tie['id']}", status=200, token=OWNER)
 
         # It would never empty if it filled during every plan.
         for i in range(0, PLANS, 40):
