@@ -1,6 +1,7 @@
 // Judges planned computer outages against what the hospital's functions need. NOTES.md lists the
 // rules that must always hold, and README.md says what checks each of them.
 import cores
+import semaphore
 import settings
 import system
 import server/config
@@ -11,6 +12,7 @@ import ./component_routes
 import ./plan_routes
 import ./refusals
 import ./state { database }
+import ./writes
 
 fn add_routes(edit router: http.Router<Text>) {
   component_routes.add_routes(edit router)
@@ -31,7 +33,7 @@ fn main() {
 
   // Check the settings first, since opening the data may upgrade it, and that can't be undone.
   http_config.validate(host)
-  with saved_state.Store = database.open() {
+  with saved_state.Store = database.open(), writes.Turn = semaphore.Semaphore(1) {
     cores.each(config.core_count(port), _ => {
       http.serve(
         host,

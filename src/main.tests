@@ -6,7 +6,7 @@ import time { Timestamp }
 import server/access_test { Customer }
 import server/request_search
 import server/scenarios {
-  Reply, TestClient, anonymous, as_user, day, kill, power_loss, start, wait,
+  Reply, TestClient, anonymous, as_user, day, kill, power_loss, set_disk_fault, start, wait,
 }
 import ./plain
 import ./plan { Plan }
@@ -389,6 +389,84 @@ test "a change of a component names the plans that it spoils, unless they've end
     till = put("till", server)
     expect till.status() == 201 and newly_failing(till) == []
     expect newly_failing(put("wristbands", labels_allowing(7))) == [late]
+  })
+}
+
+test "of changes sent at once that would each spoil a plan, just one names it" {
+  with_server(() => {
+    set_up_small_hospital()
+    first = record_unavoidable("olga", [down("db-a", "02:00", "02:30")]).text_at("id")
+    id = record("ed", [down("db-a", "02:30", "03:00"), down("engine", "02:30", "02:38")])
+      .text_at("id")
+    replies = simulate(only: [], () => tasks.map_index(3, i => {
+      if i == 0 {
+        signed_in("olga").delete("/plans/{first}")
+      } else {
+        put("labels", labels_allowing(i))
+      }
+    }))
+
+    expect replies.flat_map(newly_failing) == [id]
+  })
+}
+
+test "of two changes sent at once that only together spoil a plan, one names it" {
+  with_server(() => {
+    set_up_hospital()
+    id = record("ed", [down("engine", "02:00", "03:00")]).text_at("id")
+    replies =
+      simulate(only: [], () => tasks.map(["app-1", "app-2"], name => put(name, needing("engine"))))
+    expect replies.flat_map(newly_failing) == [id]
+  })
+}
+
+test "a plan that's sent just as a change would spoil it is refused or named" {
+  with_server(() => {
+    set_up_small_hospital()
+    replies = simulate(only: [], () => tasks.map_index(3, i => {
+      if i < 2 {
+        record("ed", [down("engine", "0{i}:00", "0{i}:08")])
+      } else {
+        put("labels", labels_allowing(5))
+      }
+    }))
+
+    recorded = replies[..2].filter(reply => reply.status() != 409)
+    expect newly_failing(replies[2]) == recorded.map(reply => reply.text_at("id"))
+  })
+}
+
+test "a plan that's still being saved is named, and one that ends meanwhile isn't" {
+  with_server(() => {
+    set_up_small_hospital()
+    expect record("ed", [down("engine", "02:00", "02:08")]).status() == 201
+    wait_until("02:07", seconds: 59)
+    set_disk_fault(:slow(2s))
+    (recorded, lowered) = tasks.all(
+      () => record("ed", [down("engine", "04:00", "04:08")]),
+      () => {
+        _ = tasks.sleep(100ms)
+        put("labels", labels_allowing(5))
+      },
+    )
+
+    expect newly_failing(lowered) == [recorded.text_at("id")]
+  })
+}
+
+fn lower_with_key() -> Reply {
+  signed_in("olga")
+    .with_header("idempotency-key", "lower")
+    .put("/components/labels", labels_allowing(5))
+}
+
+test "whatever fails, the retry of a change names the plan that it spoiled" {
+  with_server(() => {
+    set_up_small_hospital()
+    id = record("ed", [down("engine", "04:00", "04:08")]).text_at("id")
+    reply = simulate(lower_with_key)
+    if reply.end is :status(200) { expect newly_failing(reply) == [id] }
+    expect newly_failing(lower_with_key()) == [id]
   })
 }
 

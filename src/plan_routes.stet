@@ -41,6 +41,7 @@ data Refusal is Json { error: Text, message: Text, summary: Flat<Summary> }
 
 // The plan is judged in the change that saves it, so nothing can be recorded in between.
 fn record(caller: SignedIn<Text>, request: Request, sent: SentPlan) -> Response {
+  writes.give_way()
   database.write(request, caller, (state, tx) => {
     (model, recorded) = (state.model(), state.recorded())
     plan = sent.to_plan(tx.user_id, model)
