@@ -1,8 +1,7 @@
 // Makes the changes that can cost a plan its pass, and names those plans in the reply.
 //
-// A change that runs out of time or memory is lost. So the plans are found beforehand, in a trial
-// on a copy of the data, which can be given up. Its answer is used only if the data is still the
-// same.
+// A change that runs out of time or memory is lost. So the reply is written beforehand, in a trial
+// on a copy of the data, which can be given up. It's sent only if the data is still the same.
 import cores
 import error
 import json { Json }
@@ -10,6 +9,7 @@ import semaphore
 import tasks
 import server/http { Request, Response, SignedIn }
 import ./plan { Recorded }
+import ./spans { Span }
 import ./spoiled
 import ./state { State, database }
 import ./times { Interval }
@@ -24,14 +24,15 @@ pub locked port Turn = semaphore.Semaphore
 
 // For the routes that call `respond`, so that a trial meets its own limits before the request's. A
 // `time_limit`, even the usual one, lifts the limit on a request's total CPU time.
-pub const limits = http.Options { time_limit: 30s, memory: 4 * trial_memory }
+pub const limits = http.Options { time_limit: 30s, memory: 2 * trial_memory }
 
 pub data SpoiledPlan is Json { id: Text, title: Text, author: Text, period: Interval }
 
 pub data Warning is Json { newly_failing: List<SpoiledPlan>? = none, plans_unchecked: Bool? = none }
   where (newly_failing is none) == (plans_unchecked == true)
 
-const unchecked = Warning { plans_unchecked: true }
+// The response is shared, so that a long one isn't copied during the change.
+data Trial { response: Response, right_during: Span }
 
 // Saves `change`, which is given the caller's name and role, and passes its result to `reply`.
 pub fn respond<T: Copy + Owned>(
@@ -44,18 +45,30 @@ pub fn respond<T: Copy + Owned>(
   in_turn(() => {
     var tries = 0
     loop {
-      trial = try_out(deadline, state => { _ = change(edit state, caller.id, caller.role) })
+      (before, now) = (database.state(), Clock.now())
+      trial = within_limits(deadline, () => {
+        var after = copy before.value
+
+        // allow(lost-edit): It's only a trial.
+        outcome = change(edit after, caller.id, caller.role)
+        named = spoiled.between(before.value, after, now)
+        response = reply(outcome, Warning { newly_failing: named.map(view) })
+        Trial { response: response.shared(), right_during: until_one_ends(named, now) }
+      })
+
       tries += 1
       may_retry = tries < max_tries and Clock.monotonic() < deadline
       return database.write(request, caller, (state, tx) => {
-        is_current = trial.is_current(state, tx.now)
-        if may_retry and not is_current {
+        is_stale = state.version() != before.version()
+          or (trial is some(finished) and not finished.right_during.has(times.minute_at(tx.now)))
+        if may_retry and is_stale {
           tx.rollback()  // Otherwise the request couldn't write again.
           fail error.new(out_of_date)
         }
 
-        warning = if is_current { trial.warning(tx.now) } else { unchecked }
-        reply(change(edit state, tx.user_id, tx.role), warning)
+        outcome = change(edit state, tx.user_id, tx.role)
+        if trial is some(finished) and not is_stale { return finished.response }
+        reply(outcome, Warning { plans_unchecked: true })
       }) catch error.Error { status: writes.out_of_date, .. } {
         continue
       }
@@ -73,35 +86,19 @@ pub fn give_way() {
   semaphore.with_permit(Turn, 1s, () => {}) catch tasks.CancelReason(_) {}
 }
 
-// The plans that a change would spoil, if it were made to this version of the data at this time.
-// They're none if the change is refused, or if judging them takes too much time or memory.
-data Trial { version: (Int, Int), now: Moment, plans: List<Recorded>? }
-
-fn try_out(deadline: MonotonicTime, change: pure fn(edit State) fails error.Error) -> Trial {
-  (before, now) = (database.state(), Clock.now())
-  plans = tasks.limit_waits(deadline - Clock.monotonic(), () => {
-    tasks.isolated(limits: tasks.Limits { memory: trial_memory }, () => cores.compute(() => {
-      var after = copy before.value
-
-      // allow(lost-edit): It's only a trial.
-      change(edit after)
-      spoiled.between(before.value, after, now)
-    }))
+// Returns none if the change is refused, or if the trial takes too much time or memory.
+fn within_limits(deadline: MonotonicTime, try_out: pure fn() -> Trial fails error.Error) -> Trial? {
+  tasks.limit_waits(deadline - Clock.monotonic(), () => {
+    tasks.isolated(limits: tasks.Limits { memory: trial_memory }, () => cores.compute(try_out))
   }) catch _ {
     none
   }
-
-  Trial { version: before.version(), now, plans }
 }
 
-fn Trial.warning(self, now: Moment) -> Warning {
-  plans = @plans else return unchecked
-  Warning { newly_failing: plans.filter(each => not each.plan.has_ended(now)).map(view) }
-}
-
-// If the clock has been set back, a plan that the trial took as over may not be.
-fn Trial.is_current(self, state: State, now: Moment) -> Bool {
-  @version == state.version() and times.minute_at(@now) <= times.minute_at(now)
+// The minutes from now in which none of these unfinished plans has ended.
+fn until_one_ends(plans: [Recorded], now: Moment) -> Span {
+  end = plans.map(each => each.plan.period().end).min() else Int.max_value()
+  Span { start: times.minute_at(now), end }
 }
 
 fn view(recorded: Recorded) -> SpoiledPlan {

@@ -8,6 +8,7 @@ import subprocess
 import time
 
 OWNER, ENGINEER = "owner-token-for-this-test", "engineer-token-for-this-test"
+FIRST_MINUTE = datetime.datetime(datetime.date.today().year + 2, 1, 1)  # so that no plan has ended
 
 
 def start():
@@ -54,6 +55,6 @@ def timed(label, *args, **options):
 
 def outage(component, start, minutes):
     def at(minute):
-        return (datetime.datetime(2030, 1, 1) + datetime.timedelta(minutes=minute)).isoformat() + "Z"
+        return (FIRST_MINUTE + datetime.timedelta(minutes=minute)).isoformat() + "Z"
 
     return {"component": component, "start": at(start), "end": at(start + minutes)}
