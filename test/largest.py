@@ -62,5 +62,10 @@ def main():
         report = timed("check of 500 outages on top of 500", "POST", "/checks", clash, status=200)
         assert report["verdict"] == "failed"
 
+        strict = {"kind": "critical_function", "allowed_downtime_minutes": 0, "needs": [{"of": ["server-1"]}]}
+        reply = timed("change that spoils all", "PUT", "/components/function-0", strict, status=200, token=OWNER)
+        assert [each["title"] for each in reply["newly_failing"]] == [f"Week {week}" for week in range(200)]
+        assert timed("cancel", "DELETE", f"/plans/{last['id']}", status=200) == {"newly_failing": []}
+
 
 main()

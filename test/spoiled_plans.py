@@ -1,0 +1,52 @@
+#!/usr/bin/env python3
+"""Spoils thousands of plans among 2,000 components, and then makes them too costly to judge."""
+from harness import OWNER, call, outage, put, serving, timed
+
+PLANS, APART = 3000, 200
+
+
+def function(allowed):
+    need = {"of": ["db-a"], "standbys": [{"name": "db-b", "switchover_minutes": 2}]}
+    return {"kind": "critical_function", "allowed_downtime_minutes": allowed, "needs": [need]}
+
+
+def record(*outages):
+    return call("POST", "/plans", {"title": "Patching", "outages": outages}, status=201)["id"]
+
+
+def change(label, name, component):
+    return timed(label, "PUT", f"/components/{name}", component, status=200, token=OWNER)
+
+
+def main():
+    with serving():
+        # Every plan restarts the storage. Nothing needs that yet, so they're quick to record.
+        for name in ["storage", "db-a", "db-b", "printer"]:
+            put(name, {"kind": "system"})
+        for i in range(1296):
+            put(f"server-{i}", {"kind": "system"})
+        for i in range(700):
+            put(f"function-{i}", function(allowed=15))
+        ids = [record(outage("storage", i * APART, 10)) for i in range(PLANS)]
+
+        on_storage = {"kind": "system", "needs": [{"of": ["storage"]}]}
+        assert change("every plan stops every function", "db-a", on_storage)["newly_failing"] == []
+        assert timed("cancel one", "DELETE", f"/plans/{ids.pop()}", status=200) == {"newly_failing": []}
+        reply = change("every plan fails", "function-99", function(allowed=1))
+        assert [each["id"] for each in reply["newly_failing"]] == ids
+
+        # One long plan ties 90,000 more outages together, so a forecast would take gigabytes.
+        put("db-a", {"kind": "system"}, status=200)
+        later = PLANS * APART
+        for i in range(180):
+            last = record(*(outage("storage", later + (500 * i + n) * 20, 10) for n in range(500)))
+        record(outage("printer", later, 90_000 * 20))
+
+        reply = change("too much to judge", "db-a", on_storage)
+        assert reply["plans_unchecked"] is True and "newly_failing" not in reply
+        assert call("GET", "/components/db-a", status=200)["needs"][0]["of"] == ["storage"]
+        assert timed("cancel unchecked", "DELETE", f"/plans/{last}", status=200) == {"plans_unchecked": True}
+        call("GET", f"/plans/{last}", status=404)
+
+
+main()
