@@ -4,6 +4,7 @@ import format
 import json { Json }
 import server/http { Request, Response, SignedIn, Staff }
 import server/verbs { Verbs }
+import ./access
 import ./component { Component, Name }
 import ./reads
 import ./refusals
@@ -34,7 +35,8 @@ fn put(owner: Staff<Text>, request: Request, name: Str, component: Component) ->
   writes.respond(
     request,
     http.caller_of_staff(owner),
-    (state, _, _) => {
+    (state, _, role) => {
+      if not access.may_change_components(role) { fail error.forbidden() }
       is_new = not state.components.has(name)
       state.components.put(name, component)
       _ = state.try_model() catch fault { fail refusals.for_fault(fault) }

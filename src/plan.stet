@@ -32,4 +32,8 @@ pub fn Plan.period(self) -> Span {
   period
 }
 
-pub fn Plan.has_ended(self, now: Moment) -> Bool { @period().end <= times.minute_at(now) }
+pub fn Plan.has_ended(self, now: Moment) -> Bool {
+  claim result == every outage in @outages { outage.span.end * 60 <= now.seconds() }
+
+  @period().end <= times.minute_at(now)
+}

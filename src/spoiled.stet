@@ -1,10 +1,26 @@
 // Finds the recorded plans that lose their pass through a change to the data.
+import ./forecast { Forecast }
 import ./plan { Recorded }
 import ./state { State }
 import ./verdict
 
 // The plans that haven't ended, passed before and fail after, in the order of their starts.
 pub fn between(before: State, after: State, now: Moment) -> List<Recorded> {
+  claim every earlier: Forecast {
+    every later: Forecast {
+      if earlier.follows(before.model(), verdict.outages_in(before.recorded()))
+          and later.follows(after.model(), verdict.outages_in(after.recorded())) {
+        every each: Recorded {
+          result.has(each)
+            == (after.plans.row(each.id) == each.plan
+              and not each.plan.has_ended(now)
+              and verdict.allows(earlier, before.model(), each.plan.period())
+              and not verdict.allows(later, after.model(), each.plan.period()))
+        }
+      }
+    }
+  }
+
   unfinished = after.unfinished(now)
   if unfinished.is_empty() { return [] }
 

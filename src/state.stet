@@ -76,6 +76,10 @@ pub fn State.recorded_except(self, id: Str) -> List<Recorded> {
 
 // The plans that haven't ended, in the order of their starts.
 pub fn State.unfinished(self, now: Moment) -> List<Recorded> {
+  claim every each: Recorded {
+    result.has(each) == (@plans.row(each.id) == each.plan and not each.plan.has_ended(now))
+  }
+
   var plans = @plans.all_by(it => it.start).to_list().map(((id, plan)) => Recorded { id, plan })
   plans.retain(each => not each.plan.has_ended(now))
   plans

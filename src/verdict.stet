@@ -93,6 +93,15 @@ pub fn select(
   recorded: [Recorded],
   passing: Bool,
 ) -> List<Recorded> {
+  claim every whole: Forecast {
+    if whole.follows(model, outages_in(recorded)) {
+      every each: Recorded {
+        result.has(each)
+          == (plans.has(each) and allows(whole, model, each.plan.period()) == passing)
+      }
+    }
+  }
+
   stretches = unsettled_by(Spans.of_all(recorded.map(other => other.plan.period())), model)
   var selected = List<Recorded>(), done = 0
   while done < plans.size {
