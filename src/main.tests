@@ -12,6 +12,7 @@ import ./plain
 import ./plan { Plan }
 import ./plan_json { TimedOutage }
 import ./samples
+import ./spans { Span }
 
 with scenarios
 
@@ -454,6 +455,24 @@ test "a plan that's still being saved is named, and one that ends meanwhile isn'
   })
 }
 
+test "a change that waits too long for its turn is made, and says that it's unchecked" {
+  with_server(() => {
+    set_up_small_hospital()
+    id = record("ed", [down("engine", "04:00", "04:08")]).text_at("id")
+    set_disk_fault(:slow(11s))
+    replies = tasks.map([9, 5], minutes => {
+      if minutes == 5 { _ = tasks.sleep(100ms) }
+      signed_in("olga").with_timeout(1m).put("/components/labels", labels_allowing(minutes))
+    })
+
+    set_disk_fault(:ok)
+    expect newly_failing(replies[0]) == []
+    expect replies[1].status() == 200 and replies[1].json_at("plans_unchecked") == "true"
+    expect not replies[1].contains("newly_failing")
+    expect shown(id).text_at("verdict") == "failed"
+  })
+}
+
 fn lower_with_key() -> Reply {
   signed_in("olga")
     .with_header("idempotency-key", "lower")
@@ -656,6 +675,49 @@ test "every route's verdict agrees with the plain version, as plans come and go"
       expect page.text_at("plans.0.verdict") == expected
       expect shown(id).text_at("verdict") == expected
       if recorded.size > 0 { cursor = page.text_at("next") }
+    }
+  })
+}
+
+fn listed_as(verdict: Str) -> List<Text> {
+  page = signed_in("ed").get("/plans")
+  var ids = List<Text>()
+  for i in 0..page.int_at("plans.size") {
+    if page.text_at("plans.{i}.verdict") == verdict { ids.push(page.text_at("plans.{i}.id")) }
+  }
+
+  ids
+}
+
+fn expect_announced(change: fn() -> Reply) {
+  passed = listed_as("passed")
+  reply = change()
+  expect newly_failing(reply) == listed_as("failed").filter(id => passed.has(id))
+}
+
+test "no listed plan goes from passed to failed unannounced" (seed: u64) {
+  set_time_limit(120s)
+  with_server(() => {
+    var rng = random.new(seed)
+    components = samples.random_components(edit rng)
+    for name, component in components { expect put(name, json.encode(component)).status() == 201 }
+
+    tomorrow = timestamp("00:00").to_parts().0 / 60
+    for _ in 0..6 {
+      var plan = Plan { ..samples.random_plan(edit rng, components.size), is_unavoidable: true }
+      for edit outage in plan.outages {
+        outage.span = Span { start: tomorrow + outage.span.start, end: tomorrow + outage.span.end }
+      }
+
+      expect signed_in("olga").post("/plans", sent(plan)).status() == 201
+    }
+
+    for name, component in samples.random_components(edit rng) {
+      expect_announced(() => put(name, json.encode(component)))
+    }
+
+    for id in listed_as("failed") {
+      expect_announced(() => signed_in("olga").delete("/plans/{id}"))
     }
   })
 }
