@@ -30,6 +30,7 @@ None.
   long plan, the short stops of all other plans share one allowance. Several shorter plans avoid that.
 - A full queue hasn't settled. So if a backup with a queue is down for months, two short plans weeks
   apart can share one allowance.
+- A queue empties whenever its need is met, even while its own component is stopped.
 - Plans don't expire.
 - A name has 1 to 64 lower-case letters, digits, `-`, `_` or `.`, and starts with a letter or a digit.
 - Dependencies can't form a cycle. Describe systems that need each other as one component.

@@ -36,19 +36,36 @@ a further failure that would stop them.
 
 | Route | Who | What it does |
 |-|-|-|
-| `PUT /components/:name` | owner | Stores or replaces a `system`, `function` or `critical_function`. Store what it needs first. It may have a `description`. |
+| `PUT /components/:name` | owner | Stores or replaces a `system`, `function` or `critical_function`. Store what it needs first. It may have a `description`. The reply is the component, with `newly_failing`. |
 | `DELETE /components/:name` | owner | Removes one, unless it's needed or has a recorded outage that isn't over. |
 | `GET /components`, `GET /components/:name` | any token | Shows them. |
 | `POST /checks` | any token | Returns a plan's report, and saves nothing. |
 | `POST /plans` | any token | Records a plan that passes (201), or refuses it (409). Both give the report's first four fields. With `"unavoidable": true`, as for a breakdown, it's recorded whatever its verdict. An engineer may do that only if every outage starts in or before the current minute, and otherwise gets 403 `owner_needed`. |
 | `GET /plans/:id` | any token | Returns a recorded plan, with its report as things stand now. |
-| `GET /plans` | any token | Lists plans by start, with their verdicts now. Look here after a breakdown or a change of dependencies. It takes `start`, `end`, `limit`, and the last page's `next` as `cursor`. |
-| `DELETE /plans/:id` | its author, or an owner | Cancels a plan. |
+| `GET /plans` | any token | Lists plans by start, with their verdicts now. Look here after a breakdown, or a reply with `plans_unchecked`. It takes `start`, `end`, `limit`, and the last page's `next` as `cursor`. |
+| `DELETE /plans/:id` | its author, or an owner | Cancels a plan, and replies 200 with `newly_failing`. |
 | `GET /healthz` | anyone | Says that the server is up. |
 
 A write that repeats an `idempotency-key` header gets the first reply. If that was over 1 MB, as when a
-plan is judged with thousands of others, it gets 409 `already_done`, which means that the plan was
-recorded. An error is `{"error": code, "message": sentence}`.
+plan is judged with thousands of others or a change spoils thousands, it gets 409 `already_done`, which
+means that the write was saved. An error is `{"error": code, "message": sentence}`.
+
+### When a change spoils a plan
+
+A cancellation or a change of a component is made even if other plans then fail. `newly_failing` lists
+each plan that passed just before, fails just after and hasn't ended, with its `id`, `title`, `author`
+and `period`, in the order of `GET /plans`. Their authors aren't notified, so tell them.
+
+If the list can't be worked out within 10 seconds and 512 MB, or other writes keep overtaking it, the
+change is still made, and the reply has `"plans_unchecked": true` in its place. With 2,000 components
+and 3,000 plans to come, it takes about 0.1 s, or a few seconds if every plan stops every function.
+These changes take turns, and `POST /plans` waits up to a second for them.
+
+### When the record is full
+
+Plans don't expire. At 100,000 outages on record, `POST /plans` gets 409 `too_many_outages`, even for a
+breakdown. To make room, have an owner list the oldest plans with `GET /plans?end=` and a time in the
+past, keep a copy of any that are wanted, and cancel those whose outages have all ended.
 
 ## How a plan is judged
 
@@ -60,7 +77,8 @@ Times are whole minutes in RFC 3339, and an outage doesn't include its `end`.
   called on and running for its `switchover_minutes` without a break.
 - An unmet need fails at once, unless it has `buffer_minutes`. Its queue then gains a minute of
   backlog for each unmet minute, and works one off in each met minute. The need fails while it's
-  unmet and the queue is full.
+  unmet and the queue is full. **One limit:** a queue empties whenever its need is met, even while its
+  own component is stopped. If a real queue can't, a plan that passes may stop a function for longer.
 - A running component is **degraded** while anything beneath it is stopped or a queue is catching up.
   It has **lost a backup** while a need with spares or standbys has a stopped member, either its own
   need or one in something running beneath it.
@@ -88,7 +106,7 @@ an id. A step is stopped by an `outage`, `need_not_met`, `switching_over` or `qu
 
 ## What's proved and what's tested
 
-**Proved,** of the functions behind a check, a recording, a plan's report and the list of plans:
+**Proved,** of the functions behind a check, a recording, a plan's report and the lists of plans:
 - The graph has every stored component, with each of its needs, standbys, switchovers, buffers and
   its allowance, and nothing else. The recorded plans that are loaded are just those that are stored.
 - A plan that's accepted keeps each outage that was sent, with its times, and names only stored
@@ -104,11 +122,14 @@ an id. A step is stopped by an `outage`, `need_not_met`, `switching_over` or `qu
   any stop that's cut. Leaving out distant plans, or judging a page of them at once, changes no verdict.
 - A new plan passes just when that holds of it and it harms no earlier plan, as described above. If it
   passes, every recorded plan that passed before still does, whether or not it's unavoidable.
+- Given the data before and after a change, the plans that are found for `newly_failing` are just those
+  on record that haven't ended, passed before and fail after.
 
 **Proved of every route's change to the data,** and checked as it runs too: needs exist and have no
 cycle, a component outlasts its recorded outages, only an owner changes components, a plan is never
-edited, and only its author or an owner cancels it. Telling who a token belongs to, and which roles
-count as an owner, is only tested.
+edited, only its author or an owner cancels it, and only an owner records an unavoidable plan with an
+outage that's still to begin. Telling who a token belongs to, and which roles count as an owner, is only
+tested.
 
 **Checked as it runs:**
 - No change records a plan unless it passes or is unavoidable. A plan that gets through that check as
@@ -119,10 +140,12 @@ count as an owner, is only tested.
 memory. They take the store's word for what its tables hold. They end at the verdict in a reply's
 record, so these are only tested: that each route hands the graph and the recorded plans to the right
 function, reading and writing JSON, which plans are on a page, and that valid input isn't refused.
+So is the rest of `newly_failing`: its order, that it's for the data and the minute in which the change
+is saved, and that the change is made when the list is given up.
 
 **Only tested,** on random hospitals against a plain minute-by-minute version: each route's verdict
 through the server, the plans, functions and minutes in `breaches`, when a function is degraded or has
 lost a backup, timelines, chains and further failures. That none of those failures is missed is tested
 by trying every minute. The rest of a report is tested by examples. Simulations test crashes, retries
 and simultaneous requests. The scripts in test/ run the built server with the most components, links
-and outages that it allows, and with long histories, plans and reports.
+and outages that it allows, with long histories, plans and reports, and with little memory.
