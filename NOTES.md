@@ -18,10 +18,18 @@ None.
 8. No cancellation or change of a component makes a plan that hasn't ended go from passed to failed,
    unless its reply names that plan, or says that the plans weren't checked.
 9. An engineer never gets a plan recorded as unavoidable while any of its outages is still to begin.
+10. A plan never passes while a minute of its downtime lies in a stretch that's over one of that
+    function's budgets, however the stops are split among plans, and in whatever order they're recorded.
+11. An opening passes if it's submitted before anything else changes, and no smaller move among those
+    asked for would.
 
 ## Other rules
-- The allowance is per plan, with no daily or monthly budget. So with 15 minutes allowed, four plans a
-  minute apart can stop a function for 60 minutes in 63.
+- The allowance is per plan. So with 15 minutes allowed and no budget, four plans a minute apart can
+  stop a function for 60 minutes in 63.
+- An empty `budgets` is no budget, so any kind may have one. A component that was stored without the
+  field is shown without it.
+- An opening is about the verdict alone. It may be in the past, and `POST /plans` can still refuse it
+  with `owner_needed` or `too_many_outages`.
 - Handing back from a standby stops nothing. Where it does interrupt service, the plan has to list
   that as an outage.
 - A further failure begins in any minute of the plan's period, and lasts to its end. One just after
