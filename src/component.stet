@@ -23,11 +23,22 @@ pub data Component is Json {
   kind: Kind,
   description: Description = "",
   allowed_downtime_minutes: Minutes? = none,
+  budgets: Budgets? = none,
   needs: List<Need> = [],  // It stops if any one of these fails.
 }
-  where (kind is :critical_function) == (allowed_downtime_minutes is not none),
-    "must have allowed_downtime_minutes if it's a critical_function, and not otherwise",
+  where (kind is :critical_function)
+      == (allowed_downtime_minutes is not none or (budgets is some(all) and all.size > 0)),
+    "must have allowed_downtime_minutes or a budget if it's a critical_function, and neither otherwise",
     needs.size <= 20, "may have at most 20 needs"
+
+// A function may be stopped for this many minutes in any stretch of `per_minutes`.
+pub data Budget is Json { minutes: Minutes, per_minutes: Minutes }
+  where minutes < per_minutes, "must have minutes below per_minutes"
+
+pub type Budgets = List<Budget>
+  where it.size <= 4, "may have at most 4 budgets",
+    Set.of(it.map(budget => budget.per_minutes)).size == it.size,
+    "may have only one budget for each per_minutes"
 
 // A need is met while `at_least` of its members are serving, or all of `of` if that's left out.
 pub data Need is Json {

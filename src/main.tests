@@ -623,6 +623,67 @@ test "a report lists the further failures that would stop something critical, ne
   })
 }
 
+// Each budget is its minutes and its per_minutes.
+fn budgets(pairs: [(Int, Int)]) -> Text {
+  objects = pairs.map(((minutes, per)) => {
+    json.object().put("minutes", minutes).put("per_minutes", per).finish()
+  })
+
+  "[{objects.join(",")}]"
+}
+
+fn wristbands_with(pairs: [(Int, Int)]) -> Text {
+  `{"kind":"critical_function","needs":[{"of":["print"]}],"budgets":` + budgets(pairs) + `}`
+}
+
+fn set_up_budgets() {
+  for name in ["print", "pacs", "feed", "kiosk"] { expect put(name, server).status() == 201 }
+
+  imaging = `{"kind":"critical_function","needs":[{"of":["pacs"]}],"allowed_downtime_minutes":30,`
+    + `"budgets":[{"minutes":45,"per_minutes":43200}]}`
+  results = `{"kind":"critical_function","needs":[{"of":["feed"],"buffer_minutes":20}],`
+    + `"budgets":[{"minutes":10,"per_minutes":1440}]}`
+  expect put("wristbands", wristbands_with([(10, 60), (25, 10_080)])).status() == 201
+  expect put("imaging", imaging).status() == 201 and put("results", results).status() == 201
+}
+
+test "budgets are stored, and shown only for a component that has them" {
+  with_server(() => {
+    set_up_budgets()
+    kill()
+    start([])
+    ed = signed_in("ed")
+    expect ed.get("/components/wristbands").json_at("budgets")
+      == `[{"minutes":10,"per_minutes":60},{"minutes":25,"per_minutes":10080}]`
+    expect ed.get("/components/print").body
+      == `{"name":"print","kind":"system","description":"","needs":[]}`
+
+    widest = [(525_599, 525_600), (0, 1), (5, 7), (5, 6)]
+    expect put("wristbands", wristbands_with(widest)).json_at("budgets") == budgets(widest)
+  })
+}
+
+test "budgets that make no sense are refused" {
+  with_server(() => {
+    expect put("print", server).status() == 201
+    bodies: List<Text> = [
+      `{"kind":"critical_function"}`,
+      `{"kind":"system","budgets":[{"minutes":10,"per_minutes":60}]}`,
+      `{"kind":"function","budgets":[{"minutes":10,"per_minutes":60}]}`,
+      `{"kind":"critical_function","budgets":[{"minutes":1.5,"per_minutes":60}]}`,
+      `{"kind":"critical_function","budgets":[{"minutes":10}]}`,
+      wristbands_with([]),
+      wristbands_with([(60, 60)]),
+      wristbands_with([(-1, 60)]),
+      wristbands_with([(10, 525_601)]),
+      wristbands_with([(10, 60), (20, 120), (5, 60)]),
+      wristbands_with([(1, 10), (1, 20), (1, 30), (1, 40), (1, 50)]),
+    ]
+
+    for body in bodies { expect put("wristbands", body).status() == 400 }
+  })
+}
+
 fn sent(plan: Plan) -> Text {
   outages = plan_json.view("", plan).outages
   json.object()
