@@ -122,6 +122,21 @@ pub fn downtime(history: History, plan: Plan) -> Int {
   history[span.start..span.end].count(minute => minute.is_stopped)
 }
 
+// Tries every stretch of this length that has a stopped minute of the window. Returns the most that
+// one is stopped, and in the earliest such, from the first stopped minute to the end of the last.
+pub fn fullest_stretch(history: History, window: Span, length: Int) -> (Int, Span)? {
+  stopped = List.filled_by(history.size, now => now).filter(now => history[now].is_stopped)
+  var fullest = List<Int>()
+  for start in window.start - length..window.end {
+    inside = stopped.filter(now => start <= now < start + length)
+    if inside.size > fullest.size and inside.any(now => window.start <= now < window.end) {
+      fullest = inside
+    }
+  }
+
+  (fullest.size, Span { start: try fullest.first(), end: (try fullest.last()) + 1 })
+}
+
 // Each critical function that's stopped for too long, with its downtime, in order of name.
 pub fn breaches(
   components: Map<Text, Component>,

@@ -117,7 +117,7 @@ pub fn Spans.within(self, window: Span) -> Spans {
 }
 
 // The spans that overlap the window, found without going through the rest.
-fn Spans.touching(self, window: Span) -> [Span] {
+pub fn Spans.touching(self, window: Span) -> [Span] {
   claim every i in 0..result.size {
     every j in i + 1..result.size { result[i].end < result[j].start }
   }

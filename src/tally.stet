@@ -1,0 +1,59 @@
+// Finds the stretch of time, of a budget's length, in which a function is stopped the most.
+//
+// A stretch may begin at any minute, but few need trying. One that begins while the function is
+// running loses nothing by beginning later, and one that begins partway through a stop loses
+// nothing by beginning sooner.
+import ./spans { Span, Spans }
+
+// It's worked out once for a function's stops, since thousands of plans may be judged by it.
+pub data Tally {
+  length: Int,
+  counts: List<Int>,  // The stopped minutes of the stretch that begins with each stop.
+  highest: Int,       // No stretch has more.
+}
+
+pub fn Tally.new(stopped: Spans, length: Int) -> Tally {
+  require length > 0
+
+  // `total` has the whole of each stop that begins in the stretch, which is those before `next`.
+  var counts = List<Int>(), highest = 0, next = 0, total = 0
+  for stop in stopped.all {
+    end = stop.start + length
+    while next < stopped.all.size and stopped.all[next].start < end {
+      total += stopped.all[next].end - stopped.all[next].start
+      next += 1
+    }
+
+    count = total - max(stopped.all[next - 1].end - end, 0)
+    counts.push(count)
+    highest = max(highest, count)
+    total -= stop.end - stop.start
+  }
+
+  Tally { length, counts, highest }
+}
+
+// `during` goes from a stretch's first stopped minute to the end of its last.
+pub data Peak { minutes: Int, during: Span }
+
+// Of the stretches that have one of the window's stopped minutes, finds the earliest with the most.
+pub fn Tally.peak(self, stopped: Spans, window: Span) -> Peak? {
+  first = try stopped.touching(window).first()
+  earliest = max(first.start, window.start) - @length + 1
+  var start = earliest, most = 0
+  if stopped.span_at(earliest) is not none {
+    most = stopped.minutes_in(Span { start, end: start + @length })
+  }
+
+  from = stopped.all.partition_point(stop => stop.start <= earliest)
+  for i in from..stopped.all.partition_point(stop => stop.start < window.end) {
+    if @counts[i] > most {
+      start = stopped.all[i].start
+      most = @counts[i]
+    }
+  }
+
+  end = start + @length
+  last = stopped.touching(Span { start, end }).last() else panic("it begins with a stopped minute")
+  Peak { minutes: most, during: Span { start, end: min(last.end, end) } }
+}
