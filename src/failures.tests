@@ -85,7 +85,7 @@ test "each risk is real, and no failure for the whole period is missed" (seed: u
   for component, failing in model.nodes {
     for function, node in model.nodes {
       matching = found.filter(risk => risk.component == component and risk.function == function)
-      if node.allowed_downtime is none or function == component {
+      if node.kind is not :critical_function or function == component {
         expect matching.is_empty()
         continue
       }

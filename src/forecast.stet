@@ -1,17 +1,19 @@
 // What happens to every component under a set of outages.
 part proofs/forecast
 
-import ./model { Model, Need }
+import ./model { Limit, Model, Need, Node }
 import ./plan { Outage }
 import ./queue
 import ./spans { Span, Spans }
 import ./stops
+import ./tally { Tally }
 
 // Each list has one entry for each of the model's nodes.
 pub data Forecast {
   taken_down: List<Spans>,
   stopped: List<Spans>,
   settling: List<Spans>,  // A queue is in use or a switchover is under way, in it or beneath it.
+  tallies: List<List<Tally>>,  // of its stops, for each of its budgets
 }
 
 pub fn Forecast.new(model: Model, outages: [Outage]) -> Forecast {
@@ -19,7 +21,12 @@ pub fn Forecast.new(model: Model, outages: [Outage]) -> Forecast {
 
   taken_down = by_node(model, outages)
   stopped = stops.of_all(model, taken_down)
-  Forecast { taken_down, stopped, settling: settling_of(model, stopped) }
+  tallies = List.filled_by(stopped.size, at => tallies_of(model.nodes[at], stopped[at]))
+  Forecast { taken_down, stopped, settling: settling_of(model, stopped), tallies }
+}
+
+fn tallies_of(node: Node, stopped: Spans) -> List<Tally> {
+  node.limits.filter_map(limit => limit.per.map(per => Tally(stopped, per)))
 }
 
 fn by_node(model: Model, outages: [Outage]) -> List<Spans> {
@@ -99,6 +106,34 @@ pub fn Forecast.downtime(self, at: Size, period: Span) -> Int {
   @stopped[at].minutes_in(@window(at, period))
 }
 
+// What a plan counts against a limit: its downtime for the allowance, or else its use of a budget.
+pub data Usage {
+  limit: Limit,
+  minutes: Int,
+  during: Span?,  // Where a budget's minutes are, if there are any.
+}
+
+pub fn Forecast.usage(self, at: Size, limit: Limit, period: Span) -> Usage {
+  per = limit.per else return Usage { limit, minutes: @downtime(at, period), during: none }
+  match @tally(at, per).peak(@stopped[at], @window(at, period)) {
+    some(peak) => Usage { limit, minutes: peak.minutes, during: peak.during }
+    none => Usage { limit, minutes: 0, during: none }
+  }
+}
+
+pub fn Forecast.is_over(self, at: Size, limit: Limit, period: Span) -> Bool {
+  @may_be_over(at, limit) and @usage(at, limit, period).minutes > limit.minutes
+}
+
+// Most budgets are never over, which settles them for every plan at once.
+pub fn Forecast.may_be_over(self, at: Size, limit: Limit) -> Bool {
+  @tally(at, limit.per else return true).highest > limit.minutes
+}
+
+fn Forecast.tally(self, at: Size, length: Int) -> read Tally {
+  @tallies[at].first_where(each => each.length == length) else panic("every budget is tallied")
+}
+
 // A component's downtime is the same in both forecasts, for any period that doesn't overlap this.
 pub fn Forecast.differs_in(self, other: Forecast, at: Size) -> Span? {
   claim every period: Span {
@@ -172,6 +207,18 @@ pub spec fn Forecast.minutes_lost(self, at: Size, period: Span) -> Int {
 
   if at >= @stopped.size or at >= @settling.size { return 0 }
   @stopped[at].count_in(
+    window_start(@stopped[at], period),
+    window_end(@stopped[at], @settling[at], period),
+  )
+}
+
+// What a plan with this period counts against one of a component's limits.
+pub spec fn Forecast.minutes_used(self, at: Size, limit: Limit, period: Span) -> Int {
+  per = limit.per else return @minutes_lost(at, period)
+  if at >= @stopped.size or at >= @settling.size { return 0 }
+  tally.most_stopped(
+    @stopped[at],
+    per,
     window_start(@stopped[at], period),
     window_end(@stopped[at], @settling[at], period),
   )

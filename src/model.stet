@@ -14,7 +14,10 @@ pub type Model { pub readonly nodes: List<Node>, positions: Map<Text, Size> }
     every need in node.needs { need.is_within(at) }
   }
 
-pub data Node { name: Text, kind: Kind, allowed_downtime: Minutes?, needs: List<Need> }
+pub data Node { name: Text, kind: Kind, limits: List<Limit>, needs: List<Need> }
+
+// What a critical function is held to. With `per` it's a budget, and without it's the allowance.
+pub data Limit { minutes: Minutes, per: Minutes? }
 
 pub data Need { of: List<Size>, at_least: Size, standbys: List<Standby>, buffer: Minutes }
   where 1 <= at_least <= of.size
@@ -71,12 +74,20 @@ fn Model.add(edit self, name: Str, component: Component) {
   })
 
   @positions[name] = @nodes.size
-  @nodes.push(Node {
-    name,
-    kind: component.kind,
-    allowed_downtime: component.allowed_downtime_minutes,
-    needs,
-  })
+  @nodes.push(Node { name, kind: component.kind, limits: limits_of(component), needs })
+}
+
+// The allowance comes first, and then the budgets in their stored order.
+fn limits_of(component: Component) -> List<Limit> {
+  claim are_limits_of(component, result)
+
+  var limits = List<Limit>()
+  if component.allowed_downtime_minutes is some(minutes) {
+    limits.push(Limit { minutes, per: none })
+  }
+
+  budgets = component.budgets else return limits
+  limits + budgets.map(budget => Limit { minutes: budget.minutes, per: budget.per_minutes })
 }
 
 fn Model.earlier(self, name: Str) -> Size {
@@ -104,6 +115,22 @@ pub fn Model.longest_buffer(self) -> Minutes {
 
   longest
 }
+
+// The length of the longest budget's stretches, or 0 if there are no budgets.
+pub fn Model.longest_budget(self) -> Minutes {
+  claim every node in @nodes {
+    every limit in node.limits { (limit.per else 0) <= result }
+  }
+
+  var longest: Minutes = 0
+  for node in @nodes {
+    for limit in node.limits { longest = max(longest, limit.per else continue) }
+  }
+
+  longest
+}
+
+pub fn Node.allowance(self) -> Minutes? { @limits.first_where(limit => limit.per is none)?.minutes }
 
 pub fn Need.members(self) -> List<Size> {
   claim every at: Size { result.has(at) == @has_member(at) }
@@ -138,9 +165,20 @@ spec fn Model.has_only(self, components: Map<Text, Component>) -> Bool {
 
 pub spec fn Node.matches(self, stored: Component, nodes: [Node]) -> Bool {
   @kind == stored.kind
-    and @allowed_downtime == stored.allowed_downtime_minutes
+    and are_limits_of(stored, @limits)
     and @needs.size == stored.needs.size
     and every i, need in @needs { need.matches(stored.needs[i], nodes) }
+}
+
+spec fn are_limits_of(stored: Component, limits: [Limit]) -> Bool {
+  every limit: Limit {
+    limits.has(limit) == match limit.per {
+      none => stored.allowed_downtime_minutes == limit.minutes
+      some(per) => stored.budgets is some(budgets) and any budget in budgets {
+        budget.minutes == limit.minutes and budget.per_minutes == per
+      }
+    }
+  }
 }
 
 spec fn Need.matches(self, stored: component.Need, nodes: [Node]) -> Bool {

@@ -137,32 +137,67 @@ pub fn fullest_stretch(history: History, window: Span, length: Int) -> (Int, Spa
   (fullest.size, Span { start: try fullest.first(), end: (try fullest.last()) + 1 })
 }
 
-// Each critical function that's stopped for too long, with its downtime, in order of name.
+// A plan's downtime against a function's allowance, or with `per`, its use of a budget.
+pub data Count { function: Text, minutes: Int, allowed: Int, per: Int?, during: Span? }
+
+// They're in order of name, and then as each function's allowance and budgets are stored.
+pub fn counts(
+  components: Map<Text, Component>,
+  histories: Map<Text, History>,
+  plan: Plan,
+) -> List<Count> {
+  var found = List<Count>()
+  for function, component in components {
+    history = histories.get(function) else panic("it's a component")
+    if component.allowed_downtime_minutes is some(allowed) {
+      minutes = downtime(history, plan)
+      found.push(Count { function, minutes, allowed, per: none, during: none })
+    }
+
+    for budget in component.budgets else continue {
+      fullest = fullest_stretch(history, window(history, plan), budget.per_minutes)
+      found.push(Count {
+        function,
+        minutes: fullest.map(stretch => stretch.0) else 0,
+        allowed: budget.minutes,
+        per: budget.per_minutes,
+        during: fullest.map(stretch => stretch.1),
+      })
+    }
+  }
+
+  found.sorted_by(count => count.function[..])
+}
+
 pub fn breaches(
   components: Map<Text, Component>,
   histories: Map<Text, History>,
   plan: Plan,
-) -> List<(Text, Int)> {
-  var found = List<(Text, Int)>()
-  for name, history in histories {
-    allowed = components.get(name)?.allowed_downtime_minutes else continue
-    if downtime(history, plan) > allowed { found.push((name, downtime(history, plan))) }
+) -> List<Count> {
+  counts(components, histories, plan).filter(count => count.minutes > count.allowed)
+}
+
+// What a new plan raises and leaves over, in an earlier plan that isn't unavoidable and failing.
+pub fn harm(
+  components: Map<Text, Component>,
+  before: Map<Text, History>,
+  after: Map<Text, History>,
+  earlier: Plan,
+) -> List<Count> {
+  if earlier.is_unavoidable and not breaches(components, before, earlier).is_empty() { return [] }
+
+  were = counts(components, before, earlier)
+  var raised = List<Count>()
+  for i, count in counts(components, after, earlier) {
+    if count.minutes > were[i].minutes and count.minutes > count.allowed { raised.push(count) }
   }
 
-  found.sorted()
+  raised
 }
 
 pub fn new_plan_passes(components: Map<Text, Component>, recorded: [Plan], plan: Plan) -> Bool {
   before = run_plans(components, recorded)
   after = run_plans(components, recorded + [plan])
-  for earlier in recorded {
-    if earlier.is_unavoidable and not breaches(components, before, earlier).is_empty() { continue }
-    for (name, minutes) in breaches(components, after, earlier) {
-      if minutes > downtime(before.get(name) else panic("it's a component"), earlier) {
-        return false
-      }
-    }
-  }
-
-  breaches(components, after, plan).is_empty()
+  recorded.all(earlier => harm(components, before, after, earlier).is_empty())
+    and breaches(components, after, plan).is_empty()
 }

@@ -141,7 +141,7 @@ fn function_view(
     worst_state: health.worst(),
     stops_at: health.stopped.all.first().map(stop => times.timestamp(stop.start)),
     downtime_minutes: health.stopped.minutes_in(window),
-    allowed_downtime_minutes: node.allowed_downtime,
+    allowed_downtime_minutes: node.allowance(),
     lost_backup: times.intervals(health.lost_backup),
     timeline: health.timeline(window).map(stretch => StretchView {
       start: times.timestamp(stretch.span.start),

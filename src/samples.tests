@@ -1,7 +1,7 @@
 // Small hospitals for tests, written by hand or drawn at random.
 import json
 import random { Rng }
-import ./component { Component, Minutes, Name, Need, Standby }
+import ./component { Budget, Budgets, Component, Minutes, Name, Need, Standby }
 import ./model { Model }
 import ./plan { Outage, Plan, Recorded }
 import ./spans { Span }
@@ -32,6 +32,30 @@ pub fn random_components(edit rng: Rng) -> Map<Text, Component> {
         needs,
       }
     }
+  }
+
+  components
+}
+
+// In one hospital of three, nothing has a budget. The longest is often short enough that some plans
+// are too far apart to matter to each other.
+pub fn random_budgeted_components(edit rng: Rng) -> Map<Text, Component> {
+  var components = random_components(edit rng)
+  if rng.below(3) == 0 { return components }
+
+  scale = 1 + rng.below(40)
+  for _, edit component in components {
+    if component.kind is not :critical_function or rng.below(4) == 0 { continue }
+
+    var budgets = List<Budget>(), per_minutes: Minutes = 0
+    for _ in 0..1 + rng.below(3) {
+      per_minutes += 1 + minutes_below(edit rng, scale)
+      budgets.push(Budget { minutes: minutes_below(edit rng, min(per_minutes, 24)), per_minutes })
+    }
+
+    rng.shuffle(edit budgets)
+    component.budgets = Budgets.of(budgets) else panic("their lengths differ")
+    if rng.below(2) == 0 { component.allowed_downtime_minutes = none }
   }
 
   components

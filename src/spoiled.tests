@@ -48,10 +48,15 @@ test "only plans that lose a pass are named, by start and then by id" {
 
 test "the plans named are those that the plain version says have lost their pass" (seed: u64) {
   var rng = random.new(seed)
-  components = samples.random_components(edit rng)
+  components = samples.random_budgeted_components(edit rng)
   var recorded = samples.random_recorded(edit rng, components.size)
   for edit each in recorded { each.plan.is_unavoidable = rng.below(3) == 0 }
-  changed = if rng.below(2) == 0 { samples.random_components(edit rng) } else { copy components }
+  changed = if rng.below(2) == 0 {
+    samples.random_budgeted_components(edit rng)
+  } else {
+    copy components
+  }
+
   kept = recorded.filter(each => each.id != "p0")
   minute = rng.below(40)
 

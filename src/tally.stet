@@ -57,3 +57,25 @@ pub fn Tally.peak(self, stopped: Spans, window: Span) -> Peak? {
   last = stopped.touching(Span { start, end }).last() else panic("it begins with a stopped minute")
   Peak { minutes: most, during: Span { start, end: min(last.end, end) } }
 }
+
+// The rest says, a minute at a time, what the functions above are held to.
+
+// The most stopped minutes in any stretch that has one of those from `first` up to `end`.
+pub spec fn most_stopped(stopped: Spans, length: Int, first: Int, end: Int) -> Int {
+  most_before(stopped, length, first, end, end)
+}
+
+// The same, of the stretches that begin before `limit`.
+spec fn most_before(stopped: Spans, length: Int, first: Int, end: Int, limit: Int) -> Int {
+  decreases limit - first + length
+
+  start = limit - 1
+  if start + length <= first { return 0 }
+  most = most_before(stopped, length, first, end, start)
+  if not is_counted(stopped, length, first, end, start) { return most }
+  max(most, stopped.count_in(start, start + length))
+}
+
+pub spec fn is_counted(stopped: Spans, length: Int, first: Int, end: Int, start: Int) -> Bool {
+  any minute in first..end { stopped.has(minute) and start <= minute < start + length }
+}

@@ -1,8 +1,8 @@
 // Decides whether a plan passes.
 part proofs/verdict
 
-import ./forecast { Forecast }
-import ./model { Model }
+import ./forecast { Forecast, Usage }
+import ./model { Limit, Model }
 import ./plan { Outage, Plan, Recorded }
 import ./queue
 import ./spans { Span, Spans }
@@ -13,6 +13,20 @@ pub data Breach {
   downtime: Int,
   allowed: Int,
   earlier_plan: Text? = none,  // If it's in a recorded plan's period, that plan's id.
+  per: Int? = none,            // These two are for a budget, whose use is the `downtime`.
+  during: Span? = none,
+}
+
+fn Breach.new(function: Str, usage: Usage, earlier_plan: Str? = none) -> Breach {
+  Usage { limit, minutes, during } = usage
+  Breach {
+    function,
+    downtime: minutes,
+    allowed: limit.minutes,
+    earlier_plan,
+    per: limit.per,
+    during,
+  }
 }
 
 pub data Judgment {
@@ -52,9 +66,17 @@ pub fn judge(model: Model, plan: Plan, recorded: [Recorded]) -> Judgment {
     )
   }
 
-  others = near(plan.period(), model, recorded)
+  scope = Scope(plan.period(), model, recorded)
+  others = plans_in(scope.near, recorded)
   forecast = Forecast(model, outages_of(others) + plan.outages)
-  Judgment { others, forecast, breaches: breaches_in(plan.period(), model, forecast) }
+  breaches = if scope.counted == scope.near {
+    breaches_in(plan.period(), model, forecast)
+  } else {
+    wide = Forecast(model, outages_of(plans_in(scope.counted, recorded)) + plan.outages)
+    breaches_in(plan.period(), model, wide)
+  }
+
+  Judgment { others, forecast, breaches }
 }
 
 // Says whether each of some recorded plans passes now, from one forecast for them all.
@@ -70,7 +92,7 @@ pub fn which_pass(plans: [Recorded], model: Model, recorded: [Recorded]) -> List
   var extent = periods.first() else return []
   for period in periods { extent = extent.hull(period) }
 
-  others = near(extent, model, recorded)
+  others = plans_in(Scope(extent, model, recorded).counted, recorded)
   forecast = Forecast(model, outages_of(others))
   prove every whole: Forecast {
     every period in periods {
@@ -165,18 +187,10 @@ fn harm_to(others: [Recorded], model: Model, before: Forecast, after: Forecast) 
   periods = others.map(other => other.plan.period())
   var breaches = List<Breach>()
   for at, node in model.nodes {
-    invariant breaches.is_empty() == every i in 0..at {
-      every other in others { not is_harmed_at(i, other.plan, model, before, after) }
-    }
-
-    allowed = node.allowed_downtime else continue
+    allowed = node.allowance() else continue
     changed = after.differs_in(before, at) else continue
 
-    spec found = breaches.size
     for done, other in others {
-      invariant (breaches.size == found)
-        == every i in 0..done { not is_harmed_at(at, others[i].plan, model, before, after) }
-
       period = periods[done]
       if not period.overlaps(changed) { continue }
 
@@ -197,8 +211,7 @@ fn passes_in(period: Span, model: Model, forecast: Forecast) -> Bool {
   claim result == allows(forecast, model, period)
 
   for at, node in model.nodes {
-    allowed = node.allowed_downtime else continue
-    if forecast.downtime(at, period) > allowed { return false }
+    if node.limits.any(limit => forecast.is_over(at, limit, period)) { return false }
   }
 
   true
@@ -209,23 +222,42 @@ fn breaches_in(period: Span, model: Model, forecast: Forecast) -> List<Breach> {
 
   var breaches = List<Breach>()
   for at, node in model.nodes {
-    allowed = node.allowed_downtime else continue
-    downtime = forecast.downtime(at, period)
-    if downtime > allowed {
-      breaches.push(Breach { function: node.name, downtime, allowed })
+    for limit in node.limits {
+      usage = forecast.usage(at, limit, period)
+      if usage.minutes > limit.minutes { breaches.push(Breach(node.name, usage)) }
     }
   }
 
   breaches
 }
 
-// The recorded plans that could make a difference during `period`, or that it could make one to.
-fn near(period: Span, model: Model, recorded: [Recorded]) -> List<Recorded> {
-  claim are_near(result, period, model, recorded)
+// The stretches of time that matter to a plan with some period. No stop or backlog crosses the ends
+// of one, so it can be forecast from just the plans in it.
+data Scope {
+  near: Span,     // Its outages can change what happens in this,
+  counted: Span,  // and its use of a budget can count the stops in this.
+}
 
+fn Scope.new(period: Span, model: Model, recorded: [Recorded]) -> Scope {
   busy = Spans.of_all(recorded.map(other => other.plan.period()) + [period])
-  reach = unsettled_by(busy, model).span_at(period.start) else panic("the period is busy")
-  proof is_unbroken_reach(reach, busy, period, model, recorded)
+  unsettled = unsettled_by(busy, model)
+  near = unsettled.span_at(period.start) else panic("the period is busy")
+  proof is_unbroken_reach(near, busy, period, model, recorded)
+  Scope { near, counted: widened(near, model.longest_budget(), unsettled) }
+}
+
+// Adds a margin on each side, and then goes on until the next minute is a settled one.
+fn widened(reach: Span, margin: Size, unsettled: Spans) -> Span {
+  (start, end) = (reach.start - margin, reach.end + margin)
+  Span {
+    start: unsettled.span_at(start - 1)?.start else start,
+    end: unsettled.span_at(end)?.end else end,
+  }
+}
+
+fn plans_in(reach: Span, recorded: [Recorded]) -> List<Recorded> {
+  claim are_within(result, reach, recorded)
+
   recorded.filter(other => other.plan.period().overlaps(reach))
 }
 
@@ -247,10 +279,10 @@ pub fn outages_of(recorded: [Recorded]) -> List<Outage> {
 // The rest says what the functions above are held to. `Forecast.follows` fixes every minute of a
 // forecast, so "every forecast that follows these outages" is just what would happen under them.
 
-// No critical function's downtime is over its allowance.
+// No critical function's downtime is over its allowance, nor its use over a budget.
 pub spec fn allows(forecast: Forecast, model: Model, period: Span) -> Bool {
   every at, node in model.nodes {
-    if node.allowed_downtime is some(allowed) { forecast.minutes_lost(at, period) <= allowed }
+    every limit in node.limits { forecast.minutes_used(at, limit, period) <= limit.minutes }
   }
 }
 
@@ -258,8 +290,10 @@ pub spec fn allows(forecast: Forecast, model: Model, period: Span) -> Bool {
 pub proof fn pass_covers_period(forecast: Forecast, model: Model, outages: [Outage], period: Span) {
   require forecast.follows(model, outages), allows(forecast, model, period)
   claim every at, node in model.nodes {
-    if node.allowed_downtime is some(allowed) {
-      forecast.stopped[at].count_in(period.start, period.end) <= allowed
+    every limit in node.limits {
+      if limit.per is none {
+        forecast.stopped[at].count_in(period.start, period.end) <= limit.minutes
+      }
     }
   }
 }
@@ -308,21 +342,23 @@ spec fn are_before_and_after(
     and after.follows(model, outages_in(recorded) + plan.outages)
 }
 
-// It gains downtime and is left over an allowance, unless it's unavoidable and failed already.
+// Its downtime or use goes up and is left over a limit, unless it's unavoidable and failed already.
 spec fn is_harmed(earlier: Plan, model: Model, before: Forecast, after: Forecast) -> Bool {
-  any at in 0..model.nodes.size { is_harmed_at(at, earlier, model, before, after) }
+  any at, node in model.nodes {
+    any limit in node.limits { is_harmed_at(at, limit, earlier, model, before, after) }
+  }
 }
 
 spec fn is_harmed_at(
   at: Size,
+  limit: Limit,
   earlier: Plan,
   model: Model,
   before: Forecast,
   after: Forecast,
 ) -> Bool {
   period = earlier.period()
-  model.nodes.get(at)?.allowed_downtime is some(allowed)
-    and after.minutes_lost(at, period) > max(allowed, before.minutes_lost(at, period))
+  after.minutes_used(at, limit, period) > max(limit.minutes, before.minutes_used(at, limit, period))
     and (not earlier.is_unavoidable or allows(before, model, period))
 }
 

@@ -52,15 +52,47 @@ test "a plan answers for the backlog that it leaves to a later outage" {
   expect downtimes(judge(model, plan_of([down("a", 70, 130)]), earlier)) == [50]
 }
 
+// The lab needs a, and may be stopped for 10 minutes in any hour. The till needs b.
+fn lab_with_budget() -> Model {
+  model_of(
+    `{"a":{"kind":"system"},"b":{"kind":"system"},"other":{"kind":"system"},`
+      + `"till":{"kind":"critical_function","allowed_downtime_minutes":15,"needs":[{"of":["b"]}]},`
+      + `"lab":{"kind":"critical_function","budgets":[{"minutes":10,"per_minutes":60}],`
+      + `"needs":[{"of":["a"]}]}}`
+  )
+}
+
+test "a budget counts earlier and later stops, but only around a plan's own downtime" {
+  model = lab_with_budget()
+  recorded = [recorded_as("p", [down("a", 100, 110)])]
+  expect downtimes(judge(model, plan_of([down("a", 159, 160)]), recorded)) == [11]
+  expect downtimes(judge(model, plan_of([down("a", 50, 51)]), recorded)) == [11]
+  expect judge(model, plan_of([down("a", 40, 50)]), recorded).passes()
+  expect judge(model, plan_of([down("a", 160, 170), down("a", 220, 230)]), recorded).passes()
+
+  too_long = [recorded_as("p", [down("a", 100, 130)])]
+  expect judge(model, plan_of([down("other", 130, 140)]), too_long).passes()
+  expect downtimes(judge(model, plan_of([down("other", 129, 140)]), too_long)) == [30]
+}
+
+// The breaches in one earlier plan, or in the plan itself, as the plain version gives them.
+fn counts_in(judgment: Judgment, earlier_plan: Text?) -> List<plain.Count> {
+  counts = judgment.breaches.filter(breach => breach.earlier_plan == earlier_plan).map(breach => {
+    Breach { function, downtime, allowed, per, during, .. } = breach
+    plain.Count { function, minutes: downtime, allowed, per, during }
+  })
+
+  counts.sorted_by(count => count.function[..])
+}
+
 test "verdicts agree with the plain version, which looks at every recorded plan" (seed: u64) {
   var rng = random.new(seed)
-  components = samples.random_components(edit rng)
+  components = samples.random_budgeted_components(edit rng)
   recorded = samples.random_recorded(edit rng, components.size)
   plan = samples.random_plan(edit rng, components.size)
 
   histories = plain.run_plans(components, recorded.map(other => other.plan) + [plan])
-  breaches = judge(Model(components), plan, recorded).breaches
-  expect breaches.map(breach => (copy breach.function, breach.downtime)).sorted()
+  expect counts_in(judge(Model(components), plan, recorded), none)
     == plain.breaches(components, histories, plan)
 }
 
@@ -101,30 +133,22 @@ test "a plan is let in just when it and all that were let in before would pass" 
 }
 
 test "every earlier plan that a new one harms is named, with its minutes" (seed: u64) {
-  var rng = random.new(seed), expected = List<(Text, Text, Int)>()
+  var rng = random.new(seed)
   components = samples.random_components(edit rng)
   recorded = samples.random_recorded(edit rng, components.size)
   plan = samples.random_plan(edit rng, components.size)
 
   before = plain.run_plans(components, recorded.map(other => other.plan))
   after = plain.run_plans(components, recorded.map(other => other.plan) + [plan])
+  judgment = judge_new(Model(components), plan, recorded)
   for other in recorded {
-    for (name, minutes) in plain.breaches(components, after, other.plan) {
-      history = before.get(name) else panic("it's a component")
-      if minutes > plain.downtime(history, other.plan) { expected.push((other.id, name, minutes)) }
-    }
+    expect counts_in(judgment, other.id) == plain.harm(components, before, after, other.plan)
   }
-
-  named = judge_new(Model(components), plan, recorded).breaches.filter_map(breach => {
-    some((copy try breach.earlier_plan, copy breach.function, breach.downtime))
-  })
-
-  expect named.sorted() == expected.sorted()
 }
 
 test "plans judged together get the verdicts that they get one at a time" (seed: u64) {
   var rng = random.new(seed)
-  components = samples.random_components(edit rng)
+  components = samples.random_budgeted_components(edit rng)
   model = Model(components)
   recorded = samples.random_recorded(edit rng, components.size)
   listed = recorded.first_items(3)
