@@ -21,12 +21,14 @@ pub fn Forecast.new(model: Model, outages: [Outage]) -> Forecast {
 
   taken_down = by_node(model, outages)
   stopped = stops.of_all(model, taken_down)
-  tallies = List.filled_by(stopped.size, at => tallies_of(model.nodes[at], stopped[at]))
-  Forecast { taken_down, stopped, settling: settling_of(model, stopped), tallies }
+  settling = settling_of(model, stopped)
+  Forecast { taken_down, tallies: tallies_of(model, stopped), stopped, settling }
 }
 
-fn tallies_of(node: Node, stopped: Spans) -> List<Tally> {
-  node.limits.filter_map(limit => limit.per.map(per => Tally(stopped, per)))
+fn tallies_of(model: Model, stopped: [Spans]) -> List<List<Tally>> {
+  List.filled_by(stopped.size, at => {
+    model.nodes[at].limits.filter_map(limit => limit.per).map(per => Tally(stopped[at], per))
+  })
 }
 
 fn by_node(model: Model, outages: [Outage]) -> List<Spans> {
@@ -85,6 +87,20 @@ fn settling_in(need: Need, stopped: [Spans], settling: [Spans]) -> Spans {
   minutes
 }
 
+// This forecast, but with what `local` has during `reach`. That's far quicker than forecasting
+// months again. It's only for judging by, so it leaves out the components that have no limits.
+pub fn Forecast.spliced(self, model: Model, reach: Span, local: Forecast) -> Forecast {
+  nothing = List.filled(model.nodes.size, Spans.empty())
+  var stopped = copy nothing, settling = copy nothing
+  for at, node in model.nodes {
+    if node.limits.is_empty() { continue }
+    stopped[at] = @stopped[at].spliced(reach, local.stopped[at])
+    settling[at] = @settling[at].spliced(reach, local.settling[at])
+  }
+
+  Forecast { taken_down: nothing, tallies: tallies_of(model, stopped), stopped, settling }
+}
+
 // The time over which a plan with this period is judged, for one component. It goes on until the
 // component's queues and switchovers have settled, since a later outage is worse until then, and it
 // takes in the whole of any stop that it meets.
@@ -121,8 +137,11 @@ pub fn Forecast.usage(self, at: Size, limit: Limit, period: Span) -> Usage {
   }
 }
 
-pub fn Forecast.is_over(self, at: Size, limit: Limit, period: Span) -> Bool {
-  @may_be_over(at, limit) and @usage(at, limit, period).minutes > limit.minutes
+// The usage, if it's over the limit.
+pub fn Forecast.excess(self, at: Size, limit: Limit, period: Span) -> Usage? {
+  if not @may_be_over(at, limit) { return none }
+  usage = @usage(at, limit, period)
+  if usage.minutes > limit.minutes { usage } else { none }
 }
 
 // Most budgets are never over, which settles them for every plan at once.

@@ -702,7 +702,7 @@ test "every route's verdict agrees with the plain version, as plans come and go"
   set_time_limit(120s)
   with_server(() => {
     var rng = random.new(seed), recorded = Map<Text, Plan>()
-    components = samples.random_components(edit rng)
+    components = samples.random_budgeted_components(edit rng)
     for name, component in components { expect put(name, json.encode(component)).status() == 201 }
 
     ed = signed_in("ed")
@@ -760,7 +760,7 @@ test "no listed plan goes from passed to failed unannounced" (seed: u64) {
   set_time_limit(120s)
   with_server(() => {
     var rng = random.new(seed)
-    components = samples.random_components(edit rng)
+    components = samples.random_budgeted_components(edit rng)
     for name, component in components { expect put(name, json.encode(component)).status() == 201 }
 
     tomorrow = timestamp("00:00").to_parts().0 / 60
@@ -773,7 +773,7 @@ test "no listed plan goes from passed to failed unannounced" (seed: u64) {
       expect signed_in("olga").post("/plans", sent(plan)).status() == 201
     }
 
-    for name, component in samples.random_components(edit rng) {
+    for name, component in samples.random_budgeted_components(edit rng) {
       expect_announced(() => put(name, json.encode(component)))
     }
 

@@ -197,6 +197,15 @@ pub fn Spans.without(self, other: Spans) -> Spans {
   @intersection(other.gaps())
 }
 
+// This set outside the window, and the other inside it.
+pub fn Spans.spliced(self, window: Span, other: Spans) -> Spans {
+  claim every minute: Int {
+    result.has(minute) == if window.has(minute) { other.has(minute) } else { @has(minute) }
+  }
+
+  @without(Spans.of(window)).union(other.within(window))
+}
+
 // The minutes that are in just one of the two sets.
 pub fn Spans.differences(self, other: Spans) -> Spans {
   claim every minute: Int { result.has(minute) == (@has(minute) != other.has(minute)) }

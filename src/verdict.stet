@@ -153,54 +153,49 @@ fn batch_end(plans: [Recorded], first: Size, stretches: Spans) -> Size {
   end
 }
 
-// A new plan also fails if it adds downtime to a recorded one, and leaves that over an allowance.
-// Otherwise two plans could pass in one order and not in the other.
+// A new plan also fails if it raises a recorded one's downtime or use, and leaves that over a
+// limit. Otherwise two plans could pass in one order and not in the other.
 pub fn judge_new(model: Model, plan: Plan, recorded: [Recorded]) -> Judgment {
   claim result.forecast.follows(model, outages_in(result.others) + plan.outages)
   claim is_decided_rightly(result.passes(), model, plan, recorded)
   claim if result.passes() { spoils_no_pass(model, plan, recorded) }
 
-  var judgment = judge(model, plan, recorded)
-  before = Forecast(model, outages_of(judgment.others))
-  prove every whole_before: Forecast {
-    every whole_after: Forecast {
-      if are_before_and_after(whole_before, whole_after, model, plan, recorded) {
-        (any other in recorded { is_harmed(other.plan, model, whole_before, whole_after) })
-          == (any other in judgment.others {
-            is_harmed(other.plan, model, before, judgment.forecast)
-          })
-      }
-    }
-  } by {
-    harm_is_near(
-      model, plan, recorded, judgment.others, before, judgment.forecast, whole_before, whole_after,
-    )
-  }
-
-  judgment.breaches.append(harm_to(judgment.others, model, before, judgment.forecast))
-  judgment
+  scope = Scope(plan.period(), model, recorded)
+  others = plans_in(scope.near, recorded)
+  forecast = Forecast(model, outages_of(others) + plan.outages)
+  before = Forecast(model, outages_of(plans_in(scope.outer, recorded)))
+  after = before.spliced(model, scope.near, forecast)
+  var breaches = breaches_in(plan.period(), model, after)
+  breaches.append(harm_to(plans_in(scope.counted, recorded), model, before, after))
+  Judgment { others, forecast, breaches }
 }
 
 fn harm_to(others: [Recorded], model: Model, before: Forecast, after: Forecast) -> List<Breach> {
   claim result.is_empty() == not any other in others { is_harmed(other.plan, model, before, after) }
 
   periods = others.map(other => other.plan.period())
-  var breaches = List<Breach>()
+  var breaches = List<Breach>(), passed = Map<Span, Bool>()
   for at, node in model.nodes {
-    allowed = node.allowance() else continue
+    if not node.limits.any(limit => after.may_be_over(at, limit)) { continue }
     changed = after.differs_in(before, at) else continue
 
-    for done, other in others {
-      period = periods[done]
-      if not period.overlaps(changed) { continue }
+    for limit in node.limits {
+      for done, other in others {
+        period = periods[done]
+        if limit.per is none and not period.overlaps(changed) { continue }
 
-      downtime = after.downtime(at, period)
-      if downtime <= allowed or downtime <= before.downtime(at, period) { continue }
+        usage = after.excess(at, limit, period) else continue
+        if usage.minutes <= before.usage(at, limit, period).minutes { continue }
 
-      // It has no pass to lose, and a long breakdown would otherwise hold up weeks of other plans.
-      if other.plan.is_unavoidable and not passes_in(period, model, before) { continue }
+        // It has no pass to lose, and a long breakdown would otherwise hold up weeks of other
+        // plans.
+        if other.plan.is_unavoidable
+            and not passed.get_or_insert_by(period, () => passes_in(period, model, before)) {
+          continue
+        }
 
-      breaches.push(Breach { function: node.name, downtime, allowed, earlier_plan: other.id })
+        breaches.push(Breach(node.name, usage, other.id))
+      }
     }
   }
 
@@ -211,7 +206,7 @@ fn passes_in(period: Span, model: Model, forecast: Forecast) -> Bool {
   claim result == allows(forecast, model, period)
 
   for at, node in model.nodes {
-    if node.limits.any(limit => forecast.is_over(at, limit, period)) { return false }
+    if node.limits.any(limit => forecast.excess(at, limit, period) is not none) { return false }
   }
 
   true
@@ -223,8 +218,9 @@ fn breaches_in(period: Span, model: Model, forecast: Forecast) -> List<Breach> {
   var breaches = List<Breach>()
   for at, node in model.nodes {
     for limit in node.limits {
-      usage = forecast.usage(at, limit, period)
-      if usage.minutes > limit.minutes { breaches.push(Breach(node.name, usage)) }
+      if forecast.excess(at, limit, period) is some(usage) {
+        breaches.push(Breach(node.name, usage))
+      }
     }
   }
 
@@ -235,7 +231,8 @@ fn breaches_in(period: Span, model: Model, forecast: Forecast) -> List<Breach> {
 // of one, so it can be forecast from just the plans in it.
 data Scope {
   near: Span,     // Its outages can change what happens in this,
-  counted: Span,  // and its use of a budget can count the stops in this.
+  counted: Span,  // so it can share a budget's stretch only with the plans in this,
+  outer: Span,    // whose own verdicts count the stops in this.
 }
 
 fn Scope.new(period: Span, model: Model, recorded: [Recorded]) -> Scope {
@@ -243,7 +240,9 @@ fn Scope.new(period: Span, model: Model, recorded: [Recorded]) -> Scope {
   unsettled = unsettled_by(busy, model)
   near = unsettled.span_at(period.start) else panic("the period is busy")
   proof is_unbroken_reach(near, busy, period, model, recorded)
-  Scope { near, counted: widened(near, model.longest_budget(), unsettled) }
+  margin = model.longest_budget()
+  counted = widened(near, margin, unsettled)
+  Scope { near, counted, outer: widened(counted, margin, unsettled) }
 }
 
 // Adds a margin on each side, and then goes on until the next minute is a settled one.

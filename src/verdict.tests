@@ -118,9 +118,59 @@ test "a plan that already fails holds up others in its period, unless it's unavo
   expect judge_new(model, plan_of([down("a", 50, 51)]), [earlier]).passes()
 }
 
+fn harmed(judgment: Judgment) -> List<Text> {
+  judgment.breaches.filter_map(breach => copy breach.earlier_plan)
+}
+
+test "an earlier plan's use isn't raised if a stretch on its far side already had more" {
+  (model, plan) = (lab_with_budget(), plan_of([down("a", 150, 156)]))
+  earlier = recorded_as("p", [down("a", 100, 105)])
+  expect harmed(judge_new(model, plan, [earlier])) == ["p"]
+  expect harmed(judge_new(model, plan, [earlier, recorded_as("q", [down("a", 50, 56)])])) == []
+}
+
+test "an unavoidable plan that's over any limit has no pass to lose under the others" {
+  model = lab_with_budget()
+  plan = plan_of([down("a", 250, 256), down("b", 250, 256)])
+  var repair = recorded_as("p", [down("a", 100, 101), down("b", 150, 160), down("a", 295, 300)])
+  repair.plan.is_unavoidable = true
+  expect harmed(judge_new(model, plan, [repair])) == ["p", "p"]
+
+  spoiler = recorded_as("q", [each(down("a", 50, 60), down("b", 170, 176))])
+  expect harmed(judge_new(model, plan, [repair, spoiler])) == []
+}
+
+test "a plan that stops nothing fails if its backlog ties an earlier plan to a full stretch" {
+  model = model_of(
+    `{"a":{"kind":"system"},"lab":{"kind":"critical_function",`
+      + `"budgets":[{"minutes":10,"per_minutes":60}],"needs":[{"of":["a"],"buffer_minutes":30}]}}`
+  )
+  recorded = [recorded_as("p", [down("a", 0, 10)]), recorded_as("q", [down("lab", 30, 50)])]
+  expect harmed(judge_new(model, plan_of([down("a", 15, 25)]), recorded)) == ["p"]
+}
+
+test "the plans that are let in never put any stretch over a budget" (seed: u64) {
+  var rng = random.new(seed), recorded = List<Recorded>()
+  components = samples.random_budgeted_components(edit rng)
+  model = Model(components)
+  for i in 0..20 {
+    plan = samples.random_plan(edit rng, components.size)
+    if judge_new(model, plan, recorded).passes() { recorded.push(Recorded { id: "p{i}", plan }) }
+  }
+
+  for name, history in plain.run_plans(components, recorded.map(other => other.plan)) {
+    for budget in components.get(name)?.budgets else continue {
+      for start in 0..history.size {
+        stretch = history[start..].first_items(budget.per_minutes)
+        expect stretch.count(minute => minute.is_stopped) <= budget.minutes
+      }
+    }
+  }
+}
+
 test "a plan is let in just when it and all that were let in before would pass" (seed: u64) {
   var rng = random.new(seed), recorded = List<Recorded>()
-  components = samples.random_components(edit rng)
+  components = samples.random_budgeted_components(edit rng)
   model = Model(components)
   for i in 0..8 {
     plan = samples.random_plan(edit rng, components.size)
@@ -134,8 +184,9 @@ test "a plan is let in just when it and all that were let in before would pass" 
 
 test "every earlier plan that a new one harms is named, with its minutes" (seed: u64) {
   var rng = random.new(seed)
-  components = samples.random_components(edit rng)
-  recorded = samples.random_recorded(edit rng, components.size)
+  components = samples.random_budgeted_components(edit rng)
+  var recorded = samples.random_recorded(edit rng, components.size)
+  for edit other in recorded { other.plan.is_unavoidable = rng.below(3) == 0 }
   plan = samples.random_plan(edit rng, components.size)
 
   before = plain.run_plans(components, recorded.map(other => other.plan))
