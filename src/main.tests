@@ -11,8 +11,10 @@ import server/scenarios {
 import ./plain
 import ./plan { Plan }
 import ./plan_json { TimedOutage }
+import ./report { BreachView, FunctionView }
 import ./samples
 import ./spans { Span }
+import ./times { Interval }
 
 with scenarios
 
@@ -681,6 +683,180 @@ test "budgets that make no sense are refused" {
     ]
 
     for body in bodies { expect put("wristbands", body).status() == 400 }
+  })
+}
+
+// Day 1 is 1 March of the year after next.
+fn on_day(number: Int, time: Str) -> Timestamp {
+  first = Timestamp.parse("2029-03-01T{time}:00Z") catch _ { panic("it's a time") }
+  Timestamp.of(Moment.from_seconds(first.to_parts().0) + day * (number - 1))
+}
+
+fn down_on(number: Int, component: Str, start: Str, end: Str) -> TimedOutage {
+  TimedOutage { component, start: on_day(number, start), end: on_day(number, end) }
+}
+
+fn record_passing(outages: [TimedOutage]) -> Text {
+  reply = record("ed", outages)
+  expect reply.status() == 201 and reply.text_at("verdict") == "passed"
+  reply.text_at("id")
+}
+
+fn breaches_of(reply: Reply) -> List<BreachView> {
+  breaches = json.decode<List<BreachView>>(reply.json_at("breaches"))
+  expect reply.text_at("verdict") == word_for(breaches.is_empty())
+  breaches
+}
+
+fn budget_breach(
+  function: Str,
+  used: Int,
+  budget: (Int, Int),
+  start: Timestamp,
+  end: Timestamp,
+) -> BreachView {
+  BreachView {
+    function,
+    downtime_minutes: used,
+    allowed_downtime_minutes: budget.0,
+    per_minutes: budget.1,
+    earlier_plan: none,
+    during: Interval { start, end },
+  }
+}
+
+fn used_minutes(reply: Reply, function: Str) -> List<Int> {
+  functions = json.decode<List<FunctionView>>(reply.json_at("functions"))
+  listed = functions.first_where(each => each.name == function)?.budgets else return []
+  listed.map(budget => budget.used_minutes)
+}
+
+fn judged_with(reply: Reply) -> List<Text> {
+  List
+    .filled_by(reply.int_at("judged_with.size"), i => reply.text_at("judged_with.{i}.id"))
+    .sorted()
+}
+
+test "plans within an hour of each other share an hourly budget" {
+  with_server(() => {
+    set_up_budgets()
+    a = record_passing([down_on(1, "print", "02:00", "02:10")])
+    refused = record("ed", [down_on(1, "print", "02:11", "02:21")])
+    own = budget_breach("wristbands", 20, (10, 60), on_day(1, "02:00"), on_day(1, "02:21"))
+    expect refused.status() == 409 and judged_with(refused) == [a]
+    expect breaches_of(refused) == [own, BreachView { ..own, earlier_plan: a }]
+    expect refused.json_at("breaches.1").replace(a, "A")
+      == `{"function":"wristbands","downtime_minutes":20,"allowed_downtime_minutes":10,`
+        + `"per_minutes":60,"earlier_plan":"A",`
+        + `"during":{"start":"2029-03-01T02:00:00Z","end":"2029-03-01T02:21:00Z"}}`
+
+    expect breaches_of(checked([down_on(1, "print", "02:59", "03:00")]))[0].downtime_minutes == 11
+    expect breaches_of(checked([down_on(1, "print", "01:30", "01:35")]))[0].downtime_minutes == 15
+    later = checked([down_on(1, "print", "03:00", "03:10")])
+    expect breaches_of(later) == [] and judged_with(later) == [a]
+    expect later.json_at("functions.0.budgets")
+      == `[{"minutes":10,"per_minutes":60,"used_minutes":10},`
+        + `{"minutes":25,"per_minutes":10080,"used_minutes":20}]`
+  })
+}
+
+// Records three plans that leave wristbands with none of their weekly budget.
+fn record_full_week() -> (Text, Text, Text) {
+  fortnight = TimedOutage {
+    component: "kiosk",
+    start: on_day(1, "00:00"),
+    end: on_day(15, "00:00"),
+  }
+
+  (
+    record_passing([down_on(1, "print", "02:00", "02:10")]),
+    record_passing([fortnight]),
+    record_passing([down_on(3, "print", "02:00", "02:08"), down_on(5, "print", "02:00", "02:07")]),
+  )
+}
+
+test "a plan that overspends a week is a breach in every plan that has downtime in it" {
+  with_server(() => {
+    set_up_budgets()
+    (a, b, c) = record_full_week()
+    expect used_minutes(shown(c), "wristbands") == [8, 25]
+
+    breaches = breaches_of(checked([down_on(6, "print", "02:00", "02:05")]))
+    own = budget_breach("wristbands", 30, (25, 10_080), on_day(1, "02:00"), on_day(6, "02:05"))
+    expect breaches.size == 4 and breaches[0] == own
+    for id in [a, b, c] { expect breaches.has(BreachView { ..own, earlier_plan: id }) }
+  })
+}
+
+fn record_pacs_repair() -> Reply {
+  record_unavoidable("olga", [down_on(20, "pacs", "00:00", "03:00")])
+}
+
+test "an unavoidable stop uses a budget up, which holds up only plans that have downtime" {
+  with_server(() => {
+    set_up_budgets()
+    repair = record_pacs_repair()
+    monthly = budget_breach("imaging", 180, (45, 43_200), on_day(20, "00:00"), on_day(20, "03:00"))
+    per_plan = BreachView {
+      ..monthly,
+      allowed_downtime_minutes: 30,
+      per_minutes: none,
+      during: none,
+    }
+
+    expect repair.status() == 201 and breaches_of(repair) == [per_plan, monthly]
+    expect breaches_of(checked([down_on(20, "kiosk", "01:00", "01:10")])) == [per_plan, monthly]
+
+    harmless = checked([down_on(21, "kiosk", "02:00", "02:05")])
+    expect breaches_of(harmless) == [] and used_minutes(harmless, "imaging") == [0]
+    expect judged_with(harmless) == []
+
+    _ = record_passing([down_on(20, "kiosk", "12:00", "13:00")])
+    more = checked([down_on(21, "pacs", "02:00", "02:05")])
+    expect breaches_of(more)
+      == [budget_breach("imaging", 185, (45, 43_200), on_day(20, "00:00"), on_day(21, "02:05"))]
+    expect judged_with(more) == [repair.text_at("id")]
+  })
+}
+
+test "of two plans sent at once that would together overspend a budget, only one is recorded" {
+  with_server(() => {
+    set_up_budgets()
+    e = record_passing([down_on(30, "feed", "02:00", "02:26")])
+    expect used_minutes(shown(e), "results") == [6]
+    expect breaches_of(checked([down_on(30, "feed", "14:00", "14:25")]))[0]
+      == budget_breach("results", 11, (10, 1_440), on_day(30, "02:20"), on_day(30, "14:25"))
+
+    rivals = [down_on(30, "feed", "14:00", "14:24"), down_on(30, "feed", "20:00", "20:24")]
+    for outage in rivals { expect breaches_of(checked([outage])) == [] }
+    statuses =
+      simulate(only: [], () => tasks.map(rivals, outage => record("ed", [outage]).status()))
+    expect statuses.sorted() == [201, 409]
+  })
+}
+
+test "a plan is judged with one that only filled the queue before a counted stop" {
+  with_server(() => {
+    set_up_budgets()
+    filler = record_passing([down_on(30, "feed", "02:00", "02:20")])
+    stopper = record_passing([down_on(30, "feed", "02:22", "02:30")])
+    reply = checked([down_on(30, "feed", "14:00", "14:21")])
+    expect used_minutes(reply, "results") == [7]
+    expect judged_with(reply) == [filler, stopper].sorted()
+  })
+}
+
+test "a lower budget names the plans that it spoils, and a cancellation gives minutes back" {
+  with_server(() => {
+    set_up_budgets()
+    (a, b, c) = record_full_week()
+    expect newly_failing(put("wristbands", wristbands_with([(10, 60), (24, 10_080)]))) == [b, a, c]
+
+    kill()
+    start([])
+    expect listed_as("failed") == [b, a, c]
+    expect newly_failing(signed_in("ed").delete("/plans/{a}")) == []
+    expect listed_as("passed") == [b, c]
   })
 }
 

@@ -5,9 +5,9 @@ import time { Timestamp }
 import ./chain_json { ChainView, Explainer }
 import ./component { Kind }
 import ./failures { Risk }
-import ./forecast { Forecast }
+import ./forecast { Forecast, Usage }
 import ./model { Model, Node }
-import ./plan { Plan }
+import ./plan { Plan, Recorded }
 import ./spans { Span }
 import ./timeline { Condition, Health }
 import ./times { Interval }
@@ -23,7 +23,9 @@ pub data BreachView is Json {
   function: Text,
   downtime_minutes: Int,
   allowed_downtime_minutes: Int,
+  per_minutes: Int?,
   earlier_plan: Text?,
+  during: Interval?,
 }
 
 pub data OtherPlan is Json { id: Text, title: Text }
@@ -42,16 +44,20 @@ pub fn summary(plan: Plan, judgment: Judgment) -> Summary {
     verdict: verdict_of(judgment.passes()),
     period: times.interval(plan.period()),
     breaches: judgment.breaches.map(breach_view),
-    judged_with: judgment.others.map(other => OtherPlan { id: other.id, title: other.plan.title }),
+    judged_with: judgment.others.map(other_plan) + judgment.spending.distant.map(other_plan),
   }
 }
+
+fn other_plan(other: Recorded) -> OtherPlan { OtherPlan { id: other.id, title: other.plan.title } }
 
 fn breach_view(breach: Breach) -> BreachView {
   BreachView {
     function: breach.function,
     downtime_minutes: breach.downtime,
     allowed_downtime_minutes: breach.allowed,
+    per_minutes: breach.per,
     earlier_plan: breach.earlier_plan,
+    during: breach.during.map(times.interval),
   }
 }
 
@@ -68,10 +74,13 @@ pub data FunctionView is Json {
   stops_at: Timestamp?,
   downtime_minutes: Int,
   allowed_downtime_minutes: Int?,
+  budgets: List<BudgetView>?,
   lost_backup: List<Interval>,
   timeline: List<StretchView>,
   chains: List<ChainView>,
 }
+
+pub data BudgetView is Json { minutes: Int, per_minutes: Int, used_minutes: Int }
 
 pub data StretchView is Json { start: Timestamp, end: Timestamp, state: Condition }
 
@@ -95,7 +104,8 @@ pub fn full(model: Model, plan: Plan, judgment: Judgment) -> Report {
     if node.kind is :system { continue }
     window = judgment.forecast.window(at, period)
     inside = health[at].within(window)
-    functions.push(function_view(node, inside, window, explainer.explain(model, at, inside)))
+    chains = explainer.explain(model, at, inside)
+    functions.push(function_view(node, inside, window, judgment.spending.usages[at], chains))
   }
 
   functions.sort_by(function => (urgency(function.worst_state), function.name[..]))
@@ -133,6 +143,7 @@ fn function_view(
   node: Node,
   health: Health,
   window: Span,
+  usages: [Usage],
   take chains: List<ChainView>,
 ) -> FunctionView {
   FunctionView {
@@ -142,6 +153,7 @@ fn function_view(
     stops_at: health.stopped.all.first().map(stop => times.timestamp(stop.start)),
     downtime_minutes: health.stopped.minutes_in(window),
     allowed_downtime_minutes: node.allowance(),
+    budgets: if usages.is_empty() { none } else { usages.map(budget_view) },
     lost_backup: times.intervals(health.lost_backup),
     timeline: health.timeline(window).map(stretch => StretchView {
       start: times.timestamp(stretch.span.start),
@@ -150,4 +162,9 @@ fn function_view(
     }),
     chains,
   }
+}
+
+fn budget_view(usage: Usage) -> BudgetView {
+  per_minutes = usage.limit.per else panic("it's a budget")
+  BudgetView { minutes: usage.limit.minutes, per_minutes, used_minutes: usage.minutes }
 }

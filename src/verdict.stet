@@ -30,9 +30,15 @@ fn Breach.new(function: Str, usage: Usage, earlier_plan: Str? = none) -> Breach 
 }
 
 pub data Judgment {
-  others: List<Recorded>,  // The recorded plans that it was judged with.
+  others: List<Recorded>,  // The recorded plans that are near it, and are in `forecast`.
   forecast: Forecast,
   breaches: List<Breach>,
+  spending: Spending,
+}
+
+pub data Spending {
+  usages: List<List<Usage>>,  // The plan's use of each budget, for each of the model's nodes.
+  distant: List<Recorded>,    // The plans, besides `others`, behind the stops that budgets counted.
 }
 
 pub fn Judgment.passes(self) -> Bool { @breaches.is_empty() }
@@ -69,14 +75,15 @@ pub fn judge(model: Model, plan: Plan, recorded: [Recorded]) -> Judgment {
   scope = Scope(plan.period(), model, recorded)
   others = plans_in(scope.near, recorded)
   forecast = Forecast(model, outages_of(others) + plan.outages)
-  breaches = if scope.counted == scope.near {
-    breaches_in(plan.period(), model, forecast)
+  wide = if scope.counted == scope.near {
+    forecast
   } else {
-    wide = Forecast(model, outages_of(plans_in(scope.counted, recorded)) + plan.outages)
-    breaches_in(plan.period(), model, wide)
+    Forecast(model, outages_of(plans_in(scope.counted, recorded)) + plan.outages)
   }
 
-  Judgment { others, forecast, breaches }
+  breaches = breaches_in(plan.period(), model, wide)
+  spending = Spending(plan.period(), model, wide, breaches, scope, recorded)
+  Judgment { others, forecast, breaches, spending }
 }
 
 // Says whether each of some recorded plans passes now, from one forecast for them all.
@@ -167,7 +174,8 @@ pub fn judge_new(model: Model, plan: Plan, recorded: [Recorded]) -> Judgment {
   after = before.spliced(model, scope.near, forecast)
   var breaches = breaches_in(plan.period(), model, after)
   breaches.append(harm_to(plans_in(scope.counted, recorded), model, before, after))
-  Judgment { others, forecast, breaches }
+  spending = Spending(plan.period(), model, after, breaches, scope, recorded)
+  Judgment { others, forecast, breaches, spending }
 }
 
 fn harm_to(others: [Recorded], model: Model, before: Forecast, after: Forecast) -> List<Breach> {
@@ -227,9 +235,44 @@ fn breaches_in(period: Span, model: Model, forecast: Forecast) -> List<Breach> {
   breaches
 }
 
+fn Spending.new(
+  period: Span,
+  model: Model,
+  forecast: Forecast,
+  breaches: [Breach],
+  scope: Scope,
+  recorded: [Recorded],
+) -> Spending {
+  usages = List.filled_by(model.nodes.size, at => {
+    budgets = model.nodes[at].limits.filter(limit => limit.per is not none)
+    budgets.map(budget => forecast.usage(at, budget, period))
+  })
+
+  var stretches = usages.map(of_node => of_node.filter_map(usage => usage.during))
+  for breach in breaches {
+    during = breach.during else continue
+    stretches[model.position(breach.function) else panic("it's a node")].push(during)
+  }
+
+  var counted = Spans.empty()
+  for at, of_node in stretches {
+    if of_node.is_empty() { continue }
+    counted = counted.union(Spans.of_all(of_node).intersection(forecast.stopped[at]))
+  }
+
+  // A plan can cause a stop that's outside its own period, by leaving a backlog.
+  distant = recorded.filter(other => {
+    reach = scope.unsettled.span_at(other.plan.period().start) else panic("it's recorded")
+    reach != scope.near and not counted.touching(reach).is_empty()
+  })
+
+  Spending { usages, distant }
+}
+
 // The stretches of time that matter to a plan with some period. No stop or backlog crosses the ends
 // of one, so it can be forecast from just the plans in it.
 data Scope {
+  unsettled: Spans,
   near: Span,     // Its outages can change what happens in this,
   counted: Span,  // so it can share a budget's stretch only with the plans in this,
   outer: Span,    // whose own verdicts count the stops in this.
@@ -242,7 +285,7 @@ fn Scope.new(period: Span, model: Model, recorded: [Recorded]) -> Scope {
   proof is_unbroken_reach(near, busy, period, model, recorded)
   margin = model.longest_budget()
   counted = widened(near, margin, unsettled)
-  Scope { near, counted, outer: widened(counted, margin, unsettled) }
+  Scope { near, counted, outer: widened(counted, margin, unsettled), unsettled }
 }
 
 // Adds a margin on each side, and then goes on until the next minute is a settled one.

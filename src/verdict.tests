@@ -197,6 +197,32 @@ test "every earlier plan that a new one harms is named, with its minutes" (seed:
   }
 }
 
+test "each use is the plain version's, and the plans judged with explain every minute" (seed: u64) {
+  var rng = random.new(seed)
+  components = samples.random_budgeted_components(edit rng)
+  model = Model(components)
+  recorded = samples.random_recorded(edit rng, components.size)
+  plan = samples.random_plan(edit rng, components.size)
+  judgment = judge_new(model, plan, recorded)
+  expect judge(model, plan, recorded).spending.usages == judgment.spending.usages
+
+  for others in [recorded, judgment.others + judgment.spending.distant] {
+    histories = plain.run_plans(components, others.map(other => other.plan) + [plan])
+    for count in plain.counts(components, histories, plan) {
+      if count.per is none { continue }
+      usages = judgment.spending.usages[model.position(count.function) else panic("it's a node")]
+      usage = usages.first_where(each => each.limit.per == count.per) else panic("it's listed")
+      expect usage.minutes == count.minutes and usage.during == count.during
+    }
+
+    for breach in judgment.breaches {
+      during = breach.during else continue
+      history = histories.get(breach.function) else panic("it's a component")
+      expect history[during.start..during.end].count(minute => minute.is_stopped) == breach.downtime
+    }
+  }
+}
+
 test "plans judged together get the verdicts that they get one at a time" (seed: u64) {
   var rng = random.new(seed)
   components = samples.random_budgeted_components(edit rng)
