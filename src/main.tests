@@ -860,6 +860,88 @@ test "a lower budget names the plans that it spoils, and a cancellation gives mi
   })
 }
 
+fn search(plan: Str, step: Int, steps: Int) -> Reply {
+  body = "{plan.trim_suffix("}")},\"step_minutes\":{step},\"steps\":{steps}}"
+  signed_in("ed").post("/openings", body)
+}
+
+test "an opening is the smallest move that passes, and nothing is recorded" {
+  with_server(() => {
+    set_up_budgets()
+    _ = record_passing([down_on(1, "print", "02:00", "02:10")])
+    too_soon = [down_on(1, "print", "02:11", "02:21")]
+    found = search(plan_of(too_soon), step: 1, steps: 49)
+    expect found.status() == 200
+    expect found.body
+      == `{"found":true,"moved_by_minutes":49,"outages":[`
+        + `{"component":"print","start":"2029-03-01T03:00:00Z","end":"2029-03-01T03:10:00Z"}]}`
+    expect search(unavoidable(too_soon), step: 1, steps: 400).body == found.body
+
+    not_found = search(plan_of(too_soon), step: 1, steps: 48)
+    expect not_found.status() == 200 and not_found.body == `{"found":false}`
+    fine = plan_of([down_on(1, "print", "03:00", "03:10")])
+    expect search(fine, step: 1, steps: 49).int_at("moved_by_minutes") == 0
+    expect plan_count() == 1
+  })
+}
+
+test "an opening on a later night keeps the outages in order, and can be recorded" {
+  with_server(() => {
+    set_up_budgets()
+    _ = record_full_week()
+    expect record_pacs_repair().status() == 201
+    for (name, from, steps, to) in [("print", 6, 30, 8), ("pacs", 21, 60, 51)] {
+      plan = plan_of([down_on(from, name, "02:03", "02:05"), down_on(from, name, "02:00", "02:03")])
+      found = search(plan, 1_440, steps)
+      moved = json.decode<List<TimedOutage>>(found.json_at("outages"))
+      expect found.int_at("moved_by_minutes") == (to - from) * 1_440
+      expect moved == [down_on(to, name, "02:03", "02:05"), down_on(to, name, "02:00", "02:03")]
+      _ = record_passing(moved)
+    }
+  })
+}
+
+fn on_last_day(component: Str, start: Str, end: Str) -> TimedOutage {
+  TimedOutage {
+    component,
+    start: Timestamp.parse("9998-12-31T{start}:00Z"),
+    end: Timestamp.parse("9998-12-31T{end}:00Z"),
+  }
+}
+
+test "a search leaves out moves beyond the latest allowed time" {
+  with_server(() => {
+    set_up_budgets()
+    _ = record_passing([on_last_day("print", "22:49", "22:59")])
+    plan = plan_of([on_last_day("print", "23:00", "23:10")])
+    expect search(plan, step: 1, steps: 400).text_at("outages.0.end") == "9998-12-31T23:59:00Z"
+    for step in [2, 525_600] {
+      expect search(plan, step, steps: 400).body == `{"found":false}`
+    }
+  })
+}
+
+test "a search that makes no sense is refused" {
+  with_server(() => {
+    set_up_budgets()
+    plan = plan_of([down_on(1, "print", "02:00", "02:10")])
+    for (step, steps) in [(1, 401), (1, 0), (0, 1), (525_601, 1)] {
+      expect search(plan, step, steps).status() == 400
+    }
+
+    for fields in [`"steps":1,`, `"step_minutes":1,`, `"steps":1,"step_minutes":1,"extra":1,`] {
+      body = plan.replace(`"title"`, fields + `"title"`)
+      expect signed_in("ed").post("/openings", body).status() == 400
+    }
+
+    for outages in [plan_of([]), plan_of([down_on(1, "unknown", "02:00", "02:10")])] {
+      refused = search(outages, 1, 1)
+      expect refused.status() == 400
+      expect refused.body == signed_in("ed").post("/checks", outages).body
+    }
+  })
+}
+
 fn sent(plan: Plan) -> Text {
   outages = plan_json.view("", plan).outages
   json.object()
@@ -963,7 +1045,8 @@ test "no listed plan goes from passed to failed unannounced" (seed: u64) {
 fn set_up_staff(name: Str) -> Customer {
   lab = `{"kind":"critical_function","allowed_downtime_minutes":15,"needs":[`
     + `{"of":["NAME-app","NAME-spare"],"at_least":1,"buffer_minutes":5},`
-    + `{"of":["NAME-db"],"standbys":[{"name":"NAME-spare","switchover_minutes":20}]}]}`
+    + `{"of":["NAME-db"],"standbys":[{"name":"NAME-spare","switchover_minutes":20}]}],`
+    + `"budgets":[{"minutes":12,"per_minutes":60},{"minutes":25,"per_minutes":1440}]}`
   set_up = [
     put("{name}-app", server),
     put("{name}-db", server),
@@ -971,6 +1054,7 @@ fn set_up_staff(name: Str) -> Customer {
     put("{name}-unused", server),
     put("{name}-lab", lab.replace("NAME", name)),
     checked([down("{name}-db", "02:00", "02:20")]),
+    search(plan_of([down("{name}-db", "02:00", "02:10")]), step: 60, steps: 3),
     record("ed", [down("{name}-db", "02:00", "02:10")]),
   ]
 

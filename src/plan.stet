@@ -32,6 +32,15 @@ pub fn Plan.period(self) -> Span {
   period
 }
 
+pub fn Plan.moved_by(self, minutes: Int) -> Plan {
+  outages = @outages.map(outage => Outage {
+    ..outage,
+    span: Span { start: outage.span.start + minutes, end: outage.span.end + minutes },
+  })
+
+  Plan { ..self, outages }
+}
+
 pub fn Plan.has_ended(self, now: Moment) -> Bool {
   claim result == every outage in @outages { outage.span.end * 60 <= now.seconds() }
 

@@ -64,11 +64,14 @@ pub data PlanView is Json {
 }
 
 pub fn view(id: Str, plan: Plan) -> PlanView {
-  outages = plan.outages.map(outage => TimedOutage {
+  outages = timed_outages(plan)
+  PlanView { id, title: plan.title, author: plan.author, unavoidable: plan.is_unavoidable, outages }
+}
+
+pub fn timed_outages(plan: Plan) -> List<TimedOutage> {
+  plan.outages.map(outage => TimedOutage {
     component: outage.component,
     start: times.timestamp(outage.span.start),
     end: times.timestamp(outage.span.end),
   })
-
-  PlanView { id, title: plan.title, author: plan.author, unavoidable: plan.is_unavoidable, outages }
 }

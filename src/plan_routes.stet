@@ -8,8 +8,9 @@ import server/verbs { Verbs }
 import ./access
 import ./forecast { Forecast }
 import ./model { Model }
+import ./opening { Step, StepCount }
 import ./plan { Recorded }
-import ./plan_json { PlanView, SentPlan }
+import ./plan_json { PlanView, SentPlan, TimedOutage }
 import ./reads
 import ./report { Report, Summary, Verdict }
 import ./state { database, max_recorded_outages }
@@ -23,6 +24,7 @@ pub fn add_routes(edit router: http.Router<Text>) {
   // A report on hundreds of outages can take seconds, and should finish on a busy server too.
   router.with(http.Options { slow: :finish }, group => {
     group.read("POST /checks", check_plan)
+    group.read("POST /openings", find_opening)
     group.read("GET /plans", list)
     group.read("GET /plans/:id", show)
   })
@@ -33,6 +35,29 @@ fn check_plan(caller: SignedIn<Text>, request: Request, sent: SentPlan) -> Respo
     model = state.model()
     plan = sent.to_plan(caller.id, model)
     report.full(model, plan, verdict.judge_new(model, plan, state.recorded()))
+  })
+}
+
+data Search is Json { plan: Flat<SentPlan>, step_minutes: Step, steps: StepCount }
+
+data SearchResult is Json {
+  found: Bool,
+  moved_by_minutes: Int? = none,
+  outages: List<TimedOutage>? = none,
+}
+
+fn find_opening(caller: SignedIn<Text>, request: Request, search: Search) -> Response {
+  reads.respond(request, state => {
+    model = state.model()
+    plan = search.plan.value.to_plan(caller.id, model)
+    match opening.find(model, plan, search.step_minutes, search.steps, state.recorded()) {
+      some(first) => SearchResult {
+        found: true,
+        moved_by_minutes: first.moved_by,
+        outages: plan_json.timed_outages(first.plan),
+      }
+      none => SearchResult { found: false }
+    }
   })
 }
 

@@ -4,7 +4,7 @@ import time { Timestamp }
 import ./spans { Span, Spans }
 
 // The start of the year 9999, which leaves a year for a queue to empty in.
-const last_minute = 4_222_846_080
+pub const last_minute = 4_222_846_080
 
 // Returns none for a time with seconds, since rounding could hide a minute of downtime.
 pub fn minute_of(at: Timestamp) -> Int? {

@@ -178,6 +178,33 @@ pub fn judge_new(model: Model, plan: Plan, recorded: [Recorded]) -> Judgment {
   Judgment { others, forecast, breaches, spending }
 }
 
+// Returns the position of the first of these that would pass as a new plan. It's quickest if
+// they're in order of time.
+pub fn first_passing(model: Model, plans: [Plan], recorded: [Recorded]) -> Size? {
+  // `before` is right during `known`, which looks ahead so as to serve the next plans too.
+  var before = Forecast(model, []), known: Span? = none
+  for i, plan in plans {
+    scope = Scope(plan.period(), model, recorded)
+    if not (known is some(span)
+        and span.start <= scope.outer.start
+        and scope.outer.end <= span.end) {
+      ahead = widened(scope.outer, 2 * model.longest_budget(), scope.unsettled)
+      reach = Span { start: scope.outer.start, end: ahead.end }
+      before = Forecast(model, outages_of(plans_in(reach, recorded)))
+      known = reach
+    }
+
+    local = Forecast(model, outages_of(plans_in(scope.near, recorded)) + plan.outages)
+    after = before.spliced(model, scope.near, local)
+    if passes_in(plan.period(), model, after)
+        and harm_to(plans_in(scope.counted, recorded), model, before, after).is_empty() {
+      return i
+    }
+  }
+
+  none
+}
+
 fn harm_to(others: [Recorded], model: Model, before: Forecast, after: Forecast) -> List<Breach> {
   claim result.is_empty() == not any other in others { is_harmed(other.plan, model, before, after) }
 
