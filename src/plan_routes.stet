@@ -17,12 +17,17 @@ import ./state { database, max_recorded_outages }
 import ./verdict
 import ./writes
 
+// Under a long budget, a plan is judged with years of others. Within the usual limits, a busy
+// record could then keep a breakdown from being recorded, or an opening that was just found.
+const judging_memory = 512 << 20
+const recording = http.Options { cpu: 10s, memory: judging_memory }
+
 pub fn add_routes(edit router: http.Router<Text>) {
-  router.write("POST /plans", record)
+  router.with(recording, group => group.write("POST /plans", record))
   router.with(writes.limits, group => group.write("DELETE /plans/:id", cancel))
 
   // A report on hundreds of outages can take seconds, and should finish on a busy server too.
-  router.with(http.Options { slow: :finish }, group => {
+  router.with(http.Options { slow: :finish, memory: judging_memory }, group => {
     group.read("POST /checks", check_plan)
     group.read("POST /openings", find_opening)
     group.read("GET /plans", list)

@@ -78,7 +78,7 @@ pub fn judge(model: Model, plan: Plan, recorded: [Recorded]) -> Judgment {
   wide = if scope.counted == scope.near {
     forecast
   } else {
-    Forecast(model, outages_of(plans_in(scope.counted, recorded)) + plan.outages)
+    Forecast(model, outages_around(scope.counted, recorded) + plan.outages)
   }
 
   breaches = breaches_in(plan.period(), model, wide)
@@ -99,7 +99,8 @@ pub fn which_pass(plans: [Recorded], model: Model, recorded: [Recorded]) -> List
   var extent = periods.first() else return []
   for period in periods { extent = extent.hull(period) }
 
-  others = plans_in(Scope(extent, model, recorded).counted, recorded)
+  scope = Scope(extent, model, recorded)
+  others = plans_in(scope.counted, recorded)
   forecast = Forecast(model, outages_of(others))
   prove every whole: Forecast {
     every period in periods {
@@ -134,7 +135,7 @@ pub fn select(
   stretches = unsettled_by(Spans.of_all(recorded.map(other => other.plan.period())), model)
   var selected = List<Recorded>(), done = 0
   while done < plans.size {
-    batch = plans[done..batch_end(plans, done, stretches)]
+    batch = plans[done..batch_end(plans, done, stretches, model.longest_budget())]
     passes = which_pass(batch, model, recorded)
     for i, each in batch {
       if passes[i] == passing { selected.push(each) }
@@ -150,10 +151,15 @@ pub fn select(
 const max_batches = 16
 
 // A batch takes in the whole of its last stretch of time, since its forecast has to cover that.
-fn batch_end(plans: [Recorded], first: Size, stretches: Spans) -> Size {
+fn batch_end(plans: [Recorded], first: Size, stretches: Spans, margin: Size) -> Size {
   require first < plans.size
 
   var end = min(first + plans.size.ceil_div(max_batches), plans.size)
+
+  // The forecast also covers a margin on each side, which shouldn't be most of the work.
+  until = plans[first].plan.period().start + 4 * margin
+  while end < plans.size and plans[end].plan.period().start < until { end += 1 }
+
   stretch = stretches.span_at(plans[end - 1].plan.period().start) else panic("it's recorded")
   while end < plans.size and stretch.has(plans[end].plan.period().start) { end += 1 }
 
@@ -170,7 +176,7 @@ pub fn judge_new(model: Model, plan: Plan, recorded: [Recorded]) -> Judgment {
   scope = Scope(plan.period(), model, recorded)
   others = plans_in(scope.near, recorded)
   forecast = Forecast(model, outages_of(others) + plan.outages)
-  before = Forecast(model, outages_of(plans_in(scope.outer, recorded)))
+  before = Forecast(model, outages_around(scope.outer, recorded))
   after = before.spliced(model, scope.near, forecast)
   var breaches = breaches_in(plan.period(), model, after)
   breaches.append(harm_to(plans_in(scope.counted, recorded), model, before, after))
@@ -190,11 +196,11 @@ pub fn first_passing(model: Model, plans: [Plan], recorded: [Recorded]) -> Size?
         and scope.outer.end <= span.end) {
       ahead = widened(scope.outer, 2 * model.longest_budget(), scope.unsettled)
       reach = Span { start: scope.outer.start, end: ahead.end }
-      before = Forecast(model, outages_of(plans_in(reach, recorded)))
+      before = Forecast(model, outages_around(reach, recorded))
       known = reach
     }
 
-    local = Forecast(model, outages_of(plans_in(scope.near, recorded)) + plan.outages)
+    local = Forecast(model, outages_around(scope.near, recorded) + plan.outages)
     after = before.spliced(model, scope.near, local)
     if passes_in(plan.period(), model, after)
         and harm_to(plans_in(scope.counted, recorded), model, before, after).is_empty() {
@@ -287,6 +293,8 @@ fn Spending.new(
     counted = counted.union(Spans.of_all(of_node).intersection(forecast.stopped[at]))
   }
 
+  if counted.is_empty() { return Spending { usages, distant: [] } }
+
   // A plan can cause a stop that's outside its own period, by leaving a backlog.
   distant = recorded.filter(other => {
     reach = scope.unsettled.span_at(other.plan.period().start) else panic("it's recorded")
@@ -328,6 +336,16 @@ fn plans_in(reach: Span, recorded: [Recorded]) -> List<Recorded> {
   claim are_within(result, reach, recorded)
 
   recorded.filter(other => other.plan.period().overlaps(reach))
+}
+
+// The outages of the plans in `reach`, without the cost of copying those plans.
+fn outages_around(reach: Span, recorded: [Recorded]) -> List<Outage> {
+  var outages = List<Outage>()
+  for other in recorded {
+    if other.plan.period().overlaps(reach) { outages.extend(other.plan.outages) }
+  }
+
+  outages
 }
 
 // Outages only act across a quiet gap through a queue that hasn't emptied. No queue stays in use

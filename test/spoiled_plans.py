@@ -45,6 +45,8 @@ def main():
         reply = change("too much to judge", "db-a", on_storage)
         assert reply["plans_unchecked"] is True and "newly_failing" not in reply
         assert call("GET", "/components/db-a", status=200)["needs"][0]["of"] == ["storage"]
+        search = {"title": "Patching", "outages": [outage("db-b", later, 10)], "step_minutes": 20, "steps": 5}
+        assert timed("search too costly", "POST", "/openings", search, status=507)["error"] == "over_memory"
         assert timed("cancel unchecked", "DELETE", f"/plans/{last}", status=200) == {"plans_unchecked": True}
         call("GET", f"/plans/{last}", status=404)
 
