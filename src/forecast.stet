@@ -9,12 +9,14 @@ import ./stops
 import ./tally { Tally }
 
 // Each list has one entry for each of the model's nodes.
-pub data Forecast {
-  taken_down: List<Spans>,
-  stopped: List<Spans>,
-  settling: List<Spans>,  // A queue is in use or a switchover is under way, in it or beneath it.
+pub type Forecast {
+  pub taken_down: List<Spans>,
+  pub readonly stopped: List<Spans>,
+  // A queue is in use or a switchover is under way, in it or beneath it.
+  pub settling: List<Spans>,
   tallies: List<List<Tally>>,  // of its stops, for each of its budgets
 }
+  claim are_tallies_of(@stopped, @tallies)
 
 pub fn Forecast.new(model: Model, outages: [Outage]) -> Forecast {
   claim result.follows(model, outages)
@@ -26,6 +28,8 @@ pub fn Forecast.new(model: Model, outages: [Outage]) -> Forecast {
 }
 
 fn tallies_of(model: Model, stopped: [Spans]) -> List<List<Tally>> {
+  claim are_tallies_of(stopped, result)
+
   List.filled_by(stopped.size, at => {
     model.nodes[at].limits.filter_map(limit => limit.per).map(per => Tally(stopped[at], per))
   })
@@ -90,6 +94,8 @@ fn settling_in(need: Need, stopped: [Spans], settling: [Spans]) -> Spans {
 // This forecast, but with what `local` has during `reach`. That's far quicker than forecasting
 // months again. It's only for judging by, so it leaves out the components that have no limits.
 pub fn Forecast.spliced(self, model: Model, reach: Span, local: Forecast) -> Forecast {
+  claim result.is_splice(model, self, reach, local)
+
   nothing = List.filled(model.nodes.size, Spans.empty())
   var stopped = copy nothing, settling = copy nothing
   for at, node in model.nodes {
@@ -130,6 +136,8 @@ pub data Usage {
 }
 
 pub fn Forecast.usage(self, at: Size, limit: Limit, period: Span) -> Usage {
+  claim result.minutes == @minutes_used(at, limit, period)
+
   per = limit.per else return Usage { limit, minutes: @downtime(at, period), during: none }
   match @tally(at, per).peak(@stopped[at], @window(at, period)) {
     some(peak) => Usage { limit, minutes: peak.minutes, during: peak.during }
@@ -139,6 +147,9 @@ pub fn Forecast.usage(self, at: Size, limit: Limit, period: Span) -> Usage {
 
 // The usage, if it's over the limit.
 pub fn Forecast.excess(self, at: Size, limit: Limit, period: Span) -> Usage? {
+  claim (result is none) == (@minutes_used(at, limit, period) <= limit.minutes)
+  claim if result is some(over) { over.minutes == @minutes_used(at, limit, period) }
+
   if not @may_be_over(at, limit) { return none }
   usage = @usage(at, limit, period)
   if usage.minutes > limit.minutes { usage } else { none }
@@ -146,10 +157,23 @@ pub fn Forecast.excess(self, at: Size, limit: Limit, period: Span) -> Usage? {
 
 // Most budgets are never over, which settles them for every plan at once.
 pub fn Forecast.may_be_over(self, at: Size, limit: Limit) -> Bool {
-  @tally(at, limit.per else return true).highest > limit.minutes
+  claim every period: Span { result or @minutes_used(at, limit, period) <= limit.minutes }
+
+  tallied = @tally(at, limit.per else return true)
+  prove every first: Int {
+    every end: Int {
+      tally.most_stopped(@stopped[at], tallied.length, first, end) <= tallied.highest
+    }
+  } by {
+    tally.highest_bounds_all(tallied, @stopped[at], first, end)
+  }
+
+  tallied.highest > limit.minutes
 }
 
 fn Forecast.tally(self, at: Size, length: Int) -> read Tally {
+  claim at < @stopped.size and result.length == length and result.is_of(@stopped[at])
+
   @tallies[at].first_where(each => each.length == length) else panic("every budget is tallied")
 }
 
@@ -159,6 +183,16 @@ pub fn Forecast.differs_in(self, other: Forecast, at: Size) -> Span? {
     if not (result is some(span) and period.overlaps(span)) {
       @minutes_lost(at, period) == other.minutes_lost(at, period)
     }
+  }
+
+  claim if result is none {
+    every limit: Limit {
+      every period: Span {
+        @minutes_used(at, limit, period) == other.minutes_used(at, limit, period)
+      }
+    }
+  } by {
+    same_usage_of(self, other, at, limit, Int.min_value() - 1, Int.max_value(), period)
   }
 
   changed =
@@ -187,6 +221,43 @@ pub spec fn Forecast.follows(self, model: Model, outages: [Outage]) -> Bool {
 
 spec fn Forecast.is_worked_out(self, model: Model) -> Bool {
   stops.are_right(model, @taken_down, @stopped) and are_settling(model, @stopped, @settling)
+}
+
+spec fn are_tallies_of(stopped: [Spans], tallies: [List<Tally>]) -> Bool {
+  opaque
+  tallies.size == stopped.size and every at, of_node in tallies {
+    every each in of_node { each.is_of(stopped[at]) }
+  }
+}
+
+// The component is stopped in both or in neither, and likewise settling.
+spec fn agree_at(a: Forecast, b: Forecast, at: Size, minute: Int) -> Bool {
+  at < a.stopped.size
+    and at < a.settling.size
+    and at < b.stopped.size
+    and at < b.settling.size
+    and a.stopped[at].has(minute) == b.stopped[at].has(minute)
+    and a.settling[at].has(minute) == b.settling[at].has(minute)
+}
+
+pub spec fn Forecast.is_splice(
+  self,
+  model: Model,
+  outside: Forecast,
+  reach: Span,
+  inside: Forecast,
+) -> Bool {
+  every at, node in model.nodes {
+    every minute: Int {
+      if node.limits.size > 0 {
+        if reach.start <= minute < reach.end {
+          agree_at(self, inside, at, minute)
+        } else {
+          agree_at(self, outside, at, minute)
+        }
+      }
+    }
+  }
 }
 
 spec fn are_taken_down(model: Model, outages: [Outage], taken_down: [Spans]) -> Bool {

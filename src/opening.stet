@@ -17,6 +17,24 @@ pub fn find(
   steps: StepCount,
   recorded: [Recorded],
 ) -> Opening? {
+  require plan.period().end < times.last_minute
+
+  // An opening is one of the moves asked for, and passes.
+  claim if result is some(found) {
+    (any count in 0..=steps { found.moved_by == count * step })
+      and plan.period().end + found.moved_by < times.last_minute
+      and found.plan == plan.moved_by(found.moved_by)
+      and verdict.is_decided_rightly(true, model, found.plan, recorded)
+  }
+
+  // Every smaller move fails, and with no opening they all do.
+  claim every count in 0..=steps {
+    if plan.period().end + count * step < times.last_minute
+        and not (result is some(found) and found.moved_by <= count * step) {
+      verdict.is_decided_rightly(false, model, plan.moved_by(count * step), recorded)
+    }
+  }
+
   room = times.last_minute - 1 - plan.period().end
   moves = List.filled_by(1 + min(steps, room / step), count => plan.moved_by(count * step))
   count = try verdict.first_passing(model, moves, recorded)

@@ -33,6 +33,13 @@ pub fn Plan.period(self) -> Span {
 }
 
 pub fn Plan.moved_by(self, minutes: Int) -> Plan {
+  claim result.outages.size == @outages.size
+  claim every i, moved in result.outages {
+    moved.component == @outages[i].component
+      and moved.span.start == @outages[i].span.start + minutes
+      and moved.span.end == @outages[i].span.end + minutes
+  }
+
   outages = @outages.map(outage => Outage {
     ..outage,
     span: Span { start: outage.span.start + minutes, end: outage.span.end + minutes },

@@ -59,17 +59,6 @@ pub fn judge(model: Model, plan: Plan, recorded: [Recorded]) -> Judgment {
     if whole.follows(model, outages_in(recorded) + plan.outages) {
       result.passes() == allows(whole, model, plan.period())
     }
-  } by {
-    near_is_enough(
-      model,
-      recorded,
-      plan.outages,
-      plan.period(),
-      result.others,
-      result.forecast,
-      whole,
-      plan.period(),
-    )
   }
 
   scope = Scope(plan.period(), model, recorded)
@@ -81,6 +70,7 @@ pub fn judge(model: Model, plan: Plan, recorded: [Recorded]) -> Judgment {
     Forecast(model, outages_around(scope.counted, recorded) + plan.outages)
   }
 
+  proof counted_is_enough(model, recorded, plan.outages, plan.period(), scope, wide, plan.period())
   breaches = breaches_in(plan.period(), model, wide)
   spending = Spending(plan.period(), model, wide, breaches, scope, recorded)
   Judgment { others, forecast, breaches, spending }
@@ -100,8 +90,7 @@ pub fn which_pass(plans: [Recorded], model: Model, recorded: [Recorded]) -> List
   for period in periods { extent = extent.hull(period) }
 
   scope = Scope(extent, model, recorded)
-  others = plans_in(scope.counted, recorded)
-  forecast = Forecast(model, outages_of(others))
+  forecast = Forecast(model, outages_around(scope.counted, recorded))
   prove every whole: Forecast {
     every period in periods {
       if whole.follows(model, outages_in(recorded)) {
@@ -109,7 +98,7 @@ pub fn which_pass(plans: [Recorded], model: Model, recorded: [Recorded]) -> List
       }
     }
   } by {
-    near_is_enough(model, recorded, [], extent, others, forecast, whole, period)
+    counted_is_enough(model, recorded, [], extent, scope, forecast, period)
   }
 
   periods.map(period => passes_in(period, model, forecast))
@@ -178,6 +167,8 @@ pub fn judge_new(model: Model, plan: Plan, recorded: [Recorded]) -> Judgment {
   forecast = Forecast(model, outages_of(others) + plan.outages)
   before = Forecast(model, outages_around(scope.outer, recorded))
   after = before.spliced(model, scope.near, forecast)
+  proof reach_is_enough(model, recorded, [], plan.period(), scope.outer, before)
+  proof splice_is_enough(model, plan, recorded, scope, before, forecast, after)
   var breaches = breaches_in(plan.period(), model, after)
   breaches.append(harm_to(plans_in(scope.counted, recorded), model, before, after))
   spending = Spending(plan.period(), model, after, breaches, scope, recorded)
@@ -187,9 +178,20 @@ pub fn judge_new(model: Model, plan: Plan, recorded: [Recorded]) -> Judgment {
 // Returns the position of the first of these that would pass as a new plan. It's quickest if
 // they're in order of time.
 pub fn first_passing(model: Model, plans: [Plan], recorded: [Recorded]) -> Size? {
+  claim if result is some(first) {
+    first < plans.size and is_decided_rightly(true, model, plans[first], recorded)
+  }
+
+  claim every i, plan in plans {
+    if i < (result else plans.size) { is_decided_rightly(false, model, plan, recorded) }
+  }
+
   // `before` is right during `known`, which looks ahead so as to serve the next plans too.
   var before = Forecast(model, []), known: Span? = none
   for i, plan in plans {
+    invariant every tried in 0..i { is_decided_rightly(false, model, plans[tried], recorded) }
+    invariant if known is some(span) { is_right_during(span, before, model, outages_in(recorded)) }
+
     scope = Scope(plan.period(), model, recorded)
     if not (known is some(span)
         and span.start <= scope.outer.start
@@ -197,11 +199,13 @@ pub fn first_passing(model: Model, plans: [Plan], recorded: [Recorded]) -> Size?
       ahead = widened(scope.outer, 2 * model.longest_budget(), scope.unsettled)
       reach = Span { start: scope.outer.start, end: ahead.end }
       before = Forecast(model, outages_around(reach, recorded))
+      proof reach_is_enough(model, recorded, [], plan.period(), reach, before)
       known = reach
     }
 
     local = Forecast(model, outages_around(scope.near, recorded) + plan.outages)
     after = before.spliced(model, scope.near, local)
+    proof splice_is_enough(model, plan, recorded, scope, before, local, after)
     if passes_in(plan.period(), model, after)
         and harm_to(plans_in(scope.counted, recorded), model, before, after).is_empty() {
       return i
@@ -217,11 +221,28 @@ fn harm_to(others: [Recorded], model: Model, before: Forecast, after: Forecast) 
   periods = others.map(other => other.plan.period())
   var breaches = List<Breach>(), passed = Map<Span, Bool>()
   for at, node in model.nodes {
+    invariant are_verdicts(passed, before, model)
+    invariant breaches.is_empty() == every i in 0..at {
+      every limit in model.nodes[i].limits { not harms_any(i, limit, others, model, before, after) }
+    }
+
     if not node.limits.any(limit => after.may_be_over(at, limit)) { continue }
     changed = after.differs_in(before, at) else continue
 
-    for limit in node.limits {
+    spec before_node = breaches.size
+    for limits_done, limit in node.limits {
+      invariant are_verdicts(passed, before, model) and breaches.size >= before_node
+      invariant (breaches.size == before_node) == every i in 0..limits_done {
+        not harms_any(at, node.limits[i], others, model, before, after)
+      }
+
+      spec before_limit = breaches.size
       for done, other in others {
+        invariant are_verdicts(passed, before, model) and breaches.size >= before_limit
+        invariant (breaches.size == before_limit) == every i in 0..done {
+          not is_harmed_at(at, limit, others[i].plan, model, before, after)
+        }
+
         period = periods[done]
         if limit.per is none and not period.overlaps(changed) { continue }
 
@@ -314,10 +335,13 @@ data Scope {
 }
 
 fn Scope.new(period: Span, model: Model, recorded: [Recorded]) -> Scope {
+  claim result.is_for(period, model, recorded)
+  claim has_all_unsettled(result.unsettled, period, model, recorded)
+
   busy = Spans.of_all(recorded.map(other => other.plan.period()) + [period])
   unsettled = unsettled_by(busy, model)
   near = unsettled.span_at(period.start) else panic("the period is busy")
-  proof is_unbroken_reach(near, busy, period, model, recorded)
+  proof the_rest_is_quiet(unsettled, busy, period, model, recorded)
   margin = model.longest_budget()
   counted = widened(near, margin, unsettled)
   Scope { near, counted, outer: widened(counted, margin, unsettled), unsettled }
@@ -325,6 +349,9 @@ fn Scope.new(period: Span, model: Model, recorded: [Recorded]) -> Scope {
 
 // Adds a margin on each side, and then goes on until the next minute is a settled one.
 fn widened(reach: Span, margin: Size, unsettled: Spans) -> Span {
+  claim surrounds(result, reach, margin)
+  claim not unsettled.has(result.start - 1) and not unsettled.has(result.end)
+
   (start, end) = (reach.start - margin, reach.end + margin)
   Span {
     start: unsettled.span_at(start - 1)?.start else start,
@@ -333,13 +360,15 @@ fn widened(reach: Span, margin: Size, unsettled: Spans) -> Span {
 }
 
 fn plans_in(reach: Span, recorded: [Recorded]) -> List<Recorded> {
-  claim are_within(result, reach, recorded)
+  claim result == within(reach, recorded)
 
   recorded.filter(other => other.plan.period().overlaps(reach))
 }
 
 // The outages of the plans in `reach`, without the cost of copying those plans.
 fn outages_around(reach: Span, recorded: [Recorded]) -> List<Outage> {
+  claim result == outages_in(within(reach, recorded))
+
   var outages = List<Outage>()
   for other in recorded {
     if other.plan.period().overlaps(reach) { outages.extend(other.plan.outages) }
@@ -385,7 +414,29 @@ pub proof fn pass_covers_period(forecast: Forecast, model: Model, outages: [Outa
   }
 }
 
-// A new plan passes just when it's within every allowance and harms no recorded plan.
+// No stretch that has a stopped minute of a passing plan's period is over a budget.
+pub proof fn pass_keeps_budgets(
+  forecast: Forecast,
+  model: Model,
+  outages: [Outage],
+  period: Span,
+  start: Int,
+  minute: Int,
+) {
+  require forecast.follows(model, outages), allows(forecast, model, period)
+  require period.start <= minute < period.end
+  claim every at, node in model.nodes {
+    every limit in node.limits {
+      if limit.per is some(per)
+          and start <= minute < start + per
+          and forecast.stopped[at].has(minute) {
+        forecast.stopped[at].count_in(start, start + per) <= limit.minutes
+      }
+    }
+  }
+}
+
+// A new plan passes just when it's within every limit and harms no recorded plan.
 pub spec fn is_decided_rightly(
   passes: Bool,
   model: Model,

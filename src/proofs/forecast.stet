@@ -21,13 +21,17 @@ pub spec fn is_bounded_by(
     }
 }
 
-// Nothing is stopped or settling, and every queue is empty.
-pub spec fn Forecast.is_calm(self, model: Model, minute: Int) -> Bool {
+// Nothing is stopped or settling.
+pub spec fn Forecast.is_idle(self, minute: Int) -> Bool {
   (every stops_of_one in @stopped { not stops_of_one.has(minute) })
     and (every minutes in @settling { not minutes.has(minute) })
-    and every node in model.nodes {
-      every need in node.needs { stops.backlog(need, @stopped, minute) == 0 }
-    }
+}
+
+// It's idle, and every queue is empty.
+pub spec fn Forecast.is_calm(self, model: Model, minute: Int) -> Bool {
+  @is_idle(minute) and every node in model.nodes {
+    every need in node.needs { stops.backlog(need, @stopped, minute) == 0 }
+  }
 }
 
 pub proof fn calm_when_quiet(
@@ -147,7 +151,33 @@ proof fn stay_alike(a: Forecast, b: Forecast, model: Model, count: Int, start: I
   }
 }
 
-pub proof fn same_downtime(
+// Every component that has a limit fares the same in both, from `start` to `end`.
+pub spec fn agree(a: Forecast, b: Forecast, model: Model, start: Int, end: Int) -> Bool {
+  every at, node in model.nodes {
+    every minute in start..=end {
+      if node.limits.size > 0 { agree_at(a, b, at, minute) }
+    }
+  }
+}
+
+pub proof fn agree_from_calm(a: Forecast, b: Forecast, model: Model, start: Int, end: Int) {
+  require start_alike(a, b, model, start, end)
+  claim agree(a, b, model, start, end)
+
+  stay_alike(a, b, model, model.nodes.size, start, end)
+}
+
+// A plan with this period counts the same against every limit in both.
+pub spec fn count_alike(a: Forecast, b: Forecast, model: Model, period: Span) -> Bool {
+  every at, node in model.nodes {
+    every limit in node.limits {
+      a.minutes_used(at, limit, period) == b.minutes_used(at, limit, period)
+    }
+  }
+}
+
+// No window reaches past an idle minute, and no stretch goes more than a budget's length further.
+pub proof fn same_usage(
   a: Forecast,
   b: Forecast,
   model: Model,
@@ -155,19 +185,47 @@ pub proof fn same_downtime(
   end: Int,
   period: Span,
 ) {
-  require start_alike(a, b, model, start, end), start < period.start, period.end <= end
-  require every at in 0..model.nodes.size {
-    not a.stopped[at].has(end) and not a.settling[at].has(end)
-  }
+  require agree(a, b, model, start - model.longest_budget(), end + model.longest_budget())
+  require a.is_idle(start), a.is_idle(end), start < period.start, period.end <= end
+  claim count_alike(a, b, model, period)
 
-  claim every at in 0..model.nodes.size { a.minutes_lost(at, period) == b.minutes_lost(at, period) }
-
-  stay_alike(a, b, model, model.nodes.size, start, end)
-  prove every at in 0..model.nodes.size {
-    a.minutes_lost(at, period) == b.minutes_lost(at, period)
+  prove every at, node in model.nodes {
+    every limit in node.limits {
+      a.minutes_used(at, limit, period) == b.minutes_used(at, limit, period)
+    }
   } by {
-    same_window(a.stopped[at], a.settling[at], b.stopped[at], b.settling[at], start, end, period)
+    prove agree_at(a, b, at, start)
+    same_usage_of(a, b, at, limit, start, end, period)
   }
+}
+
+proof fn same_usage_of(
+  a: Forecast,
+  b: Forecast,
+  at: Size,
+  limit: Limit,
+  start: Int,
+  end: Int,
+  period: Span,
+) {
+  spec per = limit.per else 0
+
+  require are_alike(a, b, at, start, end), start < period.start, period.end <= end
+  require every minute in start - per..=end + per {
+    a.stopped[at].has(minute) == b.stopped[at].has(minute)
+  }
+
+  claim a.minutes_used(at, limit, period) == b.minutes_used(at, limit, period)
+
+  same_window(a.stopped[at], a.settling[at], b.stopped[at], b.settling[at], start, end, period)
+  first = window_start(a.stopped[at], period)
+  tally.same_most(
+    a.stopped[at],
+    b.stopped[at],
+    per,
+    first,
+    window_end(a.stopped[at], a.settling[at], period),
+  )
 }
 
 // The component fares alike in both from `start` to `end`, and no window reaches past either.
@@ -216,5 +274,6 @@ proof fn same_window(
   spec last = window_end(stopped, settling, period)
   claim first == window_start(also_stopped, period),
     last == window_end(also_stopped, also_settling, period)
+  claim start < first, last <= end
   claim stopped.count_in(first, last) == also_stopped.count_in(first, last)
 }

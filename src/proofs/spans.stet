@@ -1,6 +1,6 @@
 part of spans
 
-proof fn count_step(set: Spans, from: Int, gap_start: Int, start: Int, end: Int) {
+pub proof fn count_step(set: Spans, from: Int, gap_start: Int, start: Int, end: Int) {
   require from <= gap_start <= start <= end
   require every minute in gap_start..start { not set.has(minute) }
   require every minute in start..end { set.has(minute) }

@@ -14,16 +14,44 @@ spec fn is_busy(period: Span, recorded: [Recorded], minute: Int) -> Bool {
   }
 }
 
+spec fn is_quiet(minute: Int, period: Span, model: Model, recorded: [Recorded]) -> Bool {
+  forecast.is_quiet(at => is_busy(period, recorded, at), model.longest_buffer(), minute)
+}
+
 // It takes in the period, and has a quiet minute on each side.
 spec fn is_reach(reach: Span, period: Span, model: Model, recorded: [Recorded]) -> Bool {
-  reach.start <= period.start
-    and period.end <= reach.end
-    and forecast.is_quiet(
-      at => is_busy(period, recorded, at),
-      model.longest_buffer(),
-      reach.start - 1,
-    )
-    and forecast.is_quiet(at => is_busy(period, recorded, at), model.longest_buffer(), reach.end)
+  surrounds(reach, period, 0)
+    and is_quiet(reach.start - 1, period, model, recorded)
+    and is_quiet(reach.end, period, model, recorded)
+}
+
+spec fn surrounds(outer: Span, inner: Span, margin: Int) -> Bool {
+  outer.start <= inner.start - margin and inner.end + margin <= outer.end
+}
+
+spec fn Scope.is_for(self, period: Span, model: Model, recorded: [Recorded]) -> Bool {
+  is_reach(@near, period, model, recorded)
+    and is_reach(@counted, period, model, recorded)
+    and is_reach(@outer, period, model, recorded)
+    and surrounds(@counted, @near, model.longest_budget())
+    and surrounds(@outer, @counted, model.longest_budget())
+}
+
+spec fn has_all_unsettled(
+  unsettled: Spans,
+  period: Span,
+  model: Model,
+  recorded: [Recorded],
+) -> Bool {
+  every minute: Int {
+    unsettled.has(minute) or is_quiet(minute, period, model, recorded)
+  }
+}
+
+spec fn within(reach: Span, recorded: [Recorded]) -> [Recorded] {
+  claim are_within(result, reach, recorded)
+
+  recorded.filter(other => other.plan.period().overlaps(reach))
 }
 
 spec fn are_within(others: [Recorded], reach: Span, recorded: [Recorded]) -> Bool {
@@ -39,21 +67,19 @@ spec fn are_during(outages: [Outage], period: Span) -> Bool {
   }
 }
 
-proof fn is_unbroken_reach(
-  reach: Span,
+proof fn the_rest_is_quiet(
+  unsettled: Spans,
   busy: Spans,
   period: Span,
   model: Model,
   recorded: [Recorded],
 ) {
-  spec longest = model.longest_buffer()
-
   require every minute: Int { busy.has(minute) == is_busy(period, recorded, minute) }
-  require reach.start <= period.start, period.end <= reach.end
-  require forecast.is_quiet(at => busy.has(at), longest, reach.start - 1)
-  require forecast.is_quiet(at => busy.has(at), longest, reach.end)
+  require every minute: Int {
+    unsettled.has(minute) or forecast.is_quiet(at => busy.has(at), model.longest_buffer(), minute)
+  }
 
-  claim is_reach(reach, period, model, recorded)
+  claim has_all_unsettled(unsettled, period, model, recorded)
 }
 
 proof fn calm_around(
@@ -82,27 +108,30 @@ proof fn calm_around(
   )
 }
 
-proof fn same_within(
+// During the reach, and for a minute on each side, it has what would happen under these outages.
+spec fn is_right_during(reach: Span, local: Forecast, model: Model, outages: [Outage]) -> Bool {
+  every whole: Forecast {
+    if whole.follows(model, outages) {
+      forecast.agree(whole, local, model, reach.start - 1, reach.end)
+    }
+  }
+}
+
+// Leaving out the recorded plans beyond a reach changes nothing inside it.
+proof fn reach_is_enough(
   model: Model,
   recorded: [Recorded],
   added: [Outage],
   period: Span,
   reach: Span,
-  others: [Recorded],
   local: Forecast,
-  whole: Forecast,
-  judged: Span,
 ) {
-  require is_reach(reach, period, model, recorded), are_within(others, reach, recorded)
-  require are_during(added, period), reach.start <= judged.start, judged.end <= reach.end
-  require local.follows(model, outages_in(others) + added)
-  require whole.follows(model, outages_in(recorded) + added)
-  claim every at in 0..model.nodes.size {
-    local.minutes_lost(at, judged) == whole.minutes_lost(at, judged)
-  }
+  require is_reach(reach, period, model, recorded), are_during(added, period)
+  require local.follows(model, outages_in(within(reach, recorded)) + added)
+  claim is_right_during(reach, local, model, outages_in(recorded) + added)
 
+  others = within(reach, recorded)
   calm_around(reach, period, model, recorded, others, added, local)
-  calm_around(reach, period, model, recorded, recorded, added, whole)
   prove every node in model.nodes {
     every minute in reach.start - 1..=reach.end {
       forecast.takes_down(outages_in(others) + added, node.name, minute)
@@ -110,42 +139,43 @@ proof fn same_within(
     }
   }
 
-  forecast.same_downtime(local, whole, model, reach.start - 1, reach.end, judged)
+  prove every whole: Forecast {
+    if whole.follows(model, outages_in(recorded) + added) {
+      forecast.agree(whole, local, model, reach.start - 1, reach.end)
+    }
+  } by {
+    calm_around(reach, period, model, recorded, recorded, added, whole)
+    forecast.agree_from_calm(whole, local, model, reach.start - 1, reach.end)
+  }
 }
 
-// `local` leaves out the recorded plans that aren't near. That changes no downtime, in any part of
-// the period or in a near plan's.
-proof fn near_is_enough(
+// `local` leaves out the recorded plans that no budget could count. That changes no verdict, in any
+// part of the period.
+proof fn counted_is_enough(
   model: Model,
   recorded: [Recorded],
   added: [Outage],
   period: Span,
-  others: [Recorded],
+  scope: Scope,
   local: Forecast,
-  whole: Forecast,
   judged: Span,
 ) {
-  require are_near(others, period, model, recorded), are_during(added, period)
-  require (period.start <= judged.start and judged.end <= period.end)
-    or any other in others { other.plan.period() == judged }
-  require local.follows(model, outages_in(others) + added)
-  require whole.follows(model, outages_in(recorded) + added)
-  claim every at in 0..model.nodes.size {
-    local.minutes_lost(at, judged) == whole.minutes_lost(at, judged)
-  }
-
-  prove every reach: Span {
-    if is_reach(reach, period, model, recorded) and are_within(others, reach, recorded) {
-      every at in 0..model.nodes.size {
-        local.minutes_lost(at, judged) == whole.minutes_lost(at, judged)
-      }
+  require scope.is_for(period, model, recorded),
+    are_during(added, period),
+    surrounds(period, judged, 0)
+  require local.follows(model, outages_in(within(scope.counted, recorded)) + added)
+  claim every whole: Forecast {
+    if whole.follows(model, outages_in(recorded) + added) {
+      allows(local, model, judged) == allows(whole, model, judged)
     }
   } by {
-    same_within(model, recorded, added, period, reach, others, local, whole, judged)
+    reach_is_enough(model, recorded, added, period, scope.counted, local)
+    calm_around(scope.near, period, model, recorded, recorded, added, whole)
+    forecast.same_usage(whole, local, model, scope.near.start - 1, scope.near.end, judged)
   }
 }
 
-// A new plan changes no downtime for a recorded plan that isn't near it.
+// A new plan changes nothing outside its reach, however far out `first` and `last` are.
 proof fn far_is_untouched(
   model: Model,
   plan: Plan,
@@ -153,14 +183,13 @@ proof fn far_is_untouched(
   reach: Span,
   before: Forecast,
   after: Forecast,
-  far: Span,
+  first: Int,
+  last: Int,
 ) {
-  require is_reach(reach, plan.period(), model, recorded), not far.overlaps(reach)
-  require any other in recorded { other.plan.period() == far }
+  require is_reach(reach, plan.period(), model, recorded), first < Int.min_value()
   require are_before_and_after(before, after, model, plan, recorded)
-  claim every at in 0..model.nodes.size {
-    before.minutes_lost(at, far) == after.minutes_lost(at, far)
-  }
+  claim forecast.agree(before, after, model, first, reach.start - 1)
+  claim forecast.agree(before, after, model, reach.end, last)
 
   calm_around(reach, plan.period(), model, recorded, recorded, [], before)
   calm_around(reach, plan.period(), model, recorded, recorded, plan.outages, after)
@@ -173,65 +202,175 @@ proof fn far_is_untouched(
     }
   }
 
-  if far.end <= reach.start {
-    forecast.same_downtime(before, after, model, Int.min_value() - 1, reach.start - 1, far)
-  } else {
-    forecast.same_downtime(before, after, model, reach.end, Int.max_value(), far)
-  }
+  forecast.agree_from_calm(before, after, model, first, reach.start - 1)
+  forecast.agree_from_calm(before, after, model, reach.end, last)
 }
 
-proof fn harm_is_near(
+// Nor does it change the downtime or the use of a plan that's more than a budget's length further.
+proof fn far_is_unharmed(
   model: Model,
   plan: Plan,
   recorded: [Recorded],
-  others: [Recorded],
+  scope: Scope,
+  before: Forecast,
+  after: Forecast,
+  far: Plan,
+) {
+  require scope.is_for(plan.period(), model, recorded), not far.period().overlaps(scope.counted)
+  require are_before_and_after(before, after, model, plan, recorded)
+  require any other in recorded { other.plan == far }
+  claim not is_harmed(far, model, before, after)
+
+  (first, last, margin) = (Int.min_value() - 1, Int.max_value(), model.longest_budget())
+  far_is_untouched(model, plan, recorded, scope.near, before, after, first - margin, last + margin)
+  calm_around(scope.counted, plan.period(), model, recorded, recorded, [], before)
+  if far.period().end <= scope.counted.start {
+    forecast.same_usage(before, after, model, first, scope.counted.start - 1, far.period())
+  } else {
+    forecast.same_usage(before, after, model, scope.counted.end, last, far.period())
+  }
+}
+
+// These are the forecasts that a new plan is judged by.
+spec fn are_spliced(
+  before: Forecast,
+  local: Forecast,
+  after: Forecast,
+  scope: Scope,
+  model: Model,
+  plan: Plan,
+  recorded: [Recorded],
+) -> Bool {
+  scope.is_for(plan.period(), model, recorded)
+    and is_right_during(scope.outer, before, model, outages_in(recorded))
+    and local.follows(model, outages_in(within(scope.near, recorded)) + plan.outages)
+    and after.is_splice(model, before, scope.near, local)
+}
+
+// They give a period that shares a stretch with the plan the counts that whole forecasts would.
+proof fn splice_counts_alike(
+  model: Model,
+  plan: Plan,
+  recorded: [Recorded],
+  scope: Scope,
+  before: Forecast,
+  local: Forecast,
+  after: Forecast,
+  whole_before: Forecast,
+  whole_after: Forecast,
+  judged: Span,
+) {
+  require are_spliced(before, local, after, scope, model, plan, recorded)
+  require are_before_and_after(whole_before, whole_after, model, plan, recorded)
+  require surrounds(scope.counted, judged, 0)
+  claim forecast.count_alike(whole_before, before, model, judged)
+  claim forecast.count_alike(whole_after, after, model, judged)
+
+  reach_is_enough(model, recorded, plan.outages, plan.period(), scope.near, local)
+  far_is_untouched(
+    model,
+    plan,
+    recorded,
+    scope.near,
+    whole_before,
+    whole_after,
+    Int.min_value() - 1,
+    Int.max_value(),
+  )
+  prove forecast.agree(whole_after, after, model, scope.outer.start - 1, scope.outer.end)
+
+  counted = scope.counted
+  calm_around(counted, plan.period(), model, recorded, recorded, [], whole_before)
+  calm_around(counted, plan.period(), model, recorded, recorded, plan.outages, whole_after)
+  forecast.same_usage(whole_before, before, model, counted.start - 1, counted.end, judged)
+  forecast.same_usage(whole_after, after, model, counted.start - 1, counted.end, judged)
+}
+
+proof fn same_harm(
+  earlier: Plan,
+  model: Model,
   before: Forecast,
   after: Forecast,
   whole_before: Forecast,
   whole_after: Forecast,
 ) {
-  require are_near(others, plan.period(), model, recorded)
-  require are_before_and_after(before, after, model, plan, others)
-  require are_before_and_after(whole_before, whole_after, model, plan, recorded)
-  claim (any other in recorded { is_harmed(other.plan, model, whole_before, whole_after) })
-    == (any other in others { is_harmed(other.plan, model, before, after) })
+  require forecast.count_alike(whole_before, before, model, earlier.period())
+  require forecast.count_alike(whole_after, after, model, earlier.period())
+  claim is_harmed(earlier, model, before, after)
+    == is_harmed(earlier, model, whole_before, whole_after)
 
-  prove every other in others {
+  prove allows(before, model, earlier.period()) == allows(whole_before, model, earlier.period())
+}
+
+proof fn splice_is_enough(
+  model: Model,
+  plan: Plan,
+  recorded: [Recorded],
+  scope: Scope,
+  before: Forecast,
+  local: Forecast,
+  after: Forecast,
+) {
+  require are_spliced(before, local, after, scope, model, plan, recorded)
+
+  spec harms = any other in within(scope.counted, recorded) {
     is_harmed(other.plan, model, before, after)
-      == is_harmed(other.plan, model, whole_before, whole_after)
-  } by {
-    near_is_enough(
-      model,
-      recorded,
-      [],
-      plan.period(),
-      others,
-      before,
-      whole_before,
-      other.plan.period(),
-    )
-    near_is_enough(
-      model,
-      recorded,
-      plan.outages,
-      plan.period(),
-      others,
-      after,
-      whole_after,
-      other.plan.period(),
-    )
-    prove allows(before, model, other.plan.period())
-      == allows(whole_before, model, other.plan.period())
   }
 
-  prove every reach: Span {
-    every other in recorded {
-      if is_reach(reach, plan.period(), model, recorded)
-          and not other.plan.period().overlaps(reach) {
-        not is_harmed(other.plan, model, whole_before, whole_after)
+  claim is_decided_rightly(allows(after, model, plan.period()) and not harms, model, plan, recorded)
+
+  prove every whole_before: Forecast {
+    every whole_after: Forecast {
+      if are_before_and_after(whole_before, whole_after, model, plan, recorded) {
+        allows(after, model, plan.period()) == allows(whole_after, model, plan.period())
+          and harms
+            == any other in recorded { is_harmed(other.plan, model, whole_before, whole_after) }
       }
     }
   } by {
-    far_is_untouched(model, plan, recorded, reach, whole_before, whole_after, other.plan.period())
+    splice_counts_alike(
+      model,
+      plan,
+      recorded,
+      scope,
+      before,
+      local,
+      after,
+      whole_before,
+      whole_after,
+      plan.period(),
+    )
+    prove every other in recorded {
+      is_harmed(other.plan, model, whole_before, whole_after)
+        == (other.plan.period().overlaps(scope.counted)
+          and is_harmed(other.plan, model, before, after))
+    } by {
+      period = other.plan.period()
+      if period.overlaps(scope.counted) {
+        splice_counts_alike(
+          model, plan, recorded, scope, before, local, after, whole_before, whole_after, period,
+        )
+        same_harm(other.plan, model, before, after, whole_before, whole_after)
+      } else {
+        far_is_unharmed(model, plan, recorded, scope, whole_before, whole_after, other.plan)
+      }
+    }
   }
+}
+
+// The last two describe the loops in `harm_to`.
+
+spec fn are_verdicts(passed: Map<Span, Bool>, outcome: Forecast, model: Model) -> Bool {
+  every period, passes in passed { passes == allows(outcome, model, period) }
+}
+
+spec fn harms_any(
+  at: Size,
+  limit: Limit,
+  others: [Recorded],
+  model: Model,
+  before: Forecast,
+  after: Forecast,
+) -> Bool {
+  any other in others { is_harmed_at(at, limit, other.plan, model, before, after) }
 }
