@@ -21,18 +21,11 @@ pub fn Tally.new(stopped: Spans, length: Int) -> Tally {
   // `total` has the whole of each stop that begins in the stretch, which is those before `next`.
   var counts = List<Int>(), highest = 0, next = 0, total = 0
   for i, stop in stopped.all {
-    invariant counts.size == i and i <= next <= stopped.all.size and highest >= 0
-    invariant every done in 0..i {
-      counts[done] == count_from(stopped, done, length) and counts[done] <= highest
-    }
-
-    invariant total == whole_stops(stopped, i, next)
     invariant if next > i { stopped.all[next - 1].start < stopped.all[i].start + length }
 
     end = stop.start + length
     while next < stopped.all.size and stopped.all[next].start < end {
       invariant i <= next <= stopped.all.size and total == whole_stops(stopped, i, next)
-      invariant if next > i { stopped.all[next - 1].start < end }
 
       total += stopped.all[next].end - stopped.all[next].start
       next += 1

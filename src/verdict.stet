@@ -189,7 +189,6 @@ pub fn first_passing(model: Model, plans: [Plan], recorded: [Recorded]) -> Size?
   // `before` is right during `known`, which looks ahead so as to serve the next plans too.
   var before = Forecast(model, []), known: Span? = none
   for i, plan in plans {
-    invariant every tried in 0..i { is_decided_rightly(false, model, plans[tried], recorded) }
     invariant if known is some(span) { is_right_during(span, before, model, outages_in(recorded)) }
 
     scope = Scope(plan.period(), model, recorded)

@@ -194,7 +194,6 @@ pub proof fn same_usage(
       a.minutes_used(at, limit, period) == b.minutes_used(at, limit, period)
     }
   } by {
-    prove agree_at(a, b, at, start)
     same_usage_of(a, b, at, limit, start, end, period)
   }
 }

@@ -39,7 +39,6 @@ proof fn later_is_no_worse(
     sooner_is_no_worse(most, stopped, length, first, end, start)
   } else {
     later_is_no_worse(most, stopped, length, first, end, start + 1, minute)
-    slide(stopped, length, start)
   }
 }
 
@@ -58,14 +57,7 @@ proof fn sooner_is_no_worse(
 
   if start > first and stopped.has(start - 1) {
     sooner_is_no_worse(most, stopped, length, first, end, start - 1)
-    slide(stopped, length, start - 1)
   }
-}
-
-proof fn slide(stopped: Spans, length: Int, start: Int) {
-  require length > 0
-  claim stopped.count_in(start + 1, start + 1 + length) + Int(stopped.has(start))
-    == stopped.count_in(start, start + length) + Int(stopped.has(start + length))
 }
 
 pub proof fn highest_bounds_all(tally: Tally, stopped: Spans, first: Int, end: Int) {
@@ -110,9 +102,5 @@ proof fn same_most_before(a: Spans, b: Spans, length: Size, first: Int, end: Int
   claim most_before(a, length, first, end, limit) == most_before(b, length, first, end, limit)
 
   start = limit - 1
-  if start + length > first {
-    same_most_before(a, b, length, first, end, start)
-    prove a.count_in(start, start + length) == b.count_in(start, start + length)
-    prove is_counted(a, length, first, end, start) == is_counted(b, length, first, end, start)
-  }
+  if start + length > first { same_most_before(a, b, length, first, end, start) }
 }

@@ -193,14 +193,6 @@ proof fn far_is_untouched(
 
   calm_around(reach, plan.period(), model, recorded, recorded, [], before)
   calm_around(reach, plan.period(), model, recorded, recorded, plan.outages, after)
-  prove every node in model.nodes {
-    every minute: Int {
-      if minute < reach.start or minute >= reach.end {
-        forecast.takes_down(outages_in(recorded), node.name, minute)
-          == forecast.takes_down(outages_in(recorded) + plan.outages, node.name, minute)
-      }
-    }
-  }
 
   forecast.agree_from_calm(before, after, model, first, reach.start - 1)
   forecast.agree_from_calm(before, after, model, reach.end, last)
@@ -277,6 +269,8 @@ proof fn splice_counts_alike(
     Int.min_value() - 1,
     Int.max_value(),
   )
+
+  // `local` is right near the plan, and `before` is right everywhere else.
   prove forecast.agree(whole_after, after, model, scope.outer.start - 1, scope.outer.end)
 
   counted = scope.counted
@@ -298,8 +292,6 @@ proof fn same_harm(
   require forecast.count_alike(whole_after, after, model, earlier.period())
   claim is_harmed(earlier, model, before, after)
     == is_harmed(earlier, model, whole_before, whole_after)
-
-  prove allows(before, model, earlier.period()) == allows(whole_before, model, earlier.period())
 }
 
 proof fn splice_is_enough(
