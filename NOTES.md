@@ -1,7 +1,8 @@
 # Notes
 
 ## Open questions about the spec
-None.
+- Should an engineer be able to cancel their own plan after it has ended? They still can, and its stops
+  then no longer count, so that gives back minutes of a budget that the wards really lost.
 
 ## Rules that must always hold
 1. A plan never passes if a critical function is stopped for more than its allowed minutes.
@@ -28,8 +29,12 @@ None.
   stop a function for 60 minutes in 63.
 - An empty `budgets` is no budget, so any kind may have one. A component that was stored without the
   field is shown without it.
+- A budget counts past stops as today's dependencies would have them. So changing what a function needs
+  can add or remove last week's minutes.
+- An unavoidable plan "fails already" if it's over any allowance or budget, of any function.
 - An opening is about the verdict alone. It may be in the past, and `POST /plans` can still refuse it
-  with `owner_needed` or `too_many_outages`.
+  with `owner_needed` or `too_many_outages`. A step is a count of minutes, so across a change of the
+  clocks, "the same time on a later night" is an hour off locally.
 - Handing back from a standby stops nothing. Where it does interrupt service, the plan has to list
   that as an outage.
 - A further failure begins in any minute of the plan's period, and lasts to its end. One just after
@@ -53,7 +58,8 @@ None.
 - Sizes: 2,000 components with 20,000 names in their needs; 20 needs each, of 50 members and 10
   standbys; a year for any number of minutes; 500 outages in a plan and 100,000 on record; times from
   1970 to 9998; 200 bytes in a title and 1,000 in a description.
-- A judgment or a report that needs too much time or memory gets an error and records nothing. It's
-  never cut short to fit, so a report can be over 100 MB. The error comes with hundreds of critical
-  functions that each need the last and have a standby, or for any report in the largest hospital
-  while one plan's period covers 100,000 scattered outages.
+- A judgment or a report that needs too much time, or over 512 MB, gets an error and records nothing.
+  Recording a plan may take 10 s, and other writes wait for it. A report is never cut short to fit, so
+  it can be over 100 MB. The error can come with hundreds of critical functions that each need the last
+  and have a standby, or in the largest hospital while one plan's period, or a budget's stretch, covers
+  100,000 scattered outages.

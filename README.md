@@ -36,10 +36,11 @@ a further failure that would stop them.
 
 | Route | Who | What it does |
 |-|-|-|
-| `PUT /components/:name` | owner | Stores or replaces a `system`, `function` or `critical_function`. Store what it needs first. It may have a `description`. The reply is the component, with `newly_failing`. |
+| `PUT /components/:name` | owner | Stores or replaces a `system`, `function` or `critical_function`. Store what it needs first. It may have a `description`. A critical function needs `allowed_downtime_minutes`, `budgets` or both. The reply is the component, with `newly_failing`. |
 | `DELETE /components/:name` | owner | Removes one, unless it's needed or has a recorded outage that isn't over. |
 | `GET /components`, `GET /components/:name` | any token | Shows them. |
 | `POST /checks` | any token | Returns a plan's report, and saves nothing. |
+| `POST /openings` | any token | Finds how much later a plan would pass, and saves nothing. |
 | `POST /plans` | any token | Records a plan that passes (201), or refuses it (409). Both give the report's first four fields. With `"unavoidable": true`, as for a breakdown, it's recorded whatever its verdict. An engineer may do that only if every outage starts in or before the current minute, and otherwise gets 403 `owner_needed`. |
 | `GET /plans/:id` | any token | Returns a recorded plan, with its report as things stand now. |
 | `GET /plans` | any token | Lists plans by start, with their verdicts now. Look here after a breakdown, or a reply with `plans_unchecked`. It takes `start`, `end`, `limit`, and the last page's `next` as `cursor`. |
@@ -49,6 +50,26 @@ a further failure that would stop them.
 A write that repeats an `idempotency-key` header gets the first reply. If that was over 1 MB, as when a
 plan is judged with thousands of others or a change spoils thousands, it gets 409 `already_done`, which
 means that the write was saved. An error is `{"error": code, "message": sentence}`.
+
+### Budgets, and finding an opening
+
+The allowance is per plan. To limit downtime by the hour or month, give a critical function up to four
+`budgets`, each with its own `per_minutes` (at most 525,600) and fewer `minutes` than that.
+
+    put wristbands '{"kind": "critical_function", "needs": [{"of": ["engine"]}], "budgets": [
+      {"minutes": 10, "per_minutes": 60}, {"minutes": 45, "per_minutes": 43200}]}'
+
+    curl $api/openings -H "Authorization: Bearer $ENGINEER" --json '{
+      "title": "Patch the engine", "step_minutes": 1440, "steps": 60, "outages": [
+      {"component": "engine", "start": "2027-03-02T02:00:00Z", "end": "2027-03-02T02:10:00Z"}]}'
+
+A search tries the plan as sent, and then moved later by `step_minutes` (1 to 525,600) at a time, up to
+`steps` (1 to 400) times. It leaves out moves beyond the year 9998. For the first that `POST /checks` would
+pass, it replies with `"found": true`, `moved_by_minutes` and the moved `outages`. If none would, it
+replies `{"found": false}`. A search that runs out of time or memory gets an error. Nothing is reserved.
+
+With 2,000 components, 3,000 short plans in a year and 30-day budgets on 400 functions, a check takes 0.1
+to 1.5 s and a search of 60 nights up to about 2 s, even if every plan stops every function.
 
 ### When a change spoils a plan
 
@@ -65,7 +86,8 @@ These changes take turns, and `POST /plans` waits up to a second for them.
 
 Plans don't expire. At 100,000 outages on record, `POST /plans` gets 409 `too_many_outages`, even for a
 breakdown. To make room, have an owner list the oldest plans with `GET /plans?end=` and a time in the
-past, keep a copy of any that are wanted, and cancel those whose outages have all ended.
+past, keep a copy of any that are wanted, and cancel those whose outages have all ended. A canceled plan's
+stops no longer count against budgets, so keep those that are more recent than the longest `per_minutes`.
 
 ## How a plan is judged
 
@@ -86,18 +108,21 @@ Times are whole minutes in RFC 3339, and an outage doesn't include its `end`.
   **downtime** is its stopped minutes in that time, under this plan and all the recorded ones. For each
   function, the time is extended until its queues and switchovers have settled, and then to the whole
   of any stop that it cuts.
-- A plan **fails** if a critical function's downtime is over its allowance, even if a recorded outage
-  is the cause. A new plan also fails if it adds to an earlier plan's downtime and leaves that over,
-  unless the earlier one is unavoidable and fails already.
+- A plan's **use** of a budget is the most minutes that the function is stopped in any stretch of
+  `per_minutes` that has a minute of the plan's downtime, or 0 with no downtime. A stretch may begin at
+  any minute, and every stop in it counts, earlier or later, ended or unavoidable.
+- A plan **fails** if a critical function's downtime is over its allowance, or its use is over a budget's
+  `minutes`, even if a recorded outage is the cause. A new plan also fails if it raises an earlier plan's
+  downtime or use and leaves that over, unless the earlier one is unavoidable and fails already.
 
 ## The report
 
 | Field | What it has |
 |-|-|
 | `verdict`, `period` | `passed` or `failed`, and the plan's period. |
-| `breaches` | Each critical function that's over its allowance, with `earlier_plan` if that's in another plan. |
-| `judged_with` | The recorded plans that were close enough in time to matter. A long plan or a long queue can bring in distant ones. |
-| `functions` | Every function, worst first, with `worst_state`, `stops_at`, `downtime_minutes`, `lost_backup`, `timeline` and `chains`. |
+| `breaches` | Each allowance or budget that's exceeded, with `earlier_plan` if that's in another plan. A budget's has the use as `downtime_minutes`, its `minutes` as `allowed_downtime_minutes`, `per_minutes`, and `during`: from the first stopped minute to the end of the last, in the earliest stretch that gives the use. |
+| `judged_with` | The recorded plans that were close enough in time to matter, and then those around the stops that a budget counted. A long plan or a long queue can bring in distant ones. |
+| `functions` | Every function, worst first, with `worst_state`, `stops_at`, `downtime_minutes`, `lost_backup`, `timeline` and `chains`. One with `budgets` lists them, each with `used_minutes`. |
 | `further_failures` | Each `component` whose failure, from `fails_at` to the period's end, would stop a critical `function` for `added_minutes`. Those with no `added_minutes_without_plan` are risks that the plan creates, and come first. `fails_at` isn't always the worst time for it. They don't affect the verdict. |
 
 A chain's `path` leads from an outage to the function, and `plans` says whose outage it is: `this`, or
@@ -106,9 +131,10 @@ an id. A step is stopped by an `outage`, `need_not_met`, `switching_over` or `qu
 
 ## What's proved and what's tested
 
-**Proved,** of the functions behind a check, a recording, a plan's report and the lists of plans:
+**Proved,** of the functions behind a check, a search, a recording, a plan's report and the lists of plans:
 - The graph has every stored component, with each of its needs, standbys, switchovers, buffers and
-  its allowance, and nothing else. The recorded plans that are loaded are just those that are stored.
+  budgets, its allowance, and nothing else. The recorded plans that are loaded are just those that are
+  stored.
 - A plan that's accepted keeps each outage that was sent, with its times, and names only stored
   components. A component is taken down in just the minutes of the outages that name it.
 - A component counts as stopped in exactly the minutes that "How a plan is judged" says. That includes
@@ -117,11 +143,14 @@ an id. A step is stopped by an `outage`, `need_not_met`, `switching_over` or `qu
 - Over any stretch of time, a queue covers no more than its buffer plus a minute for each met minute.
 - Backups that share a failed dependency all count as failed, however far down it is and whatever
   else they need, once any queues in between have filled.
-- A recorded plan passes just when no critical function's downtime is over its allowance. That's the
-  downtime under **all** recorded outages, until queues and switchovers settle, and with the whole of
-  any stop that's cut. Leaving out distant plans, or judging a page of them at once, changes no verdict.
+- A recorded plan passes just when no critical function's downtime is over its allowance, and no use is
+  over its budget. That's under **all** recorded outages, until queues and switchovers settle, and with
+  the whole of any stop that's cut. So no stretch that has a minute of a passing plan's downtime is over
+  a budget. Leaving out distant plans, or judging a page of them at once, changes no verdict.
 - A new plan passes just when that holds of it and it harms no earlier plan, as described above. If it
   passes, every recorded plan that passed before still does, whether or not it's unavoidable.
+- An opening is one of the moves asked for, and passes as a new plan. Every smaller move fails, and if
+  there's no opening, so does every move that ends in time.
 - Given the data before and after a change, the plans that are found for `newly_failing` are just those
   on record that haven't ended, passed before and fail after.
 
@@ -144,8 +173,9 @@ So is the rest of `newly_failing`: its order, that it's for the data and the min
 is saved, and that the change is made when the list is given up.
 
 **Only tested,** on random hospitals against a plain minute-by-minute version: each route's verdict
-through the server, the plans, functions and minutes in `breaches`, when a function is degraded or has
-lost a backup, timelines, chains and further failures. That none of those failures is missed is tested
-by trying every minute. The rest of a report is tested by examples. Simulations test crashes, retries
-and simultaneous requests. The scripts in test/ run the built server with the most components, links
-and outages that it allows, with long histories, plans and reports, and with little memory.
+through the server, the plans, functions, minutes and `during` in `breaches`, `used_minutes`, that the
+plans in `judged_with` account for those minutes, when a function is degraded or has lost a backup,
+timelines, chains and further failures. That none of those failures is missed is tested by trying every
+minute. The rest of a report is tested by examples. Simulations test crashes, retries and simultaneous
+requests. The scripts in test/ run the built server with the most components, links and outages that it
+allows, with long histories, plans, reports, budgets and searches, and with little memory.
