@@ -302,6 +302,15 @@ pub spec fn Forecast.minutes_lost(self, at: Size, period: Span) -> Int {
   )
 }
 
+pub spec fn Forecast.is_downtime(self, at: Size, period: Span, minute: Int) -> Bool {
+  at < @stopped.size
+    and at < @settling.size
+    and @stopped[at].has(minute)
+    and window_start(@stopped[at], period)
+      <= minute
+      < window_end(@stopped[at], @settling[at], period)
+}
+
 // What a plan with this period counts against one of a component's limits.
 pub spec fn Forecast.minutes_used(self, at: Size, limit: Limit, period: Span) -> Int {
   per = limit.per else return @minutes_lost(at, period)

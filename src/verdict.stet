@@ -413,7 +413,7 @@ pub proof fn pass_covers_period(forecast: Forecast, model: Model, outages: [Outa
   }
 }
 
-// No stretch that has a stopped minute of a passing plan's period is over a budget.
+// No stretch that has a minute of a passing plan's downtime is over a budget.
 pub proof fn pass_keeps_budgets(
   forecast: Forecast,
   model: Model,
@@ -423,12 +423,11 @@ pub proof fn pass_keeps_budgets(
   minute: Int,
 ) {
   require forecast.follows(model, outages), allows(forecast, model, period)
-  require period.start <= minute < period.end
   claim every at, node in model.nodes {
     every limit in node.limits {
       if limit.per is some(per)
           and start <= minute < start + per
-          and forecast.stopped[at].has(minute) {
+          and forecast.is_downtime(at, period, minute) {
         forecast.stopped[at].count_in(start, start + per) <= limit.minutes
       }
     }
