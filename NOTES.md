@@ -62,4 +62,5 @@
   Recording a plan may take 10 s, and other writes wait for it. A report is never cut short to fit, so
   it can be over 100 MB. The error can come with hundreds of critical functions that each need the last
   and have a standby, or in the largest hospital while one plan's period, or a budget's stretch, covers
-  100,000 scattered outages.
+  100,000 scattered outages. It also comes with a million breaches, even for a breakdown, as when one
+  puts a year's budget over for 400 functions in each of 3,000 plans. Raise those budgets first.
