@@ -1,8 +1,8 @@
 # Notes
 
 ## Open questions about the spec
-- Should an engineer be able to cancel their own plan after it has ended? They still can, and its stops
-  then no longer count, so that gives back minutes of a budget that the wards really lost.
+- Is `newly_failing` wanted in the reply to finishing a plan? The ticket doesn't list it. But finishing
+  cancels outages, which can leave a later plan with a switchover of its own, so rule 8 puts it there.
 
 ## Rules that must always hold
 1. A plan never passes if a critical function is stopped for more than its allowed minutes.
@@ -17,12 +17,16 @@
    removing something that's still needed.
 7. Only system owners change dependencies, and what was acknowledged survives a crash.
 8. No cancellation or change of a component makes a plan that hasn't ended go from passed to failed,
-   unless its reply names that plan, or says that the plans weren't checked.
+   unless its reply names that plan, or says that the plans weren't checked. Finishing a plan counts as
+   a cancellation.
 9. An engineer never gets a plan recorded as unavoidable while any of its outages is still to begin.
 10. A plan never passes while a minute of its downtime lies in a stretch that's over one of that
     function's budgets, however the stops are split among plans, and in whatever order they're recorded.
 11. An opening passes if it's submitted before anything else changes, and no smaller move among those
     asked for would.
+12. Finishing a plan leaves its outages exactly as they were up to the end of the current minute, and
+    leaves none of them after that.
+13. An engineer can never take a minute of outage off the record once that minute has begun.
 
 ## Other rules
 - The allowance is per plan. So with 15 minutes allowed and no budget, four plans a minute apart can
@@ -47,10 +51,12 @@
 - Plans don't expire.
 - A name has 1 to 64 lower-case letters, digits, `-`, `_` or `.`, and starts with a letter or a digit.
 - Dependencies can't form a cycle. Describe systems that need each other as one component.
-- Any owner may change any component. That, or a cancellation, goes through even if it makes a recorded
-  plan fail. Only the reply says so: that plan's author isn't notified.
-- A plan can't be edited: cancel it and record another. It may be in the past, and may take a function
-  down directly.
+- Any owner may change any component. That, or canceling or finishing a plan, goes through even if it
+  makes a recorded plan fail. Only the reply says so: that plan's author isn't notified.
+- Finishing is the only edit of a plan, and can't be undone. If the work goes on, record another plan.
+- The current minute is the one in which a change is made, which can be later than its request arrived.
+- A plan may be in the past, and may take a function down directly. If an engineer records one that has
+  begun by mistake, an owner has to cancel it.
 - A past outage of a component that has been removed is ignored.
 - Several standbys start their switchovers together, and a later one is released once the earlier
   ones are enough.
