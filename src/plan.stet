@@ -53,3 +53,54 @@ pub fn Plan.has_ended(self, now: Moment) -> Bool {
 
   @period().end <= times.minute_at(now)
 }
+
+pub fn Outage.has_begun(self, now: Moment) -> Bool {
+  claim result == (@span.start * 60 <= now.seconds())
+
+  @span.start <= times.minute_at(now)
+}
+
+// Cuts off all that comes after the current minute. Returns none if no outage has begun.
+pub fn Plan.finished_at(self, now: Moment) -> Plan? {
+  claim (result is not none) == any outage in @outages { outage.has_begun(now) }
+  claim if result is some(finished) {
+    finished == Plan { ..self, outages: finished.outages }
+      and are_cut_from(finished.outages, @outages.filter(outage => outage.has_begun(now)), now)
+  }
+
+  // No minute that has begun is lost or gained, and no later one is left.
+  claim if result is some(finished) {
+    every name: Text {
+      every minute: Int {
+        finished.takes_down(name, minute)
+          == (@takes_down(name, minute) and minute * 60 <= now.seconds())
+      }
+    }
+  }
+
+  begun = @outages.filter(outage => outage.has_begun(now))
+  if begun.is_empty() { return none }
+
+  next_minute = times.minute_at(now) + 1
+  outages = begun.map(outage => Outage {
+    ..outage,
+    span: Span { start: outage.span.start, end: min(outage.span.end, next_minute) },
+  })
+
+  Plan { ..self, outages }
+}
+
+// Each one, in the same order, ends when the current minute does unless it ended sooner.
+spec fn are_cut_from(left: [Outage], begun: [Outage], now: Moment) -> Bool {
+  left.size == begun.size and every i, outage in left {
+    outage.component == begun[i].component
+      and outage.span.start == begun[i].span.start
+      and outage.span.end == min(begun[i].span.end, now.seconds().floor_div(60) + 1)
+  }
+}
+
+pub spec fn Plan.takes_down(self, name: Text, minute: Int) -> Bool {
+  any outage in @outages {
+    outage.component == name and outage.span.start <= minute < outage.span.end
+  }
+}
