@@ -14,7 +14,8 @@ pub fn between(before: State, after: State, now: Moment) -> List<Recorded> {
           result.has(each)
             == (after.plans.row(each.id) == each.plan
               and not each.plan.has_ended(now)
-              and verdict.allows(earlier, before.model(), each.plan.period())
+              and before.plans.row(each.id) is some(original)
+              and verdict.allows(earlier, before.model(), original.period())
               and not verdict.allows(later, after.model(), each.plan.period()))
         }
       }
@@ -27,5 +28,10 @@ pub fn between(before: State, after: State, now: Moment) -> List<Recorded> {
   failing = verdict.select(unfinished, after.model(), after.recorded(), passing: false)
   if failing.is_empty() { return [] }
 
-  verdict.select(failing, before.model(), before.recorded(), passing: true)
+  // If the change finished one of them, its verdict before was for its whole period.
+  originals =
+    failing.filter_map(each => some(Recorded { id: each.id, plan: try before.plans.get(each.id) }))
+  passed = verdict.select(originals, before.model(), before.recorded(), passing: true)
+  passed_ids = Set.of(passed.map(each => copy each.id))
+  failing.filter(each => passed_ids.has(each.id))
 }

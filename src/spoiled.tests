@@ -1,7 +1,7 @@
 import random
-import ./component { Component, Minutes, Need }
+import ./component { Budget, Component, Minutes, Need, Standby }
 import ./plain
-import ./plan { Plan }
+import ./plan { Outage, Plan }
 import ./samples { down, recorded_as }
 
 fn state_of(components: Map<Text, Component>, recorded: [Recorded]) -> State {
@@ -46,6 +46,31 @@ test "only plans that lose a pass are named, by start and then by id" {
   expect spoiled_ids([]) == []
 }
 
+// Plan "cut" is finished in minute 10. That leaves "next" a switchover, and the lab can't afford
+// two.
+fn spoiled_by_finishing(outages: [Outage]) -> List<Recorded> {
+  lab = Component {
+    kind: :critical_function,
+    budgets: [Budget { minutes: 8, per_minutes: 60 }],
+    needs: [Need { of: ["db"], standbys: [Standby { name: "spare", switchover_minutes: 5 }] }],
+  }
+
+  server = Component { kind: :system }
+  components = Map<Text, Component>.of_pairs([("db", server), ("spare", server), ("lab", lab)])
+  (cut, now) = (recorded_as("cut", outages), Moment.from_seconds(600))
+  before = state_of(components, [cut, recorded_as("next", [down("db", 30, 60)])])
+  var after = copy before
+  after.plans.put("cut", cut.plan.finished_at(now) else panic("it has begun"))
+  between(before, after, now)
+}
+
+test "a finished plan is itself named only if all of it passed before" {
+  next = recorded_as("next", [down("db", 30, 60)])
+  expect spoiled_by_finishing([down("db", 0, 30)])
+    == [recorded_as("cut", [down("db", 0, 11)]), next]
+  expect spoiled_by_finishing([down("db", 0, 30), down("lab", 200, 220)]) == [next]
+}
+
 test "the plans named are those that the plain version says have lost their pass" (seed: u64) {
   var rng = random.new(seed)
   components = samples.random_budgeted_components(edit rng)
@@ -57,18 +82,22 @@ test "the plans named are those that the plain version says have lost their pass
     copy components
   }
 
-  kept = recorded.filter(each => each.id != "p0")
   minute = rng.below(40)
+  now = Moment.from_seconds(minute * 60)
+  var kept = recorded.filter(each => each.id != "p0")
+  for edit each in kept {
+    if rng.below(3) == 0 and each.plan.finished_at(now) is some(finished) { each.plan = finished }
+  }
 
   before = plain.run_plans(components, recorded.map(each => each.plan))
   after = plain.run_plans(changed, kept.map(each => each.plan))
+  passed = recorded.filter(each => plain.breaches(components, before, each.plan).is_empty())
   expected = kept.filter(each => {
     plain.period(each.plan).end > minute
-      and plain.breaches(components, before, each.plan).is_empty()
+      and passed.any(earlier => earlier.id == each.id)
       and not plain.breaches(changed, after, each.plan).is_empty()
   })
 
-  now = Moment.from_seconds(minute * 60)
   expect between(state_of(components, recorded), state_of(changed, kept), now)
     == expected.sorted_by(each => plain.period(each.plan).start)
 }
