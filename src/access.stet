@@ -44,6 +44,7 @@ pub fn may_submit(role: Int, plan: Plan, now: Moment) -> Bool {
     or plan.outages.all(outage => outage.span.start <= times.minute_at(now))
 }
 
-pub fn may_cancel(user: Str, role: Int, author: Str) -> Bool {
-  user == author or role >= owner_role
+// Nobody else may finish or cancel the plan.
+pub fn may_manage(user: Str, role: Int, plan: Plan) -> Bool {
+  user == plan.author or role >= owner_role
 }

@@ -35,7 +35,7 @@ fn put(owner: Staff<Text>, request: Request, name: Str, component: Component) ->
   writes.respond(
     request,
     http.caller_of_staff(owner),
-    (state, _, role) => {
+    (state, _, role, _) => {
       if not access.may_change_components(role) { fail error.forbidden() }
       is_new = not state.components.has(name)
       state.components.put(name, component)

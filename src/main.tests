@@ -314,9 +314,9 @@ test "only an owner forces a future outage through, whatever its verdict" {
   })
 }
 
-// Waits until some seconds past a time such as "02:00".
+// Waits until some seconds past a time such as "02:00". A long wait can be up to 1 ms short.
 fn wait_until(time: Str, seconds: Int) {
-  wait(Moment.from_seconds(timestamp(time).to_parts().0 + seconds) - Clock.now())
+  wait(Moment.from_seconds(timestamp(time).to_parts().0 + seconds) - Clock.now() + 1ms)
 }
 
 test "an engineer records a breakdown once every one of its outages has begun" {
@@ -939,6 +939,167 @@ test "a search that makes no sense is refused" {
       expect refused.status() == 400
       expect refused.body == signed_in("ed").post("/checks", outages).body
     }
+  })
+}
+
+// In the scenes on finishing, times are minutes from 02:00, which is when they're played.
+fn minute_zero() -> Int { timestamp("02:00").to_parts().0 / 60 }
+
+fn out(component: Str, start: Int, end: Int) -> TimedOutage {
+  TimedOutage {
+    component,
+    start: times.timestamp(minute_zero() + start),
+    end: times.timestamp(minute_zero() + end),
+  }
+}
+
+fn set_up_wards() {
+  for name in ["scanner", "till", "printer"] { expect put(name, server).status() == 201 }
+
+  ct = `{"kind":"critical_function","needs":[{"of":["scanner"]}],"allowed_downtime_minutes":30,`
+    + `"budgets":[{"minutes":90,"per_minutes":43200}]}`
+  tags = `{"kind":"critical_function","needs":[{"of":["printer"]}],`
+    + `"budgets":[{"minutes":10,"per_minutes":60}]}`
+  expect put("ct", ct).status() == 201 and put("tags", tags).status() == 201
+  wait_until("02:00", seconds: 0)
+}
+
+fn finish(name: Str, id: Str) -> Reply { signed_in(name).post("/plans/{id}/finish", "") }
+
+fn outages_of(reply: Reply) -> List<TimedOutage> {
+  expect reply.status() == 200
+  json.decode<List<TimedOutage>>(reply.json_at("outages"))
+}
+
+test "finishing a breakdown frees the rest of its time and its budget" {
+  with_server(() => {
+    set_up_wards()
+    breakdown = record_unavoidable("ed", [out("scanner", -20, 220)])
+    expect breakdown.text_at("verdict") == "failed"
+    expect checked([out("till", 60, 70)]).text_at("verdict") == "failed"
+
+    id = breakdown.text_at("id")
+    finished = finish("ed", id)
+    expect finished.status() == 200
+    expect finished.body.replace(id, "ID")
+      == `{"id":"ID","title":"Breakdown","author":"ed","unavoidable":true,"outages":[`
+        + `{"component":"scanner","start":"2027-03-02T01:40:00Z","end":"2027-03-02T02:01:00Z"}],`
+        + `"newly_failing":[]}`
+
+    mended = shown(id)
+    expect mended.json_at("unavoidable") == "true" and mended.text_at("verdict") == "passed"
+    expect mended.text_at("functions.0.name") == "ct"
+    expect mended.int_at("functions.0.downtime_minutes") == 21
+    expect checked([out("till", 60, 70)]).text_at("verdict") == "passed"
+    tomorrow = checked([out("scanner", 1_440, 1_450)])
+    expect tomorrow.text_at("verdict") == "passed" and used_minutes(tomorrow, "ct") == [31]
+  })
+}
+
+test "its author or an owner finishes a plan, and what has begun stays in order" {
+  with_server(() => {
+    set_up_wards()
+    a = record_unavoidable("ed", [out("scanner", -20, 220)]).text_at("id")
+    expect finish("ed", a).status() == 200
+    b = record_passing([out("till", 1, 10), out("till", -5, 30), out("till", -100, -90)])
+    expect finish("eve", b).status() == 403
+    expect anonymous().post("/plans/{b}/finish", "").status() == 401
+    expect finish("ed", "unknown").status() == 404
+
+    finished = finish("olga", b)
+    expect outages_of(finished) == [out("till", -5, 1), out("till", -100, -90)]
+    expect finished.text_at("author") == "ed"
+    expect outages_of(finish("ed", b)) == outages_of(finished)
+    expect signed_in("ed").get("/plans?start={at("02:00")}").int_at("plans.size") == 2
+    expect signed_in("ed").get("/plans?start={at("02:01")}").int_at("plans.size") == 0
+  })
+}
+
+test "a plan that hasn't begun can be canceled, but not finished" {
+  with_server(() => {
+    set_up_wards()
+    id = record_passing([out("printer", 500, 505)])
+    refused = finish("ed", id)
+    expect refused.status() == 409 and refused.text_at("error") == "not_begun"
+    expect finish("eve", id).status() == 403
+    expect outages_of(shown(id)) == [out("printer", 500, 505)]
+    expect signed_in("ed").delete("/plans/{id}").status() == 200
+  })
+}
+
+test "a plan that still fails is finished too, and stays so after a power loss" {
+  with_server(() => {
+    set_up_wards()
+    id = record_unavoidable("ed", [out("scanner", -60, 60)]).text_at("id")
+    expect outages_of(finish("ed", id)) == [out("scanner", -60, 1)]
+
+    power_loss()
+    start([])
+    expect outages_of(shown(id)) == [out("scanner", -60, 1)]
+    expect shown(id).text_at("verdict") == "failed"
+    expect shown(id).json_at("breaches")
+      == `[{"function":"ct","downtime_minutes":61,"allowed_downtime_minutes":30}]`
+  })
+}
+
+test "a plan is finished even if it couldn't be recorded now" {
+  with_server(() => {
+    set_up_wards()
+    id = record_passing([out("till", -20, -10), out("printer", -2, 5)])
+    expect signed_in("olga").delete("/components/till").status() == 204
+    expect record_unavoidable("eve", [out("scanner", -60, 60)]).status() == 201
+    expect outages_of(finish("ed", id)) == [out("till", -20, -10), out("printer", -2, 1)]
+    expect shown(id).text_at("verdict") == "failed"
+  })
+}
+
+// The second plan passes only because the first will have switched the lab to its standby.
+fn record_handover() -> (Text, Text) {
+  set_up_small_hospital()
+  first = record_unavoidable("olga", [out("db-a", 0, 30)]).text_at("id")
+  (first, record_passing([out("db-a", 30, 60)]))
+}
+
+test "of two who finish a plan at once, one is told of the plan that's left with a switchover" {
+  with_server(() => {
+    (first, second) = record_handover()
+    wait_until("02:10", seconds: 0)
+    replies = simulate(only: [], () => tasks.map_index(2, _ => finish("olga", first)))
+    for reply in replies { expect outages_of(reply) == [out("db-a", 0, 11)] }
+    expect replies.flat_map(newly_failing) == [second]
+    expect shown(second).text_at("verdict") == "failed"
+  })
+}
+
+test "a finish that waits into the next minute keeps that minute too" {
+  with_server(() => {
+    (first, second) = record_handover()
+    wait_until("02:10", seconds: 59)
+    set_disk_fault(:slow(2s))
+    (_, finished) = tasks.all(
+      () => record("ed", [out("engine", 120, 128)]),
+      () => {
+        _ = tasks.sleep(100ms)
+        finish("olga", first)
+      },
+    )
+
+    expect outages_of(finished) == [out("db-a", 0, 12)] and newly_failing(finished) == [second]
+    expect outages_of(shown(first)) == outages_of(finished)
+  })
+}
+
+test "whatever fails, an acknowledged finish is kept, and its retry names the plan that it spoiled" {
+  with_server(() => {
+    (first, second) = record_handover()
+    wait_until("02:10", seconds: 0)
+    (olga, path) =
+      (signed_in("olga").with_header("idempotency-key", "done"), "/plans/{first}/finish")
+    reply = simulate(() => olga.post(path, ""))
+    if reply.end is :status(200) { expect outages_of(shown(first)) == outages_of(reply) }
+
+    retry = olga.post(path, "")
+    expect outages_of(shown(first)) == outages_of(retry) and newly_failing(retry) == [second]
   })
 }
 

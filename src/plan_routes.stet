@@ -15,7 +15,7 @@ import ./reads
 import ./report { Report, Summary, Verdict }
 import ./state { database, max_recorded_outages }
 import ./verdict
-import ./writes
+import ./writes { Warning }
 
 // Under a long budget, a plan is judged with years of others. Within the usual limits, a busy
 // record could then keep a breakdown from being recorded, or an opening that was just found.
@@ -24,7 +24,10 @@ const recording = http.Options { cpu: 10s, memory: judging_memory }
 
 pub fn add_routes(edit router: http.Router<Text>) {
   router.with(recording, group => group.write("POST /plans", record))
-  router.with(writes.limits, group => group.write("DELETE /plans/:id", cancel))
+  router.with(writes.limits, group => {
+    group.write("POST /plans/:id/finish", finish)
+    group.write("DELETE /plans/:id", cancel)
+  })
 
   // A report on hundreds of outages can take seconds, and should finish on a busy server too.
   router.with(http.Options { slow: :finish, memory: judging_memory }, group => {
@@ -165,13 +168,40 @@ fn show(_: SignedIn<Text>, request: Request, id: Str) -> Response {
   })
 }
 
+data FinishedPlan is Json { plan: Flat<PlanView>, warning: Flat<Warning> }
+
+// Less outage can still cost a plan its pass, as when it leaves that one a switchover of its own.
+fn finish(caller: SignedIn<Text>, request: Request, id: Str) -> Response {
+  writes.respond(
+    request,
+    caller,
+    (state, user, role, now) => {
+      plan = error.found(state.plans.get(id))
+      if not access.may_manage(user, role, plan) { fail error.forbidden() }
+      finished = plan.finished_at(now) else fail error.conflict(
+        "None of this plan's outages has begun. Cancel it instead.",
+        code: "not_begun",
+      )
+
+      state.plans.put(id, finished)
+      finished
+    },
+    (finished, warning) => {
+      http.json_of(200, FinishedPlan {
+        plan: Flat(plan_json.view(id, finished)),
+        warning: Flat(warning),
+      })
+    },
+  )
+}
+
 fn cancel(caller: SignedIn<Text>, request: Request, id: Str) -> Response {
   writes.respond(
     request,
     caller,
-    (state, user, role) => {
+    (state, user, role, _) => {
       plan = error.found(state.plans.get(id))
-      if not access.may_cancel(user, role, plan.author) { fail error.forbidden() }
+      if not access.may_manage(user, role, plan) { fail error.forbidden() }
       state.plans.remove(id)
     },
     (_, warning) => http.json_of(200, warning),

@@ -149,14 +149,25 @@ pub State is saved_state.Stored {
       before.plans,
       (_, old_plan, new_plan) => match (old_plan, new_plan) {
         (none, some(added)) => added.author == tx.user_id
-        (some(removed), none) => access.may_cancel(tx.user_id, tx.role, removed.author)
+        (some(changed), _) => access.may_manage(tx.user_id, tx.role, changed)
         else => false
       },
     )
 
     kept_by_author =
-      tx.keeps_rule("a plan is never edited, and only its author or an owner cancels it", by_author)
+      tx.keeps_rule("only its author or an owner finishes or cancels a plan", by_author)
     proved require kept_by_author
+
+    only_finished = plans.all_changes(
+      before.plans,
+      (_, old_plan, new_plan) => match (old_plan, new_plan) {
+        (some(original), some(edited)) => original.finished_at(tx.now) == edited
+        else => true
+      },
+    )
+
+    kept_only_finished = tx.keeps_rule("a plan is edited only by finishing it", only_finished)
+    proved require kept_only_finished
 
     forced_by_owner = plans.all_changes(before.plans, (_, _, new_plan) => {
       access.may_submit(tx.role, new_plan else return true, tx.now)
@@ -166,8 +177,8 @@ pub State is saved_state.Stored {
       tx.keeps_rule("only an owner marks a future outage as unavoidable", forced_by_owner)
     proved require kept_forced_by_owner
 
-    all_pass = plans.all_changes(before.plans, (id, _, new_plan) => {
-      after.admits(id, new_plan else return true)
+    all_pass = plans.all_changes(before.plans, (id, old_plan, new_plan) => {
+      old_plan is not none or after.admits(id, new_plan else return true)
     })
 
     tx.guard_rule("a plan is recorded only if it passes or is unavoidable", all_pass)

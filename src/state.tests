@@ -65,10 +65,30 @@ test "only an owner marks a future outage as unavoidable" {
   expect may_add("ed", partly_begun, role: 1)
 }
 
-test "a plan is never edited, and only its author or an owner cancels it" {
-  shorter = plan_of([down("db", 0, 5)])
-  expect not may_add("eve", shorter)
-  expect not is_allowed(with_plan(), "ed", 0, state => state.plans.put("first", shorter))
+fn may_replace(user: Str, plan: Plan, role: Int = 0) -> Bool {
+  is_allowed(with_plan(), user, role, state => state.plans.put("first", plan))
+}
+
+fn finished() -> Plan { plan_of([down("db", 0, 1), down("spare", 0, 1)]) }
+
+test "a plan is edited only by finishing it" {
+  for edited in [
+    plan_of([down("db", 0, 5)]),
+    plan_of([down("db", 0, 1)]),
+    plan_of([down("db", 0, 1), down("spare", 0, 2)]),
+    plan_of(finished().outages.reversed()),
+    Plan { ..finished(), author: "olga" },
+    Plan { ..finished(), title: "Mended" },
+    Plan { ..finished(), is_unavoidable: true },
+  ] {
+    expect not may_replace("ed", edited) and not may_replace("olga", edited, role: 1)
+  }
+}
+
+test "only its author or an owner finishes or cancels a plan" {
+  expect not may_add("eve", plan_of([down("db", 0, 5)]))
+  expect may_replace("ed", finished()) and may_replace("olga", finished(), role: 1)
+  expect not may_replace("eve", finished())
   expect is_allowed(with_plan(), "ed", 0, state => state.plans.remove("first"))
   expect is_allowed(with_plan(), "olga", 1, state => state.plans.remove("first"))
   expect not is_allowed(with_plan(), "eve", 0, state => state.plans.remove("first"))

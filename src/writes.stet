@@ -32,13 +32,14 @@ pub data Warning is Json { newly_failing: List<SpoiledPlan>? = none, plans_unche
   where (newly_failing is none) == (plans_unchecked == true)
 
 // The response is shared, so that a long one isn't copied during the change.
-data Trial { response: Response, right_during: Span }
+data Trial<T> { outcome: T, response: Response, right_during: Span }
 
-// Saves `change`, which is given the caller's name and role, and passes its result to `reply`.
-pub fn respond<T: Copy + Owned>(
+// Saves `change`, which is given the caller's name and role and the time, and passes its result to
+// `reply`. If what it saves depends on the time, its result has to show that.
+pub fn respond<T: Copy + Equal + Owned>(
   request: Request,
   caller: SignedIn<Text>,
-  change: pure fn(edit State, Str, Int) -> T fails error.Error,
+  change: pure fn(edit State, Str, Int, Moment) -> T fails error.Error,
   reply: pure fn(T, Warning) -> Response fails error.Error,
 ) -> Response {
   deadline = Clock.monotonic() + trial_time
@@ -50,23 +51,23 @@ pub fn respond<T: Copy + Owned>(
         var after = copy before.value
 
         // allow(lost-edit): It's only a trial.
-        outcome = change(edit after, caller.id, caller.role)
+        outcome = change(edit after, caller.id, caller.role, now)
         named = spoiled.between(before.value, after, now)
         response = reply(outcome, Warning { newly_failing: named.map(view) })
-        Trial { response: response.shared(), right_during: until_one_ends(named, now) }
+        Trial { outcome, response: response.shared(), right_during: until_one_ends(named, now) }
       })
 
       tries += 1
       may_retry = tries < max_tries and Clock.monotonic() < deadline
       return database.write(request, caller, (state, tx) => {
-        is_stale = state.version() != before.version()
-          or (trial is some(finished) and not finished.right_during.has(times.minute_at(tx.now)))
+        was_overtaken = state.version() != before.version()
+        outcome = change(edit state, tx.user_id, tx.role, tx.now)
+        is_stale = was_overtaken or is_too_old(trial, now, outcome, tx.now)
         if may_retry and is_stale {
           tx.rollback()  // Otherwise the request couldn't write again.
           fail error.new(out_of_date)
         }
 
-        outcome = change(edit state, tx.user_id, tx.role)
         if trial is some(finished) and not is_stale { return finished.response }
         reply(outcome, Warning { plans_unchecked: true })
       }) catch error.Error { status: writes.out_of_date, .. } {
@@ -74,6 +75,15 @@ pub fn respond<T: Copy + Owned>(
       }
     }
   })
+}
+
+// Whether the time that has passed calls for another trial, given the change's `outcome` now.
+fn is_too_old<T: Equal>(trial: Trial<T>?, tried_at: Moment, outcome: T, now: Moment) -> Bool {
+  minute = times.minute_at(now)
+  match trial {
+    some(finished) => finished.outcome != outcome or not finished.right_during.has(minute)
+    none => minute != times.minute_at(tried_at)  // It may have been refused as too early.
+  }
 }
 
 // A change whose turn doesn't come in time goes ahead without it.
@@ -87,7 +97,10 @@ pub fn give_way() {
 }
 
 // Returns none if the change is refused, or if the trial takes too much time or memory.
-fn within_limits(deadline: MonotonicTime, try_out: pure fn() -> Trial fails error.Error) -> Trial? {
+fn within_limits<T: Copy + Owned>(
+  deadline: MonotonicTime,
+  try_out: pure fn() -> Trial<T> fails error.Error,
+) -> Trial<T>? {
   tasks.limit_waits(deadline - Clock.monotonic(), () => {
     tasks.isolated(limits: tasks.Limits { memory: trial_memory }, () => cores.compute(try_out))
   }) catch _ {
