@@ -4,7 +4,7 @@ import settings
 import server/auth
 import server/config
 import server/http
-import ./plan { Plan }
+import ./plan { Outage, Plan }
 import ./times
 
 const engineer_role = 0
@@ -39,12 +39,42 @@ pub fn may_submit(role: Int, plan: Plan, now: Moment) -> Bool {
       or not plan.is_unavoidable
       or every outage in plan.outages { outage.span.start * 60 <= now.seconds() })
 
-  role >= owner_role
-    or not plan.is_unavoidable
-    or plan.outages.all(outage => outage.span.start <= times.minute_at(now))
+  role >= owner_role or not plan.is_unavoidable or plan.outages.all(outage => outage.has_begun(now))
 }
 
 // Nobody else may finish or cancel the plan.
 pub fn may_manage(user: Str, role: Int, plan: Plan) -> Bool {
   user == plan.author or role >= owner_role
+}
+
+// Canceling a plan that has begun gives back minutes that the wards really lost.
+pub fn may_cancel(role: Int, plan: Plan, now: Moment) -> Bool {
+  claim result
+    == (role >= owner_role
+      or every outage in plan.outages { outage.span.start * 60 > now.seconds() })
+
+  role >= owner_role or not plan.outages.any(outage => outage.has_begun(now))
+}
+
+// Whatever an engineer does to a plan, each of its minutes that has begun has to be in what's
+// `left`.
+pub fn may_leave(role: Int, plan: Plan, left: [Outage], now: Moment) -> Bool {
+  claim if result and role < owner_role {
+    every outage in plan.outages {
+      every minute in outage.span.start..outage.span.end {
+        if minute * 60 <= now.seconds() {
+          any kept in left { kept.component == outage.component and kept.span.has(minute) }
+        }
+      }
+    }
+  }
+
+  next_minute = times.minute_at(now) + 1
+  role >= owner_role or plan.outages.all(outage => {
+    outage.span.start >= next_minute or left.any(kept => {
+      kept.component == outage.component
+        and kept.span.start <= outage.span.start
+        and kept.span.end >= min(outage.span.end, next_minute)
+    })
+  })
 }

@@ -1027,6 +1027,69 @@ test "a plan that hasn't begun can be canceled, but not finished" {
   })
 }
 
+test "only an owner gives back the minutes of a plan that has ended" {
+  with_server(() => {
+    set_up_wards()
+    id = record_passing([out("printer", -15, -5)])
+    expect outages_of(finish("ed", id)) == [out("printer", -15, -5)]
+    expect needs_owner(signed_in("ed").delete("/plans/{id}"))
+    expect breaches_of(checked([out("printer", 5, 15)]))[0]
+      == budget_breach("tags", 20, (10, 60), timestamp("01:45"), timestamp("02:15"))
+
+    canceled = signed_in("olga").delete("/plans/{id}")
+    expect canceled.status() == 200 and newly_failing(canceled) == []
+    expect breaches_of(checked([out("printer", 5, 15)])) == []
+  })
+}
+
+test "from a plan's first minute, its author is told to finish it and not cancel it" {
+  with_server(() => {
+    set_up_wards()
+    id = record_passing([out("till", 0, 60)])
+    refused = signed_in("ed").delete("/plans/{id}")
+    expect needs_owner(refused) and refused.text_at("message").contains("finish")
+    not_hers = signed_in("eve").delete("/plans/{id}")
+    expect not_hers.status() == 403 and not needs_owner(not_hers)
+    expect outages_of(finish("ed", id)) == [out("till", 0, 1)]
+    expect needs_owner(signed_in("ed").delete("/plans/{id}"))
+
+    next = record_passing([out("till", 1, 60)])
+    wait_until("02:00", seconds: 59)
+    expect signed_in("ed").delete("/plans/{next}").status() == 200
+  })
+}
+
+test "an engineer's cancellation is refused if the plan begins while it waits" {
+  with_server(() => {
+    set_up_wards()
+    id = record_passing([out("till", 1, 60)])
+    wait_until("02:00", seconds: 59)
+    set_disk_fault(:slow(2s))
+    (_, refused) = tasks.all(
+      () => record("eve", [out("till", 120, 128)]),
+      () => {
+        _ = tasks.sleep(100ms)
+        signed_in("ed").delete("/plans/{id}")
+      },
+    )
+
+    expect needs_owner(refused) and outages_of(shown(id)) == [out("till", 1, 60)]
+  })
+}
+
+test "a plan that's canceled just as it's finished doesn't come back" {
+  with_server(() => {
+    set_up_wards()
+    id = record_passing([out("till", -5, 60)])
+    (finished, canceled) = simulate(only: [], () => {
+      tasks.all(() => finish("ed", id), () => signed_in("olga").delete("/plans/{id}"))
+    })
+
+    expect finished.status() == 404 or outages_of(finished) == [out("till", -5, 1)]
+    expect canceled.status() == 200 and plan_count() == 0
+  })
+}
+
 test "a plan that still fails is finished too, and stays so after a power loss" {
   with_server(() => {
     set_up_wards()
@@ -1139,7 +1202,8 @@ test "every route's verdict agrees with the plain version, as plans come and go"
       if reply.status() == 201 { recorded[reply.text_at("id")] = plan }
 
       if rng.below(6) == 0 and recorded.keys().first() is some(id) {
-        expect ed.delete("/plans/{id}").status() == 200
+        expect needs_owner(ed.delete("/plans/{id}"))
+        expect signed_in("olga").delete("/plans/{id}").status() == 200
         _ = recorded.swap_remove(id)
       }
     }

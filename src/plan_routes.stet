@@ -199,9 +199,17 @@ fn cancel(caller: SignedIn<Text>, request: Request, id: Str) -> Response {
   writes.respond(
     request,
     caller,
-    (state, user, role, _) => {
+    (state, user, role, now) => {
       plan = error.found(state.plans.get(id))
       if not access.may_manage(user, role, plan) { fail error.forbidden() }
+      if not access.may_cancel(role, plan, now) {
+        fail error.new(
+          403,
+          "An owner has to cancel a plan that has begun. If the work is done, finish it with POST /plans/:id/finish.",
+          code: "owner_needed",
+        )
+      }
+
       state.plans.remove(id)
     },
     (_, warning) => http.json_of(200, warning),

@@ -169,6 +169,14 @@ pub State is saved_state.Stored {
     kept_only_finished = tx.keeps_rule("a plan is edited only by finishing it", only_finished)
     proved require kept_only_finished
 
+    past_stays = plans.all_changes(before.plans, (_, old_plan, new_plan) => {
+      access.may_leave(tx.role, old_plan else return true, new_plan?.outages else [], tx.now)
+    })
+
+    kept_past_stays =
+      tx.keeps_rule("only an owner takes a minute that has begun off the record", past_stays)
+    proved require kept_past_stays
+
     forced_by_owner = plans.all_changes(before.plans, (_, _, new_plan) => {
       access.may_submit(tx.role, new_plan else return true, tx.now)
     })

@@ -1,6 +1,7 @@
 // These break each rule in `State.rules` on purpose. The routes never do, so nothing else would
 // notice if a rule were weakened.
 import ./component { Name }
+import ./plan { Outage }
 import ./samples { down, plan_of }
 
 fn is_allowed(before: State, user: Str, role: Int, change: fn(edit State)) -> Bool {
@@ -85,13 +86,25 @@ test "a plan is edited only by finishing it" {
   }
 }
 
+fn may_remove(user: Str, outages: [Outage], role: Int = 0) -> Bool {
+  var before = with_plan()
+  before.plans.put("first", plan_of(outages))
+  is_allowed(before, user, role, state => state.plans.remove("first"))
+}
+
 test "only its author or an owner finishes or cancels a plan" {
   expect not may_add("eve", plan_of([down("db", 0, 5)]))
   expect may_replace("ed", finished()) and may_replace("olga", finished(), role: 1)
   expect not may_replace("eve", finished())
-  expect is_allowed(with_plan(), "ed", 0, state => state.plans.remove("first"))
-  expect is_allowed(with_plan(), "olga", 1, state => state.plans.remove("first"))
-  expect not is_allowed(with_plan(), "eve", 0, state => state.plans.remove("first"))
+  to_come = [down("db", 1, 10)]
+  expect may_remove("ed", to_come) and may_remove("olga", to_come, role: 1)
+  expect not may_remove("eve", to_come)
+}
+
+test "only an owner takes a minute that has begun off the record" {
+  outages = [down("db", 5, 10), each(down("spare", 0, 10), down("spare", -10, -5))]
+  expect not may_remove("ed", outages)
+  expect may_remove("olga", outages, role: 1)
 }
 
 test "a component stays until its recorded outages are over" {
