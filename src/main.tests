@@ -1266,6 +1266,42 @@ test "no listed plan goes from passed to failed unannounced" (seed: u64) {
   })
 }
 
+test "finishing plans leaves the plain version's outages and verdicts, and spoils none unannounced" (
+  seed: u64,
+) {
+  set_time_limit(120s)
+  with_server(() => {
+    var rng = random.new(seed), recorded = Map<Text, Plan>()
+    components = samples.random_budgeted_components(edit rng)
+    for name, component in components { expect put(name, json.encode(component)).status() == 201 }
+
+    for _ in 0..6 {
+      plan = Plan { ..samples.random_plan(edit rng, components.size), is_unavoidable: true }
+      reply = signed_in("olga").post("/plans", sent(plan.moved_by(minute_zero())))
+      recorded[reply.text_at("id")] = plan
+    }
+
+    minute = rng.below(40)
+    wait_until("02:00", seconds: minute * 60)
+    for id, edit plan in recorded {
+      if plain.finish(plan, minute) is some(left) {
+        expect_announced(() => finish("olga", id))
+        plan = left
+      } else {
+        expect finish("olga", id).status() == 409
+      }
+    }
+
+    histories = plain.run_plans(components, recorded.values())
+    for id, plan in recorded {
+      reply = shown(id)
+      expect outages_of(reply) == plan_json.timed_outages(plan.moved_by(minute_zero()))
+      expect reply.text_at("verdict")
+        == word_for(plain.breaches(components, histories, plan).is_empty())
+    }
+  })
+}
+
 // Everyone works in one hospital, so the people are the same whatever the customer's name.
 fn set_up_staff(name: Str) -> Customer {
   lab = `{"kind":"critical_function","allowed_downtime_minutes":15,"needs":[`
@@ -1281,6 +1317,7 @@ fn set_up_staff(name: Str) -> Customer {
     checked([down("{name}-db", "02:00", "02:20")]),
     search(plan_of([down("{name}-db", "02:00", "02:10")]), step: 60, steps: 3),
     record("ed", [down("{name}-db", "02:00", "02:10")]),
+    record("ed", [out("{name}-app", -1_440, -60)]),  // It's under way, so it can be finished.
   ]
 
   expect set_up.all(reply => reply.status() < 300)

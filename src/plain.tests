@@ -1,7 +1,7 @@
 // A slow, plain version of the rules, which steps through every minute. It's written from the words
 // in README.md, and calls none of the code that it checks.
 import ./component { Component, Need }
-import ./plan { Plan }
+import ./plan { Outage, Plan }
 import ./spans { Span }
 
 pub const horizon = 200
@@ -200,4 +200,18 @@ pub fn new_plan_passes(components: Map<Text, Component>, recorded: [Plan], plan:
   after = run_plans(components, recorded + [plan])
   recorded.all(earlier => harm(components, before, after, earlier).is_empty())
     and breaches(components, after, plan).is_empty()
+}
+
+// Keeps each outage's minutes up to and including this one. Returns none if there are none.
+pub fn finish(plan: Plan, minute: Int) -> Plan? {
+  var left = List<Outage>()
+  for outage in plan.outages {
+    var end = outage.span.start
+    while end < outage.span.end and end <= minute { end += 1 }
+    if end > outage.span.start {
+      left.push(Outage { ..outage, span: Span { ..outage.span, end } })
+    }
+  }
+
+  if left.is_empty() { none } else { Plan { ..plan, outages: left } }
 }

@@ -53,6 +53,12 @@ def timed(label, *args, **options):
     return reply
 
 
+def current_minute():
+    """The minute that's under way, counted from FIRST_MINUTE as an outage's start is."""
+    now = datetime.datetime.now(datetime.timezone.utc).replace(tzinfo=None)
+    return (now - FIRST_MINUTE) // datetime.timedelta(minutes=1)
+
+
 def outage(component, start, minutes):
     def at(minute):
         return (FIRST_MINUTE + datetime.timedelta(minutes=minute)).isoformat() + "Z"

@@ -2,7 +2,7 @@
 """Runs the built server with as many components, links and outages as it allows."""
 import random
 
-from harness import OWNER, call, outage, put, serving, start, timed
+from harness import OWNER, call, current_minute, outage, put, serving, start, timed
 
 
 def hospital():
@@ -66,6 +66,15 @@ def main():
         reply = timed("change that spoils all", "PUT", "/components/function-0", strict, status=200, token=OWNER)
         assert [each["title"] for each in reply["newly_failing"]] == [f"Week {week}" for week in range(200)]
         assert timed("cancel", "DELETE", f"/plans/{last['id']}", status=200) == {"newly_failing": []}
+
+        now = current_minute()
+        outages = [outage(f"server-{i}", now - 20, 240) for i in range(500)]
+        breakdown = call("POST", "/plans", {"title": "Flood", "unavoidable": True, "outages": outages}, status=201)
+        assert timed("refuse to cancel", "DELETE", f"/plans/{breakdown['id']}", status=403)["error"] == "owner_needed"
+        reply = timed("finish 500 outages", "POST", f"/plans/{breakdown['id']}/finish", status=200)
+        lengths = range(21, 22 + current_minute() - now)  # The minute may have turned.
+        assert reply["outages"] in [[outage(f"server-{i}", now - 20, n) for i in range(500)] for n in lengths]
+        assert reply["newly_failing"] == []
 
 
 main()

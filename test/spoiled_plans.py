@@ -1,6 +1,6 @@
 #!/usr/bin/env python3
 """Spoils thousands of plans among 2,000 components, and then makes them too costly to judge."""
-from harness import OWNER, call, outage, put, serving, timed
+from harness import OWNER, call, current_minute, outage, put, serving, timed
 
 PLANS, APART = 3000, 200
 
@@ -41,6 +41,8 @@ def main():
         for i in range(180):
             last = record(*(outage("storage", later + (500 * i + n) * 20, 10) for n in range(500)))
         record(outage("printer", later, 90_000 * 20))
+        done = outage("printer", current_minute() - 20, 10)
+        half_done = record(done, outage("printer", current_minute() + 60, 10))
 
         reply = change("too much to judge", "db-a", on_storage)
         assert reply["plans_unchecked"] is True and "newly_failing" not in reply
@@ -49,6 +51,9 @@ def main():
         assert timed("search too costly", "POST", "/openings", search, status=507)["error"] == "over_memory"
         assert timed("cancel unchecked", "DELETE", f"/plans/{last}", status=200) == {"plans_unchecked": True}
         call("GET", f"/plans/{last}", status=404)
+        reply = timed("finish unchecked", "POST", f"/plans/{half_done}/finish", status=200)
+        assert reply["plans_unchecked"] is True and reply["outages"] == [done]
+        assert call("GET", f"/plans/{half_done}", status=200)["outages"] == [done]
 
 
 main()
