@@ -29,9 +29,19 @@ pub fn between(before: State, after: State, now: Moment) -> List<Recorded> {
   if failing.is_empty() { return [] }
 
   // If the change finished one of them, its verdict before was for its whole period.
-  originals =
-    failing.filter_map(each => some(Recorded { id: each.id, plan: try before.plans.get(each.id) }))
+  originals = before.look_up(failing)
+  prove every each in failing {
+    if before.plans.row(each.id) is some(plan) { originals.has(Recorded { id: each.id, plan }) }
+  }
+
   passed = verdict.select(originals, before.model(), before.recorded(), passing: true)
-  passed_ids = Set.of(passed.map(each => copy each.id))
-  failing.filter(each => passed_ids.has(each.id))
+  named = after.look_up(passed)
+  prove every each: Recorded {
+    named.has(each)
+      == (failing.has(each)
+        and before.plans.row(each.id) is some(plan)
+        and passed.has(Recorded { id: each.id, plan }))
+  }
+
+  named
 }

@@ -74,6 +74,16 @@ pub fn State.recorded_except(self, id: Str) -> List<Recorded> {
   others
 }
 
+// The plans that are recorded under the same ids as these, in the same order.
+pub fn State.look_up(self, wanted: [Recorded]) -> List<Recorded> {
+  claim every each: Recorded {
+    result.has(each)
+      == (@plans.row(each.id) == each.plan and any other in wanted { other.id == each.id })
+  }
+
+  wanted.filter_map(each => some(Recorded { id: each.id, plan: try @plans.get(each.id) }))
+}
+
 // The plans that haven't ended, in the order of their starts.
 pub fn State.unfinished(self, now: Moment) -> List<Recorded> {
   claim every each: Recorded {

@@ -112,6 +112,7 @@ pub fn select(
   recorded: [Recorded],
   passing: Bool,
 ) -> List<Recorded> {
+  claim every each in result { plans.has(each) }
   claim every whole: Forecast {
     if whole.follows(model, outages_in(recorded)) {
       every each: Recorded {
