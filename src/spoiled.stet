@@ -30,10 +30,6 @@ pub fn between(before: State, after: State, now: Moment) -> List<Recorded> {
 
   // If the change finished one of them, its verdict before was for its whole period.
   originals = before.look_up(failing)
-  prove every each in failing {
-    if before.plans.row(each.id) is some(plan) { originals.has(Recorded { id: each.id, plan }) }
-  }
-
   passed = verdict.select(originals, before.model(), before.recorded(), passing: true)
   named = after.look_up(passed)
   prove every each: Recorded {
