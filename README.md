@@ -44,7 +44,8 @@ a further failure that would stop them.
 | `POST /plans` | any token | Records a plan that passes (201), or refuses it (409). Both give the report's first four fields. With `"unavoidable": true`, as for a breakdown, it's recorded whatever its verdict. An engineer may do that only if every outage starts in or before the current minute, and otherwise gets 403 `owner_needed`. |
 | `GET /plans/:id` | any token | Returns a recorded plan, with its report as things stand now. |
 | `GET /plans` | any token | Lists plans by start, with their verdicts now. Look here after a breakdown, or a reply with `plans_unchecked`. It takes `start`, `end`, `limit`, and the last page's `next` as `cursor`. |
-| `DELETE /plans/:id` | its author, or an owner | Cancels a plan, and replies 200 with `newly_failing`. |
+| `POST /plans/:id/finish` | its author, or an owner | Cancels the rest of a plan whose work is done. It takes no body. The reply is the plan that's left, with `newly_failing`. |
+| `DELETE /plans/:id` | its author, or an owner | Cancels a plan, and replies 200 with `newly_failing`. Once any of its outages has begun, only an owner may, and an engineer who wrote it gets 403 `owner_needed`. |
 | `GET /healthz` | anyone | Says that the server is up. |
 
 A write that repeats an `idempotency-key` header gets the first reply. If that was over 1 MB, as when a
@@ -71,9 +72,20 @@ replies `{"found": false}`. A search that runs out of time or memory gets an err
 With 2,000 components, 3,000 short plans in a year and 30-day budgets on 400 functions, a check takes 0.1
 to 1.5 s and a search of 60 nights up to about 2 s, even if every plan stops every function.
 
+### When the work ends early
+
+    curl -X POST $api/plans/$id/finish -H "Authorization: Bearer $ENGINEER"
+
+An outage has **begun** if it starts in or before the current minute. Those that have begun end when the
+current minute does, unless they ended sooner, and the others are canceled. The reply has the plan's
+`id`, `title`, `author` and `unavoidable` as they were, and the `outages` that are left, in their order.
+Every answer then uses the shortened plan. A plan can be finished whatever its verdict, and one with
+nothing to cut stays as it is. If no outage has begun, the reply is 409 `not_begun`.
+
 ### When a change spoils a plan
 
-A cancellation or a change of a component is made even if other plans then fail. `newly_failing` lists
+A plan is canceled or finished, or a component changed, even if other plans then fail. That can happen
+with less outage too, as when a later plan counted on a standby having taken over. `newly_failing` lists
 each plan that passed just before, fails just after and hasn't ended, with its `id`, `title`, `author`
 and `period`, in the order of `GET /plans`. Their authors aren't notified, so tell them.
 
@@ -154,14 +166,19 @@ an id. A step is stopped by an `outage`, `need_not_met`, `switching_over` or `qu
 - Given the data before and after a change, the plans that are found for `newly_failing` are just those
   on record that haven't ended, passed before and fail after.
 
+**Proved of finishing a plan:** it takes each component down in just the same minutes up to the end of
+the current one, and in none after. The outages that have begun keep their order and their starts, and the
+plan's other fields don't change. That the route saves that plan, and replies with it, is only tested.
+
 **Proved of every route's change to the data,** and checked as it runs too: needs exist and have no
-cycle, a component outlasts its recorded outages, only an owner changes components, a plan is never
-edited, only its author or an owner cancels it, and only an owner records an unavoidable plan with an
-outage that's still to begin. Telling who a token belongs to, and which roles count as an owner, is only
-tested.
+cycle, a component outlasts its recorded outages, only an owner changes components, a plan is edited
+only by finishing it, only its author or an owner finishes or cancels it, only an owner takes a minute of
+outage off the record once that minute has begun, and only an owner records an unavoidable plan with an
+outage that's still to begin. Those go by the server's clock. Telling who a token belongs to, and which
+roles count as an owner, is only tested.
 
 **Checked as it runs:**
-- No change records a plan unless it passes or is unavoidable. A plan that gets through that check as
+- No change records a new plan unless it passes or is unavoidable. A plan that gets through that check as
   passing is proved to be as above, but the route isn't proved to meet the check.
 - The library's sort of the components is checked on every call to give each one once, after its needs.
 
@@ -178,4 +195,5 @@ plans in `judged_with` account for those minutes, when a function is degraded or
 timelines, chains and further failures. That none of those failures is missed is tested by trying every
 minute. The rest of a report is tested by examples. Simulations test crashes, retries and simultaneous
 requests. The scripts in test/ run the built server with the most components, links and outages that it
-allows, with long histories, plans, reports, budgets and searches, and with little memory.
+allows, with long histories, plans, reports, budgets and searches, and with little memory. The one in
+slow/, which is run by hand, finishes and cancels a plan just as the real clock's minute turns.
