@@ -144,10 +144,9 @@ an id. A step is stopped by an `outage`, `need_not_met`, `switching_over` or `qu
 ## What's proved and what's tested
 
 **Proved,** of the functions behind a check, a search, a recording, a plan's report and the lists of plans:
-- The graph has every stored component, with each of its needs, standbys, switchovers, buffers and
-  budgets, its allowance, and nothing else. The recorded plans that are loaded are just those that are
-  stored.
-- A plan that's accepted keeps each outage that was sent, with its times, and names only stored
+- What's loaded for a judgment is exactly what's stored: every recorded plan, and every component with
+  its needs, standbys, switchovers, buffers, allowance and budgets.
+- A plan that's judged has each outage that was sent, with its times, and names only stored
   components. A component is taken down in just the minutes of the outages that name it.
 - A component counts as stopped in exactly the minutes that "How a plan is judged" says. That includes
   a backlog left by an earlier outage, and each standby's own switchover. So it isn't stopped by a need
@@ -159,35 +158,42 @@ an id. A step is stopped by an `outage`, `need_not_met`, `switching_over` or `qu
   over its budget. That's under **all** recorded outages, until queues and switchovers settle, and with
   the whole of any stop that's cut. So no stretch that has a minute of a passing plan's downtime is over
   a budget. Leaving out distant plans, or judging a page of them at once, changes no verdict.
-- A new plan passes just when that holds of it and it harms no earlier plan, as described above. If it
-  passes, every recorded plan that passed before still does, whether or not it's unavoidable.
-- An opening is one of the moves asked for, and passes as a new plan. Every smaller move fails, and if
-  there's no opening, so does every move that ends in time.
+- A new plan passes just when it's within those limits and harms no earlier plan, as described above. If
+  it passes, every recorded plan that passed before still does, even an unavoidable one.
+- An opening is one of the moves asked for, and passes as a new plan. Every smaller move fails. If there's
+  no opening, every move that ends before the year 9999 fails.
 - Given the data before and after a change, the plans that are found for `newly_failing` are just those
   on record that haven't ended, passed before and fail after.
 
-**Proved of finishing a plan:** it takes each component down in just the same minutes up to the end of
-the current one, and in none after. The outages that have begun keep their order and their starts, and the
-plan's other fields don't change. That the route saves that plan, and replies with it, is only tested.
+**Proved of finishing a plan:** its outages stay exactly as they were up to the end of the current
+minute, and nothing is left of them after that. Those that have begun keep their order, and the plan's
+other fields don't change.
 
-**Proved of every route's change to the data,** and checked as it runs too: needs exist and have no
-cycle, a component outlasts its recorded outages, only an owner changes components, a plan is edited
-only by finishing it, only its author or an owner finishes or cancels it, only an owner takes a minute of
-outage off the record once that minute has begun, and only an owner records an unavoidable plan with an
-outage that's still to begin. Those go by the server's clock. Telling who a token belongs to, and which
-roles count as an owner, is only tested.
+**Proved of every route's change to the data,** by the server's clock, and checked as it runs too:
+- Everything that's needed exists, with no cycle, and a component stays until its outages are over.
+- Only an owner changes components, or records an unavoidable plan with an outage that's still to begin.
+- A plan is edited only by finishing it, and only its author or an owner finishes or cancels it.
+- Only an owner takes a minute of outage off the record once that minute has begun.
+
+These rules take the program's word for who is calling. Whose token it is, whether they're an owner, and
+the check for "its author or an owner" are only tested.
 
 **Checked as it runs:**
-- No change records a new plan unless it passes or is unavoidable. A plan that gets through that check as
-  passing is proved to be as above, but the route isn't proved to meet the check.
+- No new plan is saved unless it passes or is unavoidable. A plan that this check passes is proved to be
+  within its limits and to harm no earlier plan. That the route refuses the others first is only tested.
 - The library's sort of the components is checked on every call to give each one once, after its needs.
 
-**Where the proofs stop.** They cover calls that finish, and not ones that hit a limit on time or
-memory. They take the store's word for what its tables hold. They end at the verdict in a reply's
-record, so these are only tested: that each route hands the graph and the recorded plans to the right
-function, reading and writing JSON, which plans are on a page, and that valid input isn't refused.
-So is the rest of `newly_failing`: its order, that it's for the data and the minute in which the change
-is saved, and that the change is made when the list is given up.
+**Past downtime can still change.** It's worked out afresh from today's dependencies and the outages on
+record. So a budget can get minutes back when an owner changes a need, or when an engineer records a past
+outage that joins several switchovers into one.
+
+**Where the proofs stop.** They don't cover a call that runs out of time or memory, and they take the
+store's word for what it holds. These are only tested:
+- That each route hands the stored data to the right function.
+- That the plan which a route saves, or replies with, is the one that it judged, moved or finished.
+- Reading and writing JSON, which plans are on a page, and that valid input isn't refused.
+- The rest of `newly_failing`: its order, that it's right for the moment when the change is saved, and that
+  the change is still made when the list is given up.
 
 **Only tested,** on random hospitals against a plain minute-by-minute version: each route's verdict
 through the server, the plans, functions, minutes and `during` in `breaches`, `used_minutes`, that the
