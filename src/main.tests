@@ -1166,6 +1166,63 @@ test "whatever fails, an acknowledged finish is kept, and its retry names the pl
   })
 }
 
+const lab_needs = `"needs":[{"of":["db"],"standbys":[{"name":"spare","switchover_minutes":10}]}]`
+
+fn set_up_clinic() {
+  for name in ["admit-switch", "db", "spare", "web-a", "web-b", "till"] {
+    expect put(name, server).status() == 201
+  }
+
+  allowed = `"allowed_downtime_minutes":15`
+  for (name, fields) in [
+    ("admissions", allowed + `,"needs":[{"of":["admit-switch"]}]`),
+    ("xray", allowed + `,"needs":[{"of":["web-a","web-b"],"at_least":1}]`),
+    ("lab", lab_needs + `,"budgets":[{"minutes":30,"per_minutes":43200}]`),
+  ] {
+    expect put(name, critical(fields)).status() == 201
+  }
+
+  wait_until("02:00", seconds: 0)
+}
+
+fn critical(fields: Str) -> Text { `{"kind":"critical_function",` + fields + `}` }
+
+fn stored(name: Str) -> Reply { signed_in("ed").get("/components/{name}") }
+
+fn asks_for(field: Str, reply: Reply) -> Bool {
+  reply.status() == 400
+    and reply.text_at("message").contains(field)
+    and reply.text_at("message").contains("[]")
+}
+
+test "changing an allowance doesn't erase needs or budgets, but [] does" {
+  with_server(() => {
+    set_up_clinic()
+    (allowance, ten_hours) = (`"allowed_downtime_minutes":20`, [out("admit-switch", 600, 1_200)])
+    expect asks_for("needs", put("admissions", critical(allowance)))
+    expect stored("admissions").int_at("allowed_downtime_minutes") == 15
+    expect checked(ten_hours).text_at("verdict") == "failed"
+    expect asks_for("budgets", put("lab", critical("{lab_needs},{allowance}")))
+    expect asks_for("budgets", put("lab", critical(lab_needs)))
+    expect put("till", server).status() == 200
+
+    expect put("admissions", critical(allowance + `,"needs":[]`)).status() == 200
+    expect checked(ten_hours).text_at("verdict") == "passed"
+  })
+}
+
+test "a component can be sent back as it was read, but only under its own name" {
+  with_server(() => {
+    set_up_clinic()
+    (lab, xray) = (copy stored("lab").body, copy stored("xray").body)
+    expect put("lab", lab).status() == 200 and stored("lab").body == lab
+    refused = put("xray", lab)
+    expect refused.status() == 400 and refused.text_at("field") == "name"
+    expect stored("xray").body == xray
+    expect put("new", lab).status() == 400 and stored("new").status() == 404
+  })
+}
+
 fn sent(plan: Plan) -> Text {
   outages = plan_json.view("", plan).outages
   json.object()
