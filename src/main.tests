@@ -1223,6 +1223,62 @@ test "a component can be sent back as it was read, but only under its own name" 
   })
 }
 
+// What a body says about a list.
+type Mention = left_out | empty | filled
+
+fn body_with(allowed: Int, needs: Mention, budget: Mention) -> Text {
+  var fields = "\"allowed_downtime_minutes\":{allowed}"
+  for (mention, name, filled) in [
+    (needs, "needs", `[{"of":["db"],"buffer_minutes":N}]`),
+    (budget, "budgets", `[{"minutes":N,"per_minutes":60}]`),
+  ] {
+    match mention {
+      :left_out => {}
+      :empty => fields += ",\"{name}\":[]"
+      :filled => fields += ",\"{name}\":{filled.replace("N", "{allowed}")}"
+    }
+  }
+
+  critical(fields)
+}
+
+test "a PUT replaces the whole component, unless it would remove a list that it doesn't mention" {
+  (had_needs, had_budgets) = (each(Mention.all), each(Mention.all))
+  with_server(() => {
+    expect put("db", server).status() == 201
+    for needs in Mention.all {
+      for budget in Mention.all {
+        (name, body) = ("{needs.name}-{budget.name}", body_with(20, needs, budget))
+        expect put(name, body_with(15, had_needs, had_budgets)).status() == 201
+        original = copy stored(name).body
+        reply = put(name, body)
+        loses_needs = had_needs is :filled and needs is :left_out
+        loses_budgets = had_budgets is :filled and budget is :left_out
+        expect (asks_for("needs", reply), asks_for("budgets", reply))
+          == (loses_needs, loses_budgets)
+        if loses_needs or loses_budgets {
+          expect stored(name).body == original
+        } else {
+          expect reply.status() == 200 and put("new-{name}", body).status() == 201
+          expect stored(name).body == stored("new-{name}").body.replace("new-", "")
+        }
+      }
+    }
+  })
+}
+
+test "needs that are stored just as a PUT leaves them out aren't lost" {
+  with_server(() => {
+    for name in ["db", "app"] { expect put(name, server).status() == 201 }
+    statuses = simulate(only: [], () => tasks.map_index(2, i => {
+      put("app", if i == 0 { needing("db") } else { copy server }).status()
+    }))
+
+    expect statuses == [200, 200] or statuses == [200, 400]
+    expect stored("app").int_at("needs.size") == 1
+  })
+}
+
 fn sent(plan: Plan) -> Text {
   outages = plan_json.view("", plan).outages
   json.object()
