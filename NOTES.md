@@ -27,12 +27,15 @@
 12. Finishing a plan leaves its outages exactly as they were up to the end of the current minute, and
     leaves none of them after that.
 13. An engineer can never take a minute of outage off the record once that minute has begun.
+14. A component never loses its needs or its budgets to a request that doesn't mention them.
 
 ## Other rules
 - The allowance is per plan. So with 15 minutes allowed and no budget, four plans a minute apart can
   stop a function for 60 minutes in 63.
 - An empty `budgets` is no budget, so any kind may have one. A component that was stored without the
   field is shown without it.
+- A `null` for a component's `budgets` or `name` counts as leaving it out, so only `[]` removes budgets.
+  A `PUT` that leaves out the description or the allowance still removes it.
 - A budget counts past stops as today's dependencies would have them. So changing what a function needs
   can add or remove last week's minutes.
 - An unavoidable plan "fails already" if it's over any allowance or budget, of any function.

@@ -36,7 +36,7 @@ a further failure that would stop them.
 
 | Route | Who | What it does |
 |-|-|-|
-| `PUT /components/:name` | owner | Stores or replaces a `system`, `function` or `critical_function`. Store what it needs first. It may have a `description`. A critical function needs `allowed_downtime_minutes`, `budgets` or both. The reply is the component, with `newly_failing`. |
+| `PUT /components/:name` | owner | Stores or replaces a `system`, `function` or `critical_function`. Store what it needs first. It may have a `description`. A critical function needs `allowed_downtime_minutes`, `budgets` or both. If the stored one has `needs` or `budgets`, a body that leaves those out gets 400: send them again, or `[]` to remove them. The body may have the path's `name`, so what `GET` gave can be sent back. The reply is the component, with `newly_failing`. |
 | `DELETE /components/:name` | owner | Removes one, unless it's needed or has a recorded outage that isn't over. |
 | `GET /components`, `GET /components/:name` | any token | Shows them. |
 | `POST /checks` | any token | Returns a plan's report, and saves nothing. |

@@ -12,7 +12,6 @@ import ./state { database }
 import ./writes { Warning }
 
 pub fn add_routes(edit router: http.Router<Text>) {
-  // allow(mass-assignment): An owner describes the whole of a component.
   router.with(writes.limits, group => group.write("PUT /components/:name", put))
   router.read("GET /components", list)
   router.read("GET /components/:name", show)
@@ -30,25 +29,55 @@ data StoredComponent is Json {
   warning: format.Flat<Warning>,
 }
 
-fn put(owner: Staff<Text>, request: Request, name: Str, component: Component) -> Response {
+// It may have the name, so that what was read can be sent back.
+data SentComponent is Json { name: Text?, component: format.Flat<Component> }
+
+// The body is read only after `fields` has been checked, so that an owner who leaves out a
+// function's only budget is told that, and not that it has no limit.
+fn put(
+  owner: Staff<Text>,
+  request: Request,
+  name: Str,
+  fields: json.Doc,
+  body: http.Later<SentComponent>,
+) -> Response {
   _ = error.check_field("name", Name.of(name), "must be 1 to 64 of a-z, 0-9, '-', '_' and '.'")
   writes.respond(
     request,
     http.caller_of_staff(owner),
     (state, _, role, _) => {
       if not access.may_change_components(role) { fail error.forbidden() }
-      is_new = not state.components.has(name)
+      if state.components.get(name) is some(stored) { check_mentioned(stored, fields) }
+
+      // allow(mass-assignment): An owner describes the whole of a component.
+      sent = body.read()
+      if sent.name is some(other) and other != name {
+        fail error.with_field(error.bad_request("must be the name in the path"), "name")
+      }
+
+      (is_new, component) = (not state.components.has(name), sent.component.value)
       state.components.put(name, component)
       _ = state.try_model() catch fault { fail refusals.for_fault(fault) }
-      is_new
+      (is_new, component)
     },
-    (is_new, warning) => {
+    ((is_new, component), warning) => {
       http.json_of(if is_new { 201 } else { 200 }, StoredComponent {
         component: format.Flat(named(name, component)),
         warning: format.Flat(warning),
       })
     },
   )
+}
+
+// A list that's left out would be stored as an empty one, and plans that need it would then pass.
+fn check_mentioned(stored: Component, fields: json.Doc) {
+  var missing = List<Text>()
+  if stored.needs.size > 0 and not fields.at("needs").has_value() { missing.push("needs") }
+  if (stored.budgets?.size else 0) > 0 and not fields.at("budgets").has_value() {
+    missing.push("budgets")
+  }
+
+  if not missing.is_empty() { fail refusals.left_out(missing) }
 }
 
 data Components is Json { components: List<NamedComponent> }

@@ -8,6 +8,7 @@ import server/request_search
 import server/scenarios {
   Reply, TestClient, anonymous, as_user, day, kill, power_loss, set_disk_fault, start, wait,
 }
+import ./component { Component }
 import ./plain
 import ./plan { Plan }
 import ./plan_json { TimedOutage }
@@ -265,8 +266,7 @@ test "an unavoidable outage is recorded though it fails, and a verdict follows w
     expect breakdown.status() == 201 and breakdown.text_at("verdict") == "failed"
     expect shown(id).text_at("verdict") == "failed"
 
-    expect put("lab-results", `{"kind":"critical_function","allowed_downtime_minutes":0}`).status()
-      == 200
+    expect put("lab-results", critical(`"allowed_downtime_minutes":0,"needs":[]`)).status() == 200
     expect shown(id).text_at("verdict") == "passed"
   })
 }
@@ -1204,6 +1204,7 @@ test "changing an allowance doesn't erase needs or budgets, but [] does" {
     expect checked(ten_hours).text_at("verdict") == "failed"
     expect asks_for("budgets", put("lab", critical("{lab_needs},{allowance}")))
     expect asks_for("budgets", put("lab", critical(lab_needs)))
+    expect asks_for("budgets", put("lab", critical("{lab_needs},{allowance},\"budgets\":null")))
     expect put("till", server).status() == 200
 
     expect put("admissions", critical(allowance + `,"needs":[]`)).status() == 200
@@ -1370,7 +1371,8 @@ test "no listed plan goes from passed to failed unannounced" (seed: u64) {
     }
 
     for name, component in samples.random_budgeted_components(edit rng) {
-      expect_announced(() => put(name, json.encode(component)))
+      whole = Component { ..component, budgets: component.budgets else [] }
+      expect_announced(() => put(name, json.encode(whole)))
     }
 
     for id in listed_as("failed") {

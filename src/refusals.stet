@@ -1,4 +1,4 @@
-// Refusals whose message names components. Those go to the caller, and not to the log.
+// Refusals whose message names components or fields. Those go to the caller, and not to the log.
 import error { Error }
 import json
 import server/http { Request, Response }
@@ -19,6 +19,14 @@ pub fn outage_recorded(name: Str, plan_id: Str) -> Error {
     error.conflict(code: "outage_recorded"),
     `Plan {plan} has an outage of {name} that isn't over.`,
     [("plan", plan_id), ("name", name)],
+  )
+}
+
+pub fn left_out(fields: [Text]) -> Error {
+  error.with_sentence(
+    error.bad_request("a stored list was left out"),
+    `This component has {fields}, which the body leaves out. Send them again, or send [] to remove them.`,
+    [("fields", fields.join(" and "))],
   )
 }
 

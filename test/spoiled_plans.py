@@ -36,7 +36,7 @@ def main():
         assert [each["id"] for each in reply["newly_failing"]] == ids
 
         # One long plan ties 90,000 more outages together, so a forecast would take gigabytes.
-        put("db-a", {"kind": "system"}, status=200)
+        put("db-a", {"kind": "system", "needs": []}, status=200)
         later = PLANS * APART
         for i in range(180):
             last = record(*(outage("storage", later + (500 * i + n) * 20, 10) for n in range(500)))
