@@ -1280,6 +1280,21 @@ test "needs that are stored just as a PUT leaves them out aren't lost" {
   })
 }
 
+test "a plan isn't finished now if the body asks for later" {
+  with_server(() => {
+    set_up_clinic()
+    id = record_passing([out("till", -20, 220)])
+    (ed, path) = (signed_in("ed"), "/plans/{id}/finish")
+    for body in [json.object().put("end", at("03:00")).finish(), "in an hour"] {
+      refused = ed.post(path, body)
+      expect refused.status() == 400 and refused.text_at("message").contains("only be finished now")
+      expect outages_of(shown(id)) == [out("till", -20, 220)]
+    }
+
+    expect outages_of(ed.post(path, "\{}")) == [out("till", -20, 1)]
+  })
+}
+
 fn sent(plan: Plan) -> Text {
   outages = plan_json.view("", plan).outages
   json.object()
