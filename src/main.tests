@@ -1295,6 +1295,42 @@ test "a plan isn't finished now if the body asks for later" {
   })
 }
 
+// Each route that writes, with a path and a body that it accepts.
+fn accepted_writes() -> List<(Text, Text, Text)> {
+  begun = record_passing([out("till", -20, 220)])
+  [
+    ("PUT", "/components/till", server),
+    ("POST", "/plans", plan_of([out("till", 600, 610)])),
+    ("POST", "/plans/{begun}/finish", "\{}"),
+    ("DELETE", "/plans/{begun}", "\{}"),
+    ("DELETE", "/components/xray", "\{}"),
+  ]
+}
+
+fn everything_stored() -> Text {
+  signed_in("ed").get("/components").body + signed_in("ed").get("/plans").body
+}
+
+test "no write goes ahead with a body that says more than it reads" (value: json.Sample) {
+  set_time_limit(120s)
+  with_server(() => {
+    set_up_clinic()
+    (olga, extra) = (signed_in("olga"), value.tree().json())
+    for (method, path, accepted) in accepted_writes() {
+      original = everything_stored()
+      with_field = "{accepted.trim_suffix("}")},\"end\":{extra}}".replace("\{,", "\{")
+      for body in [with_field, "[{extra}]", accepted + extra, "null", " ", "end=03:00"] {
+        for body_type in [scenarios.BodyType.json, :form] {
+          expect olga.call(method, path, body, body_type).status() == 400
+        }
+      }
+
+      expect everything_stored() == original
+      expect olga.call(method, path, accepted).status() < 300
+    }
+  })
+}
+
 fn sent(plan: Plan) -> Text {
   outages = plan_json.view("", plan).outages
   json.object()
