@@ -1,8 +1,8 @@
 # Notes
 
 ## Open questions about the spec
-- Is `newly_failing` wanted in the reply to finishing a plan? The ticket doesn't list it. But finishing
-  cancels outages, which can leave a later plan with a switchover of its own, so rule 8 puts it there.
+- Should the two `DELETE` routes refuse a body, as finishing does? The ticket names only finishing. But
+  they ignored one too, so a request to cancel one outage canceled the whole plan. They now give 400.
 
 ## Rules that must always hold
 1. A plan never passes if a critical function is stopped for more than its allowed minutes.

@@ -44,9 +44,11 @@ a further failure that would stop them.
 | `POST /plans` | any token | Records a plan that passes (201), or refuses it (409). Both give the report's first four fields. With `"unavoidable": true`, as for a breakdown, it's recorded whatever its verdict. An engineer may do that only if every outage starts in or before the current minute, and otherwise gets 403 `owner_needed`. |
 | `GET /plans/:id` | any token | Returns a recorded plan, with its report as things stand now. |
 | `GET /plans` | any token | Lists plans by start, with their verdicts now. Look here after a breakdown, or a reply with `plans_unchecked`. It takes `start`, `end`, `limit`, and the last page's `next` as `cursor`. |
-| `POST /plans/:id/finish` | its author, or an owner | Cancels the rest of a plan whose work is done. It takes no body. The reply is the plan that's left, with `newly_failing`. |
+| `POST /plans/:id/finish` | its author, or an owner | Cancels the rest of a plan whose work is done. It can only be finished now. The reply is the plan that's left, with `newly_failing`. |
 | `DELETE /plans/:id` | its author, or an owner | Cancels a plan, and replies 200 with `newly_failing`. Once any of its outages has begun, only an owner may, and an engineer who wrote it gets 403 `owner_needed`. |
 | `GET /healthz` | anyone | Says that the server is up. |
+
+Finishing and the two `DELETE`s take no body, and any but an empty one or `{}` gets 400.
 
 A write that repeats an `idempotency-key` header gets the first reply. If that was over 1 MB, as when a
 plan is judged with thousands of others or a change spoils thousands, it gets 409 `already_done`, which

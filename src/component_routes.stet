@@ -92,7 +92,8 @@ fn show(_: SignedIn<Text>, name: Str) -> NamedComponent {
   named(name, error.found(database.state().components.get(name)))
 }
 
-fn remove(owner: Staff<Text>, request: Request, name: Str) -> Response {
+fn remove(owner: Staff<Text>, request: Request, name: Str, body: http.Body) -> Response {
+  refusals.check_empty(body, "A component can only be removed whole, so send no body.")
   database.write(request, owner, (state, tx) => {
     if not state.components.has(name) { fail error.not_found() }
     if state.plan_still_needing(name, tx.now) is some(id) {

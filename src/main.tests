@@ -1303,7 +1303,7 @@ fn accepted_writes() -> List<(Text, Text, Text)> {
     ("POST", "/plans", plan_of([out("till", 600, 610)])),
     ("POST", "/plans/{begun}/finish", "\{}"),
     ("DELETE", "/plans/{begun}", "\{}"),
-    ("DELETE", "/components/xray", "\{}"),
+    ("DELETE", "/components/xray", "\{ }\n"),
   ]
 }
 

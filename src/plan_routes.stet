@@ -12,6 +12,7 @@ import ./opening { Step, StepCount }
 import ./plan { Recorded }
 import ./plan_json { PlanView, SentPlan, TimedOutage }
 import ./reads
+import ./refusals
 import ./report { Report, Summary, Verdict }
 import ./state { database, max_recorded_outages }
 import ./verdict
@@ -171,7 +172,8 @@ fn show(_: SignedIn<Text>, request: Request, id: Str) -> Response {
 data FinishedPlan is Json { plan: Flat<PlanView>, warning: Flat<Warning> }
 
 // Less outage can still cost a plan its pass, as when it leaves that one a switchover of its own.
-fn finish(caller: SignedIn<Text>, request: Request, id: Str) -> Response {
+fn finish(caller: SignedIn<Text>, request: Request, id: Str, body: http.Body) -> Response {
+  refusals.check_empty(body, "A plan can only be finished now, so send no body.")
   writes.respond(
     request,
     caller,
@@ -195,7 +197,8 @@ fn finish(caller: SignedIn<Text>, request: Request, id: Str) -> Response {
   )
 }
 
-fn cancel(caller: SignedIn<Text>, request: Request, id: Str) -> Response {
+fn cancel(caller: SignedIn<Text>, request: Request, id: Str, body: http.Body) -> Response {
+  refusals.check_empty(body, "A plan can only be canceled whole, so send no body.")
   writes.respond(
     request,
     caller,

@@ -1,4 +1,5 @@
-// Refusals whose message names components or fields. Those go to the caller, and not to the log.
+// Refusals that the routes share, or whose message has names. Those go to the caller, and not to
+// the log.
 import error { Error }
 import json
 import server/http { Request, Response }
@@ -12,6 +13,14 @@ pub fn respond(request: Request, failure: Error) -> Response {
 
   body = json.object().put("error", failure.client_code()).put("message", message)
   http.json(failure.status, body.finish())
+}
+
+// For a write that reads no body. It can't be undone, so it mustn't go ahead if it was asked for
+// something else.
+pub fn check_empty(body: http.Body, message: error.Sentence) {
+  if body.bytes.is_empty() { return }
+  sent = json.parse(body.bytes) catch _ { fail error.bad_request(message) }
+  if sent.root().as_object()?.count() != 0 { fail error.bad_request(message) }
 }
 
 pub fn outage_recorded(name: Str, plan_id: Str) -> Error {
