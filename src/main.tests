@@ -12,7 +12,7 @@ import ./component { Component }
 import ./plain
 import ./plan { Plan }
 import ./plan_json { TimedOutage }
-import ./report { BreachView, FunctionView }
+import ./report { BreachView, FunctionView, RiskView }
 import ./samples
 import ./spans { Span }
 import ./times { Interval }
@@ -1328,6 +1328,23 @@ test "no write goes ahead with a body that says more than it reads" (value: json
       expect everything_stored() == original
       expect olga.call(method, path, accepted).status() < 300
     }
+  })
+}
+
+fn further_failures(reply: Reply) -> List<RiskView> {
+  json.decode<List<RiskView>>(reply.json_at("further_failures"))
+}
+
+test "a risk that the plan makes worse comes before one that it doesn't change" {
+  with_server(() => {
+    set_up_clinic()
+    reply = checked([out("spare", 600, 840), out("web-a", 600, 840)])
+    expect reply.text_at("verdict") == "passed"
+    listed = further_failures(reply).map(risk => {
+      "{risk.component} {risk.function} {risk.added_minutes} {risk.added_minutes_without_plan}"
+    })
+
+    expect listed == ["web-b xray 240 0", "db lab 240 10", "admit-switch admissions 240 240"]
   })
 }
 
