@@ -137,7 +137,7 @@ Times are whole minutes in RFC 3339, and an outage doesn't include its `end`.
 | `breaches` | Each allowance or budget that's exceeded, with `earlier_plan` if that's in another plan. A budget's has the use as `downtime_minutes`, its `minutes` as `allowed_downtime_minutes`, `per_minutes`, and `during`: from the first stopped minute to the end of the last, in the earliest stretch that gives the use. |
 | `judged_with` | The recorded plans that were close enough in time to matter, and then those around the stops that a budget counted. A long plan or a long queue can bring in distant ones. |
 | `functions` | Every function, worst first, with `worst_state`, `stops_at`, `downtime_minutes`, `lost_backup`, `timeline` and `chains`. One with `budgets` lists them, each with `used_minutes`. |
-| `further_failures` | Each `component` whose failure, from `fails_at` to the period's end, would stop a critical `function` for `added_minutes`. Those with no `added_minutes_without_plan` are risks that the plan creates, and come first. `fails_at` isn't always the worst time for it. They don't affect the verdict. |
+| `further_failures` | Each `component` whose failure, from `fails_at` to the period's end, would stop a critical `function` for `added_minutes`. First come the risks that the plan creates, whose `added_minutes_without_plan` is 0, then those that it makes worse, whose `added_minutes` is greater than that, and then the rest. Each group is in order of `component` and then `function`. `fails_at` isn't always the worst time for it. They don't affect the verdict. |
 
 A chain's `path` leads from an outage to the function, and `plans` says whose outage it is: `this`, or
 an id. A step is stopped by an `outage`, `need_not_met`, `switching_over` or `queue_full`, or degraded by

@@ -113,11 +113,7 @@ pub fn full(model: Model, plan: Plan, judgment: Judgment) -> Report {
   without_plan = Forecast(model, verdict.outages_of(judgment.others))
   risks = failures.risks(model, period, judgment.forecast, without_plan)
   var further_failures = risks.map(risk => risk_view(risk, model))
-
-  // The risks that the plan itself creates come first.
-  further_failures.sort_by(
-    risk => (risk.added_minutes_without_plan > 0, risk.component[..], risk.function[..])
-  )
+  further_failures.sort_by(risk => (group_of(risk), risk.component[..], risk.function[..]))
   Report { summary: Flat(summary(plan, judgment)), functions, further_failures }
 }
 
@@ -129,6 +125,17 @@ fn risk_view(risk: Risk, model: Model) -> RiskView {
     stops_at: times.timestamp(risk.added.all[0].start),
     added_minutes: risk.added.size(),
     added_minutes_without_plan: risk.added_without_plan.size(),
+  }
+}
+
+// The risks that the plan creates come first, and then those that it makes worse.
+fn group_of(risk: RiskView) -> Int {
+  if risk.added_minutes_without_plan == 0 {
+    0
+  } else if risk.added_minutes > risk.added_minutes_without_plan {
+    1
+  } else {
+    2
   }
 }
 
