@@ -1331,6 +1331,54 @@ test "no write goes ahead with a body that says more than it reads" (value: json
   })
 }
 
+// Their three switchovers use up the lab's budget.
+fn record_three_breakdowns() {
+  set_up_clinic()
+  for from in [-4_320, -2_880, -1_440] {
+    expect record_unavoidable("ed", [out("db", from, from + 30)]).status() == 201
+  }
+}
+
+fn lab_use() -> (Text, List<Int>) {
+  reply = checked([out("db", 60, 90)])
+  (reply.text_at("verdict"), used_minutes(reply, "lab"))
+}
+
+test "only an owner records a past outage that takes away or moves a stop" {
+  with_server(() => {
+    record_three_breakdowns()
+    expect lab_use() == ("failed", [40])
+    over_all = [out("db", -4_320, -1_410)]
+    for refused in [
+      record("eve", over_all),
+      record_unavoidable("eve", over_all),
+      record("eve", [out("db", -1_445, -1_410)]),
+      record("eve", over_all + [out("admit-switch", 0, 60)]),  // It would fail, too.
+    ] {
+      expect needs_owner(refused) and refused.text_at("message").contains("lab")
+    }
+
+    expect plan_count() == 3 and checked(over_all).text_at("verdict") == "passed"
+    expect search(plan_of(over_all), step: 1, steps: 1).int_at("moved_by_minutes") == 0
+    expect record("eve", [out("db", -2_870, -2_800)]).status() == 201
+    expect lab_use() == ("failed", [40])
+
+    expect record("olga", over_all).status() == 201
+    expect lab_use() == ("passed", [20])
+    expect record_unavoidable("ed", [out("db", 0, 30)]).status() == 201
+  })
+}
+
+test "a stop is an owner's to take away from the minute in which it begins" {
+  (seconds, status) = each((59, 201), (60, 403))
+  with_server(() => {
+    set_up_clinic()
+    _ = record_passing([out("db", 1, 30)])
+    wait_until("02:00", seconds)
+    expect record("eve", [out("db", -15, 1)]).status() == status
+  })
+}
+
 fn further_failures(reply: Reply) -> List<RiskView> {
   json.decode<List<RiskView>>(reply.json_at("further_failures"))
 }
