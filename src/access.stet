@@ -6,6 +6,7 @@ import server/config
 import server/http
 import ./plan { Outage, Plan }
 import ./times
+import ./verdict { ErasedStop }
 
 const engineer_role = 0
 pub const owner_role = 1
@@ -40,6 +41,13 @@ pub fn may_submit(role: Int, plan: Plan, now: Moment) -> Bool {
       or every outage in plan.outages { outage.span.start * 60 <= now.seconds() })
 
   role >= owner_role or not plan.is_unavoidable or plan.outages.all(outage => outage.has_begun(now))
+}
+
+// Erasing a stop that has begun gives back minutes that the wards really lost.
+pub fn may_erase(role: Int, stop: ErasedStop, now: Moment) -> Bool {
+  claim result == (role >= owner_role or stop.minute * 60 > now.seconds())
+
+  role >= owner_role or stop.minute > times.minute_at(now)
 }
 
 // Nobody else may finish or cancel the plan.

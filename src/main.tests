@@ -10,7 +10,7 @@ import server/scenarios {
 }
 import ./component { Component }
 import ./plain
-import ./plan { Plan }
+import ./plan { Outage, Plan }
 import ./plan_json { TimedOutage }
 import ./report { BreachView, FunctionView, RiskView }
 import ./samples
@@ -1529,6 +1529,49 @@ test "finishing plans leaves the plain version's outages and verdicts, and spoil
       expect outages_of(reply) == plan_json.timed_outages(plan.moved_by(minute_zero()))
       expect reply.text_at("verdict")
         == word_for(plain.breaches(components, histories, plan).is_empty())
+    }
+  })
+}
+
+test "nothing that an engineer does has a function running in a minute that it lost" (seed: u64) {
+  set_time_limit(120s)
+  with_server(() => {
+    var rng = random.new(seed), recorded = Map<Text, Plan>(), minute = 10
+    components = samples.random_tight_components(edit rng)
+    for name, component in components { expect put(name, json.encode(component)).status() == 201 }
+
+    ed = signed_in("ed")
+    for _ in 0..16 {
+      minute += 1 + rng.below(2)
+      wait_until("02:00", seconds: minute * 60)
+      before = recorded.values()
+      outage = Outage {
+        component: "c{rng.below(3)}",
+        span: samples.random_span(edit rng, minute - 10),
+      }
+
+      plan = Plan { ..samples.plan_of([outage]), is_unavoidable: outage.span.start <= minute }
+      reply = ed.post("/plans", sent(plan.moved_by(minute_zero())))
+      functions = plain.given_back(components, before, before + [plan], minute)
+      expect needs_owner(reply) == not functions.is_empty()
+      if needs_owner(reply) {
+        expect functions.any(name => reply.text_at("message").contains(name))
+      }
+
+      if reply.status() == 201 { recorded[reply.text_at("id")] = plan }
+
+      if rng.below(3) == 0 and rng.choice(recorded.keys()) is some(id) {
+        if ed.delete("/plans/{id}").status() == 200 {
+          _ = recorded.swap_remove(id)
+        } else {
+          expect finish("ed", id).status() == 200
+          edit finished = recorded.get(id) else panic("it's recorded")
+          finished = plain.finish(finished, minute) else panic("it has begun")
+        }
+      }
+
+      expect plan_count() == recorded.size
+      expect plain.given_back(components, before, recorded.values(), minute) == []
     }
   })
 }

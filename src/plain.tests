@@ -202,6 +202,28 @@ pub fn new_plan_passes(components: Map<Text, Component>, recorded: [Plan], plan:
     and breaches(components, after, plan).is_empty()
 }
 
+// The critical functions that were stopped in a minute up to and including this one, and now
+// aren't.
+pub fn given_back(
+  components: Map<Text, Component>,
+  before: [Plan],
+  after: [Plan],
+  minute: Int,
+) -> List<Text> {
+  (were, are) = (run_plans(components, before), run_plans(components, after))
+  var functions = List<Text>()
+  for name, component in components {
+    if component.kind is not :critical_function { continue }
+    for now in 0..=minute {
+      if at(were, name, now).is_stopped and not at(are, name, now).is_stopped {
+        functions.push_unique(name)
+      }
+    }
+  }
+
+  functions
+}
+
 // Keeps each outage's minutes up to and including this one. Returns none if there are none.
 pub fn finish(plan: Plan, minute: Int) -> Plan? {
   var left = List<Outage>()

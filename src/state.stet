@@ -121,15 +121,22 @@ spec fn still_needs(plan: Plan, name: Str, now: Moment) -> Bool {
   }
 }
 
-fn State.admits(self, id: Str, plan: Plan) -> Bool {
+fn State.admits(self, id: Str, plan: Plan, role: Int, now: Moment) -> Bool {
   claim if result and not plan.is_unavoidable {
     verdict.is_decided_rightly(true, @try_model(), plan, @recorded_except(id))
       and verdict.spoils_no_pass(@try_model(), plan, @recorded_except(id))
   }
 
+  claim if result and role < access.owner_role {
+    verdict.keeps_past_stops(@try_model(), plan, @recorded_except(id), now)
+  }
+
   model = @try_model() catch _ { return false }
-  plan.outages.all(outage => @components.has(outage.component))
-    and verdict.may_record(plan, verdict.judge_new(model, plan, @recorded_except(id)))
+  if not plan.outages.all(outage => @components.has(outage.component)) { return false }
+
+  judgment = verdict.judge_new(model, plan, @recorded_except(id))
+  if judgment.first_erased is some(stop) and not access.may_erase(role, stop, now) { return false }
+  verdict.may_record(plan, judgment)
 }
 
 pub State is saved_state.Stored {
@@ -195,10 +202,14 @@ pub State is saved_state.Stored {
       tx.keeps_rule("only an owner marks a future outage as unavoidable", forced_by_owner)
     proved require kept_forced_by_owner
 
-    all_pass = plans.all_changes(before.plans, (id, old_plan, new_plan) => {
-      old_plan is not none or after.admits(id, new_plan else return true)
+    // These two are one rule, so that a plan is judged once for both.
+    admitted = plans.all_changes(before.plans, (id, old_plan, new_plan) => {
+      old_plan is not none or after.admits(id, new_plan else return true, tx.role, tx.now)
     })
 
-    tx.guard_rule("a plan is recorded only if it passes or is unavoidable", all_pass)
+    tx.guard_rule(
+      "a new plan passes or is unavoidable, and only an owner's erases a stop that has begun",
+      admitted,
+    )
   }
 }

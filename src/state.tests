@@ -58,6 +58,22 @@ test "a plan is recorded only if it passes or is unavoidable" {
   expect not may_add("ed", plan_of([down("unknown", 10, 15)]))
 }
 
+test "only an owner's plan erases a stop that has begun" {
+  (start, is_for_engineers) = each((-5, false), (0, false), (1, true))
+  var before = with_plan()
+  standby = component.Standby { name: "spare", switchover_minutes: 5 }
+  before.components.put("lab", Component {
+    kind: :critical_function,
+    allowed_downtime_minutes: 15,
+    needs: [component.Need { of: ["db"], standbys: [standby] }],
+  })
+
+  before.plans.put("first", plan_of([down("db", start, 30)]))
+  sooner = plan_of([down("db", start - 5, start)])
+  expect is_allowed(before, "ed", 0, state => state.plans.put("second", sooner)) == is_for_engineers
+  expect is_allowed(before, "ed", 1, state => state.plans.put("second", sooner))
+}
+
 test "only an owner marks a future outage as unavoidable" {
   begun = Plan { ..plan_of([down("db", 0, 60)]), is_unavoidable: true }
   partly_begun = Plan { ..plan_of([down("db", 0, 60), down("spare", 1, 2)]), is_unavoidable: true }

@@ -2,10 +2,11 @@
 part proofs/verdict
 
 import ./forecast { Forecast, Usage }
-import ./model { Limit, Model }
+import ./model { Limit, Model, Node }
 import ./plan { Outage, Plan, Recorded }
 import ./queue
 import ./spans { Span, Spans }
+import ./stops
 
 // A critical function that is stopped for longer than it's allowed to be.
 pub data Breach {
@@ -34,7 +35,12 @@ pub data Judgment {
   forecast: Forecast,
   breaches: List<Breach>,
   spending: Spending,
+  first_erased: ErasedStop? = none,  // It's only looked for in a new plan.
 }
+
+// A minute in which a critical function is stopped without a plan, and running with it. That
+// happens when the plan's outage has a standby take over sooner.
+pub data ErasedStop { function: Text, minute: Int }
 
 pub data Spending {
   usages: List<List<Usage>>,  // The plan's use of each budget, for each of the model's nodes.
@@ -162,6 +168,13 @@ pub fn judge_new(model: Model, plan: Plan, recorded: [Recorded]) -> Judgment {
   claim result.forecast.follows(model, outages_in(result.others) + plan.outages)
   claim is_decided_rightly(result.passes(), model, plan, recorded)
   claim if result.passes() { spoils_no_pass(model, plan, recorded) }
+  claim every before: Forecast {
+    every after: Forecast {
+      if are_before_and_after(before, after, model, plan, recorded) {
+        is_first_erased(result.first_erased, model, before, after)
+      }
+    }
+  }
 
   scope = Scope(plan.period(), model, recorded)
   others = plans_in(scope.near, recorded)
@@ -173,7 +186,23 @@ pub fn judge_new(model: Model, plan: Plan, recorded: [Recorded]) -> Judgment {
   var breaches = breaches_in(plan.period(), model, after)
   breaches.append(harm_to(plans_in(scope.counted, recorded), model, before, after))
   spending = Spending(plan.period(), model, after, breaches, scope, recorded)
-  Judgment { others, forecast, breaches, spending }
+  first_erased = first_erased_stop(model, before, after)
+  Judgment { others, forecast, breaches, spending, first_erased }
+}
+
+fn first_erased_stop(model: Model, before: Forecast, after: Forecast) -> ErasedStop? {
+  claim is_first_erased(result, model, before, after)
+
+  var first: ErasedStop? = none
+  for at, node in model.nodes {
+    if node.limits.is_empty() { continue }
+    erased = before.stopped[at].without(after.stopped[at])
+    minute = erased.all.first()?.start else continue
+    if first is some(found) and found.minute <= minute { continue }
+    first = ErasedStop { function: node.name, minute }
+  }
+
+  first
 }
 
 // Returns the position of the first of these that would pass as a new plan. It's quickest if
@@ -461,6 +490,50 @@ pub spec fn spoils_no_pass(model: Model, plan: Plan, recorded: [Recorded]) -> Bo
         every other in recorded {
           if allows(before, model, other.plan.period()) {
             allows(after, model, other.plan.period())
+          }
+        }
+      }
+    }
+  }
+}
+
+// It's a stop that's erased, and none is erased sooner. If it's none, none is erased at all.
+spec fn is_first_erased(
+  first: ErasedStop?,
+  model: Model,
+  before: Forecast,
+  after: Forecast,
+) -> Bool {
+  (if first is some(stop) {
+    any at, node in model.nodes {
+      node.name == stop.function and is_erased(node, at, stop.minute, before, after)
+    }
+  })
+    and every at, node in model.nodes {
+      every minute: Int {
+        if is_erased(node, at, minute, before, after) {
+          first is some(stop) and stop.minute <= minute
+        }
+      }
+    }
+}
+
+// Only a critical function has limits.
+spec fn is_erased(node: Node, at: Int, minute: Int, before: Forecast, after: Forecast) -> Bool {
+  node.limits.size > 0
+    and stops.is_stopped(before.stopped, at, minute)
+    and not stops.is_stopped(after.stopped, at, minute)
+}
+
+// With this plan, every critical function is still stopped in each minute that has begun and in
+// which it was stopped.
+pub spec fn keeps_past_stops(model: Model, plan: Plan, recorded: [Recorded], now: Moment) -> Bool {
+  every before: Forecast {
+    every after: Forecast {
+      if are_before_and_after(before, after, model, plan, recorded) {
+        every at, node in model.nodes {
+          every minute: Int {
+            if minute * 60 <= now.seconds() { not is_erased(node, at, minute, before, after) }
           }
         }
       }
