@@ -28,6 +28,8 @@
     leaves none of them after that.
 13. An engineer can never take a minute of outage off the record once that minute has begun.
 14. A component never loses its needs or its budgets to a request that doesn't mention them.
+15. Nothing that an engineer does makes a critical function count as running in a minute that has begun,
+    and in which it was stopped.
 
 ## Other rules
 - The allowance is per plan. So with 15 minutes allowed and no budget, four plans a minute apart can
@@ -60,6 +62,8 @@
 - The current minute is the one in which a change is made, which can be later than its request arrived.
 - A plan may be in the past, and may take a function down directly. If an engineer records one that has
   begun by mistake, an owner has to cancel it.
+- Rule 15 holds for a breakdown too. One that began before a recorded outage of the same server can move
+  its switchover, and then needs an owner. An engineer can still record it from the current minute.
 - A past outage of a component that has been removed is ignored.
 - Several standbys start their switchovers together, and a later one is released once the earlier
   ones are enough.

@@ -41,7 +41,7 @@ a further failure that would stop them.
 | `GET /components`, `GET /components/:name` | any token | Shows them. |
 | `POST /checks` | any token | Returns a plan's report, and saves nothing. |
 | `POST /openings` | any token | Finds how much later a plan would pass, and saves nothing. |
-| `POST /plans` | any token | Records a plan that passes (201), or refuses it (409). Both give the report's first four fields. With `"unavoidable": true`, as for a breakdown, it's recorded whatever its verdict. An engineer may do that only if every outage starts in or before the current minute, and otherwise gets 403 `owner_needed`. |
+| `POST /plans` | any token | Records a plan that passes (201), or refuses it (409). Both give the report's first four fields. With `"unavoidable": true`, as for a breakdown, it's recorded whatever its verdict. An engineer may do that only if every outage starts in or before the current minute, and otherwise gets 403 `owner_needed`. An engineer also gets that, whatever the verdict, if a critical function would no longer be stopped in a minute that has begun, as when a past outage joins or moves switchovers. |
 | `GET /plans/:id` | any token | Returns a recorded plan, with its report as things stand now. |
 | `GET /plans` | any token | Lists plans by start, with their verdicts now. Look here after a breakdown, or a reply with `plans_unchecked`. It takes `start`, `end`, `limit`, and the last page's `next` as `cursor`. |
 | `POST /plans/:id/finish` | its author, or an owner | Cancels the rest of a plan whose work is done. It can only be finished now. The reply is the plan that's left, with `newly_failing`. |
@@ -186,7 +186,7 @@ the check for "its author or an owner" are only tested.
 - The library's sort of the components is checked on every call to give each one once, after its needs.
 
 **Past downtime can still change.** It's worked out afresh from today's dependencies and the outages on
-record. So a budget can get minutes back when an owner changes a need, or when an engineer records a past
+record. So a budget can get minutes back when an owner changes a need, or records a past
 outage that joins several switchovers into one.
 
 **Where the proofs stop.** They don't cover a call that runs out of time or memory, and they take the

@@ -87,6 +87,11 @@ fn record(caller: SignedIn<Text>, request: Request, sent: SentPlan) -> Response 
       )
     }
 
+    judgment = verdict.judge_new(model, plan, recorded)
+    if judgment.first_erased is some(stop) and not access.may_erase(tx.role, stop, tx.now) {
+      fail refusals.stop_erased(stop.function)
+    }
+
     if recorded.sum(other => other.plan.outages.size) + plan.outages.size > max_recorded_outages {
       fail error.conflict(
         "At most {max_recorded_outages} outages may be on record. Delete some old plans.",
@@ -94,7 +99,6 @@ fn record(caller: SignedIn<Text>, request: Request, sent: SentPlan) -> Response 
       )
     }
 
-    judgment = verdict.judge_new(model, plan, recorded)
     summary = Flat(report.summary(plan, judgment))
     if not verdict.may_record(plan, judgment) {
       message = "A critical function would be stopped for too long."

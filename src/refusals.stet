@@ -31,6 +31,14 @@ pub fn outage_recorded(name: Str, plan_id: Str) -> Error {
   )
 }
 
+pub fn stop_erased(function: Str) -> Error {
+  error.with_sentence(
+    error.new(403, "a stop that has begun would be erased", code: "owner_needed"),
+    `An owner has to record this plan, since {function} would count as running in a minute in which it was stopped.`,
+    [("function", function)],
+  )
+}
+
 pub fn left_out(fields: [Text]) -> Error {
   error.with_sentence(
     error.bad_request("a stored list was left out"),
