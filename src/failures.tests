@@ -122,6 +122,14 @@ fn stopped_by(failing: Size, model: Model, outages: [Outage], period: Span) -> L
   stopped.keys().sorted()
 }
 
+fn expect_all_listed(model: Model, plan: Plan, recorded: [Outage]) {
+  found = risks_of(model, plan, recorded)
+  for failing in 0..model.nodes.size {
+    listed = found.filter(risk => risk.component == failing).map(risk => risk.function)
+    expect listed.sorted() == stopped_by(failing, model, plan.outages + recorded, plan.period())
+  }
+}
+
 test "a failure is listed if there's any minute from which it would stop something" (seed: u64) {
   set_time_limit(120s)
   var rng = random.new(seed)
@@ -133,11 +141,22 @@ test "a failure is listed if there's any minute from which it would stop somethi
     }
 
     planned = 1 + rng.below(outages.size)
-    plan = plan_of(outages[..planned])
-    found = risks_of(model, plan, outages[planned..])
-    for failing in 0..model.nodes.size {
-      listed = found.filter(risk => risk.component == failing).map(risk => risk.function)
-      expect listed.sorted() == stopped_by(failing, model, outages, plan.period())
+    expect_all_listed(model, plan_of(outages[..planned]), outages[planned..])
+  }
+}
+
+test "no failure is missed in a rolling restart, whose backlogs carry over" (seed: u64) {
+  set_time_limit(120s)
+  var rng = random.new(seed)
+  for _ in 0..3 {
+    model = Model(samples.random_hosted_components(edit rng))
+    var outages = List<Outage>(), start = 0
+    longest_gap = 5 + rng.below(40)
+    for _ in 0..8 {
+      start += rng.below(longest_gap)
+      outages.push(down("c{rng.below(4)}", start, start + 1 + rng.below(10)))
     }
+
+    expect_all_listed(model, plan_of(outages[2..7]), outages[..2] + outages[7..])
   }
 }

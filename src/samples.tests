@@ -102,6 +102,40 @@ pub fn random_tight_components(edit rng: Rng) -> Map<Text, Component> {
   components
 }
 
+// Four hosts, and then critical functions that have a host with standbys, or need earlier ones, or
+// both. Their queues can often take a switchover and a restart, but only just.
+pub fn random_hosted_components(edit rng: Rng) -> Map<Text, Component> {
+  var components = Map<Text, Component>()
+  for number in 0..4 { components[name_of(number)] = Component { kind: :system } }
+
+  for number in 4..10 {
+    var needs = List<Need>()
+    if number < 6 or rng.below(2) == 0 {
+      var names = List.filled_by(if rng.below(3) == 0 { number } else { 4 }, name_of)
+      rng.shuffle(edit names)
+      standbys = names[1..2 + rng.below(2)].map(name => {
+        Standby { name, switchover_minutes: minutes_below(edit rng, 6) }
+      })
+
+      buffer_minutes = if rng.below(2) == 0 { 0 } else { minutes_below(edit rng, 12) }
+      needs.push(Need { of: [names[0]], standbys, buffer_minutes })
+    }
+
+    if number >= 6 {
+      of: List<Name> = [name_of(4 + rng.below(number - 4))]
+      needs.push(Need { of, buffer_minutes: minutes_below(edit rng, 24) })
+    }
+
+    components[name_of(number)] = Component {
+      kind: :critical_function,
+      allowed_downtime_minutes: 15,
+      needs,
+    }
+  }
+
+  components
+}
+
 pub fn random_span(edit rng: Rng, from: Int) -> Span {
   start = from + rng.below(20)
   Span { start, end: start + 1 + rng.below(12) }
