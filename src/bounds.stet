@@ -2,7 +2,7 @@
 // when it isn't known just when a failure begins.
 import ./model { Need }
 import ./queue
-import ./spans { Spans }
+import ./spans { Span, Spans }
 
 // A set of minutes that has all of `surely`, and none outside `possibly`.
 pub data Bounds { surely: Spans, possibly: Spans }
@@ -13,7 +13,13 @@ pub fn Bounds.union(self, other: Bounds) -> Bounds {
   Bounds { surely: @surely.union(other.surely), possibly: @possibly.union(other.possibly) }
 }
 
-fn Bounds.without(self, other: Bounds) -> Bounds {
+pub fn Bounds.is_exactly(self, minutes: Spans) -> Bool {
+  @surely == minutes and @possibly == minutes
+}
+
+pub fn Bounds.within(self, window: Span) -> Bounds { @map(minutes => minutes.within(window)) }
+
+pub fn Bounds.without(self, other: Bounds) -> Bounds {
   Bounds { surely: @surely.without(other.possibly), possibly: @possibly.without(other.surely) }
 }
 
@@ -22,25 +28,30 @@ fn Bounds.map(self, f: fn(Spans) -> Spans) -> Bounds {
   Bounds { surely: f(@surely), possibly: f(@possibly) }
 }
 
-// Bounds the minutes in which `stops.of_need` has it fail. It's exact if the members' bounds are.
-pub fn failed(need: Need, stopped: [Bounds]) -> Bounds {
-  var absent = need.of.map(member => stopped[member])
+// Bounds the minutes in which `stops.of_need` has it unmet. It's exact if the members' bounds are.
+pub fn unmet(need: Need, stopped: fn(Size) -> Bounds) -> Bounds {
+  var absent = need.of.map(member => stopped(member))
   short = too_few(need, absent)
-  var unmet = short
+  var lacking = short
   for standby in need.standbys {
     // With no switchover it's as good as a usual member, so it needn't be known when it's called
     // on.
     if standby.switchover == 0 {
-      absent.push(stopped[standby.node])
+      absent.push(stopped(standby.node))
     } else {
-      called = unmet.without(stopped[standby.node])
+      called = lacking.without(stopped(standby.node))
       absent.push(short.without(called.map(minutes => minutes.after_first(standby.switchover))))
     }
 
-    unmet = too_few(need, absent)
+    lacking = too_few(need, absent)
   }
 
-  unmet.map(minutes => queue.run(minutes, need.buffer).overflowing)
+  lacking
+}
+
+// When a queue overflows, if these are its unmet minutes.
+pub fn Bounds.overflowing(self, capacity: Size) -> Bounds {
+  @map(minutes => queue.run(minutes, capacity).overflowing)
 }
 
 fn too_few(need: Need, absent: [Bounds]) -> Bounds {

@@ -7,6 +7,10 @@ fn random_minutes(edit rng: Rng) -> Spans {
   Spans.of_all(List.filled_by(rng.below(4), _ => samples.random_span(edit rng, rng.below(20))))
 }
 
+fn failed(need: Need, stopped: [Bounds]) -> Bounds {
+  unmet(need, member => stopped[member]).overflowing(need.buffer)
+}
+
 test "a need's failures are within its bounds, which are exact if its members' are" (seed: u64) {
   var rng = random.new(seed)
   model = Model(samples.random_tight_components(edit rng))

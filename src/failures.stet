@@ -2,6 +2,7 @@
 import ./forecast { Forecast }
 import ./model { Model }
 import ./spans { Span, Spans }
+import ./spread { Baseline }
 import ./stops
 import ./timing
 
@@ -23,11 +24,12 @@ pub fn risks(
   without_plan: Forecast,
 ) -> List<Risk> {
   dependents = dependents_toward_critical(model)
+  baseline = Baseline(model, with_plan, period)
   var planned = Trial(with_plan), usual = Trial(without_plan), found = List<Risk>()
   for component in 0..model.nodes.size {
     reach = reach_of(component, dependents)
     from_start = planned.added_stops(model, dependents, reach, period)
-    for start, functions in timing.risky_starts(model, with_plan, period, reach, from_start) {
+    for start, functions in timing.risky_starts(baseline, reach, from_start) {
       during = Span { start, end: period.end }
       stopped = planned.added_stops(model, dependents, reach, during)
       stopped_anyway = usual.added_stops(model, dependents, reach, during)

@@ -1,152 +1,225 @@
-// The part of a model through which one further failure spreads to one component, its target. It
-// says what the failure could do to the target, for a whole range of starting minutes at once.
+// The part of a model through which one further failure spreads. It says what the failure could do
+// to each component, for a whole range of starting minutes at once.
+//
+// The failure changes nothing before it begins, so each need carries on from the state that the
+// forecast has it in. The work then depends on the minutes that are watched, and not on the period.
 import ./bounds { Bounds }
 import ./forecast { Forecast }
-import ./model { Model, Need, Standby }
+import ./model { Model, Need }
 import ./spans { Span, Spans }
-import ./stops
+import ./stops { NeedOutcome }
 
-// A component, with those of its needs that the failure reaches. It's `down` whatever they do.
-data Part { down: Spans, needs: List<Need> }
+// What happens with no further failure.
+pub data Baseline {
+  model: read Model,
+  forecast: read Forecast,
+  period: Span,
+  outcomes: List<List<NeedOutcome>>,  // for each node's needs
+}
+
+pub fn Baseline.new(model: Model, forecast: Forecast, period: Span) -> Baseline {
+  outcomes = model.nodes.map(node => node.needs.map(need => stops.of_need(need, forecast.stopped)))
+  Baseline { model, forecast, period, outcomes }
+}
+
+// A component, with the positions of those of its needs that the failure may change.
+data Part { node: Size, needs: List<Size> }
 
 pub type Spread {
-  parts: List<Part>,  // Each comes after those that it needs, and the target is last.
   failing: Size,
-  fails_until: Int,
-  settles_in: Int,  // When nothing has gone down or come back for this long, nothing is changing.
-  stopped: Spans,   // When the target is stopped without the failure,
-  running: Spans,   // and when it isn't. Minutes that are in neither are ignored.
+  parts: List<Part>,        // Each comes after those that it needs.
+  pub readonly until: Int,  // Nothing from this minute on is watched.
 }
 
-// `affected` has the failing component, and then all before `target` that it can change, in order.
-pub fn Spread.new(
-  model: Model,
-  forecast: Forecast,
-  period: Span,
-  affected: Set<Size>,
-  target: Size,
-) -> Spread {
-  on_the_way = affected.keys()
-  var involved = Set.of([target])
-  for at in reverse on_the_way[1..] + [target] {
-    if not involved.has(at) { continue }
-    for need in model.nodes[at].needs {
-      if need.has_any(affected) { involved.extend(need.members()) }
-    }
-  }
-
-  order = involved.keys().sorted()
-  parts = order.map(at => {
-    if at != target and (at == on_the_way[0] or not affected.has(at)) {
-      return Part { down: forecast.stopped[at], needs: [] }
+// `reach` has the failing component, and then all that its failure could spread to, in order.
+pub fn Spread.new(model: Model, reach: [Size]) -> Spread {
+  reached = Set.of(reach)
+  parts = reach[1..].map(node => {
+    var needs = List<Size>()
+    for i, need in model.nodes[node].needs {
+      if need.has_any(reached) { needs.push(i) }
     }
 
-    var part = Part { down: forecast.taken_down[at], needs: [] }
-    for need in model.nodes[at].needs {
-      if need.has_any(affected) {
-        part.needs.push(renumbered(need, order))
-      } else {
-        part.down = part.down.union(stops.of_need(need, forecast.stopped).failed)
-      }
-    }
-
-    part
+    Part { node, needs }
   })
 
-  // A backlog that the failure leaves can stop the target after the period too.
-  watched = Span { start: period.start, end: Int.max_value() }
-  Spread {
-    failing: place(on_the_way[0], order),
-    fails_until: period.end,
-    settles_in: settling_time(parts),
-    parts,
-    stopped: forecast.stopped[target].within(watched),
-    running: Spans.of(watched).without(forecast.stopped[target]),
+  // A backlog that the failure leaves can stop something after the period too.
+  Spread { failing: reach[0], parts, until: Int.max_value() }
+}
+
+pub fn Spread.has_delay(self, model: Model) -> Bool {
+  @parts.any(part => part.needs.any(i => model.nodes[part.node].needs[i].has_delay()))
+}
+
+// What the failure may do to a component or to a need, whichever of the starts it has.
+data Effect {
+  stopped: Bounds,
+  settles_in: Int,  // When nothing has gone down or come back for this long, nothing is changing.
+  steady_for: Int,  // Nothing else that bears on it goes down or comes back this close to a start.
+}
+
+pub type Outcome {
+  changed: Spread,  // It leaves out what none of the starts changes.
+  effects: Map<Size, Effect>,
+}
+
+pub fn Spread.outcome(self, baseline: Baseline, starts: Span) -> Outcome {
+  watched = Span { start: starts.start, end: @until }
+  (stopped, fails_until) = (baseline.forecast.stopped[@failing], baseline.period.end)
+  failure = Bounds {
+    surely: Spans.of(Span { start: starts.end - 1, end: fails_until }),
+    possibly: Spans.of(Span { start: starts.start, end: fails_until }),
+  }
+
+  var effects = Map<Size, Effect>(), parts = List<Part>()
+  effects[@failing] = Effect {
+    stopped: failure.within(watched).union(Bounds.exactly(stopped.within(watched))),
+    settles_in: 0,
+    steady_for: min(steady_for(stopped, starts), fails_until - starts.end),
+  }
+
+  for part in @parts {
+    (changed, effect) = effect_on(part, baseline, effects, starts, watched) else continue
+    parts.push(changed)
+    effects[part.node] = effect
+  }
+
+  Outcome { changed: Spread { failing: @failing, parts, until: @until }, effects }
+}
+
+// Returns none if the component fares just as it would have. Otherwise it's given with only the
+// needs that don't.
+fn effect_on(
+  part: Part,
+  baseline: Baseline,
+  effects: Map<Size, Effect>,
+  starts: Span,
+  watched: Span,
+) -> (Part, Effect)? {
+  (forecast, outcomes) = (baseline.forecast, baseline.outcomes[part.node])
+  var needs = List<Size>(), total = Effect.of_fixed(forecast.taken_down[part.node], starts, watched)
+  for i in part.needs {
+    need = baseline.model.nodes[part.node].needs[i]
+    if not need.members().any(member => effects.has(member)) { continue }
+
+    effect = effect_on_need(need, outcomes[i], forecast.stopped, effects, starts, watched)
+    if effect.stopped.is_exactly(outcomes[i].failed.within(watched)) { continue }
+    needs.push(i)
+    total = total.union(effect)
+  }
+
+  if needs.is_empty() { return none }
+
+  for i, outcome in outcomes {
+    if not needs.has(i) {
+      total = total.union(Effect.of_fixed(outcome.failed, starts, watched))
+    }
+  }
+
+  if total.stopped.is_exactly(forecast.stopped[part.node].within(watched)) { return none }
+  (Part { node: part.node, needs }, total)
+}
+
+fn effect_on_need(
+  need: Need,
+  usual: NeedOutcome,
+  stopped: [Spans],
+  effects: Map<Size, Effect>,
+  starts: Span,
+  watched: Span,
+) -> Effect {
+  // Which standbys are serving depends on no more than this much of the past.
+  delay = need.standbys.sum(standby => standby.switchover)
+  recent = Span { ..watched, start: watched.start - delay }
+  unmet = bounds.unmet(need, member => {
+    before = Bounds.exactly(stopped[member].within(recent))
+    effect = effects.get(member) else return before
+    before.without(Bounds.exactly(Spans.of(watched))).union(effect.stopped)
+  })
+
+  waiting = backlog_at(watched.start, usual)
+  var total = Effect {
+    stopped: unmet.within(watched).union(Bounds.exactly(waiting)).overflowing(need.buffer),
+    settles_in: 0,
+    steady_for: Int.max_value(),
+  }
+
+  // After its members have settled, a need's standbys settle one by one, and then its queue does.
+  for member in need.members() {
+    effect = effects.get(member)
+    total.settles_in = max(total.settles_in, (effect?.settles_in else 0) + delay + need.buffer)
+    total.steady_for =
+      min(total.steady_for, effect?.steady_for else steady_for(stopped[member], starts))
+  }
+
+  total
+}
+
+// A queue's backlog as this minute begins, as the unbroken unmet time that would have left it.
+fn backlog_at(minute: Int, outcome: NeedOutcome) -> Spans {
+  in_use = outcome.queue_in_use.span_at(minute - 1) else return Spans.empty()
+  since = Span { start: in_use.start, end: minute }
+  unmet = outcome.unmet.minutes_in(since)
+  (gained, worked_off) = (unmet - outcome.failed.minutes_in(since), minute - since.start - unmet)
+  if gained == worked_off { return Spans.empty() }
+  Spans.of(Span { start: minute - (gained - worked_off), end: minute })
+}
+
+// How far it is from the starts to where one of these stretches begins or ends. It's 0 or less if
+// one does so among them.
+fn steady_for(minutes: Spans, starts: Span) -> Int {
+  next = minutes.all.partition_point(span => span.end <= starts.start)
+  var distance = Int.max_value()
+  if next > 0 { distance = starts.start - minutes.all[next - 1].end }
+  span = minutes.all.get(next) else return distance
+  if span.start > starts.start { return min(distance, span.start - starts.end) }
+  min(starts.start - span.start, span.end - starts.end)
+}
+
+// Stops that the failure doesn't change.
+fn Effect.of_fixed(stopped: Spans, starts: Span, watched: Span) -> Effect {
+  Effect {
+    stopped: Bounds.exactly(stopped.within(watched)),
+    settles_in: 0,
+    steady_for: steady_for(stopped, starts),
   }
 }
 
-fn place(at: Size, order: [Size]) -> Size { order.partition_point(each => each < at) }
-
-fn renumbered(need: Need, order: [Size]) -> Need {
-  Need {
-    ..need,
-    of: need.of.map(member => place(member, order)),
-    standbys: need.standbys.map(standby => Standby { ..standby, node: place(standby.node, order) }),
+fn Effect.union(self, other: Effect) -> Effect {
+  Effect {
+    stopped: @stopped.union(other.stopped),
+    settles_in: max(@settles_in, other.settles_in),
+    steady_for: min(@steady_for, other.steady_for),
   }
 }
 
-// After its members have settled, a need's standbys settle one by one, and then its queue does.
-fn settling_time(parts: [Part]) -> Int {
-  var times = List<Int>()
-  for part in parts {
-    var longest = 0
-    for need in part.needs {
-      own = need.standbys.sum(standby => standby.switchover) + need.buffer
-      for member in need.members() { longest = max(longest, times[member] + own) }
+// No start stops the component in a further minute that isn't here. For one start, it's exact.
+pub fn Outcome.added(self, baseline: Baseline, node: Size) -> Spans {
+  possibly = @effects.get(node)?.stopped.possibly else return Spans.empty()
+  first = possibly.all.first() else return Spans.empty()
+  possibly.without(baseline.forecast.stopped[node].within(Span { ..first, end: @changed.until }))
+}
+
+// Far from all that goes down or comes back, a failure does just what it would have done a minute
+// sooner, and then has a minute less to do it in. So no start adds a stop unless the first does.
+pub fn Outcome.is_steady(self, node: Size) -> Bool {
+  effect = @effects.get(node) else return true
+  effect.steady_for > effect.settles_in
+}
+
+// All that it takes to tell what any of the same starts adds to these components' stops.
+pub fn Outcome.toward(self, baseline: Baseline, targets: [Size]) -> Spread {
+  var involved = Set.of(targets), parts = List<Part>()
+  for part in reverse @changed.parts {
+    if not involved.has(part.node) { continue }
+    for i in part.needs {
+      involved.extend(baseline.model.nodes[part.node].needs[i].members())
     }
 
-    times.push(longest)
+    parts.push(part)
   }
 
-  times[times.size - 1]
-}
-
-pub fn Spread.has_delay(self) -> Bool {
-  @parts.any(part => part.needs.any(need => need.has_delay()))
-}
-
-// No failure that begins in `starts` stops the target for more further minutes than this.
-pub fn Spread.most_added(self, starts: Span) -> Int {
-  @outcome(starts).possibly.intersection(@running).size()
-}
-
-// A failure can also take a stop away, by having a standby ready, and that can be felt further on.
-pub fn Spread.may_change(self, starts: Span) -> Bool {
-  outcome = @outcome(starts)
-  not (outcome.possibly.intersection(@running).is_empty()
-    and @stopped.without(outcome.surely).is_empty())
-}
-
-fn Spread.outcome(self, starts: Span) -> Bounds {
-  failure = Bounds {
-    surely: Spans.of(Span { start: starts.end - 1, end: @fails_until }),
-    possibly: Spans.of(Span { start: starts.start, end: @fails_until }),
-  }
-
-  var stopped = List<Bounds>()
-  for at, part in @parts {
-    var stops = Bounds.exactly(part.down)
-    if at == @failing { stops = stops.union(failure) }
-    for need in part.needs { stops = stops.union(bounds.failed(need, stopped)) }
-
-    stopped.push(stops)
-  }
-
-  stopped[stopped.size - 1]
-}
-
-// The minutes that are close to something going down or coming back. A failure that begins in any
-// other does just what it would have done a minute sooner, and then has a minute less to do it in.
-pub fn Spread.eventful(self) -> Spans {
-  var events: List<Int> = [@fails_until]
-  for part in @parts {
-    for span in part.down.all { events.extend([span.start, span.end]) }
-  }
-
-  Spans.of_all(events.map(at => Span { start: at - @settles_in, end: at + @settles_in + 1 }))
-}
-
-// The same, cut down to one eventful stretch. All has settled before it, and once all has settled
-// after it, a failure that began in it does just what one from the start of the period would.
-pub fn Spread.around(self, stretch: Span) -> Spread {
-  watched = Span { start: stretch.start, end: stretch.end + @settles_in }
-  kept = Span { ..watched, start: stretch.start - @settles_in }
-  Spread {
-    parts: @parts.map(part => Part { down: part.down.within(kept), needs: part.needs }),
-    failing: @failing,
-    fails_until: @fails_until,
-    settles_in: @settles_in,
-    stopped: @stopped.within(watched),
-    running: @running.within(watched),
-  }
+  parts.reverse()
+  ends = targets.filter_map(node => @added(baseline, node).all.last()?.end)
+  Spread { failing: @changed.failing, parts, until: ends.max() else panic("a stop may be added") }
 }
