@@ -54,6 +54,27 @@ pub fn Bounds.overflowing(self, capacity: Size) -> Bounds {
   @map(minutes => queue.run(minutes, capacity).overflowing)
 }
 
+// The minutes in which a queue could overflow if any `extra` more were unmet. Each of those adds a
+// minute of backlog, or two if the queue would have worked one off in it.
+pub fn could_overflow(unmet: Spans, capacity: Size, extra: Size) -> Spans {
+  if extra > capacity {
+    return Spans.of(Span { start: Int.min_value(), end: Int.max_value() })
+  }
+
+  var at_risk = List<Span>(), empty_at = Int.min_value()
+  for span in unmet.all {
+    most_waiting = max(empty_at + extra, span.start) - span.start + extra
+    full_at = span.start + max(capacity - most_waiting, 0)
+    if full_at < span.end {
+      at_risk.push(Span { start: full_at, end: span.end + 2 * extra })
+    }
+
+    empty_at = span.end + min(max(empty_at, span.start) + span.end - 2 * span.start, capacity)
+  }
+
+  Spans.of_all(at_risk)
+}
+
 fn too_few(need: Need, absent: [Bounds]) -> Bounds {
   spare = absent.size - need.at_least
   Bounds {

@@ -29,3 +29,21 @@ test "a need's failures are within its bounds, which are exact if its members' a
     }
   }
 }
+
+test "a queue overflows only where it could, whichever extra minutes are unmet" (seed: u64) {
+  var rng = random.new(seed)
+  (usual, capacity, length) = (random_minutes(edit rng), rng.below(25), 1 + rng.below(8))
+  at_risk = could_overflow(usual, capacity, length)
+  for start in -length..60 {
+    more = usual.union(Spans.of(Span { start, end: start + length }))
+    expect queue.run(more, capacity).overflowing.without(at_risk).is_empty()
+  }
+
+  expect could_overflow(usual, capacity, 0) == queue.run(usual, capacity).overflowing
+}
+
+test "a queue that just outlasts a restart and a switchover can't overflow" {
+  restarts = Spans.of_all([Span { start: 0, end: 30 }, Span { start: 120, end: 150 }])
+  expect could_overflow(restarts, 35, 5).is_empty()
+  expect not could_overflow(restarts, 34, 5).is_empty()
+}

@@ -52,8 +52,13 @@ pub fn Spread.has_delay(self, model: Model) -> Bool {
 }
 
 // What the failure may do to a component or to a need, whichever of the starts it has.
+//
+// A switchover could be anywhere in a long range, so to `stopped` it looks like one long stop,
+// which would overflow any queue. `lasting` leaves it out, and `lag` says how short it is.
 data Effect {
   stopped: Bounds,
+  lasting: Bounds,  // It holds once the failure has gone on for `lag` minutes.
+  lag: Size,
   settles_in: Int,  // When nothing has gone down or come back for this long, nothing is changing.
   steady_for: Int,  // Nothing else that bears on it goes down or comes back this close to a start.
 }
@@ -66,14 +71,14 @@ pub type Outcome {
 pub fn Spread.outcome(self, baseline: Baseline, starts: Span) -> Outcome {
   watched = Span { start: starts.start, end: @until }
   (stopped, fails_until) = (baseline.forecast.stopped[@failing], baseline.period.end)
-  failure = Bounds {
-    surely: Spans.of(Span { start: starts.end - 1, end: fails_until }),
-    possibly: Spans.of(Span { start: starts.start, end: fails_until }),
-  }
+  surely = stopped.within(watched).union(Spans.of(Span { start: starts.end - 1, end: fails_until }))
+  possibly = surely.union(Spans.of(Span { start: starts.start, end: fails_until }))
 
   var effects = Map<Size, Effect>(), parts = List<Part>()
   effects[@failing] = Effect {
-    stopped: failure.within(watched).union(Bounds.exactly(stopped.within(watched))),
+    stopped: Bounds { surely, possibly }.within(watched),
+    lasting: Bounds.exactly(possibly.within(watched)),
+    lag: 0,
     settles_in: 0,
     steady_for: min(steady_for(stopped, starts), fails_until - starts.end),
   }
@@ -102,7 +107,8 @@ fn effect_on(
     need = baseline.model.nodes[part.node].needs[i]
     if not need.members().any(member => effects.has(member)) { continue }
 
-    effect = effect_on_need(need, outcomes[i], forecast.stopped, effects, starts, watched)
+    var effect = effect_on_need(need, forecast.stopped, effects, starts, watched)
+    if need.buffer > 0 { effect = effect.queued(need.buffer, outcomes[i], watched) }
     if effect.stopped.is_exactly(outcomes[i].failed.within(watched)) { continue }
     needs.push(i)
     total = total.union(effect)
@@ -120,39 +126,61 @@ fn effect_on(
   (Part { node: part.node, needs }, total)
 }
 
+// The effect on when a need is unmet, which is when it fails unless it has a queue.
 fn effect_on_need(
   need: Need,
-  usual: NeedOutcome,
   stopped: [Spans],
   effects: Map<Size, Effect>,
   starts: Span,
   watched: Span,
 ) -> Effect {
-  // Which standbys are serving depends on no more than this much of the past.
+  // Its standbys settle one by one, so which are serving depends on only this much of the past.
   delay = need.standbys.sum(standby => standby.switchover)
   recent = Span { ..watched, start: watched.start - delay }
   unmet = bounds.unmet(need, member => {
-    before = Bounds.exactly(stopped[member].within(recent))
-    effect = effects.get(member) else return before
-    before.without(Bounds.exactly(Spans.of(watched))).union(effect.stopped)
+    usual = stopped[member].within(recent)
+    effect = effects.get(member) else return Bounds.exactly(usual)
+    effect.stopped.union(Bounds.exactly(usual.without(Spans.of(watched))))
   })
 
-  waiting = backlog_at(watched.start, usual)
-  var total = Effect {
-    stopped: unmet.within(watched).union(Bounds.exactly(waiting)).overflowing(need.buffer),
-    settles_in: 0,
-    steady_for: Int.max_value(),
-  }
+  lasting = bounds.unmet(need, member => {
+    effects.get(member)?.lasting else Bounds.exactly(stopped[member].within(watched))
+  })
 
-  // After its members have settled, a need's standbys settle one by one, and then its queue does.
+  var lag = 0, settles_in = 0, steady = Int.max_value()
   for member in need.members() {
     effect = effects.get(member)
-    total.settles_in = max(total.settles_in, (effect?.settles_in else 0) + delay + need.buffer)
-    total.steady_for =
-      min(total.steady_for, effect?.steady_for else steady_for(stopped[member], starts))
+    lag = max(lag, effect?.lag else 0)
+    settles_in = max(settles_in, effect?.settles_in else 0)
+    steady = min(steady, effect?.steady_for else steady_for(stopped[member], starts))
   }
 
-  total
+  Effect {
+    stopped: unmet.within(watched),
+    lasting,
+    lag: lag + delay,
+    settles_in: settles_in + delay,
+    steady_for: steady,
+  }
+}
+
+// Turns the effect on when a need is unmet into that on when its queue overflows.
+fn Effect.queued(self, capacity: Size, usual: NeedOutcome, watched: Span) -> Effect {
+  waiting = backlog_at(watched.start, usual)
+  Bounds { surely, possibly } = @stopped.union(Bounds.exactly(waiting)).overflowing(capacity)
+
+  // Apart from `lag` minutes, the need is unmet only as it was before the failure, or as it is
+  // after.
+  after = @lasting.possibly.within(Span { start: watched.start + @lag, end: Int.max_value() })
+  mostly = usual.unmet.within(watched).union(after).intersection(@stopped.possibly)
+  at_risk = possibly.intersection(bounds.could_overflow(waiting.union(mostly), capacity, @lag))
+  Effect {
+    stopped: Bounds { surely, possibly: at_risk },
+    lasting: Bounds { surely, possibly: at_risk.intersection(after) },
+    lag: @lag,
+    settles_in: @settles_in + capacity,
+    steady_for: @steady_for,
+  }
 }
 
 // A queue's backlog as this minute begins, as the unbroken unmet time that would have left it.
@@ -178,8 +206,11 @@ fn steady_for(minutes: Spans, starts: Span) -> Int {
 
 // Stops that the failure doesn't change.
 fn Effect.of_fixed(stopped: Spans, starts: Span, watched: Span) -> Effect {
+  exactly = Bounds.exactly(stopped.within(watched))
   Effect {
-    stopped: Bounds.exactly(stopped.within(watched)),
+    stopped: exactly,
+    lasting: exactly,
+    lag: 0,
     settles_in: 0,
     steady_for: steady_for(stopped, starts),
   }
@@ -188,6 +219,8 @@ fn Effect.of_fixed(stopped: Spans, starts: Span, watched: Span) -> Effect {
 fn Effect.union(self, other: Effect) -> Effect {
   Effect {
     stopped: @stopped.union(other.stopped),
+    lasting: @lasting.union(other.lasting),
+    lag: max(@lag, other.lag),
     settles_in: max(@settles_in, other.settles_in),
     steady_for: min(@steady_for, other.steady_for),
   }

@@ -26,9 +26,11 @@ pub fn risky_starts(
   spread = Spread(model, reach)
   if not spread.has_delay(model) { return functions }
 
-  outcome = spread.outcome(baseline, period)
   var first_starts = Map<Size, Int>()
   search(baseline, spread, period, spared, edit first_starts)
+  if first_starts.is_empty() { return functions }
+
+  outcome = spread.outcome(baseline, period)
   for function, first in first_starts {
     start = worse_start(baseline, outcome.toward(baseline, [function]), function, first)
     functions.get_or_insert(start, []).push(function)
