@@ -30,6 +30,8 @@ fn Bounds.map(self, f: fn(Spans) -> Spans) -> Bounds {
 
 // Bounds the minutes in which `stops.of_need` has it unmet. It's exact if the members' bounds are.
 pub fn unmet(need: Need, stopped: fn(Size) -> Bounds) -> Bounds {
+  if need.of.size == 1 and need.standbys.is_empty() { return stopped(need.of[0]) }
+
   var absent = need.of.map(member => stopped(member))
   short = too_few(need, absent)
   var lacking = short

@@ -52,15 +52,20 @@ pub fn Spread.has_delay(self, model: Model) -> Bool {
 }
 
 // What the failure may do to a component or to a need, whichever of the starts it has.
-//
-// A switchover could be anywhere in a long range, so to `stopped` it looks like one long stop,
-// which would overflow any queue. `lasting` leaves it out, and `lag` says how short it is.
 data Effect {
   stopped: Bounds,
-  lasting: Bounds,  // It holds once the failure has gone on for `lag` minutes.
-  lag: Size,
+  lasting: Lasting?,
   settles_in: Int,  // When nothing has gone down or come back for this long, nothing is changing.
   steady_for: Int,  // Nothing else that bears on it goes down or comes back this close to a start.
+}
+
+// A switchover could be anywhere in a long range of starts, so it looks like one long stop, which
+// would overflow any queue. These bounds leave it out: they hold from `lag` minutes after the
+// start.
+data Lasting { stopped: Bounds, lag: Size }
+
+fn Effect.after_lag(self) -> read Bounds {
+  if @lasting is some(lasting) { lasting.stopped } else { @stopped }
 }
 
 pub type Outcome {
@@ -77,8 +82,7 @@ pub fn Spread.outcome(self, baseline: Baseline, starts: Span) -> Outcome {
   var effects = Map<Size, Effect>(), parts = List<Part>()
   effects[@failing] = Effect {
     stopped: Bounds { surely, possibly }.within(watched),
-    lasting: Bounds.exactly(possibly.within(watched)),
-    lag: 0,
+    lasting: Lasting { stopped: Bounds.exactly(possibly.within(watched)), lag: 0 },
     settles_in: 0,
     steady_for: min(steady_for(stopped, starts), fails_until - starts.end),
   }
@@ -108,7 +112,7 @@ fn effect_on(
     if not need.members().any(member => effects.has(member)) { continue }
 
     var effect = effect_on_need(need, forecast.stopped, effects, starts, watched)
-    if need.buffer > 0 { effect = effect.queued(need.buffer, outcomes[i], watched) }
+    if need.buffer > 0 { effect.add_queue(need.buffer, outcomes[i], watched) }
     if effect.stopped.is_exactly(outcomes[i].failed.within(watched)) { continue }
     needs.push(i)
     total = total.union(effect)
@@ -143,44 +147,52 @@ fn effect_on_need(
     effect.stopped.union(Bounds.exactly(usual.without(Spans.of(watched))))
   })
 
-  lasting = bounds.unmet(need, member => {
-    effects.get(member)?.lasting else Bounds.exactly(stopped[member].within(watched))
-  })
-
-  var lag = 0, settles_in = 0, steady = Int.max_value()
+  var lag: Size? = none, settles_in = 0, steady = Int.max_value()
   for member in need.members() {
     effect = effects.get(member)
-    lag = max(lag, effect?.lag else 0)
+    if effect?.lasting is some(lasting) { lag = max(lag else 0, lasting.lag + delay) }
     settles_in = max(settles_in, effect?.settles_in else 0)
     steady = min(steady, effect?.steady_for else steady_for(stopped[member], starts))
+  }
+
+  // A range that's no longer than the lag has little to gain from it.
+  var lasting: Lasting? = none
+  if lag is some(minutes) and minutes < starts.end - starts.start {
+    after_lag = bounds.unmet(need, member => {
+      effect = effects.get(member) else return Bounds.exactly(stopped[member].within(watched))
+      effect.after_lag()
+    })
+
+    lasting = Lasting { stopped: after_lag, lag: minutes }
   }
 
   Effect {
     stopped: unmet.within(watched),
     lasting,
-    lag: lag + delay,
     settles_in: settles_in + delay,
     steady_for: steady,
   }
 }
 
 // Turns the effect on when a need is unmet into that on when its queue overflows.
-fn Effect.queued(self, capacity: Size, usual: NeedOutcome, watched: Span) -> Effect {
+fn Effect.add_queue(edit self, capacity: Size, usual: NeedOutcome, watched: Span) {
   waiting = backlog_at(watched.start, usual)
-  Bounds { surely, possibly } = @stopped.union(Bounds.exactly(waiting)).overflowing(capacity)
-
-  // Apart from `lag` minutes, the need is unmet only as it was before the failure, or as it is
-  // after.
-  after = @lasting.possibly.within(Span { start: watched.start + @lag, end: Int.max_value() })
-  mostly = usual.unmet.within(watched).union(after).intersection(@stopped.possibly)
-  at_risk = possibly.intersection(bounds.could_overflow(waiting.union(mostly), capacity, @lag))
-  Effect {
-    stopped: Bounds { surely, possibly: at_risk },
-    lasting: Bounds { surely, possibly: at_risk.intersection(after) },
-    lag: @lag,
-    settles_in: @settles_in + capacity,
-    steady_for: @steady_for,
+  var failed = @stopped.union(Bounds.exactly(waiting)).overflowing(capacity)
+  if edit @lasting is some(lasting) {
+    // But for `lag` minutes, it's unmet only as it was before the failure, or as it is after.
+    later = Span { start: watched.start + lasting.lag, end: Int.max_value() }
+    after = lasting.stopped.possibly.within(later)
+    mostly = usual.unmet.within(watched).union(after).intersection(@stopped.possibly)
+    at_risk = bounds.could_overflow(waiting.union(mostly), capacity, lasting.lag)
+    failed.possibly = failed.possibly.intersection(at_risk)
+    lasting.stopped = Bounds {
+      surely: failed.surely,
+      possibly: failed.possibly.intersection(after),
+    }
   }
+
+  @stopped = failed
+  @settles_in += capacity
 }
 
 // A queue's backlog as this minute begins, as the unbroken unmet time that would have left it.
@@ -206,21 +218,19 @@ fn steady_for(minutes: Spans, starts: Span) -> Int {
 
 // Stops that the failure doesn't change.
 fn Effect.of_fixed(stopped: Spans, starts: Span, watched: Span) -> Effect {
-  exactly = Bounds.exactly(stopped.within(watched))
   Effect {
-    stopped: exactly,
-    lasting: exactly,
-    lag: 0,
+    stopped: Bounds.exactly(stopped.within(watched)),
+    lasting: none,
     settles_in: 0,
     steady_for: steady_for(stopped, starts),
   }
 }
 
 fn Effect.union(self, other: Effect) -> Effect {
+  lags = [@lasting?.lag, other.lasting?.lag].filter_map(lag => lag)
   Effect {
     stopped: @stopped.union(other.stopped),
-    lasting: @lasting.union(other.lasting),
-    lag: max(@lag, other.lag),
+    lasting: lags.max().map(lag => Lasting { stopped: @after_lag().union(other.after_lag()), lag }),
     settles_in: max(@settles_in, other.settles_in),
     steady_for: min(@steady_for, other.steady_for),
   }
