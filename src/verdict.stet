@@ -7,6 +7,7 @@ import ./plan { Outage, Plan, Recorded }
 import ./queue
 import ./spans { Span, Spans }
 import ./stops
+import ./times
 
 // A critical function that is stopped for longer than it's allowed to be.
 pub data Breach {
@@ -187,6 +188,18 @@ pub fn judge_new(model: Model, plan: Plan, recorded: [Recorded]) -> Judgment {
   breaches.append(harm_to(plans_in(scope.counted, recorded), model, before, after))
   spending = Spending(plan.period(), model, after, breaches, scope, recorded)
   first_erased = first_erased_stop(model, before, after)
+  prove every whole_before: Forecast {
+    every whole_after: Forecast {
+      if are_before_and_after(whole_before, whole_after, model, plan, recorded) {
+        is_first_erased(first_erased, model, whole_before, whole_after)
+      }
+    }
+  } by {
+    splice_erases_alike(
+      model, plan, recorded, scope, before, forecast, after, whole_before, whole_after,
+    )
+  }
+
   Judgment { others, forecast, breaches, spending, first_erased }
 }
 
@@ -462,6 +475,31 @@ pub proof fn pass_keeps_budgets(
       }
     }
   }
+}
+
+// What's stopped in a minute depends on no later outage. So finishing a plan, or canceling one that
+// hasn't begun, changes no critical function's stops in a minute that has.
+pub proof fn finishing_keeps_past_stops(
+  model: Model,
+  plan: Plan,
+  others: [Outage],
+  now: Moment,
+  before: Forecast,
+  after: Forecast,
+) {
+  spec left = plan.finished_at(now)?.outages else []
+
+  require before.follows(model, others + plan.outages), after.follows(model, others + left)
+
+  claim every at, node in model.nodes {
+    every minute: Int {
+      if node.limits.size > 0 and minute * 60 <= now.seconds() {
+        before.stopped[at].has(minute) == after.stopped[at].has(minute)
+      }
+    }
+  }
+
+  forecast.agree_from_calm(before, after, model, Int.min_value() - 1, times.minute_at(now))
 }
 
 // A new plan passes just when it's within every limit and harms no recorded plan.

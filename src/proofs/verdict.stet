@@ -350,6 +350,40 @@ proof fn splice_is_enough(
   }
 }
 
+// Beyond the stretch that was forecast afresh, neither they nor whole forecasts erase a stop.
+proof fn splice_erases_alike(
+  model: Model,
+  plan: Plan,
+  recorded: [Recorded],
+  scope: Scope,
+  before: Forecast,
+  local: Forecast,
+  after: Forecast,
+  whole_before: Forecast,
+  whole_after: Forecast,
+) {
+  require are_spliced(before, local, after, scope, model, plan, recorded)
+  require are_before_and_after(whole_before, whole_after, model, plan, recorded)
+  claim every at, node in model.nodes {
+    every minute: Int {
+      is_erased(node, at, minute, before, after)
+        == is_erased(node, at, minute, whole_before, whole_after)
+    }
+  }
+
+  reach_is_enough(model, recorded, plan.outages, plan.period(), scope.near, local)
+  far_is_untouched(
+    model,
+    plan,
+    recorded,
+    scope.near,
+    whole_before,
+    whole_after,
+    Int.min_value() - 1,
+    Int.max_value(),
+  )
+}
+
 // The last two describe the loops in `harm_to`.
 
 spec fn are_verdicts(passed: Map<Span, Bool>, outcome: Forecast, model: Model) -> Bool {
