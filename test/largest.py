@@ -67,6 +67,19 @@ def main():
         assert [each["title"] for each in reply["newly_failing"]] == [f"Week {week}" for week in range(200)]
         assert timed("cancel", "DELETE", f"/plans/{last['id']}", status=200) == {"newly_failing": []}
 
+        # This fills the record again. The same restarts a minute sooner would move its switchovers.
+        def past_restarts(start):
+            outages = [outage(f"server-{3 * (i % 400)}", start + i // 400 * 60, 10) for i in range(500)]
+            return {"title": "Yesterday", "unavoidable": True, "outages": outages}
+
+        yesterday = current_minute() - 1440
+        past = timed("record the past", "POST", "/plans", past_restarts(yesterday), status=201)
+        assert timed("move it", "POST", "/plans", past_restarts(yesterday - 1), status=403)["error"] == "owner_needed"
+        call("DELETE", f"/plans/{past['id']}", status=200, token=OWNER)
+
+        widest = call("GET", "/components/function-389", status=200)
+        assert timed("send back", "PUT", "/components/function-389", widest, status=200, token=OWNER)["needs"] == widest["needs"]
+
         now = current_minute()
         outages = [outage(f"server-{i}", now - 20, 240) for i in range(500)]
         breakdown = call("POST", "/plans", {"title": "Flood", "unavoidable": True, "outages": outages}, status=201)
