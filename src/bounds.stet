@@ -19,7 +19,7 @@ pub fn Bounds.is_exactly(self, minutes: Spans) -> Bool {
 
 pub fn Bounds.within(self, window: Span) -> Bounds { @map(minutes => minutes.within(window)) }
 
-pub fn Bounds.without(self, other: Bounds) -> Bounds {
+fn Bounds.without(self, other: Bounds) -> Bounds {
   Bounds { surely: @surely.without(other.possibly), possibly: @possibly.without(other.surely) }
 }
 

@@ -140,7 +140,8 @@ pub fn Need.members(self) -> List<Size> {
 
 pub fn Need.has_backup(self) -> Bool { @of.size + @standbys.size > @at_least }
 
-pub fn Need.has_delay(self) -> Bool { @standbys.any(standby => standby.switchover > 0) }
+// Its standbys settle one by one, so which are serving depends on only this much of the past.
+pub fn Need.delay(self) -> Size { @standbys.sum(standby => standby.switchover) }
 
 pub fn Need.has_any(self, nodes: Set<Size>) -> Bool {
   @of.any(member => nodes.has(member)) or @standbys.any(standby => nodes.has(standby.node))

@@ -48,7 +48,7 @@ pub fn Spread.new(model: Model, reach: [Size]) -> Spread {
 }
 
 pub fn Spread.has_delay(self, model: Model) -> Bool {
-  @parts.any(part => part.needs.any(i => model.nodes[part.node].needs[i].has_delay()))
+  @parts.any(part => part.needs.any(i => model.nodes[part.node].needs[i].delay() > 0))
 }
 
 // What the failure may do to a component or to a need, whichever of the starts it has.
@@ -138,40 +138,56 @@ fn effect_on_need(
   starts: Span,
   watched: Span,
 ) -> Effect {
-  // Its standbys settle one by one, so which are serving depends on only this much of the past.
-  delay = need.standbys.sum(standby => standby.switchover)
-  recent = Span { ..watched, start: watched.start - delay }
+  recent = Span { ..watched, start: watched.start - need.delay() }
   unmet = bounds.unmet(need, member => {
     usual = stopped[member].within(recent)
     effect = effects.get(member) else return Bounds.exactly(usual)
     effect.stopped.union(Bounds.exactly(usual.without(Spans.of(watched))))
   })
 
-  var lag: Size? = none, settles_in = 0, steady = Int.max_value()
+  var settles_in = 0, steady = Int.max_value()
   for member in need.members() {
     effect = effects.get(member)
-    if effect?.lasting is some(lasting) { lag = max(lag else 0, lasting.lag + delay) }
     settles_in = max(settles_in, effect?.settles_in else 0)
     steady = min(steady, effect?.steady_for else steady_for(stopped[member], starts))
   }
 
-  // A range that's no longer than the lag has little to gain from it.
-  var lasting: Lasting? = none
-  if lag is some(minutes) and minutes < starts.end - starts.start {
-    after_lag = bounds.unmet(need, member => {
-      effect = effects.get(member) else return Bounds.exactly(stopped[member].within(watched))
-      effect.after_lag()
-    })
-
-    lasting = Lasting { stopped: after_lag, lag: minutes }
-  }
-
   Effect {
     stopped: unmet.within(watched),
-    lasting,
-    settles_in: settles_in + delay,
+    lasting: lasting_unmet(need, stopped, effects, starts, watched),
+    settles_in: settles_in + need.delay(),
     steady_for: steady,
   }
+}
+
+fn lasting_unmet(
+  need: Need,
+  stopped: [Spans],
+  effects: Map<Size, Effect>,
+  starts: Span,
+  watched: Span,
+) -> Lasting? {
+  decreases need.standbys.size
+
+  // If the earlier standbys are always enough once they've taken over, the last adds no lag.
+  if need.standbys.size > 1 {
+    fewer = Need { ..need, standbys: copy need.standbys[..need.standbys.size - 1] }
+    if lasting_unmet(fewer, stopped, effects, starts, watched) is some(lasting)
+        and lasting.stopped.possibly.is_empty() {
+      return lasting
+    }
+  }
+
+  lags = need.members().filter_map(member => effects.get(member)?.lasting?.lag)
+  lag = (try lags.max()) + need.delay()
+  if lag >= starts.end - starts.start { return none }  // So short a range has little to gain.
+
+  unmet = bounds.unmet(need, member => {
+    effect = effects.get(member) else return Bounds.exactly(stopped[member].within(watched))
+    effect.after_lag()
+  })
+
+  Lasting { stopped: unmet.within(Span { start: starts.start + lag, end: Int.max_value() }), lag }
 }
 
 // Turns the effect on when a need is unmet into that on when its queue overflows.
@@ -180,8 +196,7 @@ fn Effect.add_queue(edit self, capacity: Size, usual: NeedOutcome, watched: Span
   var failed = @stopped.union(Bounds.exactly(waiting)).overflowing(capacity)
   if edit @lasting is some(lasting) {
     // But for `lag` minutes, it's unmet only as it was before the failure, or as it is after.
-    later = Span { start: watched.start + lasting.lag, end: Int.max_value() }
-    after = lasting.stopped.possibly.within(later)
+    after = lasting.stopped.possibly
     mostly = usual.unmet.within(watched).union(after).intersection(@stopped.possibly)
     at_risk = bounds.could_overflow(waiting.union(mostly), capacity, lasting.lag)
     failed.possibly = failed.possibly.intersection(at_risk)

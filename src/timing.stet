@@ -48,6 +48,8 @@ fn search(
   targets: [Size],
   edit found: Map<Size, Int>,
 ) {
+  decreases max(starts.end - starts.start, 0)
+
   if targets.is_empty() or starts.start + 1 >= min(starts.end, spread.until) { return }
 
   if starts.end == starts.start + 2 {
@@ -67,7 +69,9 @@ fn search(
 
   if suspects.is_empty() { return }
 
-  (narrowed, middle) = (outcome.toward(baseline, suspects), (starts.start + starts.end) / 2)
+  // The halves share a minute, so that the second also begins with one that stops none.
+  middle = starts.start + (starts.end - starts.start - 1) / 2
+  narrowed = outcome.toward(baseline, suspects)
   search(baseline, narrowed, Span { ..starts, end: middle + 1 }, suspects, edit found)
   left = suspects.filter(target => not found.has(target))
   search(baseline, narrowed, Span { ..starts, start: middle }, left, edit found)
