@@ -30,6 +30,7 @@
 14. A component never loses its needs or its budgets to a request that doesn't mention them.
 15. Nothing that an engineer does makes a critical function count as running in a minute that has begun,
     and in which it was stopped.
+16. A report lists every further failure. None is left out to save time.
 
 ## Other rules
 - The allowance is per plan. So with 15 minutes allowed and no budget, four plans a minute apart can
@@ -73,7 +74,7 @@
   1970 to 9998; 200 bytes in a title and 1,000 in a description.
 - A judgment or a report that needs too much time, or over 512 MB, gets an error and records nothing.
   Recording a plan may take 10 s, and other writes wait for it. A report is never cut short to fit, so
-  it can be over 100 MB. The error can come with hundreds of critical functions that each need the last
-  and have a standby, or in the largest hospital while one plan's period, or a budget's stretch, covers
-  100,000 scattered outages. It also comes with a million breaches, even for a breakdown, as when one
-  puts a year's budget over for 400 functions in each of 3,000 plans. Raise those budgets first.
+  it can be over 100 MB. README.md gives the sizes at which a report runs out. A judgment can in the
+  largest hospital, while one plan's period, or a budget's stretch, covers 100,000 scattered outages.
+  The error also comes with a million breaches, even for a breakdown, as when one puts a year's budget
+  over for 400 functions in each of 3,000 plans. Raise those budgets first.

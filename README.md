@@ -143,6 +143,29 @@ A chain's `path` leads from an outage to the function, and `plans` says whose ou
 an id. A step is stopped by an `outage`, `need_not_met`, `switching_over` or `queue_full`, or degraded by
 `lost_backup`, `queueing` or `relies_on_degraded`. A chain may also begin at a queue that's `catching_up`.
 
+### How long a report takes
+
+A report comes whole or not at all. It gets 504 after 30 seconds, and 507 if it needs over 512 MB. With apps
+on standby hosts, and queues from minutes to a day between them, these take:
+
+| Components | 40 nightly restarts | A rolling restart of 500 outages |
+|-|-|-|
+| 220 | under 0.2 s | 0.2 s, for 20 MB |
+| 840 | 0.2 s | 0.6 s, for 80 MB |
+| 2,000 | under 1 s | 2 s, for 135 MB |
+
+It's a few times longer if the queues only just outlast a restart. These can still run out:
+- **Standbys for things that have queues beneath them,** as when hundreds of apps fail over to other
+  apps. 500 outages take about 6 s among 630 such components. Among 2,000, 40 outages take about 13 s, and
+  500 get 504.
+- **Hundreds of critical functions that each need the last, and have a standby.** One outage takes about
+  8 s with 300 of them, and gets 504 with 1,000.
+- **Thousands of outages in one plan's period,** if they reach most functions. With 400 functions, 2,000
+  outages give 290 MB in 2 s, and 4,000 get 507.
+
+Several shorter plans help with the first and the last. `POST /plans` still gives the verdict, since it
+doesn't look for chains or further failures.
+
 ## What's proved and what's tested
 
 **Proved,** of the functions behind a check, a search, a recording, a plan's report and the lists of plans:
@@ -162,6 +185,8 @@ an id. A step is stopped by an `outage`, `need_not_met`, `switching_over` or `qu
   a budget. Leaving out distant plans, or judging a page of them at once, changes no verdict.
 - A new plan passes just when it's within those limits and harms no earlier plan, as described above. If
   it passes, every recorded plan that passed before still does, even an unavoidable one.
+- If a new plan would leave a critical function running in a minute in which it's stopped without that
+  plan, the first such minute is found, with such a function. Otherwise none is.
 - An opening is one of the moves asked for, and passes as a new plan. Every smaller move fails. If there's
   no opening, every move that ends before the year 9999 fails.
 - Given the data before and after a change, the plans that are found for `newly_failing` are just those
@@ -169,7 +194,8 @@ an id. A step is stopped by an `outage`, `need_not_met`, `switching_over` or `qu
 
 **Proved of finishing a plan:** its outages stay exactly as they were up to the end of the current
 minute, and nothing is left of them after that. Those that have begun keep their order, and the plan's
-other fields don't change.
+other fields don't change. So finishing, or canceling a plan that hasn't begun, changes no critical
+function's stops in a minute that has.
 
 **Proved of every route's change to the data,** by the server's clock, and checked as it runs too:
 - Everything that's needed exists, with no cycle, and a component stays until its outages are over.
@@ -183,16 +209,20 @@ the check for "its author or an owner" are only tested.
 **Checked as it runs:**
 - No new plan is saved unless it passes or is unavoidable. A plan that this check passes is proved to be
   within its limits and to harm no earlier plan. That the route refuses the others first is only tested.
+- No engineer's new plan is saved if it erases a stop that has begun. With one that this check passes, each
+  critical function is proved to be still stopped in every minute that it has lost so far. That the route
+  gives the others 403 is only tested.
 - The library's sort of the components is checked on every call to give each one once, after its needs.
 
 **Past downtime can still change.** It's worked out afresh from today's dependencies and the outages on
-record. So a budget can get minutes back when an owner changes a need, or records a past
-outage that joins several switchovers into one.
+record. So a budget can get minutes back when an owner changes a need, or records a past outage that
+joins several switchovers into one.
 
 **Where the proofs stop.** They don't cover a call that runs out of time or memory, and they take the
 store's word for what it holds. These are only tested:
 - That each route hands the stored data to the right function.
 - That the plan which a route saves, or replies with, is the one that it judged, moved or finished.
+- That a `PUT` keeps needs and budgets that it doesn't mention, and that no write ignores a body.
 - Reading and writing JSON, which plans are on a page, and that valid input isn't refused.
 - The rest of `newly_failing`: its order, that it's right for the moment when the change is saved, and that
   the change is still made when the list is given up.
@@ -201,7 +231,8 @@ store's word for what it holds. These are only tested:
 through the server, the plans, functions, minutes and `during` in `breaches`, `used_minutes`, that the
 plans in `judged_with` account for those minutes, when a function is degraded or has lost a backup,
 timelines, chains and further failures. That none of those failures is missed is tested by trying every
-minute. The rest of a report is tested by examples. Simulations test crashes, retries and simultaneous
-requests. The scripts in test/ run the built server with the most components, links and outages that it
-allows, with long histories, plans, reports, budgets and searches, and with little memory. The one in
-slow/, which is run by hand, finishes and cancels a plan just as the real clock's minute turns.
+minute, and their order on random hospitals too. The rest of a report is tested by examples. Simulations
+test crashes, retries and simultaneous requests. The scripts in test/ run the built server with the most
+components, links and outages that it allows, with long histories, plans, reports, budgets and searches,
+and with little memory. One of them holds reports on ordinary patching to 10 seconds. The one in slow/,
+which is run by hand, finishes and cancels a plan just as the real clock's minute turns.
