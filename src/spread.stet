@@ -172,6 +172,8 @@ fn lasting_unmet(
   // If the earlier standbys are always enough once they've taken over, the last adds no lag.
   if need.standbys.size > 1 {
     fewer = Need { ..need, standbys: copy need.standbys[..need.standbys.size - 1] }
+
+    // allow(deep-input): A need has at most 10 standbys.
     if lasting_unmet(fewer, stopped, effects, starts, watched) is some(lasting)
         and lasting.stopped.possibly.is_empty() {
       return lasting

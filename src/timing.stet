@@ -72,6 +72,8 @@ fn search(
   // The halves share a minute, so that the second also begins with one that stops none.
   middle = starts.start + (starts.end - starts.start - 1) / 2
   narrowed = outcome.toward(baseline, suspects)
+
+  // allow(deep-input): Each call halves a range of under 2^32 minutes.
   search(baseline, narrowed, Span { ..starts, end: middle + 1 }, suspects, edit found)
   left = suspects.filter(target => not found.has(target))
   search(baseline, narrowed, Span { ..starts, start: middle }, left, edit found)
