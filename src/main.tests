@@ -1426,13 +1426,18 @@ test "every route's verdict agrees with the plain version, as plans come and go"
 
       passes = plain.new_plan_passes(components, recorded.values(), plan)
       expect ed.post("/checks", sent(plan)).text_at("verdict") == word_for(passes)
-      reply = ed.post("/plans", sent(plan))
+
+      // All of these minutes are long past.
+      plans = recorded.values()
+      is_owners = plain.given_back(components, plans, plans + [plan], plain.horizon - 1).size > 0
+      if is_owners { expect needs_owner(ed.post("/plans", sent(plan))) }
+      reply = signed_in(if is_owners { "olga" } else { "ed" }).post("/plans", sent(plan))
       expect reply.text_at("verdict") == word_for(passes)
       expect reply.status() == if passes or plan.is_unavoidable { 201 } else { 409 }
       if reply.status() == 201 { recorded[reply.text_at("id")] = plan }
 
       if rng.below(6) == 0 and recorded.keys().first() is some(id) {
-        expect needs_owner(ed.delete("/plans/{id}"))
+        expect needs_owner(ed.delete("/plans/{id}")) == (shown(id).text_at("author") == "ed")
         expect signed_in("olga").delete("/plans/{id}").status() == 200
         _ = recorded.swap_remove(id)
       }
