@@ -1,8 +1,7 @@
 # Notes
 
 ## Open questions about the spec
-- Should the two `DELETE` routes refuse a body, as finishing does? The ticket names only finishing. But
-  they ignored one too, so a request to cancel one outage canceled the whole plan. They now give 400.
+None.
 
 ## Rules that must always hold
 1. A plan never passes if a critical function is stopped for more than its allowed minutes.
