@@ -1280,6 +1280,37 @@ test "needs that are stored just as a PUT leaves them out aren't lost" {
   })
 }
 
+fn set_up_lab() {
+  for name in ["db", "spare"] { expect put(name, server).status() == 201 }
+
+  limits = `"allowed_downtime_minutes":15,"budgets":[{"minutes":30,"per_minutes":43200}]`
+  expect put("lab", critical(limits + `,"needs":[{"of":["db"]}]`)).status() == 201
+}
+
+fn expect_refusal(reply: Reply, status: Int, code: Str) {
+  expect reply.status() == status and reply.text_at("error") == code
+  expect not reply.text_at("message").is_blank()
+}
+
+test "a PUT that leaves out a list is a bad_request" {
+  with_server(() => {
+    set_up_lab()
+    original = copy stored("lab").body
+    for (added, missing) in [
+      ("", "needs and budgets"),
+      (`,"needs":[]`, "budgets"),
+      (`,"budgets":[]`, "needs"),
+    ] {
+      refused = put("lab", critical(`"allowed_downtime_minutes":20` + added))
+      expect_refusal(refused, 400, "bad_request")
+      expect refused.text_at("message")
+        == "This component has {missing}, which the body leaves out. Send them again, or send [] to remove them."
+    }
+
+    expect stored("lab").body == original and put("lab", original).status() == 200
+  })
+}
+
 test "a plan isn't finished now if the body asks for later" {
   with_server(() => {
     set_up_clinic()
