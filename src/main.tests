@@ -1410,6 +1410,52 @@ test "a stop is an owner's to take away from the minute in which it begins" {
   })
 }
 
+test "each refusal has its code and a message, and changes nothing" {
+  with_server(() => {
+    record_three_breakdowns()
+    begun = "/plans/" + record_passing([out("till", -20, 220)])
+    to_come = "/plans/" + record_passing([out("till", 600, 610)])
+    original = everything_stored()
+    for (caller, method, path, body, status, code) in [
+      ("mallory", "GET", "/components", "", 401, "bad_key"),
+      ("ed", "GET", "/nowhere", "", 404, "no_route"),
+      ("ed", "PATCH", "/components/lab", "", 405, "bad_method"),
+      ("ed", "GET", "/components/new", "", 404, "not_found"),
+      ("ed", "PUT", "/components/new", server, 403, "forbidden"),
+      ("olga", "PUT", "/components/NEW", server, 400, "bad_request"),
+      ("olga", "PUT", "/components/new", "not JSON", 400, "bad_request"),
+      ("olga", "PUT", "/components/new", critical(lab_needs), 400, "bad_request"),
+      ("olga", "PUT", "/components/new", `{"kind":"system","name":"db"}`, 400, "bad_request"),
+      ("olga", "PUT", "/components/new", `{"kind":"system","need":[]}`, 400, "unknown_name"),
+      ("olga", "PUT", "/components/new", server.pad_end(262_145), 413, "too_large"),
+      ("olga", "PUT", "/components/lab", server, 400, "bad_request"),
+      ("olga", "PUT", "/components/db", needing("new"), 409, "missing_dependency"),
+      ("olga", "PUT", "/components/db", needing("lab"), 409, "dependency_cycle"),
+      ("olga", "DELETE", "/components/new", "", 404, "not_found"),
+      ("olga", "DELETE", "/components/xray", "[]", 400, "bad_request"),
+      ("olga", "DELETE", "/components/spare", "", 409, "missing_dependency"),
+      ("olga", "DELETE", "/components/till", "", 409, "outage_recorded"),
+      ("ed", "POST", "/checks", plan_of([out("new", 0, 10)]), 400, "bad_request"),
+      ("ed", "POST", "/openings", plan_of([out("db", 0, 10)]), 400, "bad_request"),
+      ("ed", "POST", "/plans", plan_of([out("db", 10, 10)]), 400, "bad_request"),
+      ("ed", "POST", "/plans", plan_of([out("db", 60, 90)]), 409, "plan_fails"),
+      ("ed", "POST", "/plans", unavoidable([out("db", 60, 90)]), 403, "owner_needed"),
+      ("ed", "POST", "/plans", plan_of([out("db", -4_320, -1_410)]), 403, "owner_needed"),
+      ("ed", "GET", "/plans?limit=0", "", 400, "bad_request"),
+      ("ed", "GET", "/plans/none", "", 404, "not_found"),
+      ("eve", "POST", "{begun}/finish", "", 403, "forbidden"),
+      ("ed", "POST", "{begun}/finish", "[]", 400, "bad_request"),
+      ("ed", "POST", "{to_come}/finish", "", 409, "not_begun"),
+      ("eve", "DELETE", to_come, "", 403, "forbidden"),
+      ("ed", "DELETE", to_come, "[]", 400, "bad_request"),
+      ("ed", "DELETE", begun, "", 403, "owner_needed"),
+    ] {
+      expect_refusal(signed_in(caller).call(method, path, body), status, code)
+      expect everything_stored() == original
+    }
+  })
+}
+
 fn further_failures(reply: Reply) -> List<RiskView> {
   json.decode<List<RiskView>>(reply.json_at("further_failures"))
 }

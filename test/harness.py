@@ -39,7 +39,9 @@ def call(method, path, body=None, *, status, token=ENGINEER):
     text = response.read()
     connection.close()
     assert response.status == status, (method, path, response.status, text[:300])
-    return text and json.loads(text)
+    reply = text and json.loads(text)
+    assert status < 400 or (reply["error"] and reply["message"]), (method, path, text[:300])
+    return reply
 
 
 def put(name, component, status=201):
