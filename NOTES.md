@@ -30,6 +30,8 @@ None.
 15. Nothing that an engineer does makes a critical function count as running in a minute that has begun,
     and in which it was stopped.
 16. A report lists every further failure. None is left out to save time.
+17. Every error that a route gives has a code and a message, and neither is empty.
+18. A `PUT` that's refused changes nothing.
 
 ## Other rules
 - The allowance is per plan. So with 15 minutes allowed and no budget, four plans a minute apart can

@@ -223,6 +223,7 @@ store's word for what it holds. These are only tested:
 - That each route hands the stored data to the right function.
 - That the plan which a route saves, or replies with, is the one that it judged, moved or finished.
 - That a `PUT` keeps needs and budgets that it doesn't mention, and that no write ignores a body.
+- That every error has a code and a message, and that a refused `PUT` changes nothing.
 - Reading and writing JSON, which plans are on a page, and that valid input isn't refused.
 - The rest of `newly_failing`: its order, that it's right for the moment when the change is saved, and that
   the change is still made when the list is given up.

@@ -11,7 +11,7 @@ pub fn respond(request: Request, failure: Error) -> Response {
   var message = sentence
   for (name, value) in values { message = message.replace("\{{name}}", value) }
 
-  body = json.object().put("error", failure.client_code()).put("message", message)
+  body = json.object().put("error", http.error_code(request, failure)).put("message", message)
   http.json(failure.status, body.finish())
 }
 
