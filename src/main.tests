@@ -1311,6 +1311,28 @@ test "a PUT that leaves out a list is a bad_request" {
   })
 }
 
+fn expect_repeated(field: Str, reply: Reply) {
+  expect_refusal(reply, 400, "bad_request")
+  expect reply.text_at("message") == "{field}: appears twice" and reply.text_at("field") == field
+}
+
+test "a PUT that repeats a field is told which, even if it leaves out a list too" {
+  with_server(() => {
+    set_up_lab()
+    original = copy stored("lab").body
+    for (name, body, field) in [
+      ("app", `{"kind":"system","needs":[{"of":["db"]}],"needs":[]}`, "needs"),
+      ("app", `{"kind":"system","needs":[{"of":["db"],"of":["spare"]}]}`, "needs[0].of"),
+      ("lab", `{"kind":"system","kind":"system"}`, "kind"),
+    ] {
+      expect_repeated(field, put(name, body))
+    }
+
+    expect stored("app").status() == 404
+    expect stored("lab").body == original and put("lab", original).status() == 200
+  })
+}
+
 test "a plan isn't finished now if the body asks for later" {
   with_server(() => {
     set_up_clinic()
