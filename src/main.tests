@@ -1333,6 +1333,86 @@ test "a PUT that repeats a field is told which, even if it leaves out a list too
   })
 }
 
+// Each way to give one field of this JSON a second time, as that field's path and the new text.
+fn with_one_repeat(value: json.Node, again: Str) -> List<(Text, Text)> {
+  whole = value.json()
+  var found = List<(Text, Text)>(), parts = List<(Text, json.Node)>()
+  for member in value.as_object() else json.no_members {
+    repeat = "{json.quote(member.name)}:{again}"
+    found.push((".{member.name}", "{whole.trim_suffix("}")},{repeat}}"))
+    parts.push((".{member.name}", member.value))
+  }
+
+  for item in value.as_list() else json.no_items { parts.push(("[{parts.size}]", item)) }
+
+  for (step, part) in parts {
+    for (path, text) in with_one_repeat(part, again) {
+      found.push((step + path, whole.replace(part.json(), text)))
+    }
+  }
+
+  found
+}
+
+test "every route names a repeated field, wherever it is and whatever it holds" (
+  value: json.Sample,
+) {
+  with_server(() => {
+    set_up_lab()
+    (olga, original) = (signed_in("olga"), everything_stored())
+    lab = critical(
+      `"name":"lab","description":"Results","allowed_downtime_minutes":5,`
+        + `"budgets":[{"minutes":5,"per_minutes":60},{"minutes":9,"per_minutes":600}],`
+        + `"needs":[{"of":["db","spare"],"at_least":1,"buffer_minutes":5},`
+        + `{"of":["db"],"standbys":[{"name":"spare","switchover_minutes":10}]}]`
+    )
+    plan = unavoidable([out("db", 0, 10), out("spare", 20, 30)])
+    for (method, path, accepted) in [
+      ("PUT", "/components/lab", lab),
+      ("POST", "/checks", plan),
+      ("POST", "/plans", plan),
+      ("POST", "/openings", plan.trim_suffix("}") + `,"step_minutes":60,"steps":3}`),
+    ] {
+      for (field, body) in with_one_repeat(json.parse(accepted).root(), value.tree().json()) {
+        expect_repeated(field.trim_prefix("."), olga.call(method, path, body))
+      }
+    }
+
+    expect everything_stored() == original
+  })
+}
+
+test "a PUT names its first repeat, even among unknown or invalid fields" {
+  with_server(() => {
+    set_up_lab()
+    for (body, field) in [
+      (`{"kind":"system","\u006bind":"system"}`, "kind"),
+      (`{"needs":[{"of":["db"],"of":[]}],"needs":[]}`, "needs[0].of"),
+      (`{"needs":[],"needs":[{"of":["db"],"of":[]}]}`, "needs"),
+      (`{"kind":"server","needs":[{"of":[]},{"of":["db"],"of":["db"]}]}`, "needs[1].of"),
+      (`{"color":"red","kind":"system","kind":"system"}`, "kind"),
+      (`{"kind":"system","color":"red","color":"red"}`, "color"),
+    ] {
+      for name in ["lab", "new", "NEW"] { expect_repeated(field, put(name, body)) }
+    }
+  })
+}
+
+test "a PUT names the text that has half a character" {
+  with_server(() => {
+    set_up_lab()
+    for (body, field) in [
+      (`{"kind":"system","description":"\ud83d"}`, "description"),
+      (`{"description":"\ud83d\ude00 \ufffd","needs":[{"of":["db","\ude00"]}]}`, "needs[0].of[1]"),
+    ] {
+      refused = put("lab", body)
+      expect_refusal(refused, 400, "bad_request")
+      expect refused.text_at("message") == "{field}: has half of a surrogate pair"
+      expect refused.text_at("field") == field
+    }
+  })
+}
+
 test "a plan isn't finished now if the body asks for later" {
   with_server(() => {
     set_up_clinic()
