@@ -40,6 +40,9 @@ None.
   field is shown without it.
 - A `null` for a component's `budgets` or `name` counts as leaving it out, so only `[]` removes budgets.
   A `PUT` that leaves out the description or the allowance still removes it.
+- A `PUT` that repeats a field gets `bad_request` with the first repeat's path, ahead of a list that's
+  left out, and of an unknown or invalid field. So does one whose text has half of a surrogate pair, if
+  that comes earlier in the body.
 - A budget counts past stops as today's dependencies would have them. So changing what a function needs
   can add or remove last week's minutes.
 - An unavoidable plan "fails already" if it's over any allowance or budget, of any function.

@@ -38,9 +38,11 @@ fn put(
   owner: Staff<Text>,
   request: Request,
   name: Str,
-  fields: json.Doc,
+  raw: http.Body,
+  untyped: http.Later<json.Doc>,
   body: http.Later<SentComponent>,
 ) -> Response {
+  fields = untyped.read() catch failure { fail refusals.with_bad_field(failure, raw) }
   _ = error.check_field("name", Name.of(name), "must be 1 to 64 of a-z, 0-9, '-', '_' and '.'")
   writes.respond(
     request,

@@ -23,6 +23,33 @@ pub fn check_empty(body: http.Body, message: error.Sentence) {
   if sent.root().as_object()?.count() != 0 { fail error.bad_request(message) }
 }
 
+// A json.Doc refuses a repeated field or half a character without saying where. This finds the
+// first of those, and leaves any other failure as it is.
+pub fn with_bad_field(take failure: Error, body: http.Body) -> Error {
+  options = json.Options { allow_duplicates: true, from_request: true, keep_deeper_raw: true }
+  sent = json.parse_with(body.bytes, options) catch _ { return failure }
+  check_fields(sent.root()) catch found { return http.json_failure(found) }
+  failure
+}
+
+// It goes no deeper than the 100 levels that are parsed.
+fn check_fields(node: json.Node) {
+  match node.value() {
+    :object(members) => {
+      var seen = Set<Text>()
+      for member in members {
+        if not seen.add(member.name) { fail member.value.error("appears twice") }
+        check_fields(member.value)
+      }
+    }
+    :list(items) => for item in items { check_fields(item) }
+    :text(_) if json.has_lone_surrogate(node.raw().text()) => {
+      fail node.error("has half of a surrogate pair")
+    }
+    else => {}
+  }
+}
+
 pub fn outage_recorded(name: Str, plan_id: Str) -> Error {
   error.with_sentence(
     error.conflict(code: "outage_recorded"),
