@@ -32,13 +32,14 @@ pub fn with_bad_field(take failure: Error, body: http.Body) -> Error {
   failure
 }
 
-// It goes no deeper than the 100 levels that are parsed.
 fn check_fields(node: json.Node) {
   match node.value() {
     :object(members) => {
       var seen = Set<Text>()
       for member in members {
         if not seen.add(member.name) { fail member.value.error("appears twice") }
+
+        // allow(may-not-terminate): Each call goes a level down, and only 100 are parsed.
         check_fields(member.value)
       }
     }
