@@ -53,8 +53,7 @@ Finishing and the two `DELETE`s take no body, and any but an empty one or `{}` g
 A write that repeats an `idempotency-key` header gets the first reply. If that was over 1 MB, as when a
 plan is judged with thousands of others or a change spoils thousands, it gets 409 `already_done`, which
 means that the write was saved. An error is `{"error": code, "message": sentence}`, and neither is empty.
-If it's about one field, such as one that appears twice, it also has that path as `field`, as in
-`needs[0].of`.
+One for a field that appears twice also has that field's path as `field`, such as `needs[0].of`.
 
 ### Budgets, and finding an opening
 
