@@ -48,6 +48,9 @@ a further failure that would stop them.
 | `DELETE /plans/:id` | its author, or an owner | Cancels a plan, and replies 200 with `newly_failing`. Once any of its outages has begun, only an owner may, and an engineer who wrote it gets 403 `owner_needed`. |
 | `GET /healthz` | anyone | Says that the server is up. |
 
+Dependencies can't form a cycle, so describe systems that need each other as one component. A past outage
+of a component that has been removed is ignored.
+
 Finishing and the two `DELETE`s take no body, and any but an empty one or `{}` gets 400.
 
 A write that repeats an `idempotency-key` header gets the first reply. If that was over 1 MB, as when a
@@ -57,7 +60,8 @@ One for a field that appears twice also has that field's path as `field`, such a
 
 ### Budgets, and finding an opening
 
-The allowance is per plan. To limit downtime by the hour or month, give a critical function up to four
+The allowance is per plan. So with 15 minutes allowed and no budget, four plans a minute apart can stop a
+function for 60 minutes in 63. To limit downtime by the hour or month, give a critical function up to four
 `budgets`, each with its own `per_minutes` (at most 525,600) and fewer `minutes` than that.
 
     put wristbands '{"kind": "critical_function", "needs": [{"of": ["engine"]}], "budgets": [
@@ -216,8 +220,8 @@ the check for "its author or an owner" are only tested.
 - The library's sort of the components is checked on every call to give each one once, after its needs.
 
 **Past downtime can still change.** It's worked out afresh from today's dependencies and the outages on
-record. So a budget can get minutes back when an owner changes a need, or records a past outage that
-joins several switchovers into one.
+record. So an owner who changes a need can add or remove last week's minutes. A budget also gets minutes
+back when an owner records a past outage that joins several switchovers into one.
 
 **Where the proofs stop.** They don't cover a call that runs out of time or memory, and they take the
 store's word for what it holds. These are only tested:
