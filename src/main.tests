@@ -19,7 +19,7 @@ import ./times { Interval }
 
 with scenarios
 
-fn with_server(scenario: fn()) {
+pub fn with_server(scenario: fn()) {
   settings: List<Text> = [
     "OWNER_TOKENS=olga:token-for-tests-olga",
     "ENGINEER_TOKENS=ed:token-for-tests-ed,eve:token-for-tests-eve",
@@ -36,41 +36,6 @@ fn put(name: Str, body: Str) -> Reply { signed_in("olga").put("/components/{name
 
 const server = `{"kind":"system"}`
 
-test "only a system owner stores a component, and it survives a crash" {
-  with_server(() => {
-    expect anonymous().put("/components/db", server).status() == 401
-    expect signed_in("mallory").put("/components/db", server).status() == 401
-    expect signed_in("ed").put("/components/db", server).status() == 403
-    expect put("db", server).status() == 201
-
-    kill()
-    start([])
-    expect put("db", server).status() == 200
-  })
-}
-
-test "a component that makes no sense is refused" {
-  with_server(() => {
-    for name in ["a", "b"] { expect put(name, server).status() == 201 }
-
-    expect put("DB", server).status() == 400
-    for body in [
-      `{"kind":"critical_function"}`,
-      `{"kind":"critical_function","allowed_downtime_minutes":-1}`,
-      `{"kind":"function","allowed_downtime_minutes":5}`,
-      `{"kind":"function","need":[{"of":["a"]}]}`,
-      `{"kind":"function","needs":[{"of":[]}]}`,
-      `{"kind":"function","needs":[{"of":["a","b"],"at_least":0}]}`,
-      `{"kind":"function","needs":[{"of":["a","b"],"at_least":3}]}`,
-      `{"kind":"function","needs":[{"of":["a","a"],"at_least":1}]}`,
-      `{"kind":"function","needs":[{"of":["a"],"standbys":[{"name":"a","switchover_minutes":1}]}]}`,
-      `{"kind":"function","needs":[{"of":["a"],"standbys":[{"name":"b"}]}]}`,
-    ] {
-      expect put("lab", body).status() == 400
-    }
-  })
-}
-
 fn needing(name: Str) -> Text { `{"kind":"system","needs":[{"of":["` + name + `"]}]}` }
 
 test "components are listed, read and removed" {
@@ -85,24 +50,6 @@ test "components are listed, read and removed" {
     expect olga.delete("/components/app").status() == 204
     expect olga.delete("/components/app").status() == 404
     expect ed.get("/components/app").status() == 404
-  })
-}
-
-test "a dependency can't be missing, removed or circular" {
-  with_server(() => {
-    missing = put("app", needing("db"))
-    expect missing.status() == 409 and missing.text_at("error") == "missing_dependency"
-    expect missing.text_at("message") == "app would need db, which wouldn't exist."
-    standby =
-      `{"kind":"system","needs":[{"of":["db"],"standbys":[{"name":"x","switchover_minutes":1}]}]}`
-    expect put("db", server).status() == 201
-    expect put("app", standby).text_at("error") == "missing_dependency"
-
-    expect put("app", needing("db")).status() == 201
-    expect signed_in("olga").delete("/components/db").text_at("error") == "missing_dependency"
-    expect put("db", needing("app")).text_at("error") == "dependency_cycle"
-    expect put("db", needing("db")).text_at("error") == "dependency_cycle"
-    expect signed_in("ed").get("/components/db").int_at("needs.size") == 0
   })
 }
 
@@ -649,43 +596,6 @@ fn set_up_budgets() {
   expect put("imaging", imaging).status() == 201 and put("results", results).status() == 201
 }
 
-test "budgets are stored, and shown only for a component that has them" {
-  with_server(() => {
-    set_up_budgets()
-    kill()
-    start([])
-    ed = signed_in("ed")
-    expect ed.get("/components/wristbands").json_at("budgets")
-      == `[{"minutes":10,"per_minutes":60},{"minutes":25,"per_minutes":10080}]`
-    expect ed.get("/components/print").body
-      == `{"name":"print","kind":"system","description":"","needs":[]}`
-
-    widest = [(525_599, 525_600), (0, 1), (5, 7), (5, 6)]
-    expect put("wristbands", wristbands_with(widest)).json_at("budgets") == budgets(widest)
-  })
-}
-
-test "budgets that make no sense are refused" {
-  with_server(() => {
-    expect put("print", server).status() == 201
-    bodies: List<Text> = [
-      `{"kind":"critical_function"}`,
-      `{"kind":"system","budgets":[{"minutes":10,"per_minutes":60}]}`,
-      `{"kind":"function","budgets":[{"minutes":10,"per_minutes":60}]}`,
-      `{"kind":"critical_function","budgets":[{"minutes":1.5,"per_minutes":60}]}`,
-      `{"kind":"critical_function","budgets":[{"minutes":10}]}`,
-      wristbands_with([]),
-      wristbands_with([(60, 60)]),
-      wristbands_with([(-1, 60)]),
-      wristbands_with([(10, 525_601)]),
-      wristbands_with([(10, 60), (20, 120), (5, 60)]),
-      wristbands_with([(1, 10), (1, 20), (1, 30), (1, 40), (1, 50)]),
-    ]
-
-    for body in bodies { expect put("wristbands", body).status() == 400 }
-  })
-}
-
 // Day 1 is 1 March of the year after next.
 fn on_day(number: Int, time: Str) -> Timestamp {
   first = Timestamp.parse("2029-03-01T{time}:00Z") catch _ { panic("it's a time") }
@@ -1212,18 +1122,6 @@ test "changing an allowance doesn't erase needs or budgets, but [] does" {
   })
 }
 
-test "a component can be sent back as it was read, but only under its own name" {
-  with_server(() => {
-    set_up_clinic()
-    (lab, xray) = (copy stored("lab").body, copy stored("xray").body)
-    expect put("lab", lab).status() == 200 and stored("lab").body == lab
-    refused = put("xray", lab)
-    expect refused.status() == 400 and refused.text_at("field") == "name"
-    expect stored("xray").body == xray
-    expect put("new", lab).status() == 400 and stored("new").status() == 404
-  })
-}
-
 // What a body says about a list.
 type Mention = left_out | empty | filled
 
@@ -1316,23 +1214,6 @@ fn expect_repeated(field: Str, reply: Reply) {
   expect reply.text_at("message") == "{field}: appears twice" and reply.text_at("field") == field
 }
 
-test "a PUT that repeats a field is told which, even if it leaves out a list too" {
-  with_server(() => {
-    set_up_lab()
-    original = copy stored("lab").body
-    for (name, body, field) in [
-      ("app", `{"kind":"system","needs":[{"of":["db"]}],"needs":[]}`, "needs"),
-      ("app", `{"kind":"system","needs":[{"of":["db"],"of":["spare"]}]}`, "needs[0].of"),
-      ("lab", `{"kind":"system","kind":"system"}`, "kind"),
-    ] {
-      expect_repeated(field, put(name, body))
-    }
-
-    expect stored("app").status() == 404
-    expect stored("lab").body == original and put("lab", original).status() == 200
-  })
-}
-
 // Each way to give one field of this JSON a second time, as that field's path and the new text.
 fn with_one_repeat(value: json.Node, again: Str) -> List<(Text, Text)> {
   whole = value.json()
@@ -1379,37 +1260,6 @@ test "every route names a repeated field, wherever it is and whatever it holds" 
     }
 
     expect everything_stored() == original
-  })
-}
-
-test "a PUT names its first repeat, even among unknown or invalid fields" {
-  with_server(() => {
-    set_up_lab()
-    for (body, field) in [
-      (`{"kind":"system","\u006bind":"system"}`, "kind"),
-      (`{"needs":[{"of":["db"],"of":[]}],"needs":[]}`, "needs[0].of"),
-      (`{"needs":[],"needs":[{"of":["db"],"of":[]}]}`, "needs"),
-      (`{"kind":"server","needs":[{"of":[]},{"of":["db"],"of":["db"]}]}`, "needs[1].of"),
-      (`{"color":"red","kind":"system","kind":"system"}`, "kind"),
-      (`{"kind":"system","color":"red","color":"red"}`, "color"),
-    ] {
-      for name in ["lab", "new", "NEW"] { expect_repeated(field, put(name, body)) }
-    }
-  })
-}
-
-test "a PUT names the text that has half a character" {
-  with_server(() => {
-    set_up_lab()
-    for (body, field) in [
-      (`{"kind":"system","description":"\ud83d"}`, "description"),
-      (`{"description":"\ud83d\ude00 \ufffd","needs":[{"of":["db","\ude00"]}]}`, "needs[0].of[1]"),
-    ] {
-      refused = put("lab", body)
-      expect_refusal(refused, 400, "bad_request")
-      expect refused.text_at("message") == "{field}: has half of a surrogate pair"
-      expect refused.text_at("field") == field
-    }
   })
 }
 

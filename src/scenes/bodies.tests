@@ -1,0 +1,27 @@
+// The JSON that scenes send.
+import json
+
+pub const server = `{"kind":"system"}`
+
+// A list of needs, with just this one component.
+pub fn need_of(name: Str) -> Text { "[{json.object().texts("of", [name]).finish()}]" }
+
+pub fn server_needing(name: Str) -> Text {
+  json.object().put("kind", "system").raw("needs", need_of(name)).finish()
+}
+
+// Each budget is its minutes and its per_minutes.
+pub fn budgets_of(pairs: [(Int, Int)]) -> Text {
+  json.encode(pairs.map(((minutes, per)) => {
+    json.object().put("minutes", minutes).put("per_minutes", per).finish_raw()
+  }))
+}
+
+// A critical function, with only the fields that are given. `budgets` and `needs` are JSON.
+pub fn critical(allowed: Int? = none, budgets: Str? = none, needs: Str? = none) -> Text {
+  var body = json.object().put("kind", "critical_function")
+  if allowed is some(minutes) { body = body.put("allowed_downtime_minutes", minutes) }
+  if budgets is some(list) { body = body.raw("budgets", list) }
+  if needs is some(list) { body = body.raw("needs", list) }
+  body.finish()
+}

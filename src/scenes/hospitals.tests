@@ -1,0 +1,37 @@
+// The hospitals that scenes are played in, each named for what sets it apart.
+import ./bodies { budgets_of, critical, need_of, server }
+import ./calls { put }
+
+pub fn store(name: Str, body: Str) { expect put(name, body).status() == 201 }
+
+pub fn store_servers(names: [Str]) {
+  for name in names { store(name, server) }
+}
+
+pub fn wristbands_with(budgets: [(Int, Int)]) -> Text {
+  critical(budgets: budgets_of(budgets), needs: need_of("print"))
+}
+
+// Wristbands have budgets by the hour and the week. Imaging has an allowance and a monthly budget,
+// and results have a queue and a daily one. Nothing has a backup, and nothing needs the kiosk.
+pub fn store_many_budgets() {
+  store_servers(["print", "pacs", "feed", "kiosk"])
+  store("wristbands", wristbands_with([(10, 60), (25, 10_080)]))
+  store(
+    "imaging",
+    critical(allowed: 30, budgets: budgets_of([(45, 43_200)]), needs: need_of("pacs")),
+  )
+  queued = `[{"of":["feed"],"buffer_minutes":20}]`
+  store("results", critical(budgets: budgets_of([(10, 1_440)]), needs: queued))
+}
+
+pub const db_with_standby = `[{"of":["db"],"standbys":[{"name":"spare","switchover_minutes":10}]}]`
+
+// The lab's only limit is a budget of three switchovers a month. Admissions have one server, X-ray
+// has either of two, and nothing needs the till.
+pub fn store_budgeted_switchovers() {
+  store_servers(["admit-switch", "db", "spare", "web-a", "web-b", "till"])
+  store("admissions", critical(allowed: 15, needs: need_of("admit-switch")))
+  store("xray", critical(allowed: 15, needs: `[{"of":["web-a","web-b"],"at_least":1}]`))
+  store("lab", critical(budgets: budgets_of([(30, 43_200)]), needs: db_with_standby))
+}
