@@ -101,41 +101,6 @@ fn plan_of(outages: [TimedOutage]) -> Text {
 
 fn checked(outages: [TimedOutage]) -> Reply { signed_in("ed").post("/checks", plan_of(outages)) }
 
-test "a check says whether a plan passes, and why not" {
-  with_server(() => {
-    set_up_hospital()
-    expect checked([down("db-a", "02:00", "03:00")]).text_at("verdict") == "passed"
-    expect checked([down("engine", "02:00", "09:00")]).text_at("verdict") == "passed"
-
-    reply = checked([down("storage", "02:00", "02:16")])
-    expect reply.status() == 200 and reply.text_at("verdict") == "failed"
-    expect reply.text_at("period.end") == at("02:16")
-    expect reply.json_at("breaches")
-      == `[{"function":"lab-results","downtime_minutes":16,"allowed_downtime_minutes":15}]`
-  })
-}
-
-test "a plan that can't be judged is refused" {
-  with_server(() => {
-    set_up_hospital()
-    fine = down("db-a", "02:00", "03:00")
-    with_seconds = TimedOutage { ..fine, start: Timestamp.parse("2027-03-02T02:00:30Z") }
-    for (outage, field) in [
-      (down("db-c", "02:00", "03:00"), "outages[1].component"),
-      (down("db-a", "02:00", "02:00"), "outages[1].end"),
-      (with_seconds, "outages[1].start"),
-    ] {
-      reply = checked([fine, outage])
-      expect reply.status() == 400 and reply.text_at("field") == field
-    }
-
-    expect checked([]).status() == 400
-    expect checked(List.filled(500, fine)).status() == 200
-    expect checked(List.filled(501, fine)).status() == 400
-    expect anonymous().post("/checks", plan_of([fine])).status() == 401
-  })
-}
-
 fn record(name: Str, outages: [TimedOutage]) -> Reply {
   signed_in(name).post("/plans", plan_of(outages))
 }
@@ -495,80 +460,6 @@ test "whatever fails, an acknowledged plan is kept and a retry doesn't record it
 
     for i in 0..2 { expect record_with_key(i).status() == 201 }
     expect signed_in("ed").get("/plans").int_at("plans.size") == 2
-  })
-}
-
-// A function's timeline, as in "02:00 stopped 02:05 degraded 03:00".
-fn timeline_of(reply: Reply, function: Int) -> Text {
-  path = "functions.{function}.timeline"
-  var line = copy reply.text_at("{path}.0.start")[11..16]
-  for i in 0..reply.int_at("{path}.size") {
-    line += " {reply.text_at("{path}.{i}.state")} {reply.text_at("{path}.{i}.end")[11..16]}"
-  }
-
-  line
-}
-
-test "a report shows which functions stop, when, and which lose a backup" {
-  with_server(() => {
-    set_up_hospital()
-    outages = [down("db-a", "02:10", "02:20"), down("engine", "02:00", "02:30")]
-    reply = checked(outages)
-    expect reply.text_at("functions.0.name") == "lab-results"
-    expect timeline_of(reply, 0) == "02:00 working 02:10 stopped 02:15 degraded 02:20 working 02:30"
-    expect reply.json_at("functions.0.lost_backup")
-      == `[{"start":"2027-03-02T02:15:00Z","end":"2027-03-02T02:20:00Z"}]`
-
-    expect timeline_of(reply, 1) == "02:00 degraded 02:20 stopped 02:30 degraded 02:50"
-    expect reply.text_at("functions.1.stops_at") == at("02:20")
-    expect reply.int_at("functions.1.downtime_minutes") == 10
-    expect reply.int_at("functions.1.lost_backup.size") == 0
-
-    id = record("ed", outages).text_at("id")
-    expect shown(id).json_at("functions") == reply.json_at("functions")
-  })
-}
-
-test "the worst affected functions come first" {
-  with_server(() => {
-    set_up_hospital()
-    reply = checked([down("engine", "02:00", "02:10")])
-    expect reply.text_at("functions.0.name") == "labels" and reply.int_at("functions.size") == 2
-    expect reply.text_at("functions.0.worst_state") == "degraded"
-    expect reply.text_at("functions.1.worst_state") == "working"
-  })
-}
-
-test "a stop is traced to this plan's outage and to a recorded one" {
-  with_server(() => {
-    set_up_hospital()
-    id = record("eve", [down("app-1", "01:00", "02:10")]).text_at("id")
-    reply = checked([down("app-2", "02:00", "02:30")])
-    expect reply.text_at("functions.0.chains.0.state") == "stopped"
-    expect reply.json_at("functions.0.chains.0.during")
-      == `[{"start":"2027-03-02T02:00:00Z","end":"2027-03-02T02:10:00Z"}]`
-    expect reply.json_at("functions.0.chains.0.path")
-      == `[{"component":"app-1","reason":"outage"},{"component":"lab-results","reason":"need_not_met"}]`
-    expect reply.json_at("functions.0.chains.0.plans") == "[\"{id}\"]"
-    expect reply.json_at("functions.0.chains.1.plans") == `["this"]`
-    expect reply.text_at("functions.0.chains.2.path.1.reason") == "lost_backup"
-    expect reply.int_at("functions.0.chains.size") == 3
-      and reply.int_at("functions.1.chains.size") == 0
-  })
-}
-
-test "a report lists the further failures that would stop something critical, new ones first" {
-  with_server(() => {
-    set_up_hospital()
-    reply = checked([down("app-1", "02:00", "02:30")])
-    names = List.filled_by(reply.int_at("further_failures.size"), i => {
-      reply.text_at("further_failures.{i}.component")
-    })
-
-    expect names == ["app-2", "app-3", "db-a", "storage"]
-    expect reply.json_at("further_failures.0")
-      == `{"component":"app-2","fails_at":"2027-03-02T02:00:00Z","function":"lab-results",`
-        + `"stops_at":"2027-03-02T02:00:00Z","added_minutes":30,"added_minutes_without_plan":0}`
   })
 }
 
@@ -1405,23 +1296,6 @@ test "each refusal has its code and a message, and changes nothing" {
       expect_refusal(signed_in(caller).call(method, path, body), status, code)
       expect everything_stored() == original
     }
-  })
-}
-
-fn further_failures(reply: Reply) -> List<RiskView> {
-  json.decode<List<RiskView>>(reply.json_at("further_failures"))
-}
-
-test "a risk that the plan makes worse comes before one that it doesn't change" {
-  with_server(() => {
-    set_up_clinic()
-    reply = checked([out("spare", 600, 840), out("web-a", 600, 840)])
-    expect reply.text_at("verdict") == "passed"
-    listed = further_failures(reply).map(risk => {
-      "{risk.component} {risk.function} {risk.added_minutes} {risk.added_minutes_without_plan}"
-    })
-
-    expect listed == ["web-b xray 240 0", "db lab 240 10", "admit-switch admissions 240 240"]
   })
 }
 

@@ -1,5 +1,7 @@
 // The JSON that scenes send.
 import json
+import ../plan_json { TimedOutage }
+import ./minutes { at }
 
 pub const server = `{"kind":"system"}`
 
@@ -24,4 +26,28 @@ pub fn critical(allowed: Int? = none, budgets: Str? = none, needs: Str? = none) 
   if budgets is some(list) { body = body.raw("budgets", list) }
   if needs is some(list) { body = body.raw("needs", list) }
   body.finish()
+}
+
+pub fn down(component: Str, start: Int, end: Int) -> TimedOutage {
+  TimedOutage { component, start: at(start), end: at(end) }
+}
+
+pub fn plan_body(
+  outages: [TimedOutage],
+  unavoidable: Bool? = none,
+  title: Str = "Patching",
+) -> Text {
+  var body = json.object().put("title", title)
+  if unavoidable is some(flag) { body = body.put("unavoidable", flag) }
+  body.put("outages", copy outages).finish()
+}
+
+// The object with one field set to `value`, which is JSON.
+pub fn with_field(object: Str, name: Str, value: Str) -> Text {
+  var changed = json.object()
+  for member in json.parse(object).root().entries() {
+    if member.name != name { changed = changed.raw(member.name, member.value.json()) }
+  }
+
+  changed.raw(name, value).finish()
 }

@@ -1,5 +1,7 @@
 // The requests that scenes make. Olga is an owner, and Ed and Eve are engineers.
 import server/scenarios { Reply, TestClient, as_user }
+import ../plan_json { TimedOutage }
+import ./bodies { plan_body }
 
 pub fn signed_in(name: Str) -> TestClient {
   as_user(name).with_header("authorization", "Bearer [REDACTED]{name}")
@@ -10,3 +12,20 @@ pub fn put(name: Str, body: Str) -> Reply { signed_in("olga").put("/components/{
 pub fn stored(name: Str) -> Reply { signed_in("ed").get("/components/{name}") }
 
 pub fn remove(name: Str) -> Reply { signed_in("olga").delete("/components/{name}") }
+
+pub fn checked(outages: [TimedOutage], unavoidable: Bool? = none) -> Reply {
+  signed_in("ed").post("/checks", plan_body(outages, unavoidable))
+}
+
+pub fn record(name: Str, outages: [TimedOutage], unavoidable: Bool? = none) -> Reply {
+  signed_in(name).post("/plans", plan_body(outages, unavoidable))
+}
+
+// Ed records a plan that has to pass, and gets its id.
+pub fn record_passing(outages: [TimedOutage]) -> Text {
+  reply = record("ed", outages)
+  expect reply.status() == 201 and reply.text_at("verdict") == "passed"
+  reply.text_at("id")
+}
+
+pub fn shown(id: Str) -> Reply { signed_in("eve").get("/plans/{id}") }

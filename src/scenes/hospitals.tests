@@ -1,11 +1,24 @@
 // The hospitals that scenes are played in, each named for what sets it apart.
-import ./bodies { budgets_of, critical, need_of, server }
+import ./bodies { budgets_of, critical, need_of, server, server_needing }
 import ./calls { put }
 
 pub fn store(name: Str, body: Str) { expect put(name, body).status() == 201 }
 
 pub fn store_servers(names: [Str]) {
   for name in names { store(name, server) }
+}
+
+// Lab results are allowed 15 minutes, and need any two of three servers and a database with a
+// standby. Both databases are on one storage array. Labels aren't critical, and can queue for the
+// engine for 20 minutes.
+pub fn store_shared_storage() {
+  store_servers(["app-1", "app-2", "app-3", "storage", "engine"])
+  for name in ["db-a", "db-b"] { store(name, server_needing("storage")) }
+
+  needs = `[{"of":["app-1","app-2","app-3"],"at_least":2},`
+    + `{"of":["db-a"],"standbys":[{"name":"db-b","switchover_minutes":5}]}]`
+  store("lab-results", critical(allowed: 15, needs: needs))
+  store("labels", `{"kind":"function","needs":[{"of":["engine"],"buffer_minutes":20}]}`)
 }
 
 pub fn wristbands_with(budgets: [(Int, Int)]) -> Text {
