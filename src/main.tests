@@ -38,36 +38,6 @@ const server = `{"kind":"system"}`
 
 fn needing(name: Str) -> Text { `{"kind":"system","needs":[{"of":["` + name + `"]}]}` }
 
-test "components are listed, read and removed" {
-  with_server(() => {
-    (olga, ed) = (signed_in("olga"), signed_in("ed"))
-    expect put("db", server).status() == 201 and put("app", needing("db")).status() == 201
-    expect ed.get("/components").text_at("components.1.name") == "db"
-    expect ed.get("/components/app").text_at("needs.0.of.0") == "db"
-    expect anonymous().get("/components").status() == 401
-
-    expect ed.delete("/components/app").status() == 403
-    expect olga.delete("/components/app").status() == 204
-    expect olga.delete("/components/app").status() == 404
-    expect ed.get("/components/app").status() == 404
-  })
-}
-
-test "a component isn't removed just as another comes to need it" {
-  with_server(() => {
-    expect put("db", server).status() == 201
-    statuses = simulate(only: [], () => tasks.map_index(2, i => {
-      if i == 0 {
-        put("app", needing("db")).status()
-      } else {
-        signed_in("olga").delete("/components/db").status()
-      }
-    }))
-
-    expect statuses == [201, 409] or statuses == [409, 204]
-  })
-}
-
 // Lab results need any two of three servers and a database with a standby. Both databases are on
 // one storage array. Labels need an interface engine, and can queue for 20 minutes.
 fn set_up_hospital() {
@@ -278,139 +248,6 @@ test "a cancellation names the plan that it leaves with a switchover" {
 
     last = signed_in("ed").delete("/plans/{id}")
     expect last.status() == 200 and newly_failing(last) == []
-  })
-}
-
-test "a change of a component names the plans that it spoils, unless they've ended" {
-  with_server(() => {
-    set_up_small_hospital()
-    late = record("ed", [down("engine", "04:00", "04:08")]).text_at("id")
-    early = record("ed", [down("engine", "01:00", "01:07")]).text_at("id")
-    last_year = TimedOutage {
-      component: "engine",
-      start: Timestamp.parse("2026-03-02T04:00:00Z"),
-      end: Timestamp.parse("2026-03-02T04:08:00Z"),
-    }
-
-    ended = record("ed", [last_year]).text_at("id")
-    lowered = put("labels", labels_allowing(5))
-    expect lowered.status() == 200 and lowered.int_at("allowed_downtime_minutes") == 5
-    expect lowered.text_at("name") == "labels" and newly_failing(lowered) == [early, late]
-    expect shown(ended).text_at("verdict") == "failed"
-    expect not signed_in("ed").get("/components/labels").contains("newly_failing")
-
-    expect newly_failing(put("labels", labels_allowing(4))) == []
-    expect newly_failing(put("labels", labels_allowing(10))) == []
-    till = put("till", server)
-    expect till.status() == 201 and newly_failing(till) == []
-    expect newly_failing(put("wristbands", labels_allowing(7))) == [late]
-  })
-}
-
-test "of changes sent at once that would each spoil a plan, just one names it" {
-  with_server(() => {
-    set_up_small_hospital()
-    first = record_unavoidable("olga", [down("db-a", "02:00", "02:30")]).text_at("id")
-    id = record("ed", [down("db-a", "02:30", "03:00"), down("engine", "02:30", "02:38")])
-      .text_at("id")
-    replies = simulate(only: [], () => tasks.map_index(3, i => {
-      if i == 0 {
-        signed_in("olga").delete("/plans/{first}")
-      } else {
-        put("labels", labels_allowing(i))
-      }
-    }))
-
-    expect replies.flat_map(newly_failing) == [id]
-  })
-}
-
-test "of two changes sent at once that only together spoil a plan, one names it" {
-  with_server(() => {
-    set_up_hospital()
-    id = record("ed", [down("engine", "02:00", "03:00")]).text_at("id")
-    replies =
-      simulate(only: [], () => tasks.map(["app-1", "app-2"], name => put(name, needing("engine"))))
-    expect replies.flat_map(newly_failing) == [id]
-  })
-}
-
-test "a plan that's sent just as a change would spoil it is refused or named" {
-  with_server(() => {
-    set_up_small_hospital()
-    replies = simulate(only: [], () => tasks.map_index(3, i => {
-      if i < 2 {
-        record("ed", [down("engine", "0{i}:00", "0{i}:08")])
-      } else {
-        put("labels", labels_allowing(5))
-      }
-    }))
-
-    recorded = replies[..2].filter(reply => reply.status() != 409)
-    expect newly_failing(replies[2]) == recorded.map(reply => reply.text_at("id"))
-  })
-}
-
-test "a plan that's still being saved is named, and one that ends meanwhile isn't" {
-  with_server(() => {
-    set_up_small_hospital()
-    expect record("ed", [down("engine", "02:00", "02:08")]).status() == 201
-    wait_until("02:07", seconds: 59)
-    set_disk_fault(:slow(2s))
-    (recorded, lowered) = tasks.all(
-      () => record("ed", [down("engine", "04:00", "04:08")]),
-      () => {
-        _ = tasks.sleep(100ms)
-        put("labels", labels_allowing(5))
-      },
-    )
-
-    expect newly_failing(lowered) == [recorded.text_at("id")]
-  })
-}
-
-test "a change that waits too long for its turn is made, and says that it's unchecked" {
-  with_server(() => {
-    set_up_small_hospital()
-    id = record("ed", [down("engine", "04:00", "04:08")]).text_at("id")
-    set_disk_fault(:slow(11s))
-    replies = tasks.map([9, 5], minutes => {
-      if minutes == 5 { _ = tasks.sleep(100ms) }
-      signed_in("olga").with_timeout(1m).put("/components/labels", labels_allowing(minutes))
-    })
-
-    set_disk_fault(:ok)
-    expect newly_failing(replies[0]) == []
-    expect replies[1].status() == 200 and replies[1].json_at("plans_unchecked") == "true"
-    expect not replies[1].contains("newly_failing")
-    expect shown(id).text_at("verdict") == "failed"
-  })
-}
-
-fn lower_with_key() -> Reply {
-  signed_in("olga")
-    .with_header("idempotency-key", "lower")
-    .put("/components/labels", labels_allowing(5))
-}
-
-test "whatever fails, the retry of a change names the plan that it spoiled" {
-  with_server(() => {
-    set_up_small_hospital()
-    id = record("ed", [down("engine", "04:00", "04:08")]).text_at("id")
-    reply = simulate(lower_with_key)
-    if reply.end is :status(200) { expect newly_failing(reply) == [id] }
-    expect newly_failing(lower_with_key()) == [id]
-  })
-}
-
-test "a component can be removed only once its outages are over" {
-  with_server(() => {
-    expect put("old", server).status() == 201
-    id = record("ed", [down("old", "02:00", "03:00")]).text_at("id")
-    expect signed_in("olga").delete("/components/old").text_at("error") == "outage_recorded"
-    wait(day)
-    expect signed_in("olga").delete("/components/old").status() == 204
-    expect shown(id).text_at("verdict") == "passed"
   })
 }
 
@@ -988,87 +825,6 @@ fn set_up_clinic() {
 
 fn critical(fields: Str) -> Text { `{"kind":"critical_function",` + fields + `}` }
 
-fn stored(name: Str) -> Reply { signed_in("ed").get("/components/{name}") }
-
-fn asks_for(field: Str, reply: Reply) -> Bool {
-  reply.status() == 400
-    and reply.text_at("message").contains(field)
-    and reply.text_at("message").contains("[]")
-}
-
-test "changing an allowance doesn't erase needs or budgets, but [] does" {
-  with_server(() => {
-    set_up_clinic()
-    (allowance, ten_hours) = (`"allowed_downtime_minutes":20`, [out("admit-switch", 600, 1_200)])
-    expect asks_for("needs", put("admissions", critical(allowance)))
-    expect stored("admissions").int_at("allowed_downtime_minutes") == 15
-    expect checked(ten_hours).text_at("verdict") == "failed"
-    expect asks_for("budgets", put("lab", critical("{lab_needs},{allowance}")))
-    expect asks_for("budgets", put("lab", critical(lab_needs)))
-    expect asks_for("budgets", put("lab", critical("{lab_needs},{allowance},\"budgets\":null")))
-    expect put("till", server).status() == 200
-
-    expect put("admissions", critical(allowance + `,"needs":[]`)).status() == 200
-    expect checked(ten_hours).text_at("verdict") == "passed"
-  })
-}
-
-// What a body says about a list.
-type Mention = left_out | empty | filled
-
-fn body_with(allowed: Int, needs: Mention, budget: Mention) -> Text {
-  var fields = "\"allowed_downtime_minutes\":{allowed}"
-  for (mention, name, filled) in [
-    (needs, "needs", `[{"of":["db"],"buffer_minutes":N}]`),
-    (budget, "budgets", `[{"minutes":N,"per_minutes":60}]`),
-  ] {
-    match mention {
-      :left_out => {}
-      :empty => fields += ",\"{name}\":[]"
-      :filled => fields += ",\"{name}\":{filled.replace("N", "{allowed}")}"
-    }
-  }
-
-  critical(fields)
-}
-
-test "a PUT replaces the whole component, unless it would remove a list that it doesn't mention" {
-  (had_needs, had_budgets) = (each(Mention.all), each(Mention.all))
-  with_server(() => {
-    expect put("db", server).status() == 201
-    for needs in Mention.all {
-      for budget in Mention.all {
-        (name, body) = ("{needs.name}-{budget.name}", body_with(20, needs, budget))
-        expect put(name, body_with(15, had_needs, had_budgets)).status() == 201
-        original = copy stored(name).body
-        reply = put(name, body)
-        loses_needs = had_needs is :filled and needs is :left_out
-        loses_budgets = had_budgets is :filled and budget is :left_out
-        expect (asks_for("needs", reply), asks_for("budgets", reply))
-          == (loses_needs, loses_budgets)
-        if loses_needs or loses_budgets {
-          expect stored(name).body == original
-        } else {
-          expect reply.status() == 200 and put("new-{name}", body).status() == 201
-          expect stored(name).body == stored("new-{name}").body.replace("new-", "")
-        }
-      }
-    }
-  })
-}
-
-test "needs that are stored just as a PUT leaves them out aren't lost" {
-  with_server(() => {
-    for name in ["db", "app"] { expect put(name, server).status() == 201 }
-    statuses = simulate(only: [], () => tasks.map_index(2, i => {
-      put("app", if i == 0 { needing("db") } else { copy server }).status()
-    }))
-
-    expect statuses == [200, 200] or statuses == [200, 400]
-    expect stored("app").int_at("needs.size") == 1
-  })
-}
-
 fn set_up_lab() {
   for name in ["db", "spare"] { expect put(name, server).status() == 201 }
 
@@ -1079,25 +835,6 @@ fn set_up_lab() {
 fn expect_refusal(reply: Reply, status: Int, code: Str) {
   expect reply.status() == status and reply.text_at("error") == code
   expect not reply.text_at("message").is_blank()
-}
-
-test "a PUT that leaves out a list is a bad_request" {
-  with_server(() => {
-    set_up_lab()
-    original = copy stored("lab").body
-    for (added, missing) in [
-      ("", "needs and budgets"),
-      (`,"needs":[]`, "budgets"),
-      (`,"budgets":[]`, "needs"),
-    ] {
-      refused = put("lab", critical(`"allowed_downtime_minutes":20` + added))
-      expect_refusal(refused, 400, "bad_request")
-      expect refused.text_at("message")
-        == "This component has {missing}, which the body leaves out. Send them again, or send [] to remove them."
-    }
-
-    expect stored("lab").body == original and put("lab", original).status() == 200
-  })
 }
 
 fn expect_repeated(field: Str, reply: Reply) {

@@ -29,3 +29,5 @@ pub fn record_passing(outages: [TimedOutage]) -> Text {
 }
 
 pub fn shown(id: Str) -> Reply { signed_in("eve").get("/plans/{id}") }
+
+pub fn cancel(name: Str, id: Str) -> Reply { signed_in(name).delete("/plans/{id}") }

@@ -21,6 +21,18 @@ pub fn store_shared_storage() {
   store("labels", `{"kind":"function","needs":[{"of":["engine"],"buffer_minutes":20}]}`)
 }
 
+pub fn labels_allowing(minutes: Int) -> Text {
+  critical(allowed: minutes, needs: need_of("engine"))
+}
+
+// The lab can't wait for its standby to take over, and labels may stop for 10 minutes.
+pub fn store_slow_standby() {
+  store_servers(["db-a", "db-b", "engine"])
+  needs = `[{"of":["db-a"],"standbys":[{"name":"db-b","switchover_minutes":5}]}]`
+  store("lab", critical(allowed: 3, needs: needs))
+  store("labels", labels_allowing(10))
+}
+
 pub fn wristbands_with(budgets: [(Int, Int)]) -> Text {
   critical(budgets: budgets_of(budgets), needs: need_of("print"))
 }

@@ -11,6 +11,8 @@ pub fn days(count: Int) -> Int { count * 1_440 }
 
 pub fn at(minute: Int) -> Timestamp { Timestamp.of(Moment.from_seconds(second_zero + minute * 60)) }
 
+pub fn minute_of(time: Str) -> Int { (Timestamp.parse(time).to_parts().0 - second_zero) / 60 }
+
 // Waits until some seconds into a minute. A long wait can be up to 1 ms short.
 pub fn wait_until(minute: Int, seconds: Int = 0) {
   wait(Moment.from_seconds(second_zero + minute * 60 + seconds) - Clock.now() + 1ms)

@@ -7,3 +7,8 @@ pub fn refusal(reply: Reply) -> Text? {
   expect not reply.text_at("message").is_blank()
   "{reply.status()} {reply.text_at("error")}"
 }
+
+pub fn newly_failing(reply: Reply) -> List<Text> {
+  expect not reply.contains("plans_unchecked")
+  List.filled_by(reply.int_at("newly_failing.size"), i => reply.text_at("newly_failing.{i}.id"))
+}
