@@ -38,22 +38,6 @@ const server = `{"kind":"system"}`
 
 fn needing(name: Str) -> Text { `{"kind":"system","needs":[{"of":["` + name + `"]}]}` }
 
-// Lab results need any two of three servers and a database with a standby. Both databases are on
-// one storage array. Labels need an interface engine, and can queue for 20 minutes.
-fn set_up_hospital() {
-  for name in ["app-1", "app-2", "app-3", "storage", "engine"] {
-    expect put(name, server).status() == 201
-  }
-
-  for name in ["db-a", "db-b"] { expect put(name, needing("storage")).status() == 201 }
-
-  lab = `{"kind":"critical_function","allowed_downtime_minutes":15,"needs":[`
-    + `{"of":["app-1","app-2","app-3"],"at_least":2},`
-    + `{"of":["db-a"],"standbys":[{"name":"db-b","switchover_minutes":5}]}]}`
-  labels = `{"kind":"function","needs":[{"of":["engine"],"buffer_minutes":20}]}`
-  expect put("lab-results", lab).status() == 201 and put("labels", labels).status() == 201
-}
-
 // A time such as "02:00", on the day after the scene starts.
 fn at(time: Str) -> Text { "2027-03-02T{time}:00Z" }
 
@@ -89,70 +73,6 @@ fn record_unavoidable(name: Str, outages: [TimedOutage]) -> Reply {
 
 fn shown(id: Str) -> Reply { signed_in("eve").get("/plans/{id}") }
 
-test "a recorded plan counts against others until it's canceled, even after a power loss" {
-  with_server(() => {
-    set_up_hospital()
-    second = [down("app-2", "02:30", "03:30")]
-    expect checked(second).text_at("verdict") == "passed"
-    id = record("ed", [down("app-1", "02:00", "03:00")]).text_at("id")
-
-    power_loss()
-    start([])
-    expect shown(id).text_at("outages.0.end") == at("03:00") and shown(id).text_at("author") == "ed"
-    expect checked(second).text_at("verdict") == "failed"
-    refused = record("eve", second)
-    expect refused.status() == 409 and refused.text_at("error") == "plan_fails"
-    expect refused.int_at("breaches.0.downtime_minutes") == 30
-    expect refused.text_at("judged_with.0.id") == id
-
-    expect signed_in("eve").delete("/plans/{id}").status() == 403
-    expect signed_in("ed").delete("/plans/{id}").status() == 200
-    expect shown(id).status() == 404
-    other_id = record("eve", second).text_at("id")
-    expect signed_in("olga").delete("/plans/{other_id}").status() == 200
-  })
-}
-
-test "of three engineers who each want one of three servers at once, only one gets it" {
-  with_server(() => {
-    set_up_hospital()
-    statuses = simulate(only: [], () => tasks.map_index(3, i => {
-      record(["ed", "eve", "olga"][i], [down("app-{i + 1}", "02:00", "03:00")]).status()
-    }))
-
-    expect statuses.sorted() == [201, 409, 409]
-  })
-}
-
-test "of two plans sent at once that would together fail an earlier one, only one is recorded" {
-  with_server(() => {
-    set_up_hospital()
-    id = record("ed", [down("storage", "02:00", "02:04"), down("storage", "06:00", "06:04")])
-      .text_at("id")
-    statuses = simulate(only: [], () => tasks.map_index(2, i => {
-      record(["ed", "eve"][i], [down("storage", "0{i + 3}:00", "0{i + 3}:04")]).status()
-    }))
-
-    expect statuses.sorted() == [201, 409]
-    expect shown(id).text_at("verdict") == "passed"
-  })
-}
-
-test "an unavoidable outage is recorded though it fails, and a verdict follows what's true now" {
-  with_server(() => {
-    set_up_hospital()
-    id = record("ed", [down("db-a", "02:00", "03:00")]).text_at("id")
-    expect shown(id).text_at("verdict") == "passed"
-
-    breakdown = record_unavoidable("olga", [down("db-b", "01:00", "04:00")])
-    expect breakdown.status() == 201 and breakdown.text_at("verdict") == "failed"
-    expect shown(id).text_at("verdict") == "failed"
-
-    expect put("lab-results", critical(`"allowed_downtime_minutes":0,"needs":[]`)).status() == 200
-    expect shown(id).text_at("verdict") == "passed"
-  })
-}
-
 // The lab can't wait for its standby to take over, and labels may stop for 10 minutes.
 fn set_up_small_hospital() {
   for name in ["db-a", "db-b", "engine"] { expect put(name, server).status() == 201 }
@@ -175,51 +95,9 @@ fn needs_owner(reply: Reply) -> Bool {
   reply.status() == 403 and reply.text_at("error") == "owner_needed"
 }
 
-test "only an owner forces a future outage through, whatever its verdict" {
-  with_server(() => {
-    set_up_small_hospital()
-    expect put("till", server).status() == 201
-    id = record("ed", [down("engine", "04:00", "04:08")]).text_at("id")
-
-    long_job = [down("engine", "03:00", "13:00")]
-    refused = record_unavoidable("ed", long_job)
-    expect needs_owner(refused) and refused.text_at("message").contains("An owner has to record")
-    expect needs_owner(record_unavoidable("ed", [down("till", "06:00", "06:05")]))
-    expect record_unavoidable("ed", [down("unknown", "06:00", "06:05")]).status() == 400
-    expect plan_count() == 1 and shown(id).text_at("verdict") == "passed"
-
-    checked_job = signed_in("ed").post("/checks", unavoidable(long_job))
-    expect checked_job.status() == 200 and checked_job.text_at("verdict") == "failed"
-    forced = record_unavoidable("olga", long_job)
-    expect forced.status() == 201 and forced.text_at("verdict") == "failed"
-    expect forced.text_at("breaches.1.earlier_plan") == id
-  })
-}
-
 // Waits until some seconds past a time such as "02:00". A long wait can be up to 1 ms short.
 fn wait_until(time: Str, seconds: Int) {
   wait(Moment.from_seconds(timestamp(time).to_parts().0 + seconds) - Clock.now() + 1ms)
-}
-
-test "an engineer records a breakdown once every one of its outages has begun" {
-  with_server(() => {
-    set_up_small_hospital()
-    expect put("till", server).status() == 201
-    till = [down("till", "02:00", "02:30")]
-    wait_until("01:59", seconds: 59)
-    expect needs_owner(record_unavoidable("ed", till))
-
-    wait_until("02:00", seconds: 0)
-    breakdown = record_unavoidable("ed", [down("engine", "01:50", "04:00")])
-    expect breakdown.status() == 201 and breakdown.text_at("verdict") == "failed"
-    expect breakdown.int_at("breaches.0.downtime_minutes") == 130
-    expect record_unavoidable("ed", till).status() == 201
-
-    partly_begun = [down("till", "01:50", "02:30"), down("till", "23:00", "23:30")]
-    expect needs_owner(record_unavoidable("ed", partly_begun))
-    expect needs_owner(record_unavoidable("ed", partly_begun.reversed()))
-    expect plan_count() == 2
-  })
 }
 
 fn newly_failing(reply: Reply) -> List<Text> {
@@ -248,55 +126,6 @@ test "a cancellation names the plan that it leaves with a switchover" {
 
     last = signed_in("ed").delete("/plans/{id}")
     expect last.status() == 200 and newly_failing(last) == []
-  })
-}
-
-test "a plan that would make an earlier one fail is refused, and names it" {
-  with_server(() => {
-    set_up_hospital()
-    earlier = [down("storage", "02:00", "02:06"), down("storage", "04:00", "04:06")]
-    id = record("ed", earlier).text_at("id")
-    between = [down("db-a", "03:00", "03:30")]
-    expect checked(between).text_at("breaches.0.earlier_plan") == id
-    expect record("eve", between).status() == 409
-  })
-}
-
-test "plans are listed in order of time, each with the verdict that it has now" {
-  with_server(() => {
-    set_up_hospital()
-    ed = signed_in("ed")
-    expect ed.get("/plans").int_at("plans.size") == 0
-    late = record("ed", [down("db-a", "05:00", "06:00")]).text_at("id")
-    early = record("ed", [down("app-1", "02:00", "03:00")]).text_at("id")
-    expect put("app-2", needing("app-1")).status() == 200
-
-    first = ed.get("/plans?limit=1")
-    expect first.text_at("plans.0.id") == early and first.text_at("plans.0.verdict") == "failed"
-    second = ed.get("/plans?limit=1&cursor={first.text_at("next")}")
-    expect second.text_at("plans.0.id") == late and second.text_at("plans.0.verdict") == "passed"
-
-    expect ed.get("/plans?start={at("03:00")}&end={at("05:00")}").int_at("plans.size") == 0
-    expect ed.get("/plans?start={at("02:59")}&end={at("05:01")}").int_at("plans.size") == 2
-  })
-}
-
-fn record_with_key(i: Int) -> Reply {
-  plan = plan_of([down("db", "0{i}:00", "0{i}:30")])
-  signed_in("ed").with_header("idempotency-key", "key-{i}").post("/plans", plan)
-}
-
-// This runs many times, with a crash, a power loss, a full disk or a failed sync at each step.
-test "whatever fails, an acknowledged plan is kept and a retry doesn't record it twice" {
-  with_server(() => {
-    expect put("db", server).status() == 201
-    replies = simulate(() => tasks.map_index(2, record_with_key))
-    for reply in replies {
-      if reply.end is :status(201) { expect shown(reply.text_at("id")).status() == 200 }
-    }
-
-    for i in 0..2 { expect record_with_key(i).status() == 201 }
-    expect signed_in("ed").get("/plans").int_at("plans.size") == 2
   })
 }
 
@@ -948,46 +777,6 @@ fn record_three_breakdowns() {
   for from in [-4_320, -2_880, -1_440] {
     expect record_unavoidable("ed", [out("db", from, from + 30)]).status() == 201
   }
-}
-
-fn lab_use() -> (Text, List<Int>) {
-  reply = checked([out("db", 60, 90)])
-  (reply.text_at("verdict"), used_minutes(reply, "lab"))
-}
-
-test "only an owner records a past outage that takes away or moves a stop" {
-  with_server(() => {
-    record_three_breakdowns()
-    expect lab_use() == ("failed", [40])
-    over_all = [out("db", -4_320, -1_410)]
-    for refused in [
-      record("eve", over_all),
-      record_unavoidable("eve", over_all),
-      record("eve", [out("db", -1_445, -1_410)]),
-      record("eve", over_all + [out("admit-switch", 0, 60)]),  // It would fail, too.
-    ] {
-      expect needs_owner(refused) and refused.text_at("message").contains("lab")
-    }
-
-    expect plan_count() == 3 and checked(over_all).text_at("verdict") == "passed"
-    expect search(plan_of(over_all), step: 1, steps: 1).int_at("moved_by_minutes") == 0
-    expect record("eve", [out("db", -2_870, -2_800)]).status() == 201
-    expect lab_use() == ("failed", [40])
-
-    expect record("olga", over_all).status() == 201
-    expect lab_use() == ("passed", [20])
-    expect record_unavoidable("ed", [out("db", 0, 30)]).status() == 201
-  })
-}
-
-test "a stop is an owner's to take away from the minute in which it begins" {
-  (seconds, status) = each((59, 201), (60, 403))
-  with_server(() => {
-    set_up_clinic()
-    _ = record_passing([out("db", 1, 30)])
-    wait_until("02:00", seconds)
-    expect record("eve", [out("db", -15, 1)]).status() == status
-  })
 }
 
 test "each refusal has its code and a message, and changes nothing" {

@@ -51,3 +51,7 @@ pub fn with_field(object: Str, name: Str, value: Str) -> Text {
 
   changed.raw(name, value).finish()
 }
+
+pub fn search_body(plan: Str, step: Int, steps: Int) -> Text {
+  with_field(with_field(plan, "step_minutes", "{step}"), "steps", "{steps}")
+}

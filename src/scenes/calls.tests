@@ -1,7 +1,7 @@
 // The requests that scenes make. Olga is an owner, and Ed and Eve are engineers.
 import server/scenarios { Reply, TestClient, as_user }
 import ../plan_json { TimedOutage }
-import ./bodies { plan_body }
+import ./bodies { plan_body, search_body }
 
 pub fn signed_in(name: Str) -> TestClient {
   as_user(name).with_header("authorization", "Bearer [REDACTED]{name}")
@@ -17,6 +17,10 @@ pub fn checked(outages: [TimedOutage], unavoidable: Bool? = none) -> Reply {
   signed_in("ed").post("/checks", plan_body(outages, unavoidable))
 }
 
+pub fn search(outages: [TimedOutage], step: Int, steps: Int, unavoidable: Bool? = none) -> Reply {
+  signed_in("ed").post("/openings", search_body(plan_body(outages, unavoidable), step, steps))
+}
+
 pub fn record(name: Str, outages: [TimedOutage], unavoidable: Bool? = none) -> Reply {
   signed_in(name).post("/plans", plan_body(outages, unavoidable))
 }
@@ -29,5 +33,7 @@ pub fn record_passing(outages: [TimedOutage]) -> Text {
 }
 
 pub fn shown(id: Str) -> Reply { signed_in("eve").get("/plans/{id}") }
+
+pub fn plan_count() -> Int { signed_in("ed").get("/plans").int_at("plans.size") }
 
 pub fn cancel(name: Str, id: Str) -> Reply { signed_in(name).delete("/plans/{id}") }

@@ -1,6 +1,7 @@
 // The hospitals that scenes are played in, each named for what sets it apart.
-import ./bodies { budgets_of, critical, need_of, server, server_needing }
-import ./calls { put }
+import ./bodies { budgets_of, critical, down, need_of, server, server_needing }
+import ./calls { put, record }
+import ./minutes { days, wait_until }
 
 pub fn store(name: Str, body: Str) { expect put(name, body).status() == 201 }
 
@@ -59,4 +60,12 @@ pub fn store_budgeted_switchovers() {
   store("admissions", critical(allowed: 15, needs: need_of("admit-switch")))
   store("xray", critical(allowed: 15, needs: `[{"of":["web-a","web-b"],"at_least":1}]`))
   store("lab", critical(budgets: budgets_of([(30, 43_200)]), needs: db_with_standby))
+}
+
+// Waits for minute 0, and spends that lab's budget on breakdowns in each of the three days before.
+pub fn use_up_switchovers() {
+  wait_until(0)
+  for start in [days(-3), days(-2), days(-1)] {
+    expect record("ed", [down("db", start, start + 30)], unavoidable: true).status() == 201
+  }
 }
