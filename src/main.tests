@@ -129,40 +129,6 @@ test "a cancellation names the plan that it leaves with a switchover" {
   })
 }
 
-// Each budget is its minutes and its per_minutes.
-fn budgets(pairs: [(Int, Int)]) -> Text {
-  objects = pairs.map(((minutes, per)) => {
-    json.object().put("minutes", minutes).put("per_minutes", per).finish()
-  })
-
-  "[{objects.join(",")}]"
-}
-
-fn wristbands_with(pairs: [(Int, Int)]) -> Text {
-  `{"kind":"critical_function","needs":[{"of":["print"]}],"budgets":` + budgets(pairs) + `}`
-}
-
-fn set_up_budgets() {
-  for name in ["print", "pacs", "feed", "kiosk"] { expect put(name, server).status() == 201 }
-
-  imaging = `{"kind":"critical_function","needs":[{"of":["pacs"]}],"allowed_downtime_minutes":30,`
-    + `"budgets":[{"minutes":45,"per_minutes":43200}]}`
-  results = `{"kind":"critical_function","needs":[{"of":["feed"],"buffer_minutes":20}],`
-    + `"budgets":[{"minutes":10,"per_minutes":1440}]}`
-  expect put("wristbands", wristbands_with([(10, 60), (25, 10_080)])).status() == 201
-  expect put("imaging", imaging).status() == 201 and put("results", results).status() == 201
-}
-
-// Day 1 is 1 March of the year after next.
-fn on_day(number: Int, time: Str) -> Timestamp {
-  first = Timestamp.parse("2029-03-01T{time}:00Z") catch _ { panic("it's a time") }
-  Timestamp.of(Moment.from_seconds(first.to_parts().0) + day * (number - 1))
-}
-
-fn down_on(number: Int, component: Str, start: Str, end: Str) -> TimedOutage {
-  TimedOutage { component, start: on_day(number, start), end: on_day(number, end) }
-}
-
 fn record_passing(outages: [TimedOutage]) -> Text {
   reply = record("ed", outages)
   expect reply.status() == 201 and reply.text_at("verdict") == "passed"
@@ -198,215 +164,9 @@ fn used_minutes(reply: Reply, function: Str) -> List<Int> {
   listed.map(budget => budget.used_minutes)
 }
 
-fn judged_with(reply: Reply) -> List<Text> {
-  List
-    .filled_by(reply.int_at("judged_with.size"), i => reply.text_at("judged_with.{i}.id"))
-    .sorted()
-}
-
-test "plans within an hour of each other share an hourly budget" {
-  with_server(() => {
-    set_up_budgets()
-    a = record_passing([down_on(1, "print", "02:00", "02:10")])
-    refused = record("ed", [down_on(1, "print", "02:11", "02:21")])
-    own = budget_breach("wristbands", 20, (10, 60), on_day(1, "02:00"), on_day(1, "02:21"))
-    expect refused.status() == 409 and judged_with(refused) == [a]
-    expect breaches_of(refused) == [own, BreachView { ..own, earlier_plan: a }]
-    expect refused.json_at("breaches.1").replace(a, "A")
-      == `{"function":"wristbands","downtime_minutes":20,"allowed_downtime_minutes":10,`
-        + `"per_minutes":60,"earlier_plan":"A",`
-        + `"during":{"start":"2029-03-01T02:00:00Z","end":"2029-03-01T02:21:00Z"}}`
-
-    expect breaches_of(checked([down_on(1, "print", "02:59", "03:00")]))[0].downtime_minutes == 11
-    expect breaches_of(checked([down_on(1, "print", "01:30", "01:35")]))[0].downtime_minutes == 15
-    later = checked([down_on(1, "print", "03:00", "03:10")])
-    expect breaches_of(later) == [] and judged_with(later) == [a]
-    expect later.json_at("functions.0.budgets")
-      == `[{"minutes":10,"per_minutes":60,"used_minutes":10},`
-        + `{"minutes":25,"per_minutes":10080,"used_minutes":20}]`
-  })
-}
-
-// Records three plans that leave wristbands with none of their weekly budget.
-fn record_full_week() -> (Text, Text, Text) {
-  fortnight = TimedOutage {
-    component: "kiosk",
-    start: on_day(1, "00:00"),
-    end: on_day(15, "00:00"),
-  }
-
-  (
-    record_passing([down_on(1, "print", "02:00", "02:10")]),
-    record_passing([fortnight]),
-    record_passing([down_on(3, "print", "02:00", "02:08"), down_on(5, "print", "02:00", "02:07")]),
-  )
-}
-
-test "a plan that overspends a week is a breach in every plan that has downtime in it" {
-  with_server(() => {
-    set_up_budgets()
-    (a, b, c) = record_full_week()
-    expect used_minutes(shown(c), "wristbands") == [8, 25]
-
-    breaches = breaches_of(checked([down_on(6, "print", "02:00", "02:05")]))
-    own = budget_breach("wristbands", 30, (25, 10_080), on_day(1, "02:00"), on_day(6, "02:05"))
-    expect breaches.size == 4 and breaches[0] == own
-    for id in [a, b, c] { expect breaches.has(BreachView { ..own, earlier_plan: id }) }
-  })
-}
-
-fn record_pacs_repair() -> Reply {
-  record_unavoidable("olga", [down_on(20, "pacs", "00:00", "03:00")])
-}
-
-test "an unavoidable stop uses a budget up, which holds up only plans that have downtime" {
-  with_server(() => {
-    set_up_budgets()
-    repair = record_pacs_repair()
-    monthly = budget_breach("imaging", 180, (45, 43_200), on_day(20, "00:00"), on_day(20, "03:00"))
-    per_plan = BreachView {
-      ..monthly,
-      allowed_downtime_minutes: 30,
-      per_minutes: none,
-      during: none,
-    }
-
-    expect repair.status() == 201 and breaches_of(repair) == [per_plan, monthly]
-    expect breaches_of(checked([down_on(20, "kiosk", "01:00", "01:10")])) == [per_plan, monthly]
-
-    harmless = checked([down_on(21, "kiosk", "02:00", "02:05")])
-    expect breaches_of(harmless) == [] and used_minutes(harmless, "imaging") == [0]
-    expect judged_with(harmless) == []
-
-    _ = record_passing([down_on(20, "kiosk", "12:00", "13:00")])
-    more = checked([down_on(21, "pacs", "02:00", "02:05")])
-    expect breaches_of(more)
-      == [budget_breach("imaging", 185, (45, 43_200), on_day(20, "00:00"), on_day(21, "02:05"))]
-    expect judged_with(more) == [repair.text_at("id")]
-  })
-}
-
-test "of two plans sent at once that would together overspend a budget, only one is recorded" {
-  with_server(() => {
-    set_up_budgets()
-    e = record_passing([down_on(30, "feed", "02:00", "02:26")])
-    expect used_minutes(shown(e), "results") == [6]
-    expect breaches_of(checked([down_on(30, "feed", "14:00", "14:25")]))[0]
-      == budget_breach("results", 11, (10, 1_440), on_day(30, "02:20"), on_day(30, "14:25"))
-
-    rivals = [down_on(30, "feed", "14:00", "14:24"), down_on(30, "feed", "20:00", "20:24")]
-    for outage in rivals { expect breaches_of(checked([outage])) == [] }
-    statuses =
-      simulate(only: [], () => tasks.map(rivals, outage => record("ed", [outage]).status()))
-    expect statuses.sorted() == [201, 409]
-  })
-}
-
-test "a plan is judged with one that only filled the queue before a counted stop" {
-  with_server(() => {
-    set_up_budgets()
-    filler = record_passing([down_on(30, "feed", "02:00", "02:20")])
-    stopper = record_passing([down_on(30, "feed", "02:22", "02:30")])
-    reply = checked([down_on(30, "feed", "14:00", "14:21")])
-    expect used_minutes(reply, "results") == [7]
-    expect judged_with(reply) == [filler, stopper].sorted()
-  })
-}
-
-test "a lower budget names the plans that it spoils, and a cancellation gives minutes back" {
-  with_server(() => {
-    set_up_budgets()
-    (a, b, c) = record_full_week()
-    expect newly_failing(put("wristbands", wristbands_with([(10, 60), (24, 10_080)]))) == [b, a, c]
-
-    kill()
-    start([])
-    expect listed_as("failed") == [b, a, c]
-    expect newly_failing(signed_in("ed").delete("/plans/{a}")) == []
-    expect listed_as("passed") == [b, c]
-  })
-}
-
 fn search(plan: Str, step: Int, steps: Int) -> Reply {
   body = "{plan.trim_suffix("}")},\"step_minutes\":{step},\"steps\":{steps}}"
   signed_in("ed").post("/openings", body)
-}
-
-test "an opening is the smallest move that passes, and nothing is recorded" {
-  with_server(() => {
-    set_up_budgets()
-    _ = record_passing([down_on(1, "print", "02:00", "02:10")])
-    too_soon = [down_on(1, "print", "02:11", "02:21")]
-    found = search(plan_of(too_soon), step: 1, steps: 49)
-    expect found.status() == 200
-    expect found.body
-      == `{"found":true,"moved_by_minutes":49,"outages":[`
-        + `{"component":"print","start":"2029-03-01T03:00:00Z","end":"2029-03-01T03:10:00Z"}]}`
-    expect search(unavoidable(too_soon), step: 1, steps: 400).body == found.body
-
-    not_found = search(plan_of(too_soon), step: 1, steps: 48)
-    expect not_found.status() == 200 and not_found.body == `{"found":false}`
-    fine = plan_of([down_on(1, "print", "03:00", "03:10")])
-    expect search(fine, step: 1, steps: 49).int_at("moved_by_minutes") == 0
-    expect plan_count() == 1
-  })
-}
-
-test "an opening on a later night keeps the outages in order, and can be recorded" {
-  with_server(() => {
-    set_up_budgets()
-    _ = record_full_week()
-    expect record_pacs_repair().status() == 201
-    for (name, from, steps, to) in [("print", 6, 30, 8), ("pacs", 21, 60, 51)] {
-      plan = plan_of([down_on(from, name, "02:03", "02:05"), down_on(from, name, "02:00", "02:03")])
-      found = search(plan, 1_440, steps)
-      moved = json.decode<List<TimedOutage>>(found.json_at("outages"))
-      expect found.int_at("moved_by_minutes") == (to - from) * 1_440
-      expect moved == [down_on(to, name, "02:03", "02:05"), down_on(to, name, "02:00", "02:03")]
-      _ = record_passing(moved)
-    }
-  })
-}
-
-fn on_last_day(component: Str, start: Str, end: Str) -> TimedOutage {
-  TimedOutage {
-    component,
-    start: Timestamp.parse("9998-12-31T{start}:00Z"),
-    end: Timestamp.parse("9998-12-31T{end}:00Z"),
-  }
-}
-
-test "a search leaves out moves beyond the latest allowed time" {
-  with_server(() => {
-    set_up_budgets()
-    _ = record_passing([on_last_day("print", "22:49", "22:59")])
-    plan = plan_of([on_last_day("print", "23:00", "23:10")])
-    expect search(plan, step: 1, steps: 400).text_at("outages.0.end") == "9998-12-31T23:59:00Z"
-    for step in [2, 525_600] {
-      expect search(plan, step, steps: 400).body == `{"found":false}`
-    }
-  })
-}
-
-test "a search that makes no sense is refused" {
-  with_server(() => {
-    set_up_budgets()
-    plan = plan_of([down_on(1, "print", "02:00", "02:10")])
-    for (step, steps) in [(1, 401), (1, 0), (0, 1), (525_601, 1)] {
-      expect search(plan, step, steps).status() == 400
-    }
-
-    for fields in [`"steps":1,`, `"step_minutes":1,`, `"steps":1,"step_minutes":1,"extra":1,`] {
-      body = plan.replace(`"title"`, fields + `"title"`)
-      expect signed_in("ed").post("/openings", body).status() == 400
-    }
-
-    for outages in [plan_of([]), plan_of([down_on(1, "unknown", "02:00", "02:10")])] {
-      refused = search(outages, 1, 1)
-      expect refused.status() == 400
-      expect refused.body == signed_in("ed").post("/checks", outages).body
-    }
-  })
 }
 
 // In the scenes on finishing, times are minutes from 02:00, which is when they're played.

@@ -36,4 +36,15 @@ pub fn shown(id: Str) -> Reply { signed_in("eve").get("/plans/{id}") }
 
 pub fn plan_count() -> Int { signed_in("ed").get("/plans").int_at("plans.size") }
 
+// The ids of the plans that have this verdict now.
+pub fn listed_as(verdict: Str) -> List<Text> {
+  page = signed_in("ed").get("/plans")
+  var ids = List<Text>()
+  for i in 0..page.int_at("plans.size") {
+    if page.text_at("plans.{i}.verdict") == verdict { ids.push(page.text_at("plans.{i}.id")) }
+  }
+
+  ids
+}
+
 pub fn cancel(name: Str, id: Str) -> Reply { signed_in(name).delete("/plans/{id}") }

@@ -1,6 +1,7 @@
 // The hospitals that scenes are played in, each named for what sets it apart.
+import server/scenarios { Reply }
 import ./bodies { budgets_of, critical, down, need_of, server, server_needing }
-import ./calls { put, record }
+import ./calls { put, record, record_passing }
 import ./minutes { days, wait_until }
 
 pub fn store(name: Str, body: Str) { expect put(name, body).status() == 201 }
@@ -49,6 +50,21 @@ pub fn store_many_budgets() {
   )
   queued = `[{"of":["feed"],"buffer_minutes":20}]`
   store("results", critical(budgets: budgets_of([(10, 1_440)]), needs: queued))
+}
+
+// Records three plans that leave those wristbands with none of their weekly budget. The second
+// stops nothing, but its period covers the others.
+pub fn use_up_wristbands() -> (Text, Text, Text) {
+  (
+    record_passing([down("print", 0, 10)]),
+    record_passing([down("kiosk", -120, days(14) - 120)]),
+    record_passing([down("print", days(2), days(2) + 8), down("print", days(4), days(4) + 7)]),
+  )
+}
+
+// Records a repair that's over both of that imaging's limits.
+pub fn use_up_imaging() -> Reply {
+  record("olga", [down("pacs", days(20), days(20) + 180)], unavoidable: true)
 }
 
 pub const db_with_standby = `[{"of":["db"],"standbys":[{"name":"spare","switchover_minutes":10}]}]`

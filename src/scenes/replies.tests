@@ -1,7 +1,10 @@
 // What scenes read from a reply.
 import json
 import server/scenarios { Reply }
-import ../report { FunctionView }
+import ../plan_json { TimedOutage }
+import ../report { BreachView, FunctionView }
+import ../times { Interval }
+import ./minutes { at }
 
 // The status and the code, as in "403 owner_needed", or none if the request wasn't refused.
 pub fn refusal(reply: Reply) -> Text? {
@@ -20,4 +23,37 @@ pub fn used_minutes(reply: Reply, function: Str) -> List<Int> {
   functions = json.decode<List<FunctionView>>(reply.json_at("functions"))
   listed = functions.first_where(each => each.name == function)?.budgets else return []
   listed.map(budget => budget.used_minutes)
+}
+
+pub fn verdict_word(passes: Bool) -> Str {
+  if passes { "passed" } else { "failed" }
+}
+
+pub fn breaches_of(reply: Reply) -> List<BreachView> {
+  breaches = json.decode<List<BreachView>>(reply.json_at("breaches"))
+  expect reply.text_at("verdict") == verdict_word(breaches.is_empty())
+  breaches
+}
+
+// What `breaches_of` lists for a plan's own use of a budget, by stops from `start` to `end`.
+pub fn budget_breach(
+  function: Str,
+  used: Int,
+  budget: (Int, Int),
+  start: Int,
+  end: Int,
+) -> BreachView {
+  BreachView {
+    function,
+    downtime_minutes: used,
+    allowed_downtime_minutes: budget.0,
+    per_minutes: budget.1,
+    earlier_plan: none,
+    during: Interval { start: at(start), end: at(end) },
+  }
+}
+
+pub fn listed_outages(reply: Reply) -> List<TimedOutage> {
+  expect reply.status() == 200
+  json.decode<List<TimedOutage>>(reply.json_at("outages"))
 }
