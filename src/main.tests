@@ -12,7 +12,6 @@ import ./component { Component }
 import ./plain
 import ./plan { Outage, Plan }
 import ./plan_json { TimedOutage }
-import ./report { BreachView, FunctionView, RiskView }
 import ./samples
 import ./spans { Span }
 import ./times { Interval }
@@ -73,22 +72,6 @@ fn record_unavoidable(name: Str, outages: [TimedOutage]) -> Reply {
 
 fn shown(id: Str) -> Reply { signed_in("eve").get("/plans/{id}") }
 
-// The lab can't wait for its standby to take over, and labels may stop for 10 minutes.
-fn set_up_small_hospital() {
-  for name in ["db-a", "db-b", "engine"] { expect put(name, server).status() == 201 }
-
-  lab = `{"kind":"critical_function","allowed_downtime_minutes":3,"needs":[`
-    + `{"of":["db-a"],"standbys":[{"name":"db-b","switchover_minutes":5}]}]}`
-  expect put("lab", lab).status() == 201 and put("labels", labels_allowing(10)).status() == 201
-}
-
-fn labels_allowing(minutes: Int) -> Text {
-  `{"kind":"critical_function","allowed_downtime_minutes":N,"needs":[{"of":["engine"]}]}`.replace(
-    "N",
-    "{minutes}",
-  )
-}
-
 fn plan_count() -> Int { signed_in("ed").get("/plans").int_at("plans.size") }
 
 fn needs_owner(reply: Reply) -> Bool {
@@ -105,63 +88,10 @@ fn newly_failing(reply: Reply) -> List<Text> {
   List.filled_by(reply.int_at("newly_failing.size"), i => reply.text_at("newly_failing.{i}.id"))
 }
 
-test "a cancellation names the plan that it leaves with a switchover" {
-  with_server(() => {
-    set_up_small_hospital()
-    first = record_unavoidable("olga", [down("db-a", "02:00", "02:30")])
-    expect first.status() == 201 and first.text_at("verdict") == "failed"
-    expect first.int_at("breaches.0.downtime_minutes") == 5
-    second = record("ed", [down("db-a", "02:30", "03:00")])
-    expect second.status() == 201 and second.text_at("verdict") == "passed"
-
-    (path, id) = ("/plans/{first.text_at("id")}", second.text_at("id"))
-    olga = signed_in("olga").with_header("idempotency-key", "cancel")
-    canceled = olga.delete(path)
-    expect canceled.status() == 200
-    expect canceled.body.replace(id, "ID")
-      == `{"newly_failing":[{"id":"ID","title":"Patching","author":"ed",`
-        + `"period":{"start":"2027-03-02T02:30:00Z","end":"2027-03-02T03:00:00Z"}}]}`
-    expect olga.delete(path).body == canceled.body
-    expect signed_in("ed").get("/plans").text_at("plans.0.verdict") == "failed"
-
-    last = signed_in("ed").delete("/plans/{id}")
-    expect last.status() == 200 and newly_failing(last) == []
-  })
-}
-
 fn record_passing(outages: [TimedOutage]) -> Text {
   reply = record("ed", outages)
   expect reply.status() == 201 and reply.text_at("verdict") == "passed"
   reply.text_at("id")
-}
-
-fn breaches_of(reply: Reply) -> List<BreachView> {
-  breaches = json.decode<List<BreachView>>(reply.json_at("breaches"))
-  expect reply.text_at("verdict") == word_for(breaches.is_empty())
-  breaches
-}
-
-fn budget_breach(
-  function: Str,
-  used: Int,
-  budget: (Int, Int),
-  start: Timestamp,
-  end: Timestamp,
-) -> BreachView {
-  BreachView {
-    function,
-    downtime_minutes: used,
-    allowed_downtime_minutes: budget.0,
-    per_minutes: budget.1,
-    earlier_plan: none,
-    during: Interval { start, end },
-  }
-}
-
-fn used_minutes(reply: Reply, function: Str) -> List<Int> {
-  functions = json.decode<List<FunctionView>>(reply.json_at("functions"))
-  listed = functions.first_where(each => each.name == function)?.budgets else return []
-  listed.map(budget => budget.used_minutes)
 }
 
 fn search(plan: Str, step: Int, steps: Int) -> Reply {
@@ -180,217 +110,11 @@ fn out(component: Str, start: Int, end: Int) -> TimedOutage {
   }
 }
 
-fn set_up_wards() {
-  for name in ["scanner", "till", "printer"] { expect put(name, server).status() == 201 }
-
-  ct = `{"kind":"critical_function","needs":[{"of":["scanner"]}],"allowed_downtime_minutes":30,`
-    + `"budgets":[{"minutes":90,"per_minutes":43200}]}`
-  tags = `{"kind":"critical_function","needs":[{"of":["printer"]}],`
-    + `"budgets":[{"minutes":10,"per_minutes":60}]}`
-  expect put("ct", ct).status() == 201 and put("tags", tags).status() == 201
-  wait_until("02:00", seconds: 0)
-}
-
 fn finish(name: Str, id: Str) -> Reply { signed_in(name).post("/plans/{id}/finish", "") }
 
 fn outages_of(reply: Reply) -> List<TimedOutage> {
   expect reply.status() == 200
   json.decode<List<TimedOutage>>(reply.json_at("outages"))
-}
-
-test "finishing a breakdown frees the rest of its time and its budget" {
-  with_server(() => {
-    set_up_wards()
-    breakdown = record_unavoidable("ed", [out("scanner", -20, 220)])
-    expect breakdown.text_at("verdict") == "failed"
-    expect checked([out("till", 60, 70)]).text_at("verdict") == "failed"
-
-    id = breakdown.text_at("id")
-    finished = finish("ed", id)
-    expect finished.status() == 200
-    expect finished.body.replace(id, "ID")
-      == `{"id":"ID","title":"Breakdown","author":"ed","unavoidable":true,"outages":[`
-        + `{"component":"scanner","start":"2027-03-02T01:40:00Z","end":"2027-03-02T02:01:00Z"}],`
-        + `"newly_failing":[]}`
-
-    mended = shown(id)
-    expect mended.json_at("unavoidable") == "true" and mended.text_at("verdict") == "passed"
-    expect mended.text_at("functions.0.name") == "ct"
-    expect mended.int_at("functions.0.downtime_minutes") == 21
-    expect checked([out("till", 60, 70)]).text_at("verdict") == "passed"
-    tomorrow = checked([out("scanner", 1_440, 1_450)])
-    expect tomorrow.text_at("verdict") == "passed" and used_minutes(tomorrow, "ct") == [31]
-  })
-}
-
-test "its author or an owner finishes a plan, and what has begun stays in order" {
-  with_server(() => {
-    set_up_wards()
-    a = record_unavoidable("ed", [out("scanner", -20, 220)]).text_at("id")
-    expect finish("ed", a).status() == 200
-    b = record_passing([out("till", 1, 10), out("till", -5, 30), out("till", -100, -90)])
-    expect finish("eve", b).status() == 403
-    expect anonymous().post("/plans/{b}/finish", "").status() == 401
-    expect finish("ed", "unknown").status() == 404
-
-    finished = finish("olga", b)
-    expect outages_of(finished) == [out("till", -5, 1), out("till", -100, -90)]
-    expect finished.text_at("author") == "ed"
-    expect outages_of(finish("ed", b)) == outages_of(finished)
-    expect signed_in("ed").get("/plans?start={at("02:00")}").int_at("plans.size") == 2
-    expect signed_in("ed").get("/plans?start={at("02:01")}").int_at("plans.size") == 0
-  })
-}
-
-test "a plan that hasn't begun can be canceled, but not finished" {
-  with_server(() => {
-    set_up_wards()
-    id = record_passing([out("printer", 500, 505)])
-    refused = finish("ed", id)
-    expect refused.status() == 409 and refused.text_at("error") == "not_begun"
-    expect finish("eve", id).status() == 403
-    expect outages_of(shown(id)) == [out("printer", 500, 505)]
-    expect signed_in("ed").delete("/plans/{id}").status() == 200
-  })
-}
-
-test "only an owner gives back the minutes of a plan that has ended" {
-  with_server(() => {
-    set_up_wards()
-    id = record_passing([out("printer", -15, -5)])
-    expect outages_of(finish("ed", id)) == [out("printer", -15, -5)]
-    expect needs_owner(signed_in("ed").delete("/plans/{id}"))
-    expect breaches_of(checked([out("printer", 5, 15)]))[0]
-      == budget_breach("tags", 20, (10, 60), timestamp("01:45"), timestamp("02:15"))
-
-    canceled = signed_in("olga").delete("/plans/{id}")
-    expect canceled.status() == 200 and newly_failing(canceled) == []
-    expect breaches_of(checked([out("printer", 5, 15)])) == []
-  })
-}
-
-test "from a plan's first minute, its author is told to finish it and not cancel it" {
-  with_server(() => {
-    set_up_wards()
-    id = record_passing([out("till", 0, 60)])
-    refused = signed_in("ed").delete("/plans/{id}")
-    expect needs_owner(refused) and refused.text_at("message").contains("finish")
-    not_hers = signed_in("eve").delete("/plans/{id}")
-    expect not_hers.status() == 403 and not needs_owner(not_hers)
-    expect outages_of(finish("ed", id)) == [out("till", 0, 1)]
-    expect needs_owner(signed_in("ed").delete("/plans/{id}"))
-
-    next = record_passing([out("till", 1, 60)])
-    wait_until("02:00", seconds: 59)
-    expect signed_in("ed").delete("/plans/{next}").status() == 200
-  })
-}
-
-test "an engineer's cancellation is refused if the plan begins while it waits" {
-  with_server(() => {
-    set_up_wards()
-    id = record_passing([out("till", 1, 60)])
-    wait_until("02:00", seconds: 59)
-    set_disk_fault(:slow(2s))
-    (_, refused) = tasks.all(
-      () => record("eve", [out("till", 120, 128)]),
-      () => {
-        _ = tasks.sleep(100ms)
-        signed_in("ed").delete("/plans/{id}")
-      },
-    )
-
-    expect needs_owner(refused) and outages_of(shown(id)) == [out("till", 1, 60)]
-  })
-}
-
-test "a plan that's canceled just as it's finished doesn't come back" {
-  with_server(() => {
-    set_up_wards()
-    id = record_passing([out("till", -5, 60)])
-    (finished, canceled) = simulate(only: [], () => {
-      tasks.all(() => finish("ed", id), () => signed_in("olga").delete("/plans/{id}"))
-    })
-
-    expect finished.status() == 404 or outages_of(finished) == [out("till", -5, 1)]
-    expect canceled.status() == 200 and plan_count() == 0
-  })
-}
-
-test "a plan that still fails is finished too, and stays so after a power loss" {
-  with_server(() => {
-    set_up_wards()
-    id = record_unavoidable("ed", [out("scanner", -60, 60)]).text_at("id")
-    expect outages_of(finish("ed", id)) == [out("scanner", -60, 1)]
-
-    power_loss()
-    start([])
-    expect outages_of(shown(id)) == [out("scanner", -60, 1)]
-    expect shown(id).text_at("verdict") == "failed"
-    expect shown(id).json_at("breaches")
-      == `[{"function":"ct","downtime_minutes":61,"allowed_downtime_minutes":30}]`
-  })
-}
-
-test "a plan is finished even if it couldn't be recorded now" {
-  with_server(() => {
-    set_up_wards()
-    id = record_passing([out("till", -20, -10), out("printer", -2, 5)])
-    expect signed_in("olga").delete("/components/till").status() == 204
-    expect record_unavoidable("eve", [out("scanner", -60, 60)]).status() == 201
-    expect outages_of(finish("ed", id)) == [out("till", -20, -10), out("printer", -2, 1)]
-    expect shown(id).text_at("verdict") == "failed"
-  })
-}
-
-// The second plan passes only because the first will have switched the lab to its standby.
-fn record_handover() -> (Text, Text) {
-  set_up_small_hospital()
-  first = record_unavoidable("olga", [out("db-a", 0, 30)]).text_at("id")
-  (first, record_passing([out("db-a", 30, 60)]))
-}
-
-test "of two who finish a plan at once, one is told of the plan that's left with a switchover" {
-  with_server(() => {
-    (first, second) = record_handover()
-    wait_until("02:10", seconds: 0)
-    replies = simulate(only: [], () => tasks.map_index(2, _ => finish("olga", first)))
-    for reply in replies { expect outages_of(reply) == [out("db-a", 0, 11)] }
-    expect replies.flat_map(newly_failing) == [second]
-    expect shown(second).text_at("verdict") == "failed"
-  })
-}
-
-test "a finish that waits into the next minute keeps that minute too" {
-  with_server(() => {
-    (first, second) = record_handover()
-    wait_until("02:10", seconds: 59)
-    set_disk_fault(:slow(2s))
-    (_, finished) = tasks.all(
-      () => record("ed", [out("engine", 120, 128)]),
-      () => {
-        _ = tasks.sleep(100ms)
-        finish("olga", first)
-      },
-    )
-
-    expect outages_of(finished) == [out("db-a", 0, 12)] and newly_failing(finished) == [second]
-    expect outages_of(shown(first)) == outages_of(finished)
-  })
-}
-
-test "whatever fails, an acknowledged finish is kept, and its retry names the plan that it spoiled" {
-  with_server(() => {
-    (first, second) = record_handover()
-    wait_until("02:10", seconds: 0)
-    (olga, path) =
-      (signed_in("olga").with_header("idempotency-key", "done"), "/plans/{first}/finish")
-    reply = simulate(() => olga.post(path, ""))
-    if reply.end is :status(200) { expect outages_of(shown(first)) == outages_of(reply) }
-
-    retry = olga.post(path, "")
-    expect outages_of(shown(first)) == outages_of(retry) and newly_failing(retry) == [second]
-  })
 }
 
 const lab_needs = `"needs":[{"of":["db"],"standbys":[{"name":"spare","switchover_minutes":10}]}]`
@@ -477,21 +201,6 @@ test "every route names a repeated field, wherever it is and whatever it holds" 
     }
 
     expect everything_stored() == original
-  })
-}
-
-test "a plan isn't finished now if the body asks for later" {
-  with_server(() => {
-    set_up_clinic()
-    id = record_passing([out("till", -20, 220)])
-    (ed, path) = (signed_in("ed"), "/plans/{id}/finish")
-    for body in [json.object().put("end", at("03:00")).finish(), "in an hour"] {
-      refused = ed.post(path, body)
-      expect refused.status() == 400 and refused.text_at("message").contains("only be finished now")
-      expect outages_of(shown(id)) == [out("till", -20, 220)]
-    }
-
-    expect outages_of(ed.post(path, "\{}")) == [out("till", -20, 1)]
   })
 }
 

@@ -47,4 +47,6 @@ pub fn listed_as(verdict: Str) -> List<Text> {
   ids
 }
 
+pub fn finish(name: Str, id: Str) -> Reply { signed_in(name).post("/plans/{id}/finish", "") }
+
 pub fn cancel(name: Str, id: Str) -> Reply { signed_in(name).delete("/plans/{id}") }
