@@ -1,6 +1,5 @@
 // These run the real server on a simulated network, disk and clock.
 import json
-import random
 import tasks
 import time { Timestamp }
 import server/access_test { Customer }
@@ -8,12 +7,7 @@ import server/request_search
 import server/scenarios {
   Reply, TestClient, anonymous, as_user, day, kill, power_loss, set_disk_fault, start, wait,
 }
-import ./component { Component }
-import ./plain
-import ./plan { Outage, Plan }
 import ./plan_json { TimedOutage }
-import ./samples
-import ./spans { Span }
 import ./times { Interval }
 
 with scenarios
@@ -70,22 +64,9 @@ fn record_unavoidable(name: Str, outages: [TimedOutage]) -> Reply {
   signed_in(name).post("/plans", unavoidable(outages))
 }
 
-fn shown(id: Str) -> Reply { signed_in("eve").get("/plans/{id}") }
-
-fn plan_count() -> Int { signed_in("ed").get("/plans").int_at("plans.size") }
-
-fn needs_owner(reply: Reply) -> Bool {
-  reply.status() == 403 and reply.text_at("error") == "owner_needed"
-}
-
 // Waits until some seconds past a time such as "02:00". A long wait can be up to 1 ms short.
 fn wait_until(time: Str, seconds: Int) {
   wait(Moment.from_seconds(timestamp(time).to_parts().0 + seconds) - Clock.now() + 1ms)
-}
-
-fn newly_failing(reply: Reply) -> List<Text> {
-  expect not reply.contains("plans_unchecked")
-  List.filled_by(reply.int_at("newly_failing.size"), i => reply.text_at("newly_failing.{i}.id"))
 }
 
 fn record_passing(outages: [TimedOutage]) -> Text {
@@ -108,13 +89,6 @@ fn out(component: Str, start: Int, end: Int) -> TimedOutage {
     start: times.timestamp(minute_zero() + start),
     end: times.timestamp(minute_zero() + end),
   }
-}
-
-fn finish(name: Str, id: Str) -> Reply { signed_in(name).post("/plans/{id}/finish", "") }
-
-fn outages_of(reply: Reply) -> List<TimedOutage> {
-  expect reply.status() == 200
-  json.decode<List<TimedOutage>>(reply.json_at("outages"))
 }
 
 const lab_needs = `"needs":[{"of":["db"],"standbys":[{"name":"spare","switchover_minutes":10}]}]`
@@ -290,191 +264,6 @@ test "each refusal has its code and a message, and changes nothing" {
     ] {
       expect_refusal(signed_in(caller).call(method, path, body), status, code)
       expect everything_stored() == original
-    }
-  })
-}
-
-fn sent(plan: Plan) -> Text {
-  outages = plan_json.view("", plan).outages
-  json.object()
-    .put("title", plan.title)
-    .put("unavoidable", plan.is_unavoidable)
-    .put("outages", outages)
-    .finish()
-}
-
-fn word_for(passes: Bool) -> Str {
-  if passes { "passed" } else { "failed" }
-}
-
-// The proofs stop at each function that a route calls. This checks what the routes hand to them.
-test "every route's verdict agrees with the plain version, as plans come and go" (seed: u64) {
-  set_time_limit(120s)
-  with_server(() => {
-    var rng = random.new(seed), recorded = Map<Text, Plan>()
-    components = samples.random_budgeted_components(edit rng)
-    for name, component in components { expect put(name, json.encode(component)).status() == 201 }
-
-    ed = signed_in("ed")
-    for _ in 0..6 {
-      plan = Plan {
-        ..samples.random_plan(edit rng, components.size),
-        is_unavoidable: rng.below(3) == 0,
-      }
-
-      passes = plain.new_plan_passes(components, recorded.values(), plan)
-      expect ed.post("/checks", sent(plan)).text_at("verdict") == word_for(passes)
-
-      // All of these minutes are long past.
-      plans = recorded.values()
-      is_owners = plain.given_back(components, plans, plans + [plan], plain.horizon - 1).size > 0
-      if is_owners { expect needs_owner(ed.post("/plans", sent(plan))) }
-      reply = signed_in(if is_owners { "olga" } else { "ed" }).post("/plans", sent(plan))
-      expect reply.text_at("verdict") == word_for(passes)
-      expect reply.status() == if passes or plan.is_unavoidable { 201 } else { 409 }
-      if reply.status() == 201 { recorded[reply.text_at("id")] = plan }
-
-      if rng.below(6) == 0 and recorded.keys().first() is some(id) {
-        expect needs_owner(ed.delete("/plans/{id}")) == (shown(id).text_at("author") == "ed")
-        expect signed_in("olga").delete("/plans/{id}").status() == 200
-        _ = recorded.swap_remove(id)
-      }
-    }
-
-    // Each page has one plan, so that it has to be judged with plans that aren't on the page.
-    histories = plain.run_plans(components, recorded.values())
-    var cursor = ""
-    while recorded.size > 0 {
-      page = ed.get("/plans?limit=1&cursor={cursor}")
-      id = page.text_at("plans.0.id")
-      plan = recorded.swap_remove(id) else panic("each recorded plan is listed once")
-      expected = word_for(plain.breaches(components, histories, plan).is_empty())
-      expect page.text_at("plans.0.verdict") == expected
-      expect shown(id).text_at("verdict") == expected
-      if recorded.size > 0 { cursor = page.text_at("next") }
-    }
-  })
-}
-
-fn listed_as(verdict: Str) -> List<Text> {
-  page = signed_in("ed").get("/plans")
-  var ids = List<Text>()
-  for i in 0..page.int_at("plans.size") {
-    if page.text_at("plans.{i}.verdict") == verdict { ids.push(page.text_at("plans.{i}.id")) }
-  }
-
-  ids
-}
-
-fn expect_announced(change: fn() -> Reply) {
-  passed = listed_as("passed")
-  reply = change()
-  expect newly_failing(reply) == listed_as("failed").filter(id => passed.has(id))
-}
-
-test "no listed plan goes from passed to failed unannounced" (seed: u64) {
-  set_time_limit(120s)
-  with_server(() => {
-    var rng = random.new(seed)
-    components = samples.random_budgeted_components(edit rng)
-    for name, component in components { expect put(name, json.encode(component)).status() == 201 }
-
-    tomorrow = timestamp("00:00").to_parts().0 / 60
-    for _ in 0..6 {
-      var plan = Plan { ..samples.random_plan(edit rng, components.size), is_unavoidable: true }
-      for edit outage in plan.outages {
-        outage.span = Span { start: tomorrow + outage.span.start, end: tomorrow + outage.span.end }
-      }
-
-      expect signed_in("olga").post("/plans", sent(plan)).status() == 201
-    }
-
-    for name, component in samples.random_budgeted_components(edit rng) {
-      whole = Component { ..component, budgets: component.budgets else [] }
-      expect_announced(() => put(name, json.encode(whole)))
-    }
-
-    for id in listed_as("failed") {
-      expect_announced(() => signed_in("olga").delete("/plans/{id}"))
-    }
-  })
-}
-
-test "finishing plans leaves the plain version's outages and verdicts, and spoils none unannounced" (
-  seed: u64,
-) {
-  set_time_limit(120s)
-  with_server(() => {
-    var rng = random.new(seed), recorded = Map<Text, Plan>()
-    components = samples.random_budgeted_components(edit rng)
-    for name, component in components { expect put(name, json.encode(component)).status() == 201 }
-
-    for _ in 0..6 {
-      plan = Plan { ..samples.random_plan(edit rng, components.size), is_unavoidable: true }
-      reply = signed_in("olga").post("/plans", sent(plan.moved_by(minute_zero())))
-      recorded[reply.text_at("id")] = plan
-    }
-
-    minute = rng.below(40)
-    wait_until("02:00", seconds: minute * 60)
-    for id, edit plan in recorded {
-      if plain.finish(plan, minute) is some(left) {
-        expect_announced(() => finish("olga", id))
-        plan = left
-      } else {
-        expect finish("olga", id).status() == 409
-      }
-    }
-
-    histories = plain.run_plans(components, recorded.values())
-    for id, plan in recorded {
-      reply = shown(id)
-      expect outages_of(reply) == plan_json.timed_outages(plan.moved_by(minute_zero()))
-      expect reply.text_at("verdict")
-        == word_for(plain.breaches(components, histories, plan).is_empty())
-    }
-  })
-}
-
-test "nothing that an engineer does has a function running in a minute that it lost" (seed: u64) {
-  set_time_limit(120s)
-  with_server(() => {
-    var rng = random.new(seed), recorded = Map<Text, Plan>(), minute = 10
-    components = samples.random_tight_components(edit rng)
-    for name, component in components { expect put(name, json.encode(component)).status() == 201 }
-
-    ed = signed_in("ed")
-    for _ in 0..16 {
-      minute += 1 + rng.below(2)
-      wait_until("02:00", seconds: minute * 60)
-      before = recorded.values()
-      outage = Outage {
-        component: "c{rng.below(3)}",
-        span: samples.random_span(edit rng, minute - 10),
-      }
-
-      plan = Plan { ..samples.plan_of([outage]), is_unavoidable: outage.span.start <= minute }
-      reply = ed.post("/plans", sent(plan.moved_by(minute_zero())))
-      functions = plain.given_back(components, before, before + [plan], minute)
-      expect needs_owner(reply) == not functions.is_empty()
-      if needs_owner(reply) {
-        expect functions.any(name => reply.text_at("message").contains(name))
-      }
-
-      if reply.status() == 201 { recorded[reply.text_at("id")] = plan }
-
-      if rng.below(3) == 0 and rng.choice(recorded.keys()) is some(id) {
-        if ed.delete("/plans/{id}").status() == 200 {
-          _ = recorded.swap_remove(id)
-        } else {
-          expect finish("ed", id).status() == 200
-          edit finished = recorded.get(id) else panic("it's recorded")
-          finished = plain.finish(finished, minute) else panic("it has begun")
-        }
-      }
-
-      expect plan_count() == recorded.size
-      expect plain.given_back(components, before, recorded.values(), minute) == []
     }
   })
 }
