@@ -42,11 +42,12 @@ pub fn plan_body(
   body.put("outages", copy outages).finish()
 }
 
-// The object with one field set to `value`, which is JSON.
+// The object with one more field, whose `value` is JSON.
 pub fn with_field(object: Str, name: Str, value: Str) -> Text {
+  doc = json.parse(object) catch _ { panic("it's JSON") }
   var changed = json.object()
-  for member in json.parse(object).root().entries() {
-    if member.name != name { changed = changed.raw(member.name, member.value.json()) }
+  for member in doc.root().as_object() else panic("it's an object") {
+    changed = changed.raw(member.name, member.value.json())
   }
 
   changed.raw(name, value).finish()

@@ -11,7 +11,10 @@ pub fn days(count: Int) -> Int { count * 1_440 }
 
 pub fn at(minute: Int) -> Timestamp { Timestamp.of(Moment.from_seconds(second_zero + minute * 60)) }
 
-pub fn minute_of(time: Str) -> Int { (Timestamp.parse(time).to_parts().0 - second_zero) / 60 }
+pub fn minute_of(time: Str) -> Int {
+  parsed = Timestamp.parse(time) catch _ { panic("it's a time") }
+  (parsed.to_parts().0 - second_zero) / 60
+}
 
 // Waits until some seconds into a minute. A long wait can be up to 1 ms short.
 pub fn wait_until(minute: Int, seconds: Int = 0) {
