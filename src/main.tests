@@ -3,7 +3,7 @@
 import json
 import server/access_test { Customer }
 import server/request_search
-import server/scenarios
+import server/scenarios { anonymous, main_host, run_command }
 import ./scenes/bodies { budgets_of, critical, down, server }
 import ./scenes/calls { checked, put, record, search, signed_in }
 import ./scenes/minutes { days, minute_of }
@@ -17,6 +17,20 @@ pub fn with_server(scenario: fn()) {
   ]
 
   scenarios.run(main, settings: settings, scenario)
+}
+
+test "anyone may ask whether the server is up" {
+  with_server(() => { expect anonymous().get("/healthz").status() == 200 })
+}
+
+test "a server whose owner and engineer share a token doesn't start, or make a data folder" {
+  with_server(() => {
+    token = "one-token-for-both"
+    ended = run_command("OWNER_TOKENS=olga:{token} ENGINEER_TOKENS=ed:{token} PORT=8091 DATA=other")
+    expect ended.exit_code == 2
+    expect ended.stderr == "error: ENGINEER_TOKENS: overlaps with OWNER_TOKENS\n"
+    expect main_host().edit_disk(disk => disk.is_folder("data") and not disk.is_folder("other"))
+  })
 }
 
 // Calls the routes that the last two tests need an example of. Everyone works in one hospital, so

@@ -1,20 +1,15 @@
 // POST /checks and POST /plans, for functions whose budgets are shared by several plans.
 import tasks
-import server/scenarios { Reply, kill, start }
+import server/scenarios { kill, start }
 import ../main { with_server }
 import ../report { BreachView }
 import ./bodies { down }
 import ./calls { cancel, checked, listed_as, put, record, record_passing, shown }
 import ./hospitals { wristbands_with }
 import ./minutes { days }
-import ./replies { breaches_of, budget_breach, newly_failing, refusal, used_minutes }
+import ./replies { breaches_of, budget_breach, judged_with, newly_failing, refusal, used_minutes }
 
 with scenarios
-
-fn judged_with(reply: Reply) -> List<Text> {
-  count = reply.int_at("judged_with.size")
-  List.filled_by(count, i => reply.text_at("judged_with.{i}.id")).sorted()
-}
 
 test "plans within an hour of each other share an hourly budget" {
   with_server(() => {

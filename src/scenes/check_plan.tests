@@ -2,6 +2,7 @@
 import json
 import time { Timestamp }
 import server/scenarios { Reply, anonymous }
+import ../chain_json { ChainView }
 import ../main { with_server }
 import ../plan_json { TimedOutage }
 import ../report { RiskView }
@@ -9,7 +10,7 @@ import ./bodies { down, plan_body }
 import ./calls { checked, record, record_passing, shown, signed_in }
 import ./hospitals
 import ./minutes { hours }
-import ./replies { refusal }
+import ./replies { breaches_of, judged_with, refusal }
 
 with scenarios
 
@@ -22,6 +23,15 @@ fn timeline_of(reply: Reply, function: Int) -> Text {
   }
 
   line
+}
+
+// A function's chains, each as in "stopped 00:00-00:05 [this]: db outage, lab switching_over".
+fn chains_of(reply: Reply, function: Int) -> List<Text> {
+  json.decode<List<ChainView>>(reply.json_at("functions.{function}.chains")).map(chain => {
+    during = chain.during.map(each => "{"{each.start}"[11..16]}-{"{each.end}"[11..16]}")
+    path = chain.path.map(link => "{link.component} {link.reason.name}")
+    "{chain.state.name} {during.join(" ")} [{chain.plans.join(" ")}]: {path.join(", ")}"
+  })
 }
 
 fn further_failures(reply: Reply) -> List<RiskView> {
@@ -60,6 +70,28 @@ test "a plan that can't be judged is refused" {
     expect checked(List.filled(500, fine)).status() == 200
     expect refusal(checked(List.filled(501, fine))) == "400 bad_request"
     expect refusal(anonymous().post("/checks", plan_body([fine]))) == "401 bad_key"
+  })
+}
+
+test "a title has at most 200 bytes" {
+  with_server(() => {
+    hospitals.store_critical_queue()
+    (ed, outages, longest) = (signed_in("ed"), [down("db", 0, 30)], "é".repeat(100))
+    expect ed.post("/checks", plan_body(outages, title: longest)).status() == 200
+    expect refusal(ed.post("/checks", plan_body(outages, title: longest + "x")))
+      == "400 bad_request"
+  })
+}
+
+test "times may be sent in any zone, and are given back in UTC" {
+  with_server(() => {
+    hospitals.store_critical_queue()
+    plan = `{"title":"Patching","outages":[`
+      + `{"component":"db","start":"2030-01-01T02:00:00+02:00","end":"2029-12-31T19:30:00-05:00"}]}`
+    reply = signed_in("ed").post("/checks", plan)
+    expect reply.body == checked([down("db", 0, 30)]).body
+    expect reply.json_at("period")
+      == `{"start":"2030-01-01T00:00:00Z","end":"2030-01-01T00:30:00Z"}`
   })
 }
 
@@ -107,6 +139,49 @@ test "a stop is traced to this plan's outage and to a recorded one" {
     expect reply.text_at("functions.0.chains.2.path.1.reason") == "lost_backup"
     expect reply.int_at("functions.0.chains.size") == 3
       and reply.int_at("functions.1.chains.size") == 0
+  })
+}
+
+test "a function loses a backup when something beneath it does" {
+  with_server(() => {
+    hospitals.store_critical_queue()
+    reply = checked([down("db", 0, 30)])
+    expect reply.text_at("functions.0.name") == "viewer"
+    expect reply.text_at("functions.0.worst_state") == "degraded"
+    expect timeline_of(reply, 0) == "00:00 degraded 00:30"
+    expect reply.json_at("functions.0.lost_backup")
+      == `[{"start":"2030-01-01T00:00:00Z","end":"2030-01-01T00:30:00Z"}]`
+    expect not reply.json_at("functions.0").contains("stops_at")
+    expect chains_of(reply, 0)
+      == ["degraded 00:00-00:30 [this]: db outage, app lost_backup, viewer relies_on_degraded"]
+  })
+}
+
+test "a queue has a chain for overflowing, then for filling, and then for catching up" {
+  with_server(() => {
+    hospitals.store_critical_queue()
+    reply = checked([down("engine", 0, 30)])
+    expect reply.text_at("verdict") == "passed" and reply.text_at("functions.0.name") == "lab"
+    expect reply.int_at("functions.0.downtime_minutes") == 10
+    expect chains_of(reply, 0) == [
+      "stopped 00:20-00:30 [this]: engine outage, lab queue_full",
+      "degraded 00:00-00:20 [this]: engine outage, lab queueing",
+      "degraded 00:30-00:50 []: lab catching_up",
+    ]
+  })
+}
+
+test "the plan that filled a queue is judged with, but no chain names it" {
+  with_server(() => {
+    hospitals.store_critical_queue()
+    filler = record_passing([down("engine", 0, 20)])
+    reply = checked([down("engine", 21, 38)])
+    breaches = breaches_of(reply)
+    expect breaches.map(each => (each.downtime_minutes, each.allowed_downtime_minutes))
+      == [(16, 15), (16, 15)]
+    expect breaches[0].earlier_plan is none and breaches[1].earlier_plan == filler
+    expect timeline_of(reply, 0) == "00:21 degraded 00:22 stopped 00:38 degraded 00:58"
+    expect judged_with(reply) == [filler] and not reply.json_at("functions").contains(filler)
   })
 }
 

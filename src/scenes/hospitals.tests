@@ -23,6 +23,15 @@ pub fn store_shared_storage() {
   store("labels", `{"kind":"function","needs":[{"of":["engine"],"buffer_minutes":20}]}`)
 }
 
+// The lab is allowed 15 minutes, and can queue for the engine for 20. The viewer isn't critical,
+// and needs an app that runs on either of two servers.
+pub fn store_critical_queue() {
+  store_servers(["db", "spare", "engine"])
+  store("app", `{"kind":"system","needs":[{"of":["db","spare"],"at_least":1}]}`)
+  store("viewer", `{"kind":"function","needs":[{"of":["app"]}]}`)
+  store("lab", critical(allowed: 15, needs: `[{"of":["engine"],"buffer_minutes":20}]`))
+}
+
 pub fn labels_allowing(minutes: Int) -> Text {
   critical(allowed: minutes, needs: need_of("engine"))
 }

@@ -1,7 +1,8 @@
 // PUT /components/:name: who may store a component, and which bodies are refused.
+import json
 import server/scenarios { Reply, anonymous, kill, start }
 import ../main { with_server }
-import ./bodies { budgets_of, critical, need_of, server, server_needing }
+import ./bodies { budgets_of, critical, need_of, server, server_needing, with_field }
 import ./calls { put, remove, signed_in, stored }
 import ./hospitals { wristbands_with }
 import ./replies { refusal }
@@ -39,6 +40,18 @@ test "a component that makes no sense is refused" {
     ] {
       expect refusal(put("lab", body)) == "400 bad_request"
     }
+  })
+}
+
+test "a description has at most 1,000 bytes, and is removed if it's left out" {
+  with_server(() => {
+    hospitals.store_critical_queue()
+    longest = "é".repeat(500)
+    expect put("db", with_field(server, "description", json.quote(longest))).status() == 200
+    too_long = with_field(server, "description", json.quote(longest + "x"))
+    expect refusal(put("db", too_long)) == "400 bad_request"
+    expect stored("db").text_at("description") == longest
+    expect put("db", server).status() == 200 and stored("db").text_at("description") == ""
   })
 }
 

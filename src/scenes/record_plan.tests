@@ -79,6 +79,20 @@ test "of two plans sent at once that would together fail an earlier one, only on
   })
 }
 
+test "an idempotency key stands for one plan, of one engineer" {
+  with_server(() => {
+    hospitals.store_critical_queue()
+    (plan, other) = (plan_body([down("engine", 0, 20)]), plan_body([down("db", 100, 110)]))
+    ed = signed_in("ed").with_header("idempotency-key", "k")
+    (first, again) = (ed.post("/plans", plan), ed.post("/plans", plan))
+    expect first.status() == 201 and again.status() == 201 and again.body == first.body
+    expect refusal(ed.post("/plans", other)) == "409 key_reused" and plan_count() == 1
+
+    eve = signed_in("eve").with_header("idempotency-key", "k")
+    expect eve.post("/plans", other).status() == 201 and plan_count() == 2
+  })
+}
+
 // This runs many times, with a crash, a power loss, a full disk or a failed sync at each step.
 test "whatever fails, an acknowledged plan is kept and a retry doesn't record it twice" {
   with_server(() => {

@@ -18,6 +18,12 @@ pub fn newly_failing(reply: Reply) -> List<Text> {
   List.filled_by(reply.int_at("newly_failing.size"), i => reply.text_at("newly_failing.{i}.id"))
 }
 
+// The ids, sorted.
+pub fn judged_with(reply: Reply) -> List<Text> {
+  count = reply.int_at("judged_with.size")
+  List.filled_by(count, i => reply.text_at("judged_with.{i}.id")).sorted()
+}
+
 // The plan's use of each of the function's budgets.
 pub fn used_minutes(reply: Reply, function: Str) -> List<Int> {
   functions = json.decode<List<FunctionView>>(reply.json_at("functions"))
