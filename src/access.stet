@@ -8,7 +8,7 @@ import ./plan { Outage, Plan }
 import ./times
 import ./verdict { ErasedStop }
 
-const engineer_role = 0
+pub const engineer_role = 0
 pub const owner_role = 1
 
 pub type Tokens { owners: config.Tokens, engineers: config.Tokens }

@@ -2,7 +2,7 @@ import random
 import ./forecast { Forecast }
 import ./plain
 import ./plan { Outage }
-import ./samples { down, model_of }
+import ./samples { down, lab_needing }
 import ./spans { Span }
 
 // The chains for all of a component's stopped minutes, and then for its degraded ones.
@@ -20,31 +20,22 @@ fn described(model: Model, outages: [Outage]) -> List<Text> {
   })
 }
 
-fn lab_needing(need: Str) -> Model {
-  model_of(
-    `{"storage":{"kind":"system"},"b":{"kind":"system"},"a":{"kind":"system","needs":[{"of":["storage"]}]},`
-      + `"lab":{"kind":"function","needs":[`
-      + need
-      + `]}}`
-  )
-}
-
 test "a chain says why each step is affected" {
-  standby = lab_needing(`{"of":["a"],"standbys":[{"name":"b","switchover_minutes":5}]}`)
-  expect described(standby, [down("storage", 0, 30), down("b", 25, 30)]) == [
-    "25-30: b outage, lab need_not_met",
+  standby = lab_needing(`{"of":["a"],"standbys":[{"name":"c","switchover_minutes":5}]}`)
+  expect described(standby, [down("storage", 0, 30), down("c", 25, 30)]) == [
+    "25-30: c outage, lab need_not_met",
     "25-30: storage outage, a need_not_met, lab need_not_met",
     "0-5: storage outage, a need_not_met, lab switching_over",
     "5-25: storage outage, a need_not_met, lab lost_backup",
   ]
 
-  expect described(lab_needing(`{"of":["b"],"buffer_minutes":20}`), [down("b", 0, 30)])
-    == ["20-30: b outage, lab queue_full", "30-50: lab catching_up", "0-20: b outage, lab queueing"]
+  expect described(lab_needing(`{"of":["c"],"buffer_minutes":20}`), [down("c", 0, 30)])
+    == ["20-30: c outage, lab queue_full", "30-50: lab catching_up", "0-20: c outage, lab queueing"]
 }
 
 test "an outage that a backup covers isn't blamed for a stop" {
-  model = lab_needing(`{"of":["a","b"],"at_least":1}`)
-  expect described(model, [down("b", 0, 10), down("lab", 0, 10)]) == ["0-10: lab outage"]
+  model = lab_needing(`{"of":["a","c"],"at_least":1}`)
+  expect described(model, [down("c", 0, 10), down("lab", 0, 10)]) == ["0-10: lab outage"]
 }
 
 test "every troubled minute has a chain, and every link of a chain is true" (seed: u64) {

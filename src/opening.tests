@@ -5,8 +5,7 @@ import ./samples { down, plan_of }
 test "the opening is the first move that the plain version passes" (seed: u64) {
   var rng = random.new(seed)
   components = samples.random_budgeted_components(edit rng)
-  var recorded = samples.random_recorded(edit rng, components.size)
-  for edit other in recorded { other.plan.is_unavoidable = rng.below(3) == 0 }
+  recorded = samples.random_recorded_with_breakdowns(edit rng, components.size)
   outages =
     List.filled_by(2, _ => ("c{rng.below(components.size)}", samples.random_span(edit rng, 0)))
   (step, steps) = (1 + rng.below(12), 1 + rng.below(10))

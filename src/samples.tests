@@ -9,6 +9,19 @@ import ./spans { Span }
 // `components` is a JSON object, by name.
 pub fn model_of(components: Str) -> Model { Model(json.decode<Map<Text, Component>>(components)) }
 
+// A lab that has this need, and may be stopped for 15 minutes. Servers a and b share storage, while
+// c and other need nothing.
+pub fn lab_needing(need: Str) -> Model {
+  model_of(
+    `{"storage":{"kind":"system"},"c":{"kind":"system"},"other":{"kind":"system"},`
+      + `"a":{"kind":"system","needs":[{"of":["storage"]}]},`
+      + `"b":{"kind":"system","needs":[{"of":["storage"]}]},`
+      + `"lab":{"kind":"critical_function","allowed_downtime_minutes":15,"needs":[`
+      + need
+      + `]}}`
+  )
+}
+
 fn name_of(number: Int) -> Name { Name.of("c{number}") else panic("it's a name") }
 
 fn minutes_below(edit rng: Rng, limit: Int) -> Minutes {
@@ -172,6 +185,14 @@ pub fn random_recorded(edit rng: Rng, component_count: Int) -> List<Recorded> {
   for i in 0..rng.below(7) {
     recorded.push(Recorded { id: "p{i}", plan: random_plan(edit rng, component_count) })
   }
+
+  recorded
+}
+
+// About one in three is unavoidable.
+pub fn random_recorded_with_breakdowns(edit rng: Rng, component_count: Int) -> List<Recorded> {
+  var recorded = random_recorded(edit rng, component_count)
+  for edit each in recorded { each.plan.is_unavoidable = rng.below(3) == 0 }
 
   recorded
 }

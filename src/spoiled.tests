@@ -74,8 +74,7 @@ test "a finished plan is itself named only if all of it passed before" {
 test "the plans named are those that the plain version says have lost their pass" (seed: u64) {
   var rng = random.new(seed)
   components = samples.random_budgeted_components(edit rng)
-  var recorded = samples.random_recorded(edit rng, components.size)
-  for edit each in recorded { each.plan.is_unavoidable = rng.below(3) == 0 }
+  recorded = samples.random_recorded_with_breakdowns(edit rng, components.size)
   changed = if rng.below(2) == 0 {
     samples.random_budgeted_components(edit rng)
   } else {

@@ -1,6 +1,6 @@
 import random
 import ./plain
-import ./samples { model_of }
+import ./samples { lab_needing, model_of }
 import ./spans { Span }
 
 fn stops_of(name: Str, model: Model, outages: [(Text, Span)]) -> List<Span> {
@@ -14,18 +14,6 @@ fn stops_of(name: Str, model: Model, outages: [(Text, Span)]) -> List<Span> {
 }
 
 fn span(start: Int, end: Int) -> Span { Span { start, end } }
-
-// Servers a, b and c, of which a and b share storage, and a lab with this need.
-fn lab_needing(need: Str) -> Model {
-  on_storage = `{"kind":"system","needs":[{"of":["storage"]}]}`
-  model_of(
-    `{"storage":{"kind":"system"},"c":{"kind":"system"},`
-      + "\"a\":{on_storage},\"b\":{on_storage},"
-      + `"lab":{"kind":"function","needs":[`
-      + need
-      + `]}}`
-  )
-}
 
 test "any two of three servers are enough" {
   model = lab_needing(`{"of":["a","b","c"],"at_least":2}`)

@@ -1,16 +1,6 @@
 import random
 import ./plain
-import ./samples { down, model_of, plan_of, recorded_as }
-
-// The lab may be stopped for 15 minutes.
-fn lab_needing(need: Str) -> Model {
-  model_of(
-    `{"a":{"kind":"system"},"b":{"kind":"system"},"other":{"kind":"system"},`
-      + `"lab":{"kind":"critical_function","allowed_downtime_minutes":15,"needs":[`
-      + need
-      + `]}}`
-  )
-}
+import ./samples { down, lab_needing, model_of, plan_of, recorded_as }
 
 fn downtimes(judgment: Judgment) -> List<Int> { judgment.breaches.map(breach => breach.downtime) }
 
@@ -185,8 +175,7 @@ test "a plan is let in just when it and all that were let in before would pass" 
 test "every earlier plan that a new one harms is named, with its minutes" (seed: u64) {
   var rng = random.new(seed)
   components = samples.random_budgeted_components(edit rng)
-  var recorded = samples.random_recorded(edit rng, components.size)
-  for edit other in recorded { other.plan.is_unavoidable = rng.below(3) == 0 }
+  recorded = samples.random_recorded_with_breakdowns(edit rng, components.size)
   plan = samples.random_plan(edit rng, components.size)
 
   before = plain.run_plans(components, recorded.map(other => other.plan))
