@@ -9,11 +9,7 @@ import sys
 import time
 
 sys.path.insert(0, str(pathlib.Path(__file__).resolve().parent.parent / "test"))
-from harness import call, current_minute, outage, put, serving, timed
-
-
-def record(*outages):
-    return call("POST", "/plans", {"title": "Patching", "outages": outages}, status=201)["id"]
+from harness import call, current_minute, outage, put, record, serving, timed
 
 
 def make_trials_slow():

@@ -1,6 +1,6 @@
 #!/usr/bin/env python3
 """Judges by budgets on 400 functions among 2,000 components, where each of a year's 3,000 plans stops them all."""
-from harness import OWNER, call, outage, put, serving, timed
+from harness import OWNER, change, newly_failing, outage, plan, put, record, serving, timed
 
 PLANS, APART, DAY = 3000, 175, 1440
 MONTH, YEAR = 30 * DAY, 365 * DAY
@@ -14,17 +14,8 @@ def function(*budgets):
     return {"kind": "critical_function", "budgets": budgets, "needs": [need]}
 
 
-def plan(*outages):
-    return {"title": "Patching", "outages": outages}
-
-
 def stopping_all(start, minutes):
     return plan(outage("db-a", start, minutes), outage("db-b", start, minutes))
-
-
-def change(label, name, component):
-    reply = timed(label, "PUT", f"/components/{name}", component, status=200, token=OWNER)
-    return [each["id"] for each in reply["newly_failing"]]
 
 
 def search(label, sent, step, steps):
@@ -38,8 +29,9 @@ def main():
             put(name, {"kind": "system"})
         for i in range(400):
             put(f"function-{i}", function((USED + 5, MONTH)))
-        ids = [call("POST", "/plans", plan(outage("storage", i * APART, 10)), status=201)["id"] for i in range(PLANS)]
-        assert change("every plan stops every function", "db-a", {"kind": "system", "needs": [{"of": ["storage"]}]}) == []
+        ids = [record(outage("storage", i * APART, 10)) for i in range(PLANS)]
+        on_storage = {"kind": "system", "needs": [{"of": ["storage"]}]}
+        assert newly_failing(change("every plan stops every function", "db-a", on_storage)) == []
 
         fits, too_long = stopping_all(MIDDLE, 5), stopping_all(MIDDLE, 6)
         report = timed("check that passes", "POST", "/checks", fits, status=200)
@@ -56,7 +48,7 @@ def main():
         assert timed("cancel", "DELETE", f"/plans/{ids.pop(0)}", status=200) == {"newly_failing": []}
 
         most = function((30, 60), (100, DAY), (USED + 5, MONTH), (PLANS, YEAR))
-        assert change("a year's budget fails every plan", "function-99", most) == ids
+        assert newly_failing(change("a year's budget fails every plan", "function-99", most)) == ids
         assert {each["verdict"] for each in timed("list", "GET", "/plans?limit=200", status=200)["plans"]} == {"failed"}
         forced = timed("breakdown", "POST", "/plans", too_long | {"unavoidable": True}, status=201, token=OWNER)
         assert timed("its report", "GET", f"/plans/{forced['id']}", status=200)["verdict"] == "failed"

@@ -66,3 +66,21 @@ def outage(component, start, minutes):
         return (FIRST_MINUTE + datetime.timedelta(minutes=minute)).isoformat() + "Z"
 
     return {"component": component, "start": at(start), "end": at(start + minutes)}
+
+
+def plan(*outages, title="Patching", **fields):
+    return {"title": title, "outages": outages} | fields
+
+
+def record(*outages):
+    """Records a plan that has to pass, and returns its id."""
+    return call("POST", "/plans", plan(*outages), status=201)["id"]
+
+
+def change(label, name, component):
+    """Replaces a stored component, and prints how long that took."""
+    return timed(label, "PUT", f"/components/{name}", component, status=200, token=OWNER)
+
+
+def newly_failing(reply):
+    return [each["id"] for each in reply["newly_failing"]]

@@ -2,7 +2,7 @@
 """Spoils thousands of plans with less and less memory, which may cost the list but not the change."""
 import os
 
-from harness import OWNER, call, outage, put, serving
+from harness import OWNER, call, newly_failing, outage, plan, put, serving
 
 
 def lab(allowed):
@@ -14,8 +14,8 @@ def main():
         put("db", {"kind": "system"})
         put("lab", lab(allowed=10))
         # This title takes six times its size in JSON, so the reply needs more than the judging does.
-        plans = ({"title": "\1" * 200, "outages": [outage("db", 20 * i, 8)]} for i in range(6000))
-        ids = [call("POST", "/plans", plan, status=201)["id"] for plan in plans]
+        plans = (plan(outage("db", 20 * i, 8), title="\1" * 200) for i in range(6000))
+        ids = [call("POST", "/plans", each, status=201)["id"] for each in plans]
 
     for megabytes in range(96, 0, -4):
         os.environ["STET_MEMORY"] = f"{megabytes}M"
@@ -25,7 +25,7 @@ def main():
             assert call("GET", "/components/lab", status=200)["allowed_downtime_minutes"] == 5
         if "newly_failing" not in reply:
             break
-        assert [each["id"] for each in reply["newly_failing"]] == ids
+        assert newly_failing(reply) == ids
 
     print(f"unchecked at {megabytes} MB")
     assert reply["plans_unchecked"] is True and megabytes < 96

@@ -1,12 +1,8 @@
 #!/usr/bin/env python3
 """Records thousands of plans, and tries the routes as each thing that can tie them together does."""
-from harness import OWNER, call, outage, put, serving, timed
+from harness import OWNER, call, outage, plan, put, record, serving, timed
 
 PLANS, APART = 4000, 200
-
-
-def plan(*outages, unavoidable=False):
-    return {"title": "Patching", "outages": outages, "unavoidable": unavoidable}
 
 
 def try_routes(label):
@@ -37,8 +33,7 @@ def main():
 
         # Each stops every function twice, for two minutes.
         for i in range(PLANS):
-            restarts = plan(outage("db-a", i * APART, 10), outage("db-a", i * APART + 20, 10))
-            call("POST", "/plans", restarts, status=201)
+            record(outage("db-a", i * APART, 10), outage("db-a", i * APART + 20, 10))
 
         end = PLANS * APART
         for label, outages in [

@@ -2,7 +2,7 @@
 """Asks for ever longer reports, up to ones whose JSON alone takes more than the usual CPU limit."""
 import time
 
-from harness import call, outage, put, serving
+from harness import call, outage, plan, put, serving
 
 
 def main():
@@ -12,9 +12,9 @@ def main():
             put(f"function-{i}", {"kind": "function", "needs": [{"of": ["db"]}]})
 
         for size in range(10, 310, 10):
-            plan = {"title": "Restarts", "outages": [outage("db", 60 * i, 5) for i in range(size)]}
+            restarts = plan(*(outage("db", 60 * i, 5) for i in range(size)))
             began = time.monotonic()
-            report = call("POST", "/checks", plan, status=200)
+            report = call("POST", "/checks", restarts, status=200)
             print(f"{size} outages: {time.monotonic() - began:.2f} s")
             assert [each["downtime_minutes"] for each in report["functions"]] == [5 * size] * 1000
 

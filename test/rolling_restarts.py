@@ -4,7 +4,7 @@ import os
 import random
 import time
 
-from harness import call, outage, put, serving, timed
+from harness import outage, plan, put, record, serving, timed
 
 DAY = 1440
 
@@ -55,10 +55,6 @@ def store_random_hospital(rng, hosts, apps, functions):
     return pairs
 
 
-def plan(*outages):
-    return {"title": "Patching", "outages": outages}
-
-
 def restarts(hosts, count, apart):
     return [outage(f"host-{k % hosts}", apart * k, 30) for k in range(count)]
 
@@ -82,15 +78,15 @@ def try_regular_hospitals():
         rolling = restarts(20, 500, apart=120)
         assert counts("100 restarts", "POST", "/checks", plan(*rolling[:100])) == (100, 1052)
         assert counts("500 restarts", "POST", "/checks", plan(*rolling)) == (100, 1052)
-        recorded = call("POST", "/plans", plan(*rolling), status=201)
-        assert counts("once recorded", "GET", f"/plans/{recorded['id']}") == (100, 1052)
+        plan_id = record(*rolling)
+        assert counts("once recorded", "GET", f"/plans/{plan_id}") == (100, 1052)
 
     with fresh_server("large"):
         store_hospital(40, 400)
         nightly = restarts(40, 40, apart=DAY)
         assert counts("40 nights", "POST", "/checks", plan(*nightly)) == (400, 6841)
         for each in nightly:
-            call("POST", "/plans", plan(each), status=201)
+            record(each)
         for days in [14, 40]:
             repair = plan(outage("printer", 0, days * DAY))
             assert counts(f"{days} days without the printer", "POST", "/checks", repair) == (400, 6841)
@@ -108,7 +104,7 @@ def try_random_hospital(seed):
 
     check("rolling restart", plan(*rolling))
     check("nightly restarts", plan(*restarts(hosts, 40, apart=DAY)))
-    call("POST", "/plans", plan(*rolling), status=201)
+    record(*rolling)
     check("a fortnight without the printer", plan(outage("printer", 0, 14 * DAY)))
 
 

@@ -1,6 +1,6 @@
 #!/usr/bin/env python3
 """Spoils thousands of plans among 2,000 components, and then makes them too costly to judge."""
-from harness import OWNER, call, current_minute, outage, put, serving, timed
+from harness import call, change, current_minute, newly_failing, outage, plan, put, record, serving, timed
 
 PLANS, APART = 3000, 200
 
@@ -8,14 +8,6 @@ PLANS, APART = 3000, 200
 def function(allowed):
     need = {"of": ["db-a"], "standbys": [{"name": "db-b", "switchover_minutes": 2}]}
     return {"kind": "critical_function", "allowed_downtime_minutes": allowed, "needs": [need]}
-
-
-def record(*outages):
-    return call("POST", "/plans", {"title": "Patching", "outages": outages}, status=201)["id"]
-
-
-def change(label, name, component):
-    return timed(label, "PUT", f"/components/{name}", component, status=200, token=OWNER)
 
 
 def main():
@@ -30,10 +22,9 @@ def main():
         ids = [record(outage("storage", i * APART, 10)) for i in range(PLANS)]
 
         on_storage = {"kind": "system", "needs": [{"of": ["storage"]}]}
-        assert change("every plan stops every function", "db-a", on_storage)["newly_failing"] == []
+        assert newly_failing(change("every plan stops every function", "db-a", on_storage)) == []
         assert timed("cancel one", "DELETE", f"/plans/{ids.pop()}", status=200) == {"newly_failing": []}
-        reply = change("every plan fails", "function-99", function(allowed=1))
-        assert [each["id"] for each in reply["newly_failing"]] == ids
+        assert newly_failing(change("every plan fails", "function-99", function(allowed=1))) == ids
 
         # One long plan ties 90,000 more outages together, so a forecast would take gigabytes.
         put("db-a", {"kind": "system", "needs": []}, status=200)
@@ -47,7 +38,7 @@ def main():
         reply = change("too much to judge", "db-a", on_storage)
         assert reply["plans_unchecked"] is True and "newly_failing" not in reply
         assert call("GET", "/components/db-a", status=200)["needs"][0]["of"] == ["storage"]
-        search = {"title": "Patching", "outages": [outage("db-b", later, 10)], "step_minutes": 20, "steps": 5}
+        search = plan(outage("db-b", later, 10), step_minutes=20, steps=5)
         assert timed("search too costly", "POST", "/openings", search, status=507)["error"] == "over_memory"
         assert timed("cancel unchecked", "DELETE", f"/plans/{last}", status=200) == {"plans_unchecked": True}
         call("GET", f"/plans/{last}", status=404)
