@@ -91,17 +91,17 @@ fn settling_in(need: Need, stopped: [Spans], settling: [Spans]) -> Spans {
   minutes
 }
 
-// This forecast, but with what `local` has during `reach`. That's far quicker than forecasting
+// This forecast, but with what `local` has during `stretch`. That's far quicker than forecasting
 // months again. It's only for judging by, so it leaves out the components that have no limits.
-pub fn Forecast.spliced(self, model: Model, reach: Span, local: Forecast) -> Forecast {
-  claim result.is_splice(model, self, reach, local)
+pub fn Forecast.spliced(self, model: Model, stretch: Span, local: Forecast) -> Forecast {
+  claim result.is_splice(model, self, stretch, local)
 
   nothing = List.filled(model.nodes.size, Spans.empty())
   var stopped = copy nothing, settling = copy nothing
   for at, node in model.nodes {
     if node.limits.is_empty() { continue }
-    stopped[at] = @stopped[at].spliced(reach, local.stopped[at])
-    settling[at] = @settling[at].spliced(reach, local.settling[at])
+    stopped[at] = @stopped[at].spliced(stretch, local.stopped[at])
+    settling[at] = @settling[at].spliced(stretch, local.settling[at])
   }
 
   Forecast { taken_down: nothing, tallies: tallies_of(model, stopped), stopped, settling }
@@ -244,13 +244,13 @@ pub spec fn Forecast.is_splice(
   self,
   model: Model,
   outside: Forecast,
-  reach: Span,
+  stretch: Span,
   inside: Forecast,
 ) -> Bool {
   every at, node in model.nodes {
     every minute: Int {
       if node.limits.size > 0 {
-        if reach.start <= minute < reach.end {
+        if stretch.start <= minute < stretch.end {
           agree_at(self, inside, at, minute)
         } else {
           agree_at(self, outside, at, minute)

@@ -141,7 +141,7 @@ fn with_verdicts(page: [Recorded], model: Model, recorded: [Recorded]) -> List<L
   claim result.size == page.size
   claim every i, item in page { result[i].plan.value.id == item.id }
   claim every whole: Forecast {
-    if whole.follows(model, verdict.outages_in(recorded)) {
+    if whole.follows(model, verdict.all_outages(recorded)) {
       every i, item in page {
         (result[i].verdict is :passed) == verdict.allows(whole, model, item.plan.period())
       }

@@ -8,8 +8,8 @@ import ./verdict
 pub fn between(before: State, after: State, now: Moment) -> List<Recorded> {
   claim every earlier: Forecast {
     every later: Forecast {
-      if earlier.follows(before.model(), verdict.outages_in(before.recorded()))
-          and later.follows(after.model(), verdict.outages_in(after.recorded())) {
+      if earlier.follows(before.model(), verdict.all_outages(before.recorded()))
+          and later.follows(after.model(), verdict.all_outages(after.recorded())) {
         every each: Recorded {
           result.has(each)
             == (after.plans.row(each.id) == each.plan
@@ -22,10 +22,10 @@ pub fn between(before: State, after: State, now: Moment) -> List<Recorded> {
     }
   }
 
-  unfinished = after.unfinished(now)
-  if unfinished.is_empty() { return [] }
+  not_ended = after.not_ended(now)
+  if not_ended.is_empty() { return [] }
 
-  failing = verdict.select(unfinished, after.model(), after.recorded(), passing: false)
+  failing = verdict.select(not_ended, after.model(), after.recorded(), passing: false)
   if failing.is_empty() { return [] }
 
   // If the change finished one of them, its verdict before was for its whole period.

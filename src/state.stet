@@ -85,7 +85,7 @@ pub fn State.look_up(self, wanted: [Recorded]) -> List<Recorded> {
 }
 
 // The plans that haven't ended, in the order of their starts.
-pub fn State.unfinished(self, now: Moment) -> List<Recorded> {
+pub fn State.not_ended(self, now: Moment) -> List<Recorded> {
   claim every each: Recorded {
     result.has(each) == (@plans.row(each.id) == each.plan and not each.plan.has_ended(now))
   }

@@ -36,11 +36,10 @@ pub fn health_of_all(model: Model, stopped: [Spans]) -> List<Health> {
 }
 
 pub fn Health.within(self, window: Span) -> Health {
-  whole = Spans.of(window)
   Health {
-    stopped: @stopped.intersection(whole),
-    degraded: @degraded.intersection(whole),
-    lost_backup: @lost_backup.intersection(whole),
+    stopped: @stopped.within(window),
+    degraded: @degraded.within(window),
+    lost_backup: @lost_backup.within(window),
   }
 }
 

@@ -59,22 +59,22 @@ pub fn may_record(plan: Plan, judgment: Judgment) -> Bool {
 // `recorded` has every recorded plan but this one.
 pub fn judge(model: Model, plan: Plan, recorded: [Recorded]) -> Judgment {
   claim are_near(result.others, plan.period(), model, recorded)
-  claim result.forecast.follows(model, outages_in(result.others) + plan.outages)
+  claim result.forecast.follows(model, all_outages(result.others) + plan.outages)
 
   // It's the verdict that every recorded outage would give, though the distant ones are left out.
   claim every whole: Forecast {
-    if whole.follows(model, outages_in(recorded) + plan.outages) {
+    if whole.follows(model, all_outages(recorded) + plan.outages) {
       result.passes() == allows(whole, model, plan.period())
     }
   }
 
   scope = Scope(plan.period(), model, recorded)
-  others = plans_in(scope.near, recorded)
+  others = plans_overlapping(scope.near, recorded)
   forecast = Forecast(model, outages_of(others) + plan.outages)
   wide = if scope.counted == scope.near {
     forecast
   } else {
-    Forecast(model, outages_around(scope.counted, recorded) + plan.outages)
+    Forecast(model, outages_of_plans_overlapping(scope.counted, recorded) + plan.outages)
   }
 
   proof counted_is_enough(model, recorded, plan.outages, plan.period(), scope, wide, plan.period())
@@ -87,7 +87,7 @@ pub fn judge(model: Model, plan: Plan, recorded: [Recorded]) -> Judgment {
 pub fn which_pass(plans: [Recorded], model: Model, recorded: [Recorded]) -> List<Bool> {
   claim result.size == plans.size
   claim every whole: Forecast {
-    if whole.follows(model, outages_in(recorded)) {
+    if whole.follows(model, all_outages(recorded)) {
       every i, each in plans { result[i] == allows(whole, model, each.plan.period()) }
     }
   }
@@ -97,10 +97,10 @@ pub fn which_pass(plans: [Recorded], model: Model, recorded: [Recorded]) -> List
   for period in periods { extent = extent.hull(period) }
 
   scope = Scope(extent, model, recorded)
-  forecast = Forecast(model, outages_around(scope.counted, recorded))
+  forecast = Forecast(model, outages_of_plans_overlapping(scope.counted, recorded))
   prove every whole: Forecast {
     every period in periods {
-      if whole.follows(model, outages_in(recorded)) {
+      if whole.follows(model, all_outages(recorded)) {
         allows(forecast, model, period) == allows(whole, model, period)
       }
     }
@@ -121,7 +121,7 @@ pub fn select(
 ) -> List<Recorded> {
   claim every each in result { plans.has(each) }
   claim every whole: Forecast {
-    if whole.follows(model, outages_in(recorded)) {
+    if whole.follows(model, all_outages(recorded)) {
       every each: Recorded {
         result.has(each)
           == (plans.has(each) and allows(whole, model, each.plan.period()) == passing)
@@ -166,7 +166,7 @@ fn batch_end(plans: [Recorded], first: Size, stretches: Spans, margin: Size) -> 
 // A new plan also fails if it raises a recorded one's downtime or use, and leaves that over a
 // limit. Otherwise two plans could pass in one order and not in the other.
 pub fn judge_new(model: Model, plan: Plan, recorded: [Recorded]) -> Judgment {
-  claim result.forecast.follows(model, outages_in(result.others) + plan.outages)
+  claim result.forecast.follows(model, all_outages(result.others) + plan.outages)
   claim is_decided_rightly(result.passes(), model, plan, recorded)
   claim if result.passes() { spoils_no_pass(model, plan, recorded) }
   claim every before: Forecast {
@@ -178,14 +178,14 @@ pub fn judge_new(model: Model, plan: Plan, recorded: [Recorded]) -> Judgment {
   }
 
   scope = Scope(plan.period(), model, recorded)
-  others = plans_in(scope.near, recorded)
+  others = plans_overlapping(scope.near, recorded)
   forecast = Forecast(model, outages_of(others) + plan.outages)
-  before = Forecast(model, outages_around(scope.outer, recorded))
+  before = Forecast(model, outages_of_plans_overlapping(scope.outer, recorded))
   after = before.spliced(model, scope.near, forecast)
-  proof reach_is_enough(model, recorded, [], plan.period(), scope.outer, before)
+  proof stretch_is_enough(model, recorded, [], plan.period(), scope.outer, before)
   proof splice_is_enough(model, plan, recorded, scope, before, forecast, after)
   var breaches = breaches_in(plan.period(), model, after)
-  breaches.append(harm_to(plans_in(scope.counted, recorded), model, before, after))
+  breaches.append(harm_to(plans_overlapping(scope.counted, recorded), model, before, after))
   spending = Spending(plan.period(), model, after, breaches, scope, recorded)
   first_erased = first_erased_stop(model, before, after)
   prove every whole_before: Forecast {
@@ -232,24 +232,24 @@ pub fn first_passing(model: Model, plans: [Plan], recorded: [Recorded]) -> Size?
   // `before` is right during `known`, which looks ahead so as to serve the next plans too.
   var before = Forecast(model, []), known: Span? = none
   for i, plan in plans {
-    invariant if known is some(span) { is_right_during(span, before, model, outages_in(recorded)) }
+    invariant if known is some(span) { is_right_during(span, before, model, all_outages(recorded)) }
 
     scope = Scope(plan.period(), model, recorded)
     if not (known is some(span)
         and span.start <= scope.outer.start
         and scope.outer.end <= span.end) {
       ahead = widened(scope.outer, 2 * model.longest_budget(), scope.unsettled)
-      reach = Span { start: scope.outer.start, end: ahead.end }
-      before = Forecast(model, outages_around(reach, recorded))
-      proof reach_is_enough(model, recorded, [], plan.period(), reach, before)
-      known = reach
+      stretch = Span { start: scope.outer.start, end: ahead.end }
+      before = Forecast(model, outages_of_plans_overlapping(stretch, recorded))
+      proof stretch_is_enough(model, recorded, [], plan.period(), stretch, before)
+      known = stretch
     }
 
-    local = Forecast(model, outages_around(scope.near, recorded) + plan.outages)
+    local = Forecast(model, outages_of_plans_overlapping(scope.near, recorded) + plan.outages)
     after = before.spliced(model, scope.near, local)
     proof splice_is_enough(model, plan, recorded, scope, before, local, after)
     if passes_in(plan.period(), model, after)
-        and harm_to(plans_in(scope.counted, recorded), model, before, after).is_empty() {
+        and harm_to(plans_overlapping(scope.counted, recorded), model, before, after).is_empty() {
       return i
     }
   }
@@ -360,8 +360,8 @@ fn Spending.new(
 
   // A plan can cause a stop that's outside its own period, by leaving a backlog.
   distant = recorded.filter(other => {
-    reach = scope.unsettled.span_at(other.plan.period().start) else panic("it's recorded")
-    reach != scope.near and not counted.touching(reach).is_empty()
+    stretch = scope.unsettled.span_at(other.plan.period().start) else panic("it's recorded")
+    stretch != scope.near and not counted.touching(stretch).is_empty()
   })
 
   Spending { usages, distant }
@@ -390,30 +390,30 @@ fn Scope.new(period: Span, model: Model, recorded: [Recorded]) -> Scope {
 }
 
 // Adds a margin on each side, and then goes on until the next minute is a settled one.
-fn widened(reach: Span, margin: Size, unsettled: Spans) -> Span {
-  claim surrounds(result, reach, margin)
+fn widened(stretch: Span, margin: Size, unsettled: Spans) -> Span {
+  claim surrounds(result, stretch, margin)
   claim not unsettled.has(result.start - 1) and not unsettled.has(result.end)
 
-  (start, end) = (reach.start - margin, reach.end + margin)
+  (start, end) = (stretch.start - margin, stretch.end + margin)
   Span {
     start: unsettled.span_at(start - 1)?.start else start,
     end: unsettled.span_at(end)?.end else end,
   }
 }
 
-fn plans_in(reach: Span, recorded: [Recorded]) -> List<Recorded> {
-  claim result == within(reach, recorded)
+fn plans_overlapping(stretch: Span, recorded: [Recorded]) -> List<Recorded> {
+  claim result == within(stretch, recorded)
 
-  recorded.filter(other => other.plan.period().overlaps(reach))
+  recorded.filter(other => other.plan.period().overlaps(stretch))
 }
 
-// The outages of the plans in `reach`, without the cost of copying those plans.
-fn outages_around(reach: Span, recorded: [Recorded]) -> List<Outage> {
-  claim result == outages_in(within(reach, recorded))
+// The outages of the plans in `stretch`, without the cost of copying those plans.
+fn outages_of_plans_overlapping(stretch: Span, recorded: [Recorded]) -> List<Outage> {
+  claim result == all_outages(within(stretch, recorded))
 
   var outages = List<Outage>()
   for other in recorded {
-    if other.plan.period().overlaps(reach) { outages.extend(other.plan.outages) }
+    if other.plan.period().overlaps(stretch) { outages.extend(other.plan.outages) }
   }
 
   outages
@@ -426,7 +426,7 @@ fn unsettled_by(busy: Spans, model: Model) -> Spans {
 }
 
 pub fn outages_of(recorded: [Recorded]) -> List<Outage> {
-  claim result == outages_in(recorded)
+  claim result == all_outages(recorded)
 
   var outages = List<Outage>()
   for other in recorded { outages.extend(other.plan.outages) }
@@ -586,8 +586,8 @@ spec fn are_before_and_after(
   plan: Plan,
   recorded: [Recorded],
 ) -> Bool {
-  before.follows(model, outages_in(recorded))
-    and after.follows(model, outages_in(recorded) + plan.outages)
+  before.follows(model, all_outages(recorded))
+    and after.follows(model, all_outages(recorded) + plan.outages)
 }
 
 // Its downtime or use goes up and is left over a limit, unless it's unavoidable and failed already.
@@ -610,7 +610,7 @@ spec fn is_harmed_at(
     and (not earlier.is_unavoidable or allows(before, model, period))
 }
 
-pub spec fn outages_in(recorded: [Recorded]) -> [Outage] {
+pub spec fn all_outages(recorded: [Recorded]) -> [Outage] {
   claim every other in recorded {
     every outage in other.plan.outages { result.has(outage) }
   }

@@ -108,7 +108,7 @@ fn within_limits<T: Copy + Owned>(
   }
 }
 
-// The minutes from now in which none of these unfinished plans has ended.
+// The minutes from now until the first of these plans ends. None of them has ended yet.
 fn until_one_ends(plans: [Recorded], now: Moment) -> Span {
   end = plans.map(each => each.plan.period().end).min() else Int.max_value()
   Span { start: times.minute_at(now), end }

@@ -3,8 +3,8 @@ part of verdict
 
 // `others` are the recorded plans in some stretch of time that's cut off from all the rest.
 spec fn are_near(others: [Recorded], period: Span, model: Model, recorded: [Recorded]) -> Bool {
-  any reach: Span {
-    is_reach(reach, period, model, recorded) and are_within(others, reach, recorded)
+  any stretch: Span {
+    is_isolated(stretch, period, model, recorded) and are_within(others, stretch, recorded)
   }
 }
 
@@ -19,10 +19,10 @@ spec fn is_quiet(minute: Int, period: Span, model: Model, recorded: [Recorded]) 
 }
 
 // It takes in the period, and has a quiet minute on each side.
-spec fn is_reach(reach: Span, period: Span, model: Model, recorded: [Recorded]) -> Bool {
-  surrounds(reach, period, 0)
-    and is_quiet(reach.start - 1, period, model, recorded)
-    and is_quiet(reach.end, period, model, recorded)
+spec fn is_isolated(stretch: Span, period: Span, model: Model, recorded: [Recorded]) -> Bool {
+  surrounds(stretch, period, 0)
+    and is_quiet(stretch.start - 1, period, model, recorded)
+    and is_quiet(stretch.end, period, model, recorded)
 }
 
 spec fn surrounds(outer: Span, inner: Span, margin: Int) -> Bool {
@@ -30,9 +30,9 @@ spec fn surrounds(outer: Span, inner: Span, margin: Int) -> Bool {
 }
 
 spec fn Scope.is_for(self, period: Span, model: Model, recorded: [Recorded]) -> Bool {
-  is_reach(@near, period, model, recorded)
-    and is_reach(@counted, period, model, recorded)
-    and is_reach(@outer, period, model, recorded)
+  is_isolated(@near, period, model, recorded)
+    and is_isolated(@counted, period, model, recorded)
+    and is_isolated(@outer, period, model, recorded)
     and surrounds(@counted, @near, model.longest_budget())
     and surrounds(@outer, @counted, model.longest_budget())
 }
@@ -48,16 +48,18 @@ spec fn has_all_unsettled(
   }
 }
 
-spec fn within(reach: Span, recorded: [Recorded]) -> [Recorded] {
-  claim are_within(result, reach, recorded)
+spec fn within(stretch: Span, recorded: [Recorded]) -> [Recorded] {
+  claim are_within(result, stretch, recorded)
 
-  recorded.filter(other => other.plan.period().overlaps(reach))
+  recorded.filter(other => other.plan.period().overlaps(stretch))
 }
 
-spec fn are_within(others: [Recorded], reach: Span, recorded: [Recorded]) -> Bool {
-  (every other in others { recorded.has(other) and other.plan.period().overlaps(reach) })
+spec fn are_within(others: [Recorded], stretch: Span, recorded: [Recorded]) -> Bool {
+  (every other in others {
+    recorded.has(other) and other.plan.period().overlaps(stretch)
+  })
     and every other in recorded {
-      if other.plan.period().overlaps(reach) { others.has(other) }
+      if other.plan.period().overlaps(stretch) { others.has(other) }
     }
 }
 
@@ -83,7 +85,7 @@ proof fn the_rest_is_quiet(
 }
 
 proof fn calm_around(
-  reach: Span,
+  stretch: Span,
   period: Span,
   model: Model,
   recorded: [Recorded],
@@ -91,12 +93,12 @@ proof fn calm_around(
   added: [Outage],
   outcome: Forecast,
 ) {
-  require is_reach(reach, period, model, recorded), are_during(added, period)
+  require is_isolated(stretch, period, model, recorded), are_during(added, period)
   require every other in some_recorded { recorded.has(other) }
-  require outcome.follows(model, outages_in(some_recorded) + added)
-  claim outcome.is_calm(model, reach.start - 1), outcome.is_calm(model, reach.end)
+  require outcome.follows(model, all_outages(some_recorded) + added)
+  claim outcome.is_calm(model, stretch.start - 1), outcome.is_calm(model, stretch.end)
 
-  outages = outages_in(some_recorded) + added
+  outages = all_outages(some_recorded) + added
   longest = model.longest_buffer()
   forecast.calm_when_quiet(
     outcome,
@@ -104,48 +106,48 @@ proof fn calm_around(
     outages,
     at => is_busy(period, recorded, at),
     longest,
-    reach.start - 1,
+    stretch.start - 1,
   )
 }
 
-// During the reach, and for a minute on each side, it has what would happen under these outages.
-spec fn is_right_during(reach: Span, local: Forecast, model: Model, outages: [Outage]) -> Bool {
+// During the stretch, and for a minute on each side, it has what would happen under these outages.
+spec fn is_right_during(stretch: Span, local: Forecast, model: Model, outages: [Outage]) -> Bool {
   every whole: Forecast {
     if whole.follows(model, outages) {
-      forecast.agree(whole, local, model, reach.start - 1, reach.end)
+      forecast.agree(whole, local, model, stretch.start - 1, stretch.end)
     }
   }
 }
 
-// Leaving out the recorded plans beyond a reach changes nothing inside it.
-proof fn reach_is_enough(
+// Leaving out the recorded plans beyond an isolated stretch changes nothing inside it.
+proof fn stretch_is_enough(
   model: Model,
   recorded: [Recorded],
   added: [Outage],
   period: Span,
-  reach: Span,
+  stretch: Span,
   local: Forecast,
 ) {
-  require is_reach(reach, period, model, recorded), are_during(added, period)
-  require local.follows(model, outages_in(within(reach, recorded)) + added)
-  claim is_right_during(reach, local, model, outages_in(recorded) + added)
+  require is_isolated(stretch, period, model, recorded), are_during(added, period)
+  require local.follows(model, all_outages(within(stretch, recorded)) + added)
+  claim is_right_during(stretch, local, model, all_outages(recorded) + added)
 
-  others = within(reach, recorded)
-  calm_around(reach, period, model, recorded, others, added, local)
+  others = within(stretch, recorded)
+  calm_around(stretch, period, model, recorded, others, added, local)
   prove every node in model.nodes {
-    every minute in reach.start - 1..=reach.end {
-      forecast.takes_down(outages_in(others) + added, node.name, minute)
-        == forecast.takes_down(outages_in(recorded) + added, node.name, minute)
+    every minute in stretch.start - 1..=stretch.end {
+      forecast.takes_down(all_outages(others) + added, node.name, minute)
+        == forecast.takes_down(all_outages(recorded) + added, node.name, minute)
     }
   }
 
   prove every whole: Forecast {
-    if whole.follows(model, outages_in(recorded) + added) {
-      forecast.agree(whole, local, model, reach.start - 1, reach.end)
+    if whole.follows(model, all_outages(recorded) + added) {
+      forecast.agree(whole, local, model, stretch.start - 1, stretch.end)
     }
   } by {
-    calm_around(reach, period, model, recorded, recorded, added, whole)
-    forecast.agree_from_calm(whole, local, model, reach.start - 1, reach.end)
+    calm_around(stretch, period, model, recorded, recorded, added, whole)
+    forecast.agree_from_calm(whole, local, model, stretch.start - 1, stretch.end)
   }
 }
 
@@ -163,39 +165,39 @@ proof fn counted_is_enough(
   require scope.is_for(period, model, recorded),
     are_during(added, period),
     surrounds(period, judged, 0)
-  require local.follows(model, outages_in(within(scope.counted, recorded)) + added)
+  require local.follows(model, all_outages(within(scope.counted, recorded)) + added)
   claim every whole: Forecast {
-    if whole.follows(model, outages_in(recorded) + added) {
+    if whole.follows(model, all_outages(recorded) + added) {
       allows(local, model, judged) == allows(whole, model, judged)
     }
   } by {
-    reach_is_enough(model, recorded, added, period, scope.counted, local)
+    stretch_is_enough(model, recorded, added, period, scope.counted, local)
     calm_around(scope.near, period, model, recorded, recorded, added, whole)
     forecast.same_usage(whole, local, model, scope.near.start - 1, scope.near.end, judged)
   }
 }
 
-// A new plan changes nothing outside its reach, however far out `first` and `last` are.
+// A new plan changes nothing outside an isolated stretch, however far out `first` and `last` are.
 proof fn far_is_untouched(
   model: Model,
   plan: Plan,
   recorded: [Recorded],
-  reach: Span,
+  stretch: Span,
   before: Forecast,
   after: Forecast,
   first: Int,
   last: Int,
 ) {
-  require is_reach(reach, plan.period(), model, recorded), first < Int.min_value()
+  require is_isolated(stretch, plan.period(), model, recorded), first < Int.min_value()
   require are_before_and_after(before, after, model, plan, recorded)
-  claim forecast.agree(before, after, model, first, reach.start - 1)
-  claim forecast.agree(before, after, model, reach.end, last)
+  claim forecast.agree(before, after, model, first, stretch.start - 1)
+  claim forecast.agree(before, after, model, stretch.end, last)
 
-  calm_around(reach, plan.period(), model, recorded, recorded, [], before)
-  calm_around(reach, plan.period(), model, recorded, recorded, plan.outages, after)
+  calm_around(stretch, plan.period(), model, recorded, recorded, [], before)
+  calm_around(stretch, plan.period(), model, recorded, recorded, plan.outages, after)
 
-  forecast.agree_from_calm(before, after, model, first, reach.start - 1)
-  forecast.agree_from_calm(before, after, model, reach.end, last)
+  forecast.agree_from_calm(before, after, model, first, stretch.start - 1)
+  forecast.agree_from_calm(before, after, model, stretch.end, last)
 }
 
 // Nor does it change the downtime or the use of a plan that's more than a budget's length further.
@@ -234,8 +236,8 @@ spec fn are_spliced(
   recorded: [Recorded],
 ) -> Bool {
   scope.is_for(plan.period(), model, recorded)
-    and is_right_during(scope.outer, before, model, outages_in(recorded))
-    and local.follows(model, outages_in(within(scope.near, recorded)) + plan.outages)
+    and is_right_during(scope.outer, before, model, all_outages(recorded))
+    and local.follows(model, all_outages(within(scope.near, recorded)) + plan.outages)
     and after.is_splice(model, before, scope.near, local)
 }
 
@@ -258,7 +260,7 @@ proof fn splice_counts_alike(
   claim forecast.count_alike(whole_before, before, model, judged)
   claim forecast.count_alike(whole_after, after, model, judged)
 
-  reach_is_enough(model, recorded, plan.outages, plan.period(), scope.near, local)
+  stretch_is_enough(model, recorded, plan.outages, plan.period(), scope.near, local)
   far_is_untouched(
     model,
     plan,
@@ -371,7 +373,7 @@ proof fn splice_erases_alike(
     }
   }
 
-  reach_is_enough(model, recorded, plan.outages, plan.period(), scope.near, local)
+  stretch_is_enough(model, recorded, plan.outages, plan.period(), scope.near, local)
   far_is_untouched(
     model,
     plan,
