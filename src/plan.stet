@@ -104,3 +104,15 @@ pub spec fn Plan.takes_down(self, name: Text, minute: Int) -> Bool {
     outage.component == name and outage.span.start <= minute < outage.span.end
   }
 }
+
+pub spec fn all_outages(recorded: [Recorded]) -> [Outage] {
+  claim every other in recorded {
+    every outage in other.plan.outages { result.has(outage) }
+  }
+
+  claim every outage in result {
+    any other in recorded { other.plan.outages.has(outage) }
+  }
+
+  recorded.flat_map(other => other.plan.outages)
+}

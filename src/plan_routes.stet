@@ -6,10 +6,11 @@ import time { Timestamp }
 import server/http { Request, Response, SignedIn }
 import server/verbs { Verbs }
 import ./access
+import ./batches
 import ./forecast { Forecast }
 import ./model { Model }
 import ./opening { Step, StepCount }
-import ./plan { Recorded }
+import ./plan { Recorded, all_outages }
 import ./plan_json { PlanView, SentPlan, TimedOutage }
 import ./reads
 import ./refusals
@@ -141,14 +142,14 @@ fn with_verdicts(page: [Recorded], model: Model, recorded: [Recorded]) -> List<L
   claim result.size == page.size
   claim every i, item in page { result[i].plan.value.id == item.id }
   claim every whole: Forecast {
-    if whole.follows(model, verdict.all_outages(recorded)) {
+    if whole.follows(model, all_outages(recorded)) {
       every i, item in page {
         (result[i].verdict is :passed) == verdict.allows(whole, model, item.plan.period())
       }
     }
   }
 
-  passes = verdict.which_pass(page, model, recorded)
+  passes = batches.which_pass(page, model, recorded)
   var plans = List<ListedPlan>()
   for i, item in page {
     view = plan_json.view(item.id, item.plan)

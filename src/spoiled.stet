@@ -1,6 +1,7 @@
 // Finds the recorded plans that lose their pass through a change to the data.
+import ./batches
 import ./forecast { Forecast }
-import ./plan { Recorded }
+import ./plan { Recorded, all_outages }
 import ./state { State }
 import ./verdict
 
@@ -8,8 +9,8 @@ import ./verdict
 pub fn between(before: State, after: State, now: Moment) -> List<Recorded> {
   claim every earlier: Forecast {
     every later: Forecast {
-      if earlier.follows(before.model(), verdict.all_outages(before.recorded()))
-          and later.follows(after.model(), verdict.all_outages(after.recorded())) {
+      if earlier.follows(before.model(), all_outages(before.recorded()))
+          and later.follows(after.model(), all_outages(after.recorded())) {
         every each: Recorded {
           result.has(each)
             == (after.plans.row(each.id) == each.plan
@@ -25,12 +26,12 @@ pub fn between(before: State, after: State, now: Moment) -> List<Recorded> {
   not_ended = after.not_ended(now)
   if not_ended.is_empty() { return [] }
 
-  failing = verdict.select(not_ended, after.model(), after.recorded(), passing: false)
+  failing = batches.select(not_ended, after.model(), after.recorded(), passing: false)
   if failing.is_empty() { return [] }
 
   // If the change finished one of them, its verdict before was for its whole period.
   originals = before.look_up(failing)
-  passed = verdict.select(originals, before.model(), before.recorded(), passing: true)
+  passed = batches.select(originals, before.model(), before.recorded(), passing: true)
   named = after.look_up(passed)
   prove every each: Recorded {
     named.has(each)

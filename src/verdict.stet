@@ -3,8 +3,8 @@ part proofs/verdict
 
 import ./forecast { Forecast, Usage }
 import ./model { Limit, Model, Node }
-import ./plan { Outage, Plan, Recorded }
-import ./queue
+import ./plan { Outage, Plan, Recorded, all_outages }
+import ./scopes { Scope }
 import ./spans { Span, Spans }
 import ./stops
 import ./times
@@ -58,7 +58,7 @@ pub fn may_record(plan: Plan, judgment: Judgment) -> Bool {
 
 // `recorded` has every recorded plan but this one.
 pub fn judge(model: Model, plan: Plan, recorded: [Recorded]) -> Judgment {
-  claim are_near(result.others, plan.period(), model, recorded)
+  claim scopes.are_near(result.others, plan.period(), model, recorded)
   claim result.forecast.follows(model, all_outages(result.others) + plan.outages)
 
   // It's the verdict that every recorded outage would give, though the distant ones are left out.
@@ -69,98 +69,26 @@ pub fn judge(model: Model, plan: Plan, recorded: [Recorded]) -> Judgment {
   }
 
   scope = Scope(plan.period(), model, recorded)
-  others = plans_overlapping(scope.near, recorded)
+  others = scopes.plans_overlapping(scope.near, recorded)
   forecast = Forecast(model, outages_of(others) + plan.outages)
   wide = if scope.counted == scope.near {
     forecast
   } else {
-    Forecast(model, outages_of_plans_overlapping(scope.counted, recorded) + plan.outages)
+    Forecast(model, scopes.outages_of_plans_overlapping(scope.counted, recorded) + plan.outages)
   }
 
-  proof counted_is_enough(model, recorded, plan.outages, plan.period(), scope, wide, plan.period())
+  proof scopes.counted_is_enough(
+    model,
+    recorded,
+    plan.outages,
+    plan.period(),
+    scope,
+    wide,
+    plan.period(),
+  )
   breaches = breaches_in(plan.period(), model, wide)
   spending = Spending(plan.period(), model, wide, breaches, scope, recorded)
   Judgment { others, forecast, breaches, spending }
-}
-
-// Says whether each of some recorded plans passes now, from one forecast for them all.
-pub fn which_pass(plans: [Recorded], model: Model, recorded: [Recorded]) -> List<Bool> {
-  claim result.size == plans.size
-  claim every whole: Forecast {
-    if whole.follows(model, all_outages(recorded)) {
-      every i, each in plans { result[i] == allows(whole, model, each.plan.period()) }
-    }
-  }
-
-  periods = plans.map(each => each.plan.period())
-  var extent = periods.first() else return []
-  for period in periods { extent = extent.hull(period) }
-
-  scope = Scope(extent, model, recorded)
-  forecast = Forecast(model, outages_of_plans_overlapping(scope.counted, recorded))
-  prove every whole: Forecast {
-    every period in periods {
-      if whole.follows(model, all_outages(recorded)) {
-        allows(forecast, model, period) == allows(whole, model, period)
-      }
-    }
-  } by {
-    counted_is_enough(model, recorded, [], extent, scope, forecast, period)
-  }
-
-  periods.map(period => passes_in(period, model, forecast))
-}
-
-// Keeps those of some recorded plans that pass now, or those that fail. One forecast for thousands
-// of plans could take gigabytes, so they're judged in batches, which is quickest in order of start.
-pub fn select(
-  plans: [Recorded],
-  model: Model,
-  recorded: [Recorded],
-  passing: Bool,
-) -> List<Recorded> {
-  claim every each in result { plans.has(each) }
-  claim every whole: Forecast {
-    if whole.follows(model, all_outages(recorded)) {
-      every each: Recorded {
-        result.has(each)
-          == (plans.has(each) and allows(whole, model, each.plan.period()) == passing)
-      }
-    }
-  }
-
-  stretches = unsettled_by(Spans.of_all(recorded.map(other => other.plan.period())), model)
-  var selected = List<Recorded>(), done = 0
-  while done < plans.size {
-    batch = plans[done..batch_end(plans, done, stretches, model.longest_budget())]
-    passes = which_pass(batch, model, recorded)
-    for i, each in batch {
-      if passes[i] == passing { selected.push(each) }
-    }
-
-    done += batch.size
-  }
-
-  selected
-}
-
-// Each batch looks through all of the recorded plans, so there shouldn't be many.
-const max_batches = 16
-
-// A batch takes in the whole of its last stretch of time, since its forecast has to cover that.
-fn batch_end(plans: [Recorded], first: Size, stretches: Spans, margin: Size) -> Size {
-  require first < plans.size
-
-  var end = min(first + plans.size.ceil_div(max_batches), plans.size)
-
-  // The forecast also covers a margin on each side, which shouldn't be most of the work.
-  until = plans[first].plan.period().start + 4 * margin
-  while end < plans.size and plans[end].plan.period().start < until { end += 1 }
-
-  stretch = stretches.span_at(plans[end - 1].plan.period().start) else panic("it's recorded")
-  while end < plans.size and stretch.has(plans[end].plan.period().start) { end += 1 }
-
-  end
 }
 
 // A new plan also fails if it raises a recorded one's downtime or use, and leaves that over a
@@ -178,14 +106,14 @@ pub fn judge_new(model: Model, plan: Plan, recorded: [Recorded]) -> Judgment {
   }
 
   scope = Scope(plan.period(), model, recorded)
-  others = plans_overlapping(scope.near, recorded)
+  others = scopes.plans_overlapping(scope.near, recorded)
   forecast = Forecast(model, outages_of(others) + plan.outages)
-  before = Forecast(model, outages_of_plans_overlapping(scope.outer, recorded))
+  before = Forecast(model, scopes.outages_of_plans_overlapping(scope.outer, recorded))
   after = before.spliced(model, scope.near, forecast)
-  proof stretch_is_enough(model, recorded, [], plan.period(), scope.outer, before)
+  proof scopes.stretch_is_enough(model, recorded, [], plan.period(), scope.outer, before)
   proof splice_is_enough(model, plan, recorded, scope, before, forecast, after)
   var breaches = breaches_in(plan.period(), model, after)
-  breaches.append(harm_to(plans_overlapping(scope.counted, recorded), model, before, after))
+  breaches.append(harm_to(scopes.plans_overlapping(scope.counted, recorded), model, before, after))
   spending = Spending(plan.period(), model, after, breaches, scope, recorded)
   first_erased = first_erased_stop(model, before, after)
   prove every whole_before: Forecast {
@@ -232,24 +160,28 @@ pub fn first_passing(model: Model, plans: [Plan], recorded: [Recorded]) -> Size?
   // `before` is right during `known`, which looks ahead so as to serve the next plans too.
   var before = Forecast(model, []), known: Span? = none
   for i, plan in plans {
-    invariant if known is some(span) { is_right_during(span, before, model, all_outages(recorded)) }
+    invariant if known is some(span) {
+      scopes.is_right_during(span, before, model, all_outages(recorded))
+    }
 
     scope = Scope(plan.period(), model, recorded)
     if not (known is some(span)
         and span.start <= scope.outer.start
         and scope.outer.end <= span.end) {
-      ahead = widened(scope.outer, 2 * model.longest_budget(), scope.unsettled)
+      ahead = scopes.widened(scope.outer, 2 * model.longest_budget(), scope.unsettled)
       stretch = Span { start: scope.outer.start, end: ahead.end }
-      before = Forecast(model, outages_of_plans_overlapping(stretch, recorded))
-      proof stretch_is_enough(model, recorded, [], plan.period(), stretch, before)
+      before = Forecast(model, scopes.outages_of_plans_overlapping(stretch, recorded))
+      proof scopes.stretch_is_enough(model, recorded, [], plan.period(), stretch, before)
       known = stretch
     }
 
-    local = Forecast(model, outages_of_plans_overlapping(scope.near, recorded) + plan.outages)
+    local =
+      Forecast(model, scopes.outages_of_plans_overlapping(scope.near, recorded) + plan.outages)
     after = before.spliced(model, scope.near, local)
     proof splice_is_enough(model, plan, recorded, scope, before, local, after)
     if passes_in(plan.period(), model, after)
-        and harm_to(plans_overlapping(scope.counted, recorded), model, before, after).is_empty() {
+        and harm_to(scopes.plans_overlapping(scope.counted, recorded), model, before, after)
+          .is_empty() {
       return i
     }
   }
@@ -306,7 +238,7 @@ fn harm_to(others: [Recorded], model: Model, before: Forecast, after: Forecast) 
   breaches
 }
 
-fn passes_in(period: Span, model: Model, forecast: Forecast) -> Bool {
+pub fn passes_in(period: Span, model: Model, forecast: Forecast) -> Bool {
   claim result == allows(forecast, model, period)
 
   for at, node in model.nodes {
@@ -365,64 +297,6 @@ fn Spending.new(
   })
 
   Spending { usages, distant }
-}
-
-// The stretches of time that matter to a plan with some period. No stop or backlog crosses the ends
-// of one, so it can be forecast from just the plans in it.
-data Scope {
-  unsettled: Spans,
-  near: Span,     // Its outages can change what happens in this,
-  counted: Span,  // so it can share a budget's stretch only with the plans in this,
-  outer: Span,    // whose own verdicts count the stops in this.
-}
-
-fn Scope.new(period: Span, model: Model, recorded: [Recorded]) -> Scope {
-  claim result.is_for(period, model, recorded)
-  claim has_all_unsettled(result.unsettled, period, model, recorded)
-
-  busy = Spans.of_all(recorded.map(other => other.plan.period()) + [period])
-  unsettled = unsettled_by(busy, model)
-  near = unsettled.span_at(period.start) else panic("the period is busy")
-  proof the_rest_is_quiet(unsettled, busy, period, model, recorded)
-  margin = model.longest_budget()
-  counted = widened(near, margin, unsettled)
-  Scope { near, counted, outer: widened(counted, margin, unsettled), unsettled }
-}
-
-// Adds a margin on each side, and then goes on until the next minute is a settled one.
-fn widened(stretch: Span, margin: Size, unsettled: Spans) -> Span {
-  claim surrounds(result, stretch, margin)
-  claim not unsettled.has(result.start - 1) and not unsettled.has(result.end)
-
-  (start, end) = (stretch.start - margin, stretch.end + margin)
-  Span {
-    start: unsettled.span_at(start - 1)?.start else start,
-    end: unsettled.span_at(end)?.end else end,
-  }
-}
-
-fn plans_overlapping(stretch: Span, recorded: [Recorded]) -> List<Recorded> {
-  claim result == within(stretch, recorded)
-
-  recorded.filter(other => other.plan.period().overlaps(stretch))
-}
-
-// The outages of the plans in `stretch`, without the cost of copying those plans.
-fn outages_of_plans_overlapping(stretch: Span, recorded: [Recorded]) -> List<Outage> {
-  claim result == all_outages(within(stretch, recorded))
-
-  var outages = List<Outage>()
-  for other in recorded {
-    if other.plan.period().overlaps(stretch) { outages.extend(other.plan.outages) }
-  }
-
-  outages
-}
-
-// Outages only act across a quiet gap through a queue that hasn't emptied. No queue stays in use
-// longer than the model's longest would if every minute of every plan's period filled it.
-fn unsettled_by(busy: Spans, model: Model) -> Spans {
-  busy.union(queue.run(busy, model.longest_buffer()).in_use)
 }
 
 pub fn outages_of(recorded: [Recorded]) -> List<Outage> {
@@ -608,16 +482,4 @@ spec fn is_harmed_at(
   period = earlier.period()
   after.minutes_used(at, limit, period) > max(limit.minutes, before.minutes_used(at, limit, period))
     and (not earlier.is_unavoidable or allows(before, model, period))
-}
-
-pub spec fn all_outages(recorded: [Recorded]) -> [Outage] {
-  claim every other in recorded {
-    every outage in other.plan.outages { result.has(outage) }
-  }
-
-  claim every outage in result {
-    any other in recorded { other.plan.outages.has(outage) }
-  }
-
-  recorded.flat_map(other => other.plan.outages)
 }
