@@ -4,9 +4,9 @@ import settings
 import server/auth
 import server/config
 import server/http
+import ./erased { ErasedStop }
 import ./plan { Outage, Plan }
 import ./times
-import ./verdict { ErasedStop }
 
 pub const engineer_role = 0
 pub const owner_role = 1

@@ -1,5 +1,6 @@
 // Finds how much later a plan would have to be, to pass.
 import ./model { Model }
+import ./new_plans
 import ./plan { Plan, Recorded }
 import ./times
 import ./verdict
@@ -24,19 +25,19 @@ pub fn find(
     (any count in 0..=steps { found.moved_by == count * step })
       and plan.period().end + found.moved_by < times.last_minute
       and found.plan == plan.moved_by(found.moved_by)
-      and verdict.is_decided_rightly(true, model, found.plan, recorded)
+      and new_plans.is_decided_rightly(true, model, found.plan, recorded)
   }
 
   // Every smaller move fails, and with no opening they all do.
   claim every count in 0..=steps {
     if plan.period().end + count * step < times.last_minute
         and not (result is some(found) and found.moved_by <= count * step) {
-      verdict.is_decided_rightly(false, model, plan.moved_by(count * step), recorded)
+      new_plans.is_decided_rightly(false, model, plan.moved_by(count * step), recorded)
     }
   }
 
   room = times.last_minute - 1 - plan.period().end
   moves = List.filled_by(1 + min(steps, room / step), count => plan.moved_by(count * step))
-  count = try verdict.first_passing(model, moves, recorded)
+  count = try new_plans.first_passing(model, moves, recorded)
   Opening { moved_by: count * step, plan: moves[count] }
 }

@@ -9,6 +9,7 @@ import ./access
 import ./batches
 import ./forecast { Forecast }
 import ./model { Model }
+import ./new_plans
 import ./opening { Step, StepCount }
 import ./plan { Recorded, all_outages }
 import ./plan_json { PlanView, SentPlan, TimedOutage }
@@ -44,7 +45,7 @@ fn check_plan(caller: SignedIn<Text>, request: Request, sent: SentPlan) -> Respo
   reads.respond(request, state => {
     model = state.model()
     plan = sent.to_plan(caller.id, model)
-    report.full(model, plan, verdict.judge_new(model, plan, state.recorded()))
+    report.full(model, plan, new_plans.judge_new(model, plan, state.recorded()))
   })
 }
 
@@ -88,7 +89,7 @@ fn record(caller: SignedIn<Text>, request: Request, sent: SentPlan) -> Response 
       )
     }
 
-    judgment = verdict.judge_new(model, plan, recorded)
+    judgment = new_plans.judge_new(model, plan, recorded)
     if judgment.first_erased is some(stop) and not access.may_erase(tx.role, stop, tx.now) {
       fail refusals.stop_erased(stop.function)
     }

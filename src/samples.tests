@@ -22,6 +22,16 @@ pub fn lab_needing(need: Str) -> Model {
   )
 }
 
+// The lab needs a, and may be stopped for 10 minutes in any hour. The till needs b.
+pub fn lab_with_budget() -> Model {
+  model_of(
+    `{"a":{"kind":"system"},"b":{"kind":"system"},"other":{"kind":"system"},`
+      + `"till":{"kind":"critical_function","allowed_downtime_minutes":15,"needs":[{"of":["b"]}]},`
+      + `"lab":{"kind":"critical_function","budgets":[{"minutes":10,"per_minutes":60}],`
+      + `"needs":[{"of":["a"]}]}}`
+  )
+}
+
 fn name_of(number: Int) -> Name { Name.of("c{number}") else panic("it's a name") }
 
 fn minutes_below(edit rng: Rng, limit: Int) -> Minutes {

@@ -4,6 +4,7 @@ import server/store
 import ./access
 import ./component { Component }
 import ./model { Model }
+import ./new_plans
 import ./plan { Plan, Recorded }
 import ./times
 import ./verdict
@@ -123,18 +124,18 @@ spec fn still_needs(plan: Plan, name: Str, now: Moment) -> Bool {
 
 fn State.admits(self, id: Str, plan: Plan, role: Int, now: Moment) -> Bool {
   claim if result and not plan.is_unavoidable {
-    verdict.is_decided_rightly(true, @try_model(), plan, @recorded_except(id))
-      and verdict.spoils_no_pass(@try_model(), plan, @recorded_except(id))
+    new_plans.is_decided_rightly(true, @try_model(), plan, @recorded_except(id))
+      and new_plans.spoils_no_pass(@try_model(), plan, @recorded_except(id))
   }
 
   claim if result and role < access.owner_role {
-    verdict.keeps_past_stops(@try_model(), plan, @recorded_except(id), now)
+    new_plans.keeps_past_stops(@try_model(), plan, @recorded_except(id), now)
   }
 
   model = @try_model() catch _ { return false }
   if not plan.outages.all(outage => @components.has(outage.component)) { return false }
 
-  judgment = verdict.judge_new(model, plan, @recorded_except(id))
+  judgment = new_plans.judge_new(model, plan, @recorded_except(id))
   if judgment.first_erased is some(stop) and not access.may_erase(role, stop, now) { return false }
   verdict.may_record(plan, judgment)
 }

@@ -1,5 +1,5 @@
 // Why it's enough to judge a new plan by a spliced forecast.
-part of verdict
+part of new_plans
 
 // A new plan changes nothing outside an isolated stretch, however far out `first` and `last` are.
 proof fn far_is_untouched(
@@ -37,7 +37,7 @@ proof fn far_is_unharmed(
   require scope.is_for(plan.period(), model, recorded), not far.period().overlaps(scope.counted)
   require are_before_and_after(before, after, model, plan, recorded)
   require any other in recorded { other.plan == far }
-  claim not is_harmed(far, model, before, after)
+  claim not harm.is_harmed(far, model, before, after)
 
   (first, last, margin) = (Int.min_value() - 1, Int.max_value(), model.longest_budget())
   far_is_untouched(model, plan, recorded, scope.near, before, after, first - margin, last + margin)
@@ -106,20 +106,6 @@ proof fn splice_counts_alike(
   forecast.same_usage(whole_after, after, model, counted.start - 1, counted.end, judged)
 }
 
-proof fn same_harm(
-  earlier: Plan,
-  model: Model,
-  before: Forecast,
-  after: Forecast,
-  whole_before: Forecast,
-  whole_after: Forecast,
-) {
-  require forecast.count_alike(whole_before, before, model, earlier.period())
-  require forecast.count_alike(whole_after, after, model, earlier.period())
-  claim is_harmed(earlier, model, before, after)
-    == is_harmed(earlier, model, whole_before, whole_after)
-}
-
 proof fn splice_is_enough(
   model: Model,
   plan: Plan,
@@ -132,17 +118,24 @@ proof fn splice_is_enough(
   require are_spliced(before, local, after, scope, model, plan, recorded)
 
   spec harms = any other in scopes.within(scope.counted, recorded) {
-    is_harmed(other.plan, model, before, after)
+    harm.is_harmed(other.plan, model, before, after)
   }
 
-  claim is_decided_rightly(allows(after, model, plan.period()) and not harms, model, plan, recorded)
+  claim is_decided_rightly(
+    verdict.allows(after, model, plan.period()) and not harms,
+    model,
+    plan,
+    recorded,
+  )
 
   prove every whole_before: Forecast {
     every whole_after: Forecast {
       if are_before_and_after(whole_before, whole_after, model, plan, recorded) {
-        allows(after, model, plan.period()) == allows(whole_after, model, plan.period())
-          and harms
-            == any other in recorded { is_harmed(other.plan, model, whole_before, whole_after) }
+        verdict.allows(after, model, plan.period())
+            == verdict.allows(whole_after, model, plan.period())
+          and harms == any other in recorded {
+            harm.is_harmed(other.plan, model, whole_before, whole_after)
+          }
       }
     }
   } by {
@@ -159,16 +152,16 @@ proof fn splice_is_enough(
       plan.period(),
     )
     prove every other in recorded {
-      is_harmed(other.plan, model, whole_before, whole_after)
+      harm.is_harmed(other.plan, model, whole_before, whole_after)
         == (other.plan.period().overlaps(scope.counted)
-          and is_harmed(other.plan, model, before, after))
+          and harm.is_harmed(other.plan, model, before, after))
     } by {
       period = other.plan.period()
       if period.overlaps(scope.counted) {
         splice_counts_alike(
           model, plan, recorded, scope, before, local, after, whole_before, whole_after, period,
         )
-        same_harm(other.plan, model, before, after, whole_before, whole_after)
+        harm.same_harm(other.plan, model, before, after, whole_before, whole_after)
       } else {
         far_is_unharmed(model, plan, recorded, scope, whole_before, whole_after, other.plan)
       }
@@ -192,8 +185,8 @@ proof fn splice_erases_alike(
   require are_before_and_after(whole_before, whole_after, model, plan, recorded)
   claim every at, node in model.nodes {
     every minute: Int {
-      is_erased(node, at, minute, before, after)
-        == is_erased(node, at, minute, whole_before, whole_after)
+      erased.is_erased(node, at, minute, before, after)
+        == erased.is_erased(node, at, minute, whole_before, whole_after)
     }
   }
 
@@ -208,21 +201,4 @@ proof fn splice_erases_alike(
     Int.min_value() - 1,
     Int.max_value(),
   )
-}
-
-// The last two describe the loops in `harm_to`.
-
-spec fn are_verdicts(passed: Map<Span, Bool>, outcome: Forecast, model: Model) -> Bool {
-  every period, passes in passed { passes == allows(outcome, model, period) }
-}
-
-spec fn harms_any(
-  at: Size,
-  limit: Limit,
-  others: [Recorded],
-  model: Model,
-  before: Forecast,
-  after: Forecast,
-) -> Bool {
-  any other in others { is_harmed_at(at, limit, other.plan, model, before, after) }
 }

@@ -1,0 +1,164 @@
+// Decides on a plan that isn't recorded yet, by comparing what happens without it and with it.
+part proofs/new_plans
+
+import ./erased
+import ./forecast { Forecast }
+import ./harm
+import ./model { Model }
+import ./plan { Plan, Recorded, all_outages }
+import ./scopes { Scope }
+import ./spans { Span }
+import ./verdict { Judgment, Spending }
+
+// A new plan also fails if it raises a recorded one's downtime or use, and leaves that over a
+// limit. Otherwise two plans could pass in one order and not in the other.
+pub fn judge_new(model: Model, plan: Plan, recorded: [Recorded]) -> Judgment {
+  claim result.forecast.follows(model, all_outages(result.others) + plan.outages)
+  claim is_decided_rightly(result.passes(), model, plan, recorded)
+  claim if result.passes() { spoils_no_pass(model, plan, recorded) }
+  claim every before: Forecast {
+    every after: Forecast {
+      if are_before_and_after(before, after, model, plan, recorded) {
+        erased.is_first_erased(result.first_erased, model, before, after)
+      }
+    }
+  }
+
+  scope = Scope(plan.period(), model, recorded)
+  others = scopes.plans_overlapping(scope.near, recorded)
+  forecast = Forecast(model, verdict.outages_of(others) + plan.outages)
+  before = Forecast(model, scopes.outages_of_plans_overlapping(scope.outer, recorded))
+  after = before.spliced(model, scope.near, forecast)
+  proof scopes.stretch_is_enough(model, recorded, [], plan.period(), scope.outer, before)
+  proof splice_is_enough(model, plan, recorded, scope, before, forecast, after)
+  var breaches = verdict.breaches_in(plan.period(), model, after)
+  breaches.append(
+    harm.breaches_in(scopes.plans_overlapping(scope.counted, recorded), model, before, after)
+  )
+  spending = Spending(plan.period(), model, after, breaches, scope, recorded)
+  first_erased = erased.first_stop(model, before, after)
+  prove every whole_before: Forecast {
+    every whole_after: Forecast {
+      if are_before_and_after(whole_before, whole_after, model, plan, recorded) {
+        erased.is_first_erased(first_erased, model, whole_before, whole_after)
+      }
+    }
+  } by {
+    splice_erases_alike(
+      model, plan, recorded, scope, before, forecast, after, whole_before, whole_after,
+    )
+  }
+
+  Judgment { others, forecast, breaches, spending, first_erased }
+}
+
+// Returns the position of the first of these that would pass as a new plan. It's quickest if
+// they're in order of time.
+pub fn first_passing(model: Model, plans: [Plan], recorded: [Recorded]) -> Size? {
+  claim if result is some(first) {
+    first < plans.size and is_decided_rightly(true, model, plans[first], recorded)
+  }
+
+  claim every i, plan in plans {
+    if i < (result else plans.size) { is_decided_rightly(false, model, plan, recorded) }
+  }
+
+  // `before` is right during `known`, which looks ahead so as to serve the next plans too.
+  var before = Forecast(model, []), known: Span? = none
+  for i, plan in plans {
+    invariant if known is some(span) {
+      scopes.is_right_during(span, before, model, all_outages(recorded))
+    }
+
+    scope = Scope(plan.period(), model, recorded)
+    if not (known is some(span)
+        and span.start <= scope.outer.start
+        and scope.outer.end <= span.end) {
+      ahead = scopes.widened(scope.outer, 2 * model.longest_budget(), scope.unsettled)
+      stretch = Span { start: scope.outer.start, end: ahead.end }
+      before = Forecast(model, scopes.outages_of_plans_overlapping(stretch, recorded))
+      proof scopes.stretch_is_enough(model, recorded, [], plan.period(), stretch, before)
+      known = stretch
+    }
+
+    local =
+      Forecast(model, scopes.outages_of_plans_overlapping(scope.near, recorded) + plan.outages)
+    after = before.spliced(model, scope.near, local)
+    proof splice_is_enough(model, plan, recorded, scope, before, local, after)
+    if verdict.passes_in(plan.period(), model, after)
+        and harm.breaches_in(
+          scopes.plans_overlapping(scope.counted, recorded),
+          model,
+          before,
+          after,
+        ).is_empty() {
+      return i
+    }
+  }
+
+  none
+}
+
+// The rest says what the functions above are held to.
+
+spec fn are_before_and_after(
+  before: Forecast,
+  after: Forecast,
+  model: Model,
+  plan: Plan,
+  recorded: [Recorded],
+) -> Bool {
+  before.follows(model, all_outages(recorded))
+    and after.follows(model, all_outages(recorded) + plan.outages)
+}
+
+// A new plan passes just when it's within every limit and harms no recorded plan.
+pub spec fn is_decided_rightly(
+  passes: Bool,
+  model: Model,
+  plan: Plan,
+  recorded: [Recorded],
+) -> Bool {
+  every before: Forecast {
+    every after: Forecast {
+      if are_before_and_after(before, after, model, plan, recorded) {
+        passes
+          == (verdict.allows(after, model, plan.period())
+            and not any other in recorded { harm.is_harmed(other.plan, model, before, after) })
+      }
+    }
+  }
+}
+
+// Every recorded plan that passed without this one still passes with it.
+pub spec fn spoils_no_pass(model: Model, plan: Plan, recorded: [Recorded]) -> Bool {
+  every before: Forecast {
+    every after: Forecast {
+      if are_before_and_after(before, after, model, plan, recorded) {
+        every other in recorded {
+          if verdict.allows(before, model, other.plan.period()) {
+            verdict.allows(after, model, other.plan.period())
+          }
+        }
+      }
+    }
+  }
+}
+
+// With this plan, every critical function is still stopped in each minute that has begun and in
+// which it was stopped.
+pub spec fn keeps_past_stops(model: Model, plan: Plan, recorded: [Recorded], now: Moment) -> Bool {
+  every before: Forecast {
+    every after: Forecast {
+      if are_before_and_after(before, after, model, plan, recorded) {
+        every at, node in model.nodes {
+          every minute: Int {
+            if minute * 60 <= now.seconds() {
+              not erased.is_erased(node, at, minute, before, after)
+            }
+          }
+        }
+      }
+    }
+  }
+}
