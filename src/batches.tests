@@ -1,4 +1,5 @@
 import random
+import ./judgments
 import ./samples
 
 test "plans judged together get the verdicts that they get one at a time" (seed: u64) {
@@ -8,6 +9,6 @@ test "plans judged together get the verdicts that they get one at a time" (seed:
   recorded = samples.random_recorded(edit rng, components.size)
   listed = recorded.first_items(3)
   expect which_pass(listed, model, recorded) == listed.map(each => {
-    verdict.judge(model, each.plan, recorded.filter(other => other.id != each.id)).passes()
+    judgments.judge(model, each.plan, recorded.filter(other => other.id != each.id)).passes()
   })
 }

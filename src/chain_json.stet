@@ -1,12 +1,12 @@
 // Causal chains as the API shows them.
 import json { Json }
 import ./chains { Cause, Chain, Reason }
+import ./judgments { Judgment }
 import ./model { Model }
 import ./plan { Plan }
 import ./spans { Spans }
 import ./timeline { Condition, Health }
 import ./times { Interval }
-import ./verdict { Judgment }
 
 pub data ChainView is Json {
   state: Condition,
@@ -28,7 +28,7 @@ pub fn Explainer.new(model: Model, plan: Plan, judgment: Judgment, health: [Heal
   causes = chains.causes_of_all(model, forecast.taken_down, forecast.stopped, health)
   var explainer = Explainer { causes, outages: Map() }
   explainer.add_outages("this", plan)
-  for other in judgment.others { explainer.add_outages(other.id, other.plan) }
+  for other in judgment.judged_with.near() { explainer.add_outages(other.id, other.plan) }
 
   explainer
 }

@@ -54,7 +54,7 @@ pub fn breaches_in(
           continue
         }
 
-        breaches.push(Breach(node.name, usage, other.id))
+        breaches.push(Breach { function: node.name, usage, earlier_plan: other.id })
       }
     }
   }

@@ -1,21 +1,36 @@
 // Decides on a plan that isn't recorded yet, by comparing what happens without it and with it.
 part proofs/new_plans
 
-import ./erased
+import ./erased { ErasedStop }
 import ./forecast { Forecast }
 import ./harm
+import ./judgments { JudgedWith, Judgment }
 import ./model { Model }
 import ./plan { Plan, Recorded, all_outages }
 import ./scopes { Scope }
 import ./spans { Span }
-import ./verdict { Judgment, Spending }
+import ./verdict
+
+pub data Decision {
+  judgment: Judgment,
+  first_erased: ErasedStop?,  // It's none only if the plan erases no stop.
+}
+
+// An unavoidable outage has to be on record even if it fails, so that other plans are judged with
+// it.
+pub fn may_record(plan: Plan, judgment: Judgment) -> Bool {
+  plan.is_unavoidable or judgment.passes()
+}
 
 // A new plan also fails if it raises a recorded one's downtime or use, and leaves that over a
 // limit. Otherwise two plans could pass in one order and not in the other.
-pub fn judge_new(model: Model, plan: Plan, recorded: [Recorded]) -> Judgment {
-  claim result.forecast.follows(model, all_outages(result.others) + plan.outages)
-  claim is_decided_rightly(result.passes(), model, plan, recorded)
-  claim if result.passes() { spoils_no_pass(model, plan, recorded) }
+pub fn decide(model: Model, plan: Plan, recorded: [Recorded]) -> Decision {
+  claim result.judgment.forecast.follows(
+    model,
+    all_outages(result.judgment.judged_with.near()) + plan.outages,
+  )
+  claim is_decided_rightly(result.judgment.passes(), model, plan, recorded)
+  claim if result.judgment.passes() { spoils_no_pass(model, plan, recorded) }
   claim every before: Forecast {
     every after: Forecast {
       if are_before_and_after(before, after, model, plan, recorded) {
@@ -25,8 +40,8 @@ pub fn judge_new(model: Model, plan: Plan, recorded: [Recorded]) -> Judgment {
   }
 
   scope = Scope(plan.period(), model, recorded)
-  others = scopes.plans_overlapping(scope.near, recorded)
-  forecast = Forecast(model, verdict.outages_of(others) + plan.outages)
+  forecast =
+    Forecast(model, scopes.outages_of_plans_overlapping(scope.near, recorded) + plan.outages)
   before = Forecast(model, scopes.outages_of_plans_overlapping(scope.outer, recorded))
   after = before.spliced(model, scope.near, forecast)
   proof scopes.stretch_is_enough(model, recorded, [], plan.period(), scope.outer, before)
@@ -35,7 +50,9 @@ pub fn judge_new(model: Model, plan: Plan, recorded: [Recorded]) -> Judgment {
   breaches.append(
     harm.breaches_in(scopes.plans_overlapping(scope.counted, recorded), model, before, after)
   )
-  spending = Spending(plan.period(), model, after, breaches, scope, recorded)
+  budget_usages = judgments.budget_usages_in(plan.period(), model, after)
+  counted = judgments.counted_stops(budget_usages, breaches, model, after)
+  judged_with = JudgedWith(scope, recorded, counted)
   first_erased = erased.first_stop(model, before, after)
   prove every whole_before: Forecast {
     every whole_after: Forecast {
@@ -49,7 +66,7 @@ pub fn judge_new(model: Model, plan: Plan, recorded: [Recorded]) -> Judgment {
     )
   }
 
-  Judgment { others, forecast, breaches, spending, first_erased }
+  Decision { judgment: Judgment { judged_with, forecast, breaches, budget_usages }, first_erased }
 }
 
 // Returns the position of the first of these that would pass as a new plan. It's quickest if

@@ -1,7 +1,13 @@
 import random
+import ./forecast { Usage }
+import ./judgments { counts_in, downtimes }
+import ./model { Limit }
 import ./plain
 import ./samples { down, lab_needing, lab_with_budget, model_of, plan_of, recorded_as }
-import ./verdict { Breach, counts_in, downtimes }
+
+fn judge_new(model: Model, plan: Plan, recorded: [Recorded]) -> Judgment {
+  decide(model, plan, recorded).judgment
+}
 
 fn harmed(judgment: Judgment) -> List<Text> {
   judgment.breaches.filter_map(breach => copy breach.earlier_plan)
@@ -11,8 +17,9 @@ test "a new plan can't push an earlier one over" {
   model = lab_needing(`{"of":["a"]}`)
   var earlier = recorded_as("p", [down("a", 0, 6), down("a", 100, 106)])
   expect judge_new(model, plan_of([down("a", 50, 53)]), [earlier]).passes()
+  usage = Usage { limit: Limit { minutes: 15, per: none }, minutes: 16, during: none }
   expect judge_new(model, plan_of([down("a", 50, 54)]), [earlier]).breaches
-    == [Breach { function: "lab", downtime: 16, allowed: 15, earlier_plan: "p" }]
+    == [verdict.Breach { function: "lab", usage, earlier_plan: "p" }]
 
   earlier.plan.is_unavoidable = true
   expect judge_new(model, plan_of([down("a", 50, 53)]), [earlier]).passes()
@@ -110,21 +117,22 @@ test "each use is the plain version's, and the plans judged with explain every m
   recorded = samples.random_recorded(edit rng, components.size)
   plan = samples.random_plan(edit rng, components.size)
   judgment = judge_new(model, plan, recorded)
-  expect verdict.judge(model, plan, recorded).spending.usages == judgment.spending.usages
+  expect judgments.judge(model, plan, recorded).budget_usages == judgment.budget_usages
 
-  for others in [recorded, judgment.others + judgment.spending.distant] {
+  for others in [recorded, judgment.judged_with.all] {
     histories = plain.run_plans(components, others.map(other => other.plan) + [plan])
     for count in plain.counts(components, histories, plan) {
       if count.per is none { continue }
-      usages = judgment.spending.usages[model.position(count.function) else panic("it's a node")]
+      usages = judgment.budget_usages[model.position(count.function) else panic("it's a node")]
       usage = usages.first_where(each => each.limit.per == count.per) else panic("it's listed")
       expect usage.minutes == count.minutes and usage.during == count.during
     }
 
     for breach in judgment.breaches {
-      during = breach.during else continue
+      during = breach.usage.during else continue
       history = histories.get(breach.function) else panic("it's a component")
-      expect history[during.start..during.end].count(minute => minute.is_stopped) == breach.downtime
+      expect history[during.start..during.end].count(minute => minute.is_stopped)
+        == breach.usage.minutes
     }
   }
 }

@@ -8,8 +8,9 @@ import server/verbs { Verbs }
 import ./access
 import ./batches
 import ./forecast { Forecast }
+import ./judgments
 import ./model { Model }
-import ./new_plans
+import ./new_plans { Decision }
 import ./opening { Step, StepCount }
 import ./plan { Recorded, all_outages }
 import ./plan_json { PlanView, SentPlan, TimedOutage }
@@ -45,7 +46,7 @@ fn check_plan(caller: SignedIn<Text>, request: Request, sent: SentPlan) -> Respo
   reads.respond(request, state => {
     model = state.model()
     plan = sent.to_plan(caller.id, model)
-    report.full(model, plan, new_plans.judge_new(model, plan, state.recorded()))
+    report.full(model, plan, new_plans.decide(model, plan, state.recorded()).judgment)
   })
 }
 
@@ -89,8 +90,8 @@ fn record(caller: SignedIn<Text>, request: Request, sent: SentPlan) -> Response 
       )
     }
 
-    judgment = new_plans.judge_new(model, plan, recorded)
-    if judgment.first_erased is some(stop) and not access.may_erase(tx.role, stop, tx.now) {
+    Decision { judgment, first_erased } = new_plans.decide(model, plan, recorded)
+    if first_erased is some(stop) and not access.may_erase(tx.role, stop, tx.now) {
       fail refusals.stop_erased(stop.function)
     }
 
@@ -102,7 +103,7 @@ fn record(caller: SignedIn<Text>, request: Request, sent: SentPlan) -> Response 
     }
 
     summary = Flat(report.summary(plan, judgment))
-    if not verdict.may_record(plan, judgment) {
+    if not new_plans.may_record(plan, judgment) {
       message = "A critical function would be stopped for too long."
       return http.json(409, json.encode(Refusal { error: "plan_fails", message, summary }))
     }
@@ -167,7 +168,7 @@ fn show(_: SignedIn<Text>, request: Request, id: Str) -> Response {
   reads.respond(request, state => {
     plan = error.found(state.plans.get(id))
     model = state.model()
-    judgment = verdict.judge(model, plan, state.recorded_except(id))
+    judgment = judgments.judge(model, plan, state.recorded_except(id))
     PlanReport {
       plan: Flat(plan_json.view(id, plan)),
       report: Flat(report.full(model, plan, judgment)),

@@ -6,12 +6,13 @@ import ./chain_json { ChainView, Explainer }
 import ./component { Kind }
 import ./failures { Risk }
 import ./forecast { Forecast, Usage }
+import ./judgments { Judgment }
 import ./model { Model, Node }
 import ./plan { Plan, Recorded }
 import ./spans { Span }
 import ./timeline { Condition, Health }
 import ./times { Interval }
-import ./verdict { Breach, Judgment }
+import ./verdict { Breach }
 
 pub type Verdict = passed | failed
 
@@ -44,20 +45,21 @@ pub fn summary(plan: Plan, judgment: Judgment) -> Summary {
     verdict: verdict_of(judgment.passes()),
     period: times.interval(plan.period()),
     breaches: judgment.breaches.map(breach_view),
-    judged_with: judgment.others.map(other_plan) + judgment.spending.distant.map(other_plan),
+    judged_with: judgment.judged_with.all.map(other_plan),
   }
 }
 
 fn other_plan(other: Recorded) -> OtherPlan { OtherPlan { id: other.id, title: other.plan.title } }
 
 fn breach_view(breach: Breach) -> BreachView {
+  Usage { limit, minutes, during } = breach.usage
   BreachView {
     function: breach.function,
-    downtime_minutes: breach.downtime,
-    allowed_downtime_minutes: breach.allowed,
-    per_minutes: breach.per,
+    downtime_minutes: minutes,
+    allowed_downtime_minutes: limit.minutes,
+    per_minutes: limit.per,
     earlier_plan: breach.earlier_plan,
-    during: breach.during.map(times.interval),
+    during: during.map(times.interval),
   }
 }
 
@@ -105,12 +107,12 @@ pub fn full(model: Model, plan: Plan, judgment: Judgment) -> Report {
     window = judgment.forecast.window(at, period)
     inside = health[at].within(window)
     chains = explainer.explain(model, at, inside)
-    functions.push(function_view(node, inside, window, judgment.spending.usages[at], chains))
+    functions.push(function_view(node, inside, window, judgment.budget_usages[at], chains))
   }
 
   functions.sort_by(function => (urgency(function.worst_state), function.name[..]))
 
-  without_plan = Forecast(model, verdict.outages_of(judgment.others))
+  without_plan = Forecast(model, judgment.judged_with.near_outages())
   risks = failures.risks(model, period, judgment.forecast, without_plan)
   var further_failures = risks.map(risk => risk_view(risk, model))
   further_failures.sort_by(risk => (group_of(risk), risk.component[..], risk.function[..]))

@@ -7,7 +7,7 @@ test "new risks come first, then worse ones, then the rest, each by name" (seed:
     model = Model(samples.random_tight_components(edit rng))
     plan = samples.random_plan(edit rng, model.nodes.size)
     recorded = samples.random_recorded(edit rng, model.nodes.size)
-    listed = full(model, plan, verdict.judge(model, plan, recorded)).further_failures
+    listed = full(model, plan, judgments.judge(model, plan, recorded)).further_failures
 
     by_name = listed.sorted_by(risk => (risk.component[..], risk.function[..]))
     new = by_name.filter(risk => risk.added_minutes_without_plan == 0)

@@ -4,7 +4,7 @@ import server/store
 import ./access
 import ./component { Component }
 import ./model { Model }
-import ./new_plans
+import ./new_plans { Decision }
 import ./plan { Plan, Recorded }
 import ./times
 import ./verdict
@@ -135,9 +135,9 @@ fn State.admits(self, id: Str, plan: Plan, role: Int, now: Moment) -> Bool {
   model = @try_model() catch _ { return false }
   if not plan.outages.all(outage => @components.has(outage.component)) { return false }
 
-  judgment = new_plans.judge_new(model, plan, @recorded_except(id))
-  if judgment.first_erased is some(stop) and not access.may_erase(role, stop, now) { return false }
-  verdict.may_record(plan, judgment)
+  Decision { judgment, first_erased } = new_plans.decide(model, plan, @recorded_except(id))
+  if first_erased is some(stop) and not access.may_erase(role, stop, now) { return false }
+  new_plans.may_record(plan, judgment)
 }
 
 pub State is saved_state.Stored {

@@ -3,7 +3,7 @@ import ./plain
 import ./samples { down, lab_needing, lab_with_budget, plan_of, recorded_as }
 
 pub fn downtimes(judgment: Judgment) -> List<Int> {
-  judgment.breaches.map(breach => breach.downtime)
+  judgment.breaches.map(breach => breach.usage.minutes)
 }
 
 test "a plan may use all of the allowed minutes, and no more" {
@@ -20,7 +20,7 @@ test "a plan is judged with what's recorded for that time" {
   plan = plan_of([down("a", 100, 160)])
   expect downtimes(judge(model, plan, [recorded_as("p", [down("b", 140, 200)])])) == [20]
   expect judge(model, plan, [recorded_as("p", [down("b", 160, 200)])]).passes()
-  expect judge(model, plan, [recorded_as("p", [down("lab", 0, 99)])]).others == []
+  expect judge(model, plan, [recorded_as("p", [down("lab", 0, 99)])]).judged_with.all == []
 }
 
 test "a plan fails if a recorded outage alone is too long at that time" {
@@ -60,8 +60,14 @@ test "a budget counts earlier and later stops, but only around a plan's own down
 // The breaches in one earlier plan, or in the plan itself, as the plain version gives them.
 pub fn counts_in(judgment: Judgment, earlier_plan: Text?) -> List<plain.Count> {
   counts = judgment.breaches.filter(breach => breach.earlier_plan == earlier_plan).map(breach => {
-    Breach { function, downtime, allowed, per, during, .. } = breach
-    plain.Count { function, minutes: downtime, allowed, per, during }
+    Usage { limit, minutes, during } = breach.usage
+    plain.Count {
+      function: breach.function,
+      minutes,
+      allowed: limit.minutes,
+      per: limit.per,
+      during,
+    }
   })
 
   counts.sorted_by(count => count.function[..])
