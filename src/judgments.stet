@@ -37,7 +37,7 @@ pub fn judge(model: Model, plan: Plan, recorded: [Recorded]) -> Judgment {
   }
 
   proof scopes.counted_is_enough(model, recorded, plan.outages, period, scope, wide, period)
-  breaches = verdict.breaches_in(period, model, wide)
+  breaches = verdict.breaches_in(period, model, wide, :every_breach)
   budget_usages = budget_usages_in(period, model, wide)
   judged_with = JudgedWith(scope, recorded, counted_stops(budget_usages, breaches, model, wide))
   Judgment { judged_with, forecast: local, breaches, budget_usages }

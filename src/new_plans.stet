@@ -9,7 +9,7 @@ import ./model { Model }
 import ./plan { Plan, Recorded, all_outages }
 import ./scopes { Scope }
 import ./spans { Span }
-import ./verdict
+import ./verdict { Breach, Wanted }
 
 pub data Decision {
   judgment: Judgment,
@@ -22,8 +22,6 @@ pub fn may_record(plan: Plan, judgment: Judgment) -> Bool {
   plan.is_unavoidable or judgment.passes()
 }
 
-// A new plan also fails if it raises a recorded one's downtime or use, and leaves that over a
-// limit. Otherwise two plans could pass in one order and not in the other.
 pub fn decide(model: Model, plan: Plan, recorded: [Recorded]) -> Decision {
   claim result.judgment.forecast.follows(
     model,
@@ -40,20 +38,15 @@ pub fn decide(model: Model, plan: Plan, recorded: [Recorded]) -> Decision {
   }
 
   scope = Scope(plan.period(), model, recorded)
-  forecast =
-    Forecast(model, scopes.outages_of_plans_overlapping(scope.near, recorded) + plan.outages)
   before = Forecast(model, scopes.outages_of_plans_overlapping(scope.outer, recorded))
-  after = before.spliced(model, scope.near, forecast)
   proof scopes.stretch_is_enough(model, recorded, [], plan.period(), scope.outer, before)
-  proof splice_is_enough(model, plan, recorded, scope, before, forecast, after)
-  var breaches = verdict.breaches_in(plan.period(), model, after)
-  breaches.append(
-    harm.breaches_in(scopes.plans_overlapping(scope.counted, recorded), model, before, after)
-  )
-  budget_usages = judgments.budget_usages_in(plan.period(), model, after)
-  counted = judgments.counted_stops(budget_usages, breaches, model, after)
+  splice = Splice(model, plan, recorded, scope, before)
+  breaches = splice.breaches(model, plan, recorded, :every_breach)
+  budget_usages = judgments.budget_usages_in(plan.period(), model, splice.after)
+  counted = judgments.counted_stops(budget_usages, breaches, model, splice.after)
   judged_with = JudgedWith(scope, recorded, counted)
-  first_erased = erased.first_stop(model, before, after)
+
+  first_erased = erased.first_stop(model, before, splice.after)
   prove every whole_before: Forecast {
     every whole_after: Forecast {
       if are_before_and_after(whole_before, whole_after, model, plan, recorded) {
@@ -61,12 +54,11 @@ pub fn decide(model: Model, plan: Plan, recorded: [Recorded]) -> Decision {
       }
     }
   } by {
-    splice_erases_alike(
-      model, plan, recorded, scope, before, forecast, after, whole_before, whole_after,
-    )
+    splice_erases_alike(splice, model, plan, recorded, whole_before, whole_after)
   }
 
-  Decision { judgment: Judgment { judged_with, forecast, breaches, budget_usages }, first_erased }
+  judgment = Judgment { judged_with, forecast: take splice.local, breaches, budget_usages }
+  Decision { judgment, first_erased }
 }
 
 // Returns the position of the first of these that would pass as a new plan. It's quickest if
@@ -98,22 +90,53 @@ pub fn first_passing(model: Model, plans: [Plan], recorded: [Recorded]) -> Size?
       known = stretch
     }
 
-    local =
-      Forecast(model, scopes.outages_of_plans_overlapping(scope.near, recorded) + plan.outages)
-    after = before.spliced(model, scope.near, local)
-    proof splice_is_enough(model, plan, recorded, scope, before, local, after)
-    if verdict.passes_in(plan.period(), model, after)
-        and harm.breaches_in(
-          scopes.plans_overlapping(scope.counted, recorded),
-          model,
-          before,
-          after,
-        ).is_empty() {
-      return i
-    }
+    splice = Splice(model, plan, recorded, scope, before)
+    if splice.breaches(model, plan, recorded, :any_breach).is_empty() { return i }
   }
 
   none
+}
+
+// The forecasts that a new plan is judged by. Only the time near the plan is forecast afresh.
+data Splice {
+  scope: read Scope,
+  before: read Forecast,  // Without the plan. It's right throughout the scope.
+  local: Forecast,        // With the plan, and only the recorded ones that are near it.
+  after: Forecast,        // It has `local` near the plan, and `before` everywhere else.
+}
+
+fn Splice.new(
+  model: Model,
+  plan: Plan,
+  recorded: [Recorded],
+  scope: Scope,
+  before: Forecast,
+) -> Splice {
+  proved require scope.is_for(plan.period(), model, recorded)
+  proved require scopes.is_right_during(scope.outer, before, model, all_outages(recorded))
+  claim result.is_for(model, plan, recorded)
+
+  local = Forecast(model, scopes.outages_of_plans_overlapping(scope.near, recorded) + plan.outages)
+  after = before.spliced(model, scope.near, local)
+  Splice { scope, before, local, after }
+}
+
+// A new plan fails by its own breaches, and also if it raises a recorded one's downtime or use and
+// leaves that over a limit. Otherwise two plans could pass in one order and not in the other.
+fn Splice.breaches(
+  self,
+  model: Model,
+  plan: Plan,
+  recorded: [Recorded],
+  wanted: Wanted,
+) -> List<Breach> {
+  proved require @is_for(model, plan, recorded)
+  claim is_decided_rightly(result.is_empty(), model, plan, recorded)
+
+  proof splice_is_enough(self, model, plan, recorded)
+  own = verdict.breaches_in(plan.period(), model, @after, wanted)
+  if wanted is :any_breach and not own.is_empty() { return own }
+  own + harm.breaches_in(scopes.plans_overlapping(@scope.counted, recorded), model, @before, @after)
 }
 
 // The rest says what the functions above are held to.

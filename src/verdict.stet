@@ -11,29 +11,28 @@ pub data Breach {
   earlier_plan: Text? = none,  // If the usage is a recorded plan's, that plan's id.
 }
 
-pub fn passes_in(period: Span, model: Model, forecast: Forecast) -> Bool {
-  claim result == allows(forecast, model, period)
+// One breach settles a verdict, but a report lists them all.
+pub type Wanted = any_breach | every_breach
 
-  for at, node in model.nodes {
-    if node.limits.any(limit => forecast.excess(at, limit, period) is not none) { return false }
-  }
-
-  true
-}
-
-pub fn breaches_in(period: Span, model: Model, forecast: Forecast) -> List<Breach> {
+pub fn breaches_in(period: Span, model: Model, forecast: Forecast, wanted: Wanted) -> List<Breach> {
   claim result.is_empty() == allows(forecast, model, period)
 
   var breaches = List<Breach>()
   for at, node in model.nodes {
     for limit in node.limits {
-      if forecast.excess(at, limit, period) is some(usage) {
-        breaches.push(Breach { function: node.name, usage })
-      }
+      usage = forecast.excess(at, limit, period) else continue
+      breaches.push(Breach { function: node.name, usage })
+      if wanted is :any_breach { return breaches }
     }
   }
 
   breaches
+}
+
+pub fn passes_in(period: Span, model: Model, forecast: Forecast) -> Bool {
+  claim result == allows(forecast, model, period)
+
+  breaches_in(period, model, forecast, :any_breach).is_empty()
 }
 
 // The rest says what the functions above are held to. `Forecast.follows` fixes every minute of a

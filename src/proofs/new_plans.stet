@@ -49,52 +49,33 @@ proof fn far_is_unharmed(
   }
 }
 
-// These are the forecasts that a new plan is judged by.
-spec fn are_spliced(
-  before: Forecast,
-  local: Forecast,
-  after: Forecast,
-  scope: Scope,
-  model: Model,
-  plan: Plan,
-  recorded: [Recorded],
-) -> Bool {
-  scope.is_for(plan.period(), model, recorded)
-    and scopes.is_right_during(scope.outer, before, model, all_outages(recorded))
-    and local.follows(model, all_outages(scopes.within(scope.near, recorded)) + plan.outages)
-    and after.is_splice(model, before, scope.near, local)
+spec fn Splice.is_for(self, model: Model, plan: Plan, recorded: [Recorded]) -> Bool {
+  @scope.is_for(plan.period(), model, recorded)
+    and scopes.is_right_during(@scope.outer, @before, model, all_outages(recorded))
+    and @local.follows(model, all_outages(scopes.within(@scope.near, recorded)) + plan.outages)
+    and @after.is_splice(model, @before, @scope.near, @local)
 }
 
-// They give a period that shares a stretch with the plan the counts that whole forecasts would.
+// It gives a period that shares a stretch with the plan the counts that whole forecasts would.
 proof fn splice_counts_alike(
+  splice: Splice,
   model: Model,
   plan: Plan,
   recorded: [Recorded],
-  scope: Scope,
-  before: Forecast,
-  local: Forecast,
-  after: Forecast,
   whole_before: Forecast,
   whole_after: Forecast,
   judged: Span,
 ) {
-  require are_spliced(before, local, after, scope, model, plan, recorded)
+  require splice.is_for(model, plan, recorded)
   require are_before_and_after(whole_before, whole_after, model, plan, recorded)
-  require scopes.surrounds(scope.counted, judged, 0)
-  claim forecast.count_alike(whole_before, before, model, judged)
-  claim forecast.count_alike(whole_after, after, model, judged)
+  require scopes.surrounds(splice.scope.counted, judged, 0)
+  claim forecast.count_alike(whole_before, splice.before, model, judged)
+  claim forecast.count_alike(whole_after, splice.after, model, judged)
 
+  Splice { scope, before, local, after } = splice
+  (first, last) = (Int.min_value() - 1, Int.max_value())
   scopes.stretch_is_enough(model, recorded, plan.outages, plan.period(), scope.near, local)
-  far_is_untouched(
-    model,
-    plan,
-    recorded,
-    scope.near,
-    whole_before,
-    whole_after,
-    Int.min_value() - 1,
-    Int.max_value(),
-  )
+  far_is_untouched(model, plan, recorded, scope.near, whole_before, whole_after, first, last)
 
   // `local` is right near the plan, and `before` is right everywhere else.
   prove forecast.agree(whole_after, after, model, scope.outer.start - 1, scope.outer.end)
@@ -106,51 +87,28 @@ proof fn splice_counts_alike(
   forecast.same_usage(whole_after, after, model, counted.start - 1, counted.end, judged)
 }
 
-proof fn splice_is_enough(
-  model: Model,
-  plan: Plan,
-  recorded: [Recorded],
-  scope: Scope,
-  before: Forecast,
-  local: Forecast,
-  after: Forecast,
-) {
-  require are_spliced(before, local, after, scope, model, plan, recorded)
+proof fn splice_is_enough(splice: Splice, model: Model, plan: Plan, recorded: [Recorded]) {
+  require splice.is_for(model, plan, recorded)
 
-  spec harms = any other in scopes.within(scope.counted, recorded) {
-    harm.is_harmed(other.plan, model, before, after)
+  spec fits = verdict.allows(splice.after, model, plan.period())
+  spec harms = any other in scopes.within(splice.scope.counted, recorded) {
+    harm.is_harmed(other.plan, model, splice.before, splice.after)
   }
 
-  claim is_decided_rightly(
-    verdict.allows(after, model, plan.period()) and not harms,
-    model,
-    plan,
-    recorded,
-  )
+  claim is_decided_rightly(fits and not harms, model, plan, recorded)
 
+  Splice { scope, before, after, .. } = splice
   prove every whole_before: Forecast {
     every whole_after: Forecast {
       if are_before_and_after(whole_before, whole_after, model, plan, recorded) {
-        verdict.allows(after, model, plan.period())
-            == verdict.allows(whole_after, model, plan.period())
+        fits == verdict.allows(whole_after, model, plan.period())
           and harms == any other in recorded {
             harm.is_harmed(other.plan, model, whole_before, whole_after)
           }
       }
     }
   } by {
-    splice_counts_alike(
-      model,
-      plan,
-      recorded,
-      scope,
-      before,
-      local,
-      after,
-      whole_before,
-      whole_after,
-      plan.period(),
-    )
+    splice_counts_alike(splice, model, plan, recorded, whole_before, whole_after, plan.period())
     prove every other in recorded {
       harm.is_harmed(other.plan, model, whole_before, whole_after)
         == (other.plan.period().overlaps(scope.counted)
@@ -158,9 +116,7 @@ proof fn splice_is_enough(
     } by {
       period = other.plan.period()
       if period.overlaps(scope.counted) {
-        splice_counts_alike(
-          model, plan, recorded, scope, before, local, after, whole_before, whole_after, period,
-        )
+        splice_counts_alike(splice, model, plan, recorded, whole_before, whole_after, period)
         harm.same_harm(other.plan, model, before, after, whole_before, whole_after)
       } else {
         far_is_unharmed(model, plan, recorded, scope, whole_before, whole_after, other.plan)
@@ -169,36 +125,25 @@ proof fn splice_is_enough(
   }
 }
 
-// Beyond the stretch that was forecast afresh, neither they nor whole forecasts erase a stop.
+// Beyond the stretch that was forecast afresh, neither it nor whole forecasts erase a stop.
 proof fn splice_erases_alike(
+  splice: Splice,
   model: Model,
   plan: Plan,
   recorded: [Recorded],
-  scope: Scope,
-  before: Forecast,
-  local: Forecast,
-  after: Forecast,
   whole_before: Forecast,
   whole_after: Forecast,
 ) {
-  require are_spliced(before, local, after, scope, model, plan, recorded)
+  require splice.is_for(model, plan, recorded)
   require are_before_and_after(whole_before, whole_after, model, plan, recorded)
   claim every at, node in model.nodes {
     every minute: Int {
-      erased.is_erased(node, at, minute, before, after)
+      erased.is_erased(node, at, minute, splice.before, splice.after)
         == erased.is_erased(node, at, minute, whole_before, whole_after)
     }
   }
 
-  scopes.stretch_is_enough(model, recorded, plan.outages, plan.period(), scope.near, local)
-  far_is_untouched(
-    model,
-    plan,
-    recorded,
-    scope.near,
-    whole_before,
-    whole_after,
-    Int.min_value() - 1,
-    Int.max_value(),
-  )
+  (near, first, last) = (splice.scope.near, Int.min_value() - 1, Int.max_value())
+  scopes.stretch_is_enough(model, recorded, plan.outages, plan.period(), near, splice.local)
+  far_is_untouched(model, plan, recorded, near, whole_before, whole_after, first, last)
 }
