@@ -14,7 +14,7 @@ pub fn first_stop(model: Model, before: Forecast, after: Forecast) -> ErasedStop
 
   var first: ErasedStop? = none
   for at, node in model.nodes {
-    if node.limits.is_empty() { continue }
+    if node.kind is not :critical_function { continue }
     erased = before.stopped[at].without(after.stopped[at])
     minute = erased.all.first()?.start else continue
     if first is some(found) and found.minute <= minute { continue }
@@ -47,9 +47,8 @@ pub spec fn is_first_erased(
     }
 }
 
-// Only a critical function has limits.
 pub spec fn is_erased(node: Node, at: Int, minute: Int, before: Forecast, after: Forecast) -> Bool {
-  node.limits.size > 0
+  node.kind is :critical_function
     and stops.is_stopped(before.stopped, at, minute)
     and not stops.is_stopped(after.stopped, at, minute)
 }
@@ -70,7 +69,7 @@ pub proof fn finishing_keeps_past_stops(
 
   claim every at, node in model.nodes {
     every minute: Int {
-      if node.limits.size > 0 and minute * 60 <= now.seconds() {
+      if node.kind is :critical_function and minute * 60 <= now.seconds() {
         before.stopped[at].has(minute) == after.stopped[at].has(minute)
       }
     }

@@ -92,14 +92,14 @@ fn settling_in(need: Need, stopped: [Spans], settling: [Spans]) -> Spans {
 }
 
 // This forecast, but with what `local` has during `stretch`. That's far quicker than forecasting
-// months again. It's only for judging by, so it leaves out the components that have no limits.
+// months again. It's only for judging by, so it has just the critical functions.
 pub fn Forecast.spliced(self, model: Model, stretch: Span, local: Forecast) -> Forecast {
   claim result.is_splice(model, self, stretch, local)
 
   nothing = List.filled(model.nodes.size, Spans.empty())
   var stopped = copy nothing, settling = copy nothing
   for at, node in model.nodes {
-    if node.limits.is_empty() { continue }
+    if node.kind is not :critical_function { continue }
     stopped[at] = @stopped[at].spliced(stretch, local.stopped[at])
     settling[at] = @settling[at].spliced(stretch, local.settling[at])
   }
@@ -249,7 +249,7 @@ pub spec fn Forecast.is_splice(
 ) -> Bool {
   every at, node in model.nodes {
     every minute: Int {
-      if node.limits.size > 0 {
+      if node.kind is :critical_function {
         if stretch.start <= minute < stretch.end {
           agree_at(self, inside, at, minute)
         } else {

@@ -15,6 +15,7 @@ pub type Model { pub readonly nodes: List<Node>, positions: Map<Text, Size> }
   }
 
 pub data Node { name: Text, kind: Kind, limits: List<Limit>, needs: List<Need> }
+  where (kind is :critical_function) == (limits.size > 0)
 
 // What a critical function is held to. With `per` it's a budget, and without it's the allowance.
 pub data Limit { minutes: Minutes, per: Minutes? }

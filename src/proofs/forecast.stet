@@ -151,11 +151,11 @@ proof fn stay_alike(a: Forecast, b: Forecast, model: Model, count: Int, start: I
   }
 }
 
-// Every component that has a limit fares the same in both, from `start` to `end`.
+// Every critical function fares the same in both, from `start` to `end`.
 pub spec fn agree(a: Forecast, b: Forecast, model: Model, start: Int, end: Int) -> Bool {
   every at, node in model.nodes {
     every minute in start..=end {
-      if node.limits.size > 0 { agree_at(a, b, at, minute) }
+      if node.kind is :critical_function { agree_at(a, b, at, minute) }
     }
   }
 }
