@@ -46,7 +46,7 @@ pub fn decide(model: Model, plan: Plan, recorded: [Recorded]) -> Decision {
   counted = judgments.counted_stops(budget_usages, breaches, model, splice.after)
   judged_with = JudgedWith(scope, recorded, counted)
 
-  first_erased = erased.first_stop(model, before, splice.after)
+  first_erased = erased.first_stop(model, splice.before, splice.after)
   prove every whole_before: Forecast {
     every whole_after: Forecast {
       if are_before_and_after(whole_before, whole_after, model, plan, recorded) {
@@ -114,7 +114,7 @@ fn Splice.new(
 ) -> Splice {
   proved require scope.is_for(plan.period(), model, recorded)
   proved require scopes.is_right_during(scope.outer, before, model, all_outages(recorded))
-  claim result.is_for(model, plan, recorded)
+  claim result.is_for(model, plan, recorded) and identical(result.scope, scope)
 
   local = Forecast(model, scopes.outages_of_plans_overlapping(scope.near, recorded) + plan.outages)
   after = before.spliced(model, scope.near, local)
