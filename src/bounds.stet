@@ -1,5 +1,5 @@
 // What can be said of a need when its members' stops are only known to lie between two bounds, as
-// when it isn't known just when a failure begins.
+// when it isn't known just when a failure begins. failures.stet has the overview.
 import ./model { Need }
 import ./queue
 import ./spans { Span, Spans }
@@ -59,19 +59,27 @@ pub fn Bounds.overflowing(self, capacity: Size) -> Bounds {
 // The minutes in which a queue could overflow if any `extra` more were unmet. Each of those adds a
 // minute of backlog, or two if the queue would have worked one off in it.
 pub fn could_overflow(unmet: Spans, capacity: Size, extra: Size) -> Spans {
+  // The extra minutes could overflow it by themselves, at any time.
   if extra > capacity {
     return Spans.of(Span { start: Int.min_value(), end: Int.max_value() })
   }
 
+  // `empty_at` is when the backlog so far would be worked off with no extra minutes.
   var at_risk = List<Span>(), empty_at = Int.min_value()
   for span in unmet.all {
+    // Nothing is worked off in an extra minute, which puts off emptying by up to `extra`. Whether
+    // or not any of that backlog is then left, the extra minutes' own may be waiting too.
     most_waiting = max(empty_at + extra, span.start) - span.start + extra
     full_at = span.start + max(capacity - most_waiting, 0)
     if full_at < span.end {
+      // After the span, it could work off `extra` minutes, and be refilled in as many again.
       at_risk.push(Span { start: full_at, end: span.end + 2 * extra })
     }
 
-    empty_at = span.end + min(max(empty_at, span.start) + span.end - 2 * span.start, capacity)
+    // As in `queue.run`, the span adds its length to what's waiting, up to the capacity, and each
+    // minute of that takes a minute to work off.
+    waiting = max(empty_at, span.start) - span.start
+    empty_at = span.end + min(waiting + span.end - span.start, capacity)
   }
 
   Spans.of_all(at_risk)

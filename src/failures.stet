@@ -1,8 +1,21 @@
 // Finds the single further failures that would stop a critical function during a plan.
+//
+// Any component may fail in any minute of the period, and stay down to its end. That's too many
+// failures to try one by one, so four modules share the work, each calling the next:
+// - This one takes each component in turn, and works out the minutes that a report shows.
+// - timing.stet chooses when it should fail, by halving ranges of starts that might stop something.
+// - spread.stet says what a whole range of starts might do, by following the failure upward.
+// - bounds.stet does that for one need or queue, whose members' stops aren't known exactly.
+//
+// So what a failure does is worked out in two ways. `Replay.added_stops` takes one start, and runs
+// the proved code in stops.stet over the whole forecast. Every reported minute comes from that, but
+// it's too slow to search with. `Spread.impact` takes a range, and looks only at the minutes that
+// are in question, but it's only tested, so it's used just to choose starts. If it wrongly ruled
+// one out, a risk would be missed, which failures.tests checks by trying every minute.
 import ./forecast { Forecast }
 import ./model { Model }
 import ./spans { Span, Spans }
-import ./spread { Baseline }
+import ./spread { Baseline, Reach }
 import ./stops
 import ./timing
 
@@ -25,7 +38,7 @@ pub fn risks(
 ) -> List<Risk> {
   dependents = dependents_toward_critical(model)
   baseline = Baseline(model, with_plan, period)
-  var planned = Trial(with_plan), usual = Trial(without_plan), found = List<Risk>()
+  var planned = Replay(with_plan), usual = Replay(without_plan), found = List<Risk>()
   for component in 0..model.nodes.size {
     reach = reach_of(component, dependents)
     from_start = planned.added_stops(model, dependents, reach, period)
@@ -57,42 +70,42 @@ fn dependents_toward_critical(model: Model) -> List<List<Size>> {
   dependents
 }
 
-// The component itself, and then all that its failure could spread to, in the model's order.
-fn reach_of(component: Size, dependents: [List<Size>]) -> List<Size> {
-  var is_reached = List.filled(dependents.size, false), reach = List<Size>()
-  is_reached[component] = true
-  for at in component..dependents.size {
+fn reach_of(failing: Size, dependents: [List<Size>]) -> Reach {
+  var is_reached = List.filled(dependents.size, false), affected = List<Size>()
+  for dependent in dependents[failing] { is_reached[dependent] = true }
+
+  for at in failing + 1..dependents.size {
     if not is_reached[at] { continue }
-    reach.push(at)
+    affected.push(at)
     for dependent in dependents[at] { is_reached[dependent] = true }
   }
 
-  reach
+  Reach { failing, affected }
 }
 
 // A copy of a forecast, in which one failure at a time is tried and then undone.
-type Trial { taken_down: List<Spans>, stopped: List<Spans> }
+type Replay { taken_down: List<Spans>, stopped: List<Spans> }
 
-fn Trial.new(forecast: Forecast) -> Trial {
-  Trial { taken_down: forecast.taken_down, stopped: forecast.stopped }
+fn Replay.new(forecast: Forecast) -> Replay {
+  Replay { taken_down: forecast.taken_down, stopped: forecast.stopped }
 }
 
-// Fails `reach[0]`, and returns each node whose stops change, with the further minutes for which
-// it's stopped. It works a node out again only if something that it needs has changed.
-fn Trial.added_stops(
+// Takes the failing component down, and returns each node whose stops change, with the further
+// minutes for which it's stopped. A node is worked out again only if what it needs has changed.
+fn Replay.added_stops(
   edit self,
   model: Model,
   dependents: [List<Size>],
-  reach: [Size],
+  reach: Reach,
   during: Span,
 ) -> Map<Size, Spans> {
   var is_stale = List.filled(model.nodes.size, false), originals = List<(Size, Spans)>()
   var added = Map<Size, Spans>()
-  is_stale[reach[0]] = true
-  for at in reach {
+  is_stale[reach.failing] = true
+  for at in [reach.failing] + reach.affected {
     if not is_stale[at] { continue }
 
-    stops_now = if at == reach[0] {
+    stops_now = if at == reach.failing {
       @stopped[at].union(Spans.of(during))
     } else {
       stops.of_node(model.nodes[at], @taken_down[at], @stopped)

@@ -1,5 +1,5 @@
 // The part of a model through which one further failure spreads. It says what the failure could do
-// to each component, for a whole range of starting minutes at once.
+// to each component, for a whole range of starting minutes at once. failures.stet has the overview.
 //
 // The failure changes nothing before it begins, so each need carries on from the state that the
 // forecast has it in. The work then depends on the minutes that are watched, and not on the period.
@@ -14,13 +14,16 @@ pub data Baseline {
   model: read Model,
   forecast: read Forecast,
   period: Span,
-  outcomes: List<List<NeedOutcome>>,  // for each node's needs
+  need_outcomes: List<List<NeedOutcome>>,  // for each node's needs
 }
 
 pub fn Baseline.new(model: Model, forecast: Forecast, period: Span) -> Baseline {
   outcomes = model.nodes.map(node => node.needs.map(need => stops.of_need(need, forecast.stopped)))
-  Baseline { model, forecast, period, outcomes }
+  Baseline { model, forecast, period, need_outcomes: outcomes }
 }
+
+// A failing component, and the others that its failure could spread to, in the model's order.
+pub data Reach { failing: Size, affected: List<Size> }
 
 // A component, with the positions of those of its needs that the failure may change.
 data Part { node: Size, needs: List<Size> }
@@ -31,10 +34,9 @@ pub type Spread {
   pub readonly until: Int,  // Nothing from this minute on is watched.
 }
 
-// `reach` has the failing component, and then all that its failure could spread to, in order.
-pub fn Spread.new(model: Model, reach: [Size]) -> Spread {
-  reached = Set.of(reach)
-  parts = reach[1..].map(node => {
+pub fn Spread.new(model: Model, reach: Reach) -> Spread {
+  reached = Set.of([reach.failing] + reach.affected)
+  parts = reach.affected.map(node => {
     var needs = List<Size>()
     for i, need in model.nodes[node].needs {
       if need.has_any(reached) { needs.push(i) }
@@ -44,7 +46,7 @@ pub fn Spread.new(model: Model, reach: [Size]) -> Spread {
   })
 
   // A backlog that the failure leaves can stop something after the period too.
-  Spread { failing: reach[0], parts, until: Int.max_value() }
+  Spread { failing: reach.failing, parts, until: Int.max_value() }
 }
 
 pub fn Spread.has_delay(self, model: Model) -> Bool {
@@ -68,12 +70,15 @@ fn Effect.after_lag(self) -> read Bounds {
   if @lasting is some(lasting) { lasting.stopped } else { @stopped }
 }
 
-pub type Outcome {
+// What the failure may do to every component, given a range of starts.
+pub type Impact {
   changed: Spread,  // It leaves out what none of the starts changes.
   effects: Map<Size, Effect>,
 }
 
-pub fn Spread.outcome(self, baseline: Baseline, starts: Span) -> Outcome {
+// The failure begins in one of the `starts`, so the component is surely down from the last of them,
+// and possibly from the first.
+pub fn Spread.impact(self, baseline: Baseline, starts: Span) -> Impact {
   watched = Span { start: starts.start, end: @until }
   (stopped, fails_until) = (baseline.forecast.stopped[@failing], baseline.period.end)
   surely = stopped.within(watched).union(Spans.of(Span { start: starts.end - 1, end: fails_until }))
@@ -93,7 +98,7 @@ pub fn Spread.outcome(self, baseline: Baseline, starts: Span) -> Outcome {
     effects[part.node] = effect
   }
 
-  Outcome { changed: Spread { failing: @failing, parts, until: @until }, effects }
+  Impact { changed: Spread { failing: @failing, parts, until: @until }, effects }
 }
 
 // Returns none if the component fares just as it would have. Otherwise it's given with only the
@@ -105,7 +110,7 @@ fn effect_on(
   starts: Span,
   watched: Span,
 ) -> (Part, Effect)? {
-  (forecast, outcomes) = (baseline.forecast, baseline.outcomes[part.node])
+  (forecast, outcomes) = (baseline.forecast, baseline.need_outcomes[part.node])
   var needs = List<Size>(), total = Effect.of_fixed(forecast.taken_down[part.node], starts, watched)
   for i in part.needs {
     need = baseline.model.nodes[part.node].needs[i]
@@ -254,7 +259,7 @@ fn Effect.union(self, other: Effect) -> Effect {
 }
 
 // No start stops the component in a further minute that isn't here. For one start, it's exact.
-pub fn Outcome.added(self, baseline: Baseline, node: Size) -> Spans {
+pub fn Impact.added(self, baseline: Baseline, node: Size) -> Spans {
   possibly = @effects.get(node)?.stopped.possibly else return Spans.empty()
   first = possibly.all.first() else return Spans.empty()
   possibly.without(baseline.forecast.stopped[node].within(Span { ..first, end: @changed.until }))
@@ -262,13 +267,13 @@ pub fn Outcome.added(self, baseline: Baseline, node: Size) -> Spans {
 
 // Far from all that goes down or comes back, a failure does just what it would have done a minute
 // sooner, and then has a minute less to do it in. So no start adds a stop unless the first does.
-pub fn Outcome.is_steady(self, node: Size) -> Bool {
+pub fn Impact.is_steady(self, node: Size) -> Bool {
   effect = @effects.get(node) else return true
   effect.steady_for > effect.settles_in
 }
 
 // All that it takes to tell what any of the same starts adds to these components' stops.
-pub fn Outcome.toward(self, baseline: Baseline, targets: [Size]) -> Spread {
+pub fn Impact.toward(self, baseline: Baseline, targets: [Size]) -> Spread {
   var involved = Set.of(targets), parts = List<Part>()
   for part in reverse @changed.parts {
     if not involved.has(part.node) { continue }

@@ -13,20 +13,20 @@ test "whichever minute of a range a failure begins in, it keeps within the bound
   starts = Span { start: first, end: first + 1 + rng.below(30) }
   baseline = Baseline(model, forecast, Span { start: 0, end: starts.end + rng.below(60) })
   later = List.filled_by(model.nodes.size - failing, i => Size(failing + i))
-  spread = Spread(model, later)
-  outcome = spread.outcome(baseline, starts)
+  spread = Spread(model, Reach { failing, affected: copy later[1..] })
+  impact = spread.impact(baseline, starts)
 
   var added_by_first = List<Bool>()
   for start in starts.start..starts.end {
     failure = down(model.nodes[failing].name, start, baseline.period.end)
     stopped = Forecast(model, outages + [failure]).stopped
-    alone = spread.outcome(baseline, Span { start, end: start + 1 })
+    alone = spread.impact(baseline, Span { start, end: start + 1 })
     for i, node in later {
       added = stopped[node].without(forecast.stopped[node])
       expect alone.added(baseline, node) == added
-      expect added.without(outcome.added(baseline, node)).is_empty()
+      expect added.without(impact.added(baseline, node)).is_empty()
       if start == first { added_by_first.push(not added.is_empty()) }
-      if outcome.is_steady(node) { expect added.is_empty() or added_by_first[i] }
+      if impact.is_steady(node) { expect added.is_empty() or added_by_first[i] }
     }
   }
 }

@@ -1,19 +1,20 @@
 // Finds when a further failure would have to begin to stop each critical function. The start of the
 // plan's period is the worst case, unless the failure sets off a switchover. That gap can hide
 // inside a stop that happens anyway, or use up a queue that would otherwise have lasted.
+// failures.stet has the overview.
 import ./spans { Span, Spans }
-import ./spread { Baseline, Spread }
+import ./spread { Baseline, Reach, Spread }
 
-// Returns the critical functions that a failure of `reach[0]` could stop, by when it would begin.
+// Returns the critical functions that the failing component could stop, by when it would fail.
 // `from_start` has what changes if it fails for the whole period, with the minutes that each gains.
 pub fn risky_starts(
   baseline: Baseline,
-  reach: [Size],
+  reach: Reach,
   from_start: Map<Size, Spans>,
 ) -> Map<Int, List<Size>> {
   Baseline { model, period, .. } = baseline
   var functions = Map<Int, List<Size>>(), spared = List<Size>()
-  for at in reach[1..] {
+  for at in reach.affected {
     if model.nodes[at].kind is not :critical_function { continue }
     if from_start.get(at) is some(added) and not added.is_empty() {
       functions.get_or_insert(period.start, []).push(at)
@@ -30,9 +31,9 @@ pub fn risky_starts(
   search(baseline, spread, period, spared, edit first_starts)
   if first_starts.is_empty() { return functions }
 
-  outcome = spread.outcome(baseline, period)
+  impact = spread.impact(baseline, period)
   for function, first in first_starts {
-    start = worse_start(baseline, outcome.toward(baseline, [function]), function, first)
+    start = worse_start(baseline, impact.toward(baseline, [function]), function, first)
     functions.get_or_insert(start, []).push(function)
   }
 
@@ -54,24 +55,24 @@ fn search(
 
   if starts.end == starts.start + 2 {
     last = starts.end - 1
-    outcome = spread.outcome(baseline, minute(last))
+    impact = spread.impact(baseline, minute(last))
     for target in targets {
-      if not outcome.added(baseline, target).is_empty() { found[target] = last }
+      if not impact.added(baseline, target).is_empty() { found[target] = last }
     }
 
     return
   }
 
-  outcome = spread.outcome(baseline, starts)
+  impact = spread.impact(baseline, starts)
   suspects = targets.filter(target => {
-    not outcome.is_steady(target) and not outcome.added(baseline, target).is_empty()
+    not impact.is_steady(target) and not impact.added(baseline, target).is_empty()
   })
 
   if suspects.is_empty() { return }
 
   // The halves share a minute, so that the second also begins with one that stops none.
   middle = starts.start + (starts.end - starts.start - 1) / 2
-  narrowed = outcome.toward(baseline, suspects)
+  narrowed = impact.toward(baseline, suspects)
 
   // allow(deep-input): Each call halves a range of under 2^32 minutes.
   search(baseline, narrowed, Span { ..starts, end: middle + 1 }, suspects, edit found)
@@ -103,7 +104,7 @@ fn worse_start(baseline: Baseline, spread: Spread, function: Size, first: Int) -
 }
 
 fn added_from(start: Int, baseline: Baseline, spread: Spread, function: Size) -> Int {
-  spread.outcome(baseline, minute(start)).added(baseline, function).size()
+  spread.impact(baseline, minute(start)).added(baseline, function).size()
 }
 
 fn minute(start: Int) -> Span { Span { start, end: start + 1 } }
