@@ -173,3 +173,28 @@ test "a PUT names the text that has half a character" {
     }
   })
 }
+
+test "a PUT with several faults is refused for them in a fixed order" {
+  with_server(() => {
+    hospitals.store_budgeted_switchovers()
+
+    // Each has the faults of all those after it.
+    unknown_need = `{"kind":"system","needs":[{"of":["new"]}],"budgets":[]}`
+    wrong_name = with_field(unknown_need, "name", `"xray"`)
+    no_budgets = `{"kind":"system","needs":[{"of":["new"]}],"name":"xray","color":1}`
+    for (name, body, message) in [
+      (
+        "LAB",
+        `{"needs":[{"of":["new"]}],"name":"xray","color":1,"color":1}`,
+        "color: appears twice",
+      ),
+      ("LAB", no_budgets, "name: must be 1 to 64"),
+      ("lab", no_budgets, "This component has budgets"),
+      ("lab", with_field(wrong_name, "color", "1"), "color: isn't a known field"),
+      ("lab", wrong_name, "name: must be the name in the path"),
+      ("lab", unknown_need, "lab would need new"),
+    ] {
+      expect put(name, body).text_at("message").starts_with(message)
+    }
+  })
+}
