@@ -5,6 +5,7 @@ import json { Json }
 import server/http { Request, Response, SignedIn, Staff }
 import server/verbs { Verbs }
 import ./access
+import ./body_json
 import ./component { Component, Name }
 import ./reads
 import ./refusals
@@ -42,7 +43,7 @@ fn put(
   untyped: http.Later<json.Doc>,
   body: http.Later<SentComponent>,
 ) -> Response {
-  fields = untyped.read() catch failure { fail refusals.with_bad_field(failure, raw) }
+  fields = untyped.read() catch failure { fail body_json.with_bad_field(failure, raw) }
   _ = error.check_field("name", Name.of(name), "must be 1 to 64 of a-z, 0-9, '-', '_' and '.'")
   writes.respond(
     request,
@@ -95,7 +96,7 @@ fn show(_: SignedIn<Text>, name: Str) -> NamedComponent {
 }
 
 fn remove(owner: Staff<Text>, request: Request, name: Str, body: http.Body) -> Response {
-  refusals.check_empty(body, "A component can only be removed whole, so send no body.")
+  if not body_json.says_nothing(body) { fail refusals.removal_with_body() }
   database.write(request, owner, (state, tx) => {
     if not state.components.has(name) { fail error.not_found() }
     if state.plan_still_needing(name, tx.now) is some(id) {

@@ -7,6 +7,7 @@ import server/http { Request, Response, SignedIn }
 import server/verbs { Verbs }
 import ./access
 import ./batches
+import ./body_json
 import ./forecast { Forecast }
 import ./judgments
 import ./model { Model }
@@ -74,7 +75,6 @@ fn find_opening(caller: SignedIn<Text>, request: Request, search: Search) -> Res
 }
 
 data JudgedPlan is Json { plan: Flat<PlanView>, summary: Flat<Summary> }
-data Refusal is Json { error: Text, message: Text, summary: Flat<Summary> }
 
 // The plan is judged in the change that saves it, so nothing can be recorded in between.
 fn record(caller: SignedIn<Text>, request: Request, sent: SentPlan) -> Response {
@@ -82,13 +82,7 @@ fn record(caller: SignedIn<Text>, request: Request, sent: SentPlan) -> Response 
   database.write(request, caller, (state, tx) => {
     (model, recorded) = (state.model(), state.recorded())
     plan = sent.to_plan(tx.user_id, model)
-    if not access.may_submit(tx.role, plan, tx.now) {
-      fail error.new(
-        403,
-        "An owner has to record an unavoidable plan with an outage that hasn't begun.",
-        code: "owner_needed",
-      )
-    }
+    if not access.may_submit(tx.role, plan, tx.now) { fail refusals.unavoidable_too_soon() }
 
     Decision { judgment, first_erased } = new_plans.decide(model, plan, recorded)
     if first_erased is some(stop) and not access.may_erase(tx.role, stop, tx.now) {
@@ -96,21 +90,15 @@ fn record(caller: SignedIn<Text>, request: Request, sent: SentPlan) -> Response 
     }
 
     if recorded.sum(other => other.plan.outages.size) + plan.outages.size > max_recorded_outages {
-      fail error.conflict(
-        "At most {max_recorded_outages} outages may be on record. Delete some old plans.",
-        code: "too_many_outages",
-      )
+      fail refusals.too_many_outages()
     }
 
-    summary = Flat(report.summary(plan, judgment))
-    if not new_plans.may_record(plan, judgment) {
-      message = "A critical function would be stopped for too long."
-      return http.json(409, json.encode(Refusal { error: "plan_fails", message, summary }))
-    }
+    summary = report.summary(plan, judgment)
+    if not new_plans.may_record(plan, judgment) { return refusals.plan_fails(summary) }
 
     id = tx.new_id()
     state.plans.insert(id, plan)
-    http.json_of(201, JudgedPlan { plan: Flat(plan_json.view(id, plan)), summary })
+    http.json_of(201, JudgedPlan { plan: Flat(plan_json.view(id, plan)), summary: Flat(summary) })
   })
 }
 
@@ -180,18 +168,14 @@ data FinishedPlan is Json { plan: Flat<PlanView>, warning: Flat<Warning> }
 
 // Less outage can still cost a plan its pass, as when it leaves that one a switchover of its own.
 fn finish(caller: SignedIn<Text>, request: Request, id: Str, body: http.Body) -> Response {
-  refusals.check_empty(body, "A plan can only be finished now, so send no body.")
+  if not body_json.says_nothing(body) { fail refusals.finish_with_body() }
   writes.respond(
     request,
     caller,
     (state, user, role, now) => {
       plan = error.found(state.plans.get(id))
       if not access.may_manage(user, role, plan) { fail error.forbidden() }
-      finished = plan.finished_at(now) else fail error.conflict(
-        "None of this plan's outages has begun. Cancel it instead.",
-        code: "not_begun",
-      )
-
+      finished = plan.finished_at(now) else fail refusals.not_begun()
       state.plans.put(id, finished)
       finished
     },
@@ -205,21 +189,14 @@ fn finish(caller: SignedIn<Text>, request: Request, id: Str, body: http.Body) ->
 }
 
 fn cancel(caller: SignedIn<Text>, request: Request, id: Str, body: http.Body) -> Response {
-  refusals.check_empty(body, "A plan can only be canceled whole, so send no body.")
+  if not body_json.says_nothing(body) { fail refusals.cancel_with_body() }
   writes.respond(
     request,
     caller,
     (state, user, role, now) => {
       plan = error.found(state.plans.get(id))
       if not access.may_manage(user, role, plan) { fail error.forbidden() }
-      if not access.may_cancel(role, plan, now) {
-        fail error.new(
-          403,
-          "An owner has to cancel a plan that has begun. If the work is done, finish it with POST /plans/:id/finish.",
-          code: "owner_needed",
-        )
-      }
-
+      if not access.may_cancel(role, plan, now) { fail refusals.cancel_too_late() }
       state.plans.remove(id)
     },
     (_, warning) => http.json_of(200, warning),

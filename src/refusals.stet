@@ -1,9 +1,12 @@
-// Refusals that the routes share, or whose message has names. Those go to the caller, and not to
-// the log.
+// Every refusal that has a code or a sentence of our own. The exception is a bad field's, which is
+// worded where that field is read. Names go in by `with_sentence`, which keeps them out of the log.
 import error { Error }
-import json
+import format { Flat }
+import json { Json }
 import server/http { Request, Response }
 import ./model { Fault, max_components, max_links }
+import ./report { Summary }
+import ./state { max_recorded_outages }
 
 // The response to every failure is {"error": code, "message": sentence}.
 pub fn respond(request: Request, failure: Error) -> Response {
@@ -13,58 +16,6 @@ pub fn respond(request: Request, failure: Error) -> Response {
 
   body = json.object().put("error", http.error_code(request, failure)).put("message", message)
   http.json(failure.status, body.finish())
-}
-
-// For a write that reads no body. It can't be undone, so it mustn't go ahead if it was asked for
-// something else.
-pub fn check_empty(body: http.Body, message: error.Sentence) {
-  if body.bytes.is_empty() { return }
-  sent = json.parse(body.bytes) catch _ { fail error.bad_request(message) }
-  if sent.root().as_object()?.count() != 0 { fail error.bad_request(message) }
-}
-
-// A json.Doc refuses a repeated field or half a character without saying where. This finds the
-// first of those, and leaves any other failure as it is.
-pub fn with_bad_field(take failure: Error, body: http.Body) -> Error {
-  options = json.Options { allow_duplicates: true, from_request: true, keep_deeper_raw: true }
-  sent = json.parse_with(body.bytes, options) catch _ { return failure }
-  check_fields(sent.root()) catch found { return http.json_failure(found) }
-  failure
-}
-
-fn check_fields(node: json.Node) {
-  match node.value() {
-    :object(members) => {
-      var seen = Set<Text>()
-      for member in members {
-        if not seen.add(member.name) { fail member.value.error("appears twice") }
-
-        // allow(may-not-terminate): Each call goes a level down, and only 100 are parsed.
-        check_fields(member.value)
-      }
-    }
-    :list(items) => for item in items { check_fields(item) }
-    :text(_) if json.has_lone_surrogate(node.raw().text()) => {
-      fail node.error("has half of a surrogate pair")
-    }
-    else => {}
-  }
-}
-
-pub fn outage_recorded(name: Str, plan_id: Str) -> Error {
-  error.with_sentence(
-    error.conflict(code: "outage_recorded"),
-    `Plan {plan} has an outage of {name} that isn't over.`,
-    [("plan", plan_id), ("name", name)],
-  )
-}
-
-pub fn stop_erased(function: Str) -> Error {
-  error.with_sentence(
-    error.new(403, "a stop that has begun would be erased", code: "owner_needed"),
-    `An owner has to record this plan, since {function} would count as running in a minute in which it was stopped.`,
-    [("function", function)],
-  )
 }
 
 pub fn left_out(fields: [Text]) -> Error {
@@ -92,4 +43,65 @@ pub fn for_fault(fault: Fault) -> Error {
       code: "too_many_components",
     )
   }
+}
+
+pub fn outage_recorded(name: Str, plan_id: Str) -> Error {
+  error.with_sentence(
+    error.conflict(code: "outage_recorded"),
+    `Plan {plan} has an outage of {name} that isn't over.`,
+    [("plan", plan_id), ("name", name)],
+  )
+}
+
+// These three writes can't be undone, so they mustn't go ahead if they were asked for something
+// else.
+pub fn removal_with_body() -> Error {
+  error.bad_request("A component can only be removed whole, so send no body.")
+}
+
+pub fn finish_with_body() -> Error {
+  error.bad_request("A plan can only be finished now, so send no body.")
+}
+
+pub fn cancel_with_body() -> Error {
+  error.bad_request("A plan can only be canceled whole, so send no body.")
+}
+
+fn owner_needed(reason: error.Sentence) -> Error { error.new(403, reason, code: "owner_needed") }
+
+pub fn unavoidable_too_soon() -> Error {
+  owner_needed("An owner has to record an unavoidable plan with an outage that hasn't begun.")
+}
+
+pub fn stop_erased(function: Str) -> Error {
+  error.with_sentence(
+    owner_needed("a stop that has begun would be erased"),
+    `An owner has to record this plan, since {function} would count as running in a minute in which it was stopped.`,
+    [("function", function)],
+  )
+}
+
+pub fn cancel_too_late() -> Error {
+  owner_needed(
+    "An owner has to cancel a plan that has begun. If the work is done, finish it with POST /plans/:id/finish."
+  )
+}
+
+pub fn not_begun() -> Error {
+  error.conflict("None of this plan's outages has begun. Cancel it instead.", code: "not_begun")
+}
+
+pub fn too_many_outages() -> Error {
+  error.conflict(
+    "At most {max_recorded_outages} outages may be on record. Delete some old plans.",
+    code: "too_many_outages",
+  )
+}
+
+data PlanFails is Json { error: Text, message: Text, summary: Flat<Summary> }
+
+// It's a whole response, since an Error has no room for the summary.
+pub fn plan_fails(take summary: Summary) -> Response {
+  message = "A critical function would be stopped for too long."
+  http.json(409, json.encode(PlanFails { error: "plan_fails", message, summary: Flat(summary) }))
 }
