@@ -10,9 +10,22 @@ pub fn says_nothing(body: http.Body) -> Bool {
   sent.root().as_object()?.count() == 0
 }
 
-// A json.Doc refuses a repeated field or half a character without saying where. This finds the
-// first of those, and leaves any other failure as it is.
-pub fn with_bad_field(take failure: Error, body: http.Body) -> Error {
+// Refuses what a route's json.Doc parameter would, but names the field that's at fault.
+pub fn parse(body: http.Body) -> json.Doc {
+  options = json.Options { from_request: true, keep_deeper_raw: true }
+  sent = json.parse_with(body.bytes, options) catch failure {
+    fail with_bad_field(http.json_failure(failure), body)
+  }
+
+  if json.has_lone_surrogate(body.bytes) {
+    fail with_bad_field(error.bad_request("has half of a surrogate pair"), body)
+  }
+
+  sent
+}
+
+// Finds the first repeated field or half a character, and leaves any other failure as it is.
+fn with_bad_field(take failure: Error, body: http.Body) -> Error {
   options = json.Options { allow_duplicates: true, from_request: true, keep_deeper_raw: true }
   sent = json.parse_with(body.bytes, options) catch _ { return failure }
   check_fields(sent.root()) catch found { return http.json_failure(found) }
