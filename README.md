@@ -48,8 +48,7 @@ a further failure that would stop them.
 | `DELETE /plans/:id` | its author, or an owner | Cancels a plan, and replies 200 with `newly_failing`. Once any of its outages has begun, only an owner may, and an engineer who wrote it gets 403 `owner_needed`. |
 | `GET /healthz` | anyone | Says that the server is up. |
 
-Dependencies can't form a cycle, so describe systems that need each other as one component. A past outage
-of a component that has been removed is ignored.
+Dependencies can't form a cycle, so describe systems that need each other as one component.
 
 Finishing and the two `DELETE`s take no body, and any but an empty one or `{}` gets 400.
 
@@ -118,8 +117,7 @@ Times are whole minutes in RFC 3339, and an outage doesn't include its `end`.
   called on and running for its `switchover_minutes` without a break.
 - An unmet need fails at once, unless it has `buffer_minutes`. Its queue then gains a minute of
   backlog for each unmet minute, and works one off in each met minute. The need fails while it's
-  unmet and the queue is full. **One limit:** a queue empties whenever its need is met, even while its
-  own component is stopped. If a real queue can't, a plan that passes may stop a function for longer.
+  unmet and the queue is full.
 - A running component is **degraded** while anything beneath it is stopped or a queue is catching up.
   It has **lost a backup** while a need with spares or standbys has a stopped member, either its own
   need or one in something running beneath it.
@@ -171,6 +169,29 @@ It's a few times longer if the queues only just outlast a restart. These can sti
 Several shorter plans help with the first and the last. `POST /plans` still gives the verdict, since it
 doesn't look for chains or further failures.
 
+One long plan slows every check and search during it. With 3,000 plans that each stop 400 functions with
+budgets, a year's outage of a printer takes a search of 60 nights from 1 s to over 10 s. A search of 400
+hours then gets 504, and the long plan's own report gets 507. Where each plan restarts just one server,
+all three take under 2 s.
+
+## Known limits
+
+- **A queue empties whenever its need is met,** even while its own component is stopped. If a real queue
+  can't, a plan that passes may stop a function for longer than its report says.
+- **Past downtime can change,** because it's worked out afresh from today's dependencies and the outages
+  on record. An owner who changes a need, as when replacing a server, can add or remove last week's
+  minutes, and the reply doesn't say that a budget has been given any back. A budget also gets minutes
+  back when an owner records a past outage that joins several switchovers into one.
+- **A reused name gets its old outages back.** A removed component's past outages are ignored, but they
+  stay on record, and count against budgets again if that name is stored again. Give a new server a new name.
+- **Any engineer can hold up all work.** A breakdown may be recorded with an end that's a year away. If it
+  stops a critical function for too long, every other plan in that time fails, even one for a printer that
+  nothing needs. Its author or an owner can finish it.
+- **A chain doesn't name the plan that filled a queue.** It names just the plans whose outages are under
+  way. If a queue overflows sooner than you'd expect, look for an earlier plan in `judged_with`.
+- **Weak tokens are accepted,** even of one letter, with only a warning in the log. Wrong guesses aren't
+  slowed down. So use long random tokens, as the example does.
+
 ## What's proved and what's tested
 
 **Proved,** of the functions behind a check, a search, a recording, a plan's report and the lists of plans:
@@ -218,10 +239,6 @@ the check for "its author or an owner" are only tested.
   critical function is proved to be still stopped in every minute that it has lost so far. That the route
   gives the others 403 is only tested.
 - The library's sort of the components is checked on every call to give each one once, after its needs.
-
-**Past downtime can still change.** It's worked out afresh from today's dependencies and the outages on
-record. So an owner who changes a need can add or remove last week's minutes. A budget also gets minutes
-back when an owner records a past outage that joins several switchovers into one.
 
 **Where the proofs stop.** They don't cover a call that runs out of time or memory, and they take the
 store's word for what it holds. These are only tested:
