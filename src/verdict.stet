@@ -29,10 +29,16 @@ pub fn breaches_in(period: Span, model: Model, forecast: Forecast, wanted: Wante
   breaches
 }
 
+// It has a loop of its own, since asking `breaches_in` about thousands of plans is measurably
+// slower.
 pub fn passes_in(period: Span, model: Model, forecast: Forecast) -> Bool {
   claim result == allows(forecast, model, period)
 
-  breaches_in(period, model, forecast, :any_breach).is_empty()
+  for at, node in model.nodes {
+    if node.limits.any(limit => forecast.excess(at, limit, period) is not none) { return false }
+  }
+
+  true
 }
 
 // The rest says what the functions above are held to. `Forecast.follows` fixes every minute of a
