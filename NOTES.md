@@ -75,5 +75,5 @@ None.
 - Recording a plan may take 10 s, and other writes wait for it. A judgment that needs too much time, or
   over 512 MB, gets an error and records nothing. That can happen in the largest hospital, while one
   plan's period, or a budget's stretch, covers 100,000 scattered outages.
-- That error also comes at about 900,000 breaches, even for a breakdown, as when one puts a year's budget
+- An error also comes at about 900,000 breaches, even for a breakdown, as when one puts a year's budget
   over for 300 functions in each of 3,000 plans. Raise those budgets first.

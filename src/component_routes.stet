@@ -20,8 +20,8 @@ pub fn add_routes(edit router: http.Router<Text>) {
   router.write("DELETE /components/:name", remove)
 }
 
-// The body is read only after `fields` has been checked, so that an owner who leaves out a
-// function's only budget is told that, and not that it has no limit.
+// `Draft` has the request's checks, in their order, and `store` makes the last one.
+//
 // The body's bytes show which fields it mentions or repeats. `sent` is the same body as a type,
 // which is also what the tests in main.tests make up their requests from.
 fn put(

@@ -98,7 +98,7 @@ pub proof fn same_harm(
     == is_harmed(earlier, model, whole_before, whole_after)
 }
 
-// The last two describe its loops.
+// The last two describe the loops in `breaches_in`.
 
 spec fn are_verdicts(passed: Map<Span, Bool>, outcome: Forecast, model: Model) -> Bool {
   every period, passes in passed { passes == verdict.allows(outcome, model, period) }

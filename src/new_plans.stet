@@ -22,6 +22,7 @@ pub fn may_record(plan: Plan, judgment: Judgment) -> Bool {
   plan.is_unavoidable or judgment.passes()
 }
 
+// `Splice.breaches` says what makes a new plan fail.
 pub fn decide(model: Model, plan: Plan, recorded: [Recorded]) -> Decision {
   claim result.judgment.forecast.follows(
     model,
