@@ -16,7 +16,8 @@ pub fn minute_of(time: Str) -> Int {
   (parsed.to_parts().0 - second_zero) / 60
 }
 
-// Waits until some seconds into a minute. A long wait can be up to 1 ms short.
+// Waits until some seconds into a minute. A long wait can be up to 1 ms short. It takes few jumps,
+// since a simulation tries fewer orders if each of its runs is long.
 pub fn wait_until(minute: Int, seconds: Int = 0) {
-  wait(Moment.from_seconds(second_zero + minute * 60 + seconds) - Clock.now() + 1ms)
+  wait(Moment.from_seconds(second_zero + minute * 60 + seconds) - Clock.now() + 1ms, jumps: 4)
 }
